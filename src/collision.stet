@@ -1,0 +1,126 @@
+// The FHP-III collision rules, for sixty-four sites at once.
+//
+// A site holds at most one particle moving in each of six directions, and one at rest. The rules
+// change every state that has another with the same mass and momentum, which makes the gas as thin
+// as it can be, so that a cavity rings for longer.
+
+// The moving particles go counterclockwise, so that each is three places from its opposite.
+// Momentum is in whole numbers: `right` counts half spacings, and `up` counts rows.
+pub table Direction | right: Int | up: Int {
+  east              | 2          | 0
+  northeast         | 1          | 1
+  northwest         | -1         | 1
+  west              | -2         | 0
+  southwest         | -1         | -1
+  southeast         | 1          | -1
+  rest              | 0          | 0
+}
+
+pub const direction_count = 7
+const rest = 6
+
+// Sixty-four sites, as a word for each Direction. Each site has the same bit in all seven.
+pub type Sites = [u64; direction_count]
+
+// Where a collision has two outcomes, the site's bit in `coins` picks one.
+//
+// It works on three axes, whose heads point east, northwest and southwest. An axis is odd if it
+// holds one particle, and even if it holds a head-on pair or nothing.
+pub inline fn collide(sites: Sites, coins: u64) -> Sites {
+  claim every i in 0..64 { mass(result, i) == mass(sites, i) } by bits
+  claim every i in 0..64 { momentum_right(result, i) == momentum_right(sites, i) } by bits
+  claim every i in 0..64 { momentum_up(result, i) == momentum_up(sites, i) } by bits
+
+  heads = [sites[0], sites[2], sites[4]]
+  odd = [sites[0] ^ sites[3], sites[2] ^ sites[5], sites[4] ^ sites[1]]
+
+  // With no momentum, there are only pairs or three particles 120 degrees apart. The site turns.
+  pairs = ~(odd[0] | odd[1] | odd[2])
+  triple = odd[0] & odd[1] & odd[2] & same(heads[0], heads[1]) & same(heads[1], heads[2])
+  turned = [
+    triple | (pairs & (heads[0] ^ choose(coins, heads[1], heads[2]))),
+    triple | (pairs & (heads[1] ^ choose(coins, heads[2], heads[0]))),
+    triple | (pairs & (heads[2] ^ choose(coins, heads[0], heads[1]))),
+  ]
+
+  a = along_axis(heads, odd, sites[rest], coins)
+  b = along_axis([heads[1], heads[2], heads[0]], [odd[1], odd[2], odd[0]], sites[rest], coins)
+  c = along_axis([heads[2], heads[0], heads[1]], [odd[2], odd[0], odd[1]], sites[rest], coins)
+  flips = [
+    turned[0] | a.heads[0] | b.heads[2] | c.heads[1],
+    turned[1] | a.heads[1] | b.heads[0] | c.heads[2],
+    turned[2] | a.heads[2] | b.heads[1] | c.heads[0],
+  ]
+
+  // When the rest particle comes or goes, every axis changes between odd and even. Otherwise none
+  // does. So the heads settle the tails.
+  traded = a.rest | b.rest | c.rest
+  [
+    sites[0] ^ flips[0],
+    sites[1] ^ flips[2] ^ traded,
+    sites[2] ^ flips[1],
+    sites[3] ^ flips[0] ^ traded,
+    sites[4] ^ flips[2],
+    sites[5] ^ flips[1] ^ traded,
+    sites[rest] ^ traded,
+  ]
+}
+
+// The bits that a collision changes.
+data Flips { heads: [u64; 3], rest: u64 }
+
+// Collides the sites whose momentum is one particle's worth along the first axis. Either a lone
+// particle on that axis carries it, or a fork of two particles at 60 degrees to each side.
+inline fn along_axis(heads: [u64; 3], odd: [u64; 3], resting: u64, coins: u64) -> Flips {
+  (own, left, right) = (heads[0], heads[1], heads[2])
+  lone = odd[0] & ~odd[1] & ~odd[2]
+  fork = ~odd[0] & odd[1] & odd[2] & same(left, right)
+
+  // A lone particle beside one pair has two outcomes: it splits into a fork, or the pair swaps
+  // axes.
+  one_pair = left ^ right
+  swaps = lone & one_pair & same(left, coins)
+  splits = lone & choose(one_pair, left ^ coins, left ^ resting)
+
+  // A fork always merges. If that leaves one pair, the coin picks its axis.
+  leaves_one_pair = own ^ resting
+  merged_left = choose(leaves_one_pair, coins, resting)
+  merged_right = choose(leaves_one_pair, ~coins, resting)
+
+  Flips {
+    heads: [
+      (splits & same(leaves_one_pair, one_pair)) | (fork & same(own, left)),
+      swaps | (splits & same(left, own)) | (fork & (left ^ merged_left)),
+      swaps | (splits & same(right, own)) | (fork & (right ^ merged_right)),
+    ],
+    rest: splits | fork,
+  }
+}
+
+inline fn same(a: u64, b: u64) -> u64 { ~(a ^ b) }
+
+pub inline fn choose(mask: u64, if_set: u64, if_clear: u64) -> u64 {
+  (mask & if_set) | (~mask & if_clear)
+}
+
+spec fn bit(word: u64, i: Int) -> Int {
+  if 0 <= i < 64 and (word >> i) & 1 == 1 { 1 } else { 0 }
+}
+
+spec fn mass(s: Sites, i: Int) -> Int {
+  bit(s[0], i)
+    + bit(s[1], i)
+    + bit(s[2], i)
+    + bit(s[3], i)
+    + bit(s[4], i)
+    + bit(s[5], i)
+    + bit(s[6], i)
+}
+
+spec fn momentum_right(s: Sites, i: Int) -> Int {
+  2 * bit(s[0], i) + bit(s[1], i) - bit(s[2], i) - 2 * bit(s[3], i) - bit(s[4], i) + bit(s[5], i)
+}
+
+spec fn momentum_up(s: Sites, i: Int) -> Int {
+  bit(s[1], i) + bit(s[2], i) - bit(s[4], i) - bit(s[5], i)
+}

@@ -1,0 +1,58 @@
+// The gas a site at a time, which the packed one is tested against. It calls none of that code.
+
+// A site's particles, with a bit for each direction.
+pub type Site = u8 where it < 128
+
+const e = 1
+const ne = 2
+const nw = 4
+const w = 8
+const sw = 16
+const se = 32
+const still = 64
+
+// Heads moves a site to the next state of its cycle, and tails to the one before. Each cycle also
+// holds when it's turned by any multiple of 60 degrees.
+const cycles: List<List<Site>> = [
+  [e | w, ne | sw, nw | se],
+  [e | w | still, ne | sw | still, nw | se | still],
+  [e | w | ne | sw, ne | sw | nw | se, nw | se | e | w],
+  [e | w | ne | sw | still, ne | sw | nw | se | still, nw | se | e | w | still],
+  [e | nw | sw, w | ne | se],
+  [e | nw | sw | still, w | ne | se | still],
+  [e | still, ne | se],
+  [e | ne | sw, ne | se | still, e | nw | se],
+  [e | ne | sw | still, e | w | ne | se, e | nw | se | still],
+  [e | ne | sw | nw | se, e | w | ne | se | still],
+]
+
+const after_heads = outcomes(1)
+const after_tails = outcomes(-1)
+
+fn outcomes(places: Int) -> List<Site> {
+  var after = List.filled_by(128, site => Site(site))
+  for cycle in cycles {
+    for turns in 0..6 {
+      for at, site in cycle {
+        after[turned(site, turns)] = turned(cycle[(at + places).floor_mod(cycle.size)], turns)
+      }
+    }
+  }
+
+  after
+}
+
+fn turned(site: Site, turns: Int) -> Site {
+  var result = site & still
+  for direction in 0..6 {
+    if has(site, direction) { result |= u8(1) << ((direction + turns) % 6) }
+  }
+
+  result
+}
+
+pub fn has(site: Site, direction: Int) -> Bool { (site >> direction) & 1 == 1 }
+
+pub fn collided(site: Site, heads: Bool) -> Site {
+  if heads { after_heads[site] } else { after_tails[site] }
+}
