@@ -56,3 +56,44 @@ pub fn has(site: Site, direction: Int) -> Bool { (site >> direction) & 1 == 1 }
 pub fn collided(site: Site, heads: Bool) -> Site {
   if heads { after_heads[site] } else { after_tails[site] }
 }
+
+// Sites are listed row by row, and a wall is none.
+pub data Gas { width: Int, height: Int, sites: List<Site?> }
+
+// Returns the site next to (x, y), or none if there's a wall or the edge that way.
+fn Gas.neighbor(self, x: Int, y: Int, direction: Int) -> Int? {
+  moves = if y % 2 == 0 {
+    [(1, 0), (0, -1), (-1, -1), (-1, 0), (-1, 1), (0, 1)]
+  } else {
+    [(1, 0), (1, -1), (0, -1), (-1, 0), (0, 1), (1, 1)]
+  }
+
+  (to_x, to_y) = (x + moves[direction].0, y + moves[direction].1)
+  if not (0 <= to_x < @width and 0 <= to_y < @height) { return none }
+  to = to_y * @width + to_x
+  if @sites[to] is none { none } else { to }
+}
+
+pub fn Gas.step(edit self, is_heads: fn(Int, Int) -> Bool) {
+  var moved = List.filled(@sites.size, u8(0))
+  for at, place in @sites {
+    site = place else continue
+    moved[at] |= site & still
+    for direction in 0..6 {
+      if not has(site, direction) { continue }
+      if @neighbor(at % @width, at / @width, direction) is some(to) {
+        moved[to] |= u8(1) << direction
+      } else {
+        moved[at] |= u8(1) << ((direction + 3) % 6)
+      }
+    }
+  }
+
+  for at, site in moved {
+    if @sites[at] is not none {
+      @sites[at] = collided(site, is_heads(at % @width, at / @width))
+    }
+  }
+}
+
+pub fn Gas.particle_count(self) -> Int { @sites.sum(site => (site else 0).count_ones()) }

@@ -1,0 +1,107 @@
+import random
+import ./collision { Direction }
+import ./plain { Site }
+
+fn Gas.site(self, x: Int, y: Int) -> Site {
+  bit = @grid.bit(x, y)
+  var site: u8 = 0
+  for direction, plane in @planes { site |= u8((plane[bit / 64] >> (bit % 64)) & 1) << direction }
+  site
+}
+
+// Sets each site that `site_at` gives a value for.
+fn Gas.put(edit self, site_at: fn(Int, Int) -> Site?) -> Int {
+  patch = @grid.patch_where((x, y) => site_at(x, y) is not none)
+  var fresh = empty_planes(0)
+  for direction in 0..7 {
+    // The bits outside the patch are set, to show that they're ignored.
+    plane = @grid.plane_where((x, y) => plain.has(site_at(x, y) else 127, direction))
+    fresh[direction] = patch.map(word => plane[word.at] | ~word.sites)
+  }
+
+  @refill(patch, fresh)
+}
+
+// Runs both gases among random walls, with the same coins and the same refills.
+fn compare(grid: Grid, wall_percent: Int, steps: Int, seed: u64) {
+  var rng = random.new(seed)
+  (width, count) = (grid.width, grid.site_count())
+  sites: List<Site?> =
+    List.filled_by(count, _ => if rng.below(100) < wall_percent { none } else { Site(0) })
+  var model = plain.Gas { width, height: grid.height, sites }
+  var gas = Gas.new(grid, (x, y) => sites[y * width + x] is not none), tally = 0
+  for step in 0..steps {
+    fresh: List<Site?> = List.filled_by(count, _ => if step == 0 or rng.below(20) == 0 {
+      Site(rng.below(128))
+    } else {
+      none
+    })
+
+    tally += gas.put((x, y) => fresh[y * width + x])
+    for at, site in fresh {
+      if site is not none and model.sites[at] is not none { model.sites[at] = site }
+    }
+
+    coins = List.filled_by(count, _ => rng.chance(0.5))
+    gas.step(grid.plane_where((x, y) => coins[y * width + x]))
+    model.step((x, y) => coins[y * width + x])
+
+    for at, site in model.sites { expect gas.site(at % width, at / width) == (site else 0) }
+
+    // The packed count takes in every bit, so this also shows that none has strayed off the grid.
+    expect gas.particle_count() == model.particle_count()
+    expect gas.particle_count() == tally
+  }
+}
+
+test "it matches the plain gas bit for bit" (width: u8, height: u8, walls: u8, seed: u64) {
+  compare(Grid { width: 1 + Int(width) % 140, height: 1 + height % 8 }, walls % 60, 6, seed)
+}
+
+test "it matches the plain gas where rows end at or beside a word boundary" {
+  compare(Grid { width: each(1, 62, 63, 64, 65, 127, 128, 129), height: each(1, 2, 7) }, 5, 8, 1)
+}
+
+// After 128 rows, the skew has put the start of a row at every bit of a word.
+test "it matches the plain gas on a tall grid" {
+  compare(Grid { width: each(3, 63, 64), height: 135 }, 10, 4, 2)
+}
+
+test "a particle crosses a word boundary, turns around at a wall and comes back" {
+  grid = Grid { width: 70, height: 2 }
+  row = each(0, 1)
+  var gas = Gas.new(grid, (x, _) => x != 66)
+  expect gas.put((x, y) => if x == 60 and y == row { Site(1) } else { none }) == 1
+  for (x, direction) in [(61, 0), (62, 0), (63, 0), (64, 0), (65, 0), (65, 3), (64, 3), (63, 3)] {
+    gas.step(grid.plane_where((_, _) => false))
+    expect gas.site(x, row) == u8(1) << direction
+    expect gas.particle_count() == 1
+  }
+}
+
+test "gas that hasn't reached a wall keeps its momentum" (seed: u64) {
+  grid = Grid { width: 80, height: 24 }
+  everywhere = grid.patch_where((_, _) => true)
+  var rng = random.new(seed), gas = Gas.new(grid, (_, _) => true)
+  blob = List.filled_by(64, _ => Site(rng.below(128)))
+  _ = gas.put((x, y) => if 56 <= x < 64 and 8 <= y < 16 {
+    blob[(y - 8) * 8 + x - 56]
+  } else {
+    none
+  })
+
+  before = momentum(gas.census(everywhere))
+  for _ in 0..8 { gas.step(List.filled_by(grid.word_count(), _ => rng.next())) }
+  expect momentum(gas.census(everywhere)) == before
+}
+
+fn momentum(counts: [Int; 7]) -> (Int, Int) {
+  (Direction.all.sum(d => d.right * counts[Int(d)]), Direction.all.sum(d => d.up * counts[Int(d)]))
+}
+
+test "a census counts only its patch" {
+  grid = Grid { width: 70, height: 3 }
+  var gas = Gas.new(grid, (x, _) => x != 69)
+  _ = gas.put((_, y) => if y == 1 { Site(0b100_0001) } else { Site(0b1000) })
+  expect gas.census(grid.patch_where((x, y) => x >= 60 and y >= 1)) == [9, 0, 0, 9, 0, 0, 9]
+}

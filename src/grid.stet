@@ -1,0 +1,55 @@
+// Where each site of the hexagonal lattice is kept in a bit plane.
+//
+// Row 0 is at the top, and odd rows lie half a spacing to the right. In a plane, rows follow one
+// another, and each odd row starts one bit late. That skew gives every site its neighbors at the
+// same distances, whichever kind of row it's in: 1 bit away, a row's words away, and both. So one
+// loop over the words moves the whole gas. The bits between and around the rows are never sites.
+
+// A lattice with two sides this long wouldn't fit in any machine's memory.
+pub type Side = Int where 1 <= it <= 1 << 24
+
+pub data Grid { width: Side, height: Side }
+
+// A bit for each site.
+pub type Plane = List<u64>
+
+// A set of sites, as only those words of a plane that have some of them.
+pub type Patch = List<PatchWord>
+pub data PatchWord { at: Size, sites: u64 }
+
+// There's always a spare bit, so that the end of one row doesn't touch the start of the next.
+pub fn Grid.row_words(self) -> Size { @width / 64 + 1 }
+
+// The empty words at each end of a plane, which give every word that has sites its neighbors.
+pub fn Grid.padding(self) -> Size { @row_words() + 1 }
+
+pub fn Grid.word_count(self) -> Size { @bit(@width - 1, @height - 1) / 64 + 1 + @padding() }
+
+pub fn Grid.site_count(self) -> Size { @width * @height }
+
+pub fn Grid.bit(self, x: Int, y: Int) -> Size {
+  require 0 <= x < @width, 0 <= y < @height
+
+  64 * (@padding() + y * @row_words()) + (y + 1) / 2 + x
+}
+
+pub fn Grid.plane_where(self, is_set: fn(Int, Int) -> Bool) -> Plane {
+  var plane = List.filled(@word_count(), u64(0))
+  for y in 0..@height {
+    for x in 0..@width {
+      bit = @bit(x, y)
+      if is_set(x, y) { plane[bit / 64] |= u64(1) << (bit % 64) }
+    }
+  }
+
+  plane
+}
+
+pub fn Grid.patch_where(self, is_in: fn(Int, Int) -> Bool) -> Patch {
+  var patch = List<PatchWord>()
+  for at, sites in @plane_where(is_in) {
+    if sites != 0 { patch.push(PatchWord { at, sites }) }
+  }
+
+  patch
+}

@@ -1,0 +1,27 @@
+// These are the distances that the gas moves its particles by.
+test "a step in each direction is a fixed number of bits, and off the edge there's no site" {
+  grid = Grid { width: each(1, 2, 63, 64, 65, 128), height: 5 }
+  sites = grid.plane_where((_, _) => true)
+  row = 64 * grid.row_words()
+  expect sites.sum(word => word.count_ones()) == grid.site_count()
+  for y in 0..grid.height {
+    for x in 0..grid.width {
+      left = x - 1 + y % 2
+      for (to_x, to_y, distance) in [
+        (x + 1, y, 1),
+        (x - 1, y, -1),
+        (left + 1, y - 1, -row),
+        (left, y - 1, -row - 1),
+        (left + 1, y + 1, row + 1),
+        (left, y + 1, row),
+      ] {
+        bit = grid.bit(x, y) + distance
+        if 0 <= to_x < grid.width and 0 <= to_y < grid.height {
+          expect bit == grid.bit(to_x, to_y)
+        } else {
+          expect (sites[bit / 64] >> (bit % 64)) & 1 == 0
+        }
+      }
+    }
+  }
+}
