@@ -1,0 +1,41 @@
+fn Dice.roll(edit self, word_count: Size, chance: Chance = even_chance) -> List<u64> {
+  var words = List.filled(word_count, u64(0x5555))
+  @fill(edit words, chance)
+  words
+}
+
+// Whether the share of set bits is within five standard deviations of the chance.
+fn has_share(words: [u64], chance: F64) -> Bool {
+  bits = F64(64 * words.size)
+  ones = F64(words.sum(word => word.count_ones()))
+  (ones - chance * bits).abs() <= 5.0 * (bits * chance * (1.0 - chance)).sqrt()
+}
+
+test "bits are set as often as the chance says" {
+  var dice = Dice.new(1)
+  for chance in 0..256 {
+    expect has_share(dice.roll(1003, u8(chance)), F64(chance) / 256.0)
+  }
+}
+
+test "nearby words are independent" {
+  var dice = Dice.new(2)
+  words = dice.roll(1020, 64)
+  for gap in 1..20 {
+    expect has_share(List.filled_by(1000, i => words[i] & words[i + gap]), 0.0625)
+  }
+}
+
+test "a seed repeats its words, and no word comes twice" {
+  var first = Dice.new(3), again = Dice.new(3), other = Dice.new(4)
+  words = first.roll(13) + first.roll(5)
+  expect again.roll(13) + again.roll(5) == words
+  expect Set.of(words + other.roll(18)).size == 36
+}
+
+test "a lane gives xoshiro256++'s published sequence" {
+  var dice = Dice { a: [1; lanes], b: [2; lanes], c: [3; lanes], d: [4; lanes] }
+  words = dice.roll(4 * lanes)
+  expect List.filled_by(4, i => words[i * lanes + 5])
+    == [41_943_041, 58_720_359, 3_588_806_011_781_223, 3_591_011_842_654_386]
+}
