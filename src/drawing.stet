@@ -1,0 +1,106 @@
+// An instrument's cross-section, as it's drawn in text.
+
+// The way that a jet blows, as a unit vector.
+pub table Heading | symbol: Char | right: F64 | up: F64 {
+  rightward       | '>'          | 1.0        | 0.0
+  leftward        | '<'          | -1.0       | 0.0
+  upward          | '^'          | 0.0        | 1.0
+  downward        | 'v'          | 0.0        | -1.0
+}
+
+// What one character stands for. `cavity` is air whose density is recorded.
+pub type Cell = air | wall | cavity | jet(Heading)
+
+// The open air that's put around whatever was drawn.
+const margin_columns = 8
+const margin_rows = 4
+
+// The cells are listed row by row, and include the margin.
+pub type Drawing { pub readonly columns: Size, pub readonly rows: Size, cells: List<Cell> }
+
+pub type Mistake = unknown_symbol(line: Int, column: Int) | no_cavity | no_jet
+
+pub Mistake is Shown {
+  fn text(self) -> LogLine {
+    match self {
+      :unknown_symbol(line, column) =>
+        "line {line}, column {column}: draw only with spaces and # . > < ^ v"
+      :no_cavity => "there's nowhere to listen, so fill the cavity with periods"
+      :no_jet => "there's nothing to blow, so draw a jet with > < ^ or v"
+    }
+  }
+}
+
+data Mark { column: Int, row: Int, cell: Cell }
+
+// Blank space around the drawing is dropped, so that it can't change the note.
+pub fn Drawing.parse(text: Str) -> Drawing {
+  marks = read_marks(text)
+  if not marks.any(mark => mark.cell is :cavity) { fail Mistake.no_cavity }
+  if not marks.any(mark => mark.cell is :jet(_)) { fail Mistake.no_jet }
+
+  var left = marks[0].column, right = left
+  for mark in marks {
+    (left, right) = (min(left, mark.column), max(right, mark.column))
+  }
+
+  (top, bottom) = (marks[0].row, marks[marks.size - 1].row)
+  columns = right - left + 1 + 2 * margin_columns
+  rows = bottom - top + 1 + 2 * margin_rows
+  var cells = List.filled(columns * rows, Cell.air)
+  for mark in marks {
+    cells[(mark.row - top + margin_rows) * columns + mark.column - left + margin_columns] =
+      mark.cell
+  }
+
+  Drawing { columns, rows, cells }
+}
+
+// Lists what isn't air, from the top down. A line that starts with a semicolon is a comment.
+fn read_marks(text: Str) -> List<Mark> {
+  var marks = List<Mark>(), row = 0
+  for index, line in text.trim_prefix("\u{feff}").lines() {
+    if line.starts_with(";") { continue }
+    for column, symbol in line.char_list() {
+      cell = cell_for(symbol) else fail Mistake.unknown_symbol(index + 1, column + 1)
+      if cell is not :air { marks.push(Mark { column, row, cell }) }
+    }
+
+    row += 1
+  }
+
+  marks
+}
+
+fn cell_for(symbol: Char) -> Cell? {
+  match symbol {
+    ' ' => :air
+    '#' => :wall
+    '.' => :cavity
+    else => :jet(try Heading.all.first_where(heading => heading.symbol == symbol))
+  }
+}
+
+pub fn Drawing.cell(self, column: Int, row: Int) -> Cell {
+  require 0 <= column < @columns, 0 <= row < @rows
+
+  @cells[row * @columns + column]
+}
+
+// What's at a site, if each character is `scale` sites wide. It's twice as many rows tall, which
+// is about its shape in a terminal.
+pub fn Drawing.at_site(self, x: Int, y: Int, scale: Int) -> Cell {
+  require scale > 0
+
+  (column, row) = (x / scale, y / (2 * scale))
+
+  // A cell's last site touches the first site of the cell below and to its right. Without this, a
+  // wall that's drawn like a slash would leak at each corner.
+  is_last = (x + 1) % scale == 0 and (y + 1) % (2 * scale) == 0
+  if is_last and @is_wall(column + 1, row) and @is_wall(column, row + 1) { return :wall }
+  @cell(column, row)
+}
+
+fn Drawing.is_wall(self, column: Int, row: Int) -> Bool {
+  column < @columns and row < @rows and @cell(column, row) is :wall
+}

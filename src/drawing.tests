@@ -1,0 +1,30 @@
+test "each symbol is read, and a margin of air is added" {
+  drawing = Drawing.parse("#. ><\n^v")
+  expect (drawing.columns, drawing.rows) == (21, 10)
+  expect List.filled_by(5, i => drawing.cell(8 + i, 4))
+    == [:wall, :cavity, :air, :jet(:rightward), :jet(:leftward)]
+  expect List.filled_by(3, i => drawing.cell(8 + i, 5)) == [:jet(:upward), :jet(:downward), :air]
+  expect drawing.cells.count(cell => cell is not :air) == 6
+}
+
+test "blank space, comments and an editor's line endings change nothing" {
+  text = each("\n\n    >   \n   #.#\n\n", "; a flûte\n >\n; more\n#.#", "\u{feff} >\r\n#.#\r\n")
+  expect Drawing.parse(text) == Drawing.parse(" >\n#.#")
+}
+
+test "a mistake is named" {
+  expect Drawing.parse("; one\n>.\n#é") fails :unknown_symbol(3, 2)
+  expect Drawing.parse("\t>.") fails :unknown_symbol(1, 1)
+  expect Drawing.parse("") fails :no_cavity
+  expect Drawing.parse("># #") fails :no_cavity
+  expect Drawing.parse("#.#") fails :no_jet
+}
+
+test "a character covers a block of sites" {
+  drawing = Drawing.parse(">.")
+  for y in 0..drawing.rows * 6 {
+    for x in 0..drawing.columns * 3 {
+      expect (drawing.at_site(x, y, 3) is :cavity) == (27 <= x < 30 and 24 <= y < 30)
+    }
+  }
+}
