@@ -1,0 +1,64 @@
+test "the count changes only by what's tallied, and walls stay empty" (
+  breaths: List<Breath>,
+  seed: u64,
+) {
+  drawing = Drawing.parse(">>  <\n#...#\n#####\n ^ v")
+  var instrument = Instrument(drawing, 3, seed)
+  walls = instrument.gas.grid.patch_where((x, y) => drawing.at_site(x, y, 3) is :wall)
+  for breath in breaths + [100] {
+    instrument.step(breath)
+    expect instrument.gas.particle_count() == instrument.tally.balance()
+    expect instrument.gas.census(walls).sum() == 0
+  }
+}
+
+test "air starts still, at 1.75 particles a site" {
+  instrument = Instrument(Drawing.parse(">" + ".".repeat(20)), 12, 1)
+  expect (instrument.cavity_density() - 1.75).abs() < 0.05
+}
+
+test "a jet blows the way that it points" {
+  heading = each(Heading.all)
+  row = "{heading.symbol}".repeat(4)
+  var instrument = Instrument(Drawing.parse(".\n\n{row}\n{row}"), 2, 1)
+  around = instrument.gas.grid.patch_where((x, y) => 10 <= x < 30 and 18 <= y < 38)
+  var right = 0, up = 0
+  for _ in 0..200 {
+    instrument.step(100)
+    counts = instrument.gas.census(around)
+    right += Direction.all.sum(way => way.right * counts[Int(way)])
+    up += Direction.all.sum(way => way.up * counts[Int(way)])
+  }
+
+  along = F64(right) * heading.right + F64(up) * heading.up
+  across = F64(right) * heading.up + F64(up) * heading.right
+  expect along > 4.0 * across.abs()
+}
+
+test "air that's blown in through a windway leaves at the edges" {
+  var instrument = Instrument(Drawing.parse("####\n#>>  .\n####"), 3, 1)
+  for _ in 0..2000 { instrument.step(100) }
+  tally = instrument.tally
+  expect tally.blown_in > 2000
+  expect (tally.blown_in - tally.let_out).abs() < tally.blown_in / 5
+}
+
+test "a sealed cavity keeps its air, even if its walls only meet at their corners" {
+  text = "   ##\n  #..#\n>#....#\n  #..#\n   ##"
+  var instrument = Instrument(Drawing.parse(text), each(1, 2, 3), 1)
+  before = instrument.cavity_density()
+  for _ in 0..200 {
+    instrument.step(100)
+    expect instrument.cavity_density() == before
+  }
+}
+
+test "a jet is as dense as still air, and with no breath it is still air" (breath: Breath) {
+  for heading in Heading.all {
+    expect Direction.all.sum(way => Int(jet_chance(heading, breath, way))) == 7 * still_chance
+    expect Direction.all.all(way => jet_chance(heading, 0, way) == still_chance)
+  }
+}
+
+expect Direction.all.map(way => jet_chance(:rightward, 100, way)) == [128, 96, 32, 0, 32, 96, 64]
+expect Instrument(Drawing.parse(">."), 1 << 24, 1) fails TooLarge {}
