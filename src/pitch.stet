@@ -1,0 +1,108 @@
+// Finds the note in a record of the cavity's density.
+//
+// The breath goes on and off in spells of equal length, and each change sets the cavity ringing.
+// The ring is the same every time, while the gas's noise isn't. So the mean of the spells' spectra
+// is the ring's, and their scatter around that mean measures the noise, at each frequency.
+import math { pi, tau }
+
+const shortest_period = 16
+const tones_per_octave = 48
+
+// How often noise alone may pass for a signal, at any one frequency.
+const false_alarm_rate = 0.00001
+
+// A peak that's wider than its own frequency is a thud, and not a note.
+const lowest_quality = 1.0
+
+// The steps in a puff, and in the pause after it. A shorter one would leave no octave to search.
+pub type Hold = Int where it >= 2 * shortest_period
+
+// The density before the first step and after each one, through puffs and pauses in turn. It takes
+// two puffs to measure any scatter.
+pub data Record { hold: Hold, densities: List<F64> }
+  where densities.size > 0,
+    (densities.size - 1) % hold == 0,
+    (densities.size - 1) / hold % 2 == 0,
+    (densities.size - 1) / hold >= 4
+
+fn Record.puffs(self) -> Int { (@densities.size - 1) / @hold / 2 }
+
+// What was heard at one frequency, in cycles per step. `noise` is the power that noise adds to the
+// mean, and `threshold` is the most that it could plausibly have added.
+pub data Tone { frequency: F64, power: F64, noise: F64, threshold: F64 }
+
+// `quality` is the frequency over the width of its peak at half power, and `decibels` is how far
+// the peak is above the noise.
+pub data Note { frequency: F64, quality: F64, decibels: F64 }
+
+pub type Verdict = note(Note) | only_noise | too_broad | too_low
+
+// Goes up from one cycle in a spell, in equal musical steps.
+pub fn Record.spectrum(self) -> List<Tone> {
+  // The breath changes in a step, which has more of low frequencies than of high ones. Taking
+  // differences evens that out, so that a peak belongs to the cavity and not to the breath.
+  changes = List.filled_by(@densities.size - 1, at => @densities[at + 1] - @densities[at])
+
+  // A ring is loudest at first, so the window starts at full height and fades out.
+  window = List.filled_by(@hold, at => (pi / 2.0 * F64(at) / F64(@hold)).cos().powi(2))
+
+  var tones = List<Tone>()
+  loop {
+    frequency = (F64(tones.size) / F64(tones_per_octave)).exp2() / F64(@hold)
+    if frequency > 1.0 / F64(shortest_period) { return tones }
+    tones.push(measure(changes, window, frequency, @puffs()))
+  }
+}
+
+fn measure(changes: [F64], window: [F64], frequency: F64, puffs: Int) -> Tone {
+  hold = window.size
+  var power = 0.0, scatter = 0.0
+  for phase in [0.0, pi / 2.0] {
+    wave = List.filled_by(hold, at => window[at] * (tau * frequency * F64(at) + phase).cos())
+    spells = List.filled_by(2 * puffs, spell => math.dot(changes[spell * hold..][..hold], wave))
+
+    // A pause's ring is upside down. It's also a little different, since no air is flowing, and
+    // that difference isn't noise. So each kind of spell has its own mean.
+    (puff_mean, puff_scatter) = mean_and_scatter(List.filled_by(puffs, i => spells[2 * i]))
+    (pause_mean, pause_scatter) = mean_and_scatter(List.filled_by(puffs, i => spells[2 * i + 1]))
+    power += ((puff_mean - pause_mean) / 2.0).powi(2)
+    scatter += puff_scatter + pause_scatter
+  }
+
+  // For noise alone, power / noise has an F distribution with 2 and 2 * freedom degrees of freedom.
+  freedom = F64(2 * puffs - 2)
+  noise = scatter / freedom / F64(2 * puffs)
+  ratio = freedom * (false_alarm_rate.pow(-1.0 / freedom) - 1.0)
+  Tone { frequency, power, noise, threshold: ratio * noise }
+}
+
+// The scatter is the sum of the squared distances from the mean.
+fn mean_and_scatter(values: [F64]) -> (F64, F64) {
+  mean = math.sum(values) / F64(values.size)
+  (mean, math.sum_of(values, value => (value - mean).powi(2)))
+}
+
+// Takes the strongest tone that stands above the noise, if it's the top of a clear peak.
+pub fn judge(tones: [Tone]) -> Verdict {
+  audible = List.filled_by(tones.size, at => at).filter(at => tones[at].power > tones[at].threshold)
+  top = audible.max_by(at => tones[at].power) else return :only_noise
+  half = tones[top].power / 2.0
+  below = tones[..top].find_last_where(tone => tone.power < half) else return :too_low
+  above = top + (tones[top..].find_where(tone => tone.power < half) else return :too_broad)
+
+  // The very top of a broad peak wanders with the noise, but its center of mass is steady. A tone
+  // stands for a band whose width is in proportion to its frequency.
+  peak = tones[below + 1..above]
+  mass = math.sum_of(peak, tone => (tone.power - half) * tone.frequency)
+  frequency = math.sum_of(peak, tone => (tone.power - half) * tone.frequency.powi(2)) / mass
+  width =
+    crossing(tones[above - 1], tones[above], half) - crossing(tones[below], tones[below + 1], half)
+  quality = frequency / width
+  if quality < lowest_quality { return :too_broad }
+  :note(Note { frequency, quality, decibels: 10.0 * (tones[top].power / tones[top].noise).log10() })
+}
+
+// The frequency between two neighboring tones at which the power is `level`.
+fn crossing(low: Tone, high: Tone, level: F64) -> F64 {
+  low.frequency + (high.frequency - low.frequency) * (level - low.power) / (high.power - low.power)
+}

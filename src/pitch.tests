@@ -1,0 +1,80 @@
+import random
+
+// A mass on a spring, which the breath pushes with `force`, and noise shakes.
+data Spring { period: F64, quality: F64, force: F64 = 1.0, shaking: F64 = 1.0 }
+
+fn Spring.record(self, hold: Hold, puffs: Int, seed: u64) -> Record {
+  var rng = random.new(seed), densities: List<F64> = [1.75], position = 0.0, speed = 0.0
+  omega = tau / @period
+  for step in 0..2 * puffs * hold {
+    push = (if step / hold % 2 == 0 { @force } else { 0.0 }) + @shaking * rng.normal()
+    speed += omega * omega * (push - position) - omega / @quality * speed
+    position += speed
+    densities.push(1.75 + 0.01 * position)
+  }
+
+  Record { hold, densities }
+}
+
+// How far a note is from the spring's strongest frequency, which damping puts below its natural
+// one.
+fn Spring.error(self, note: Note) -> F64 {
+  (note.frequency * @period / (1.0 - 0.5 / @quality.powi(2)).sqrt() - 1.0).abs()
+}
+
+fn Spring.verdict(self, hold: Hold = 600, puffs: Int = 8, seed: u64 = 1) -> Verdict {
+  judge(@record(hold, puffs, seed).spectrum())
+}
+
+test "a ring's frequency and quality are found" {
+  spring = Spring { period: each(40.0, 63.0, 100.0), quality: 4.0, shaking: 0.3 }
+  :note(note) = spring.verdict() else panic("no note")
+  expect spring.error(note) < 0.03
+  expect 3.0 < note.quality < 5.0
+}
+
+test "a note doesn't depend on how long the puffs are" {
+  spring = Spring { period: 50.0, quality: 3.0, shaking: 0.3 }
+  expect spring.verdict(hold: each(250, 333, 1000)) is :note(note) and spring.error(note) < 0.04
+}
+
+// Its spectrum has a fine peak, but the breath didn't cause it.
+test "a resonance that only noise shakes isn't a note" {
+  spring = Spring { period: 40.0, quality: 3.0, force: 0.0 }
+  expect spring.verdict(hold: 200, puffs: each(2, 3, 8), seed: u64(each(0..10))) == :only_noise
+}
+
+test "more puffs bring a faint note out of the noise" {
+  spring = Spring { period: 40.0, quality: 3.0, force: 0.3 }
+  expect spring.verdict(hold: 200, puffs: 3) == :only_noise
+  expect spring.verdict(hold: 200, puffs: 200) is :note(note) and spring.error(note) < 0.1
+}
+
+test "silence isn't a note" {
+  expect Spring { period: 40.0, quality: 3.0, force: 0.0, shaking: 0.0 }.verdict() == :only_noise
+}
+
+test "a ring that's slower than the puffs is too low to judge" {
+  expect Spring { period: 700.0, quality: 3.0, shaking: 0.1 }.verdict() == :too_low
+}
+
+fn tones_with(powers: [F64], thresholds: [F64]) -> List<Tone> {
+  List.filled_by(powers.size, at => Tone {
+    frequency: 0.001 * (F64(at) / 2.0).exp2(),
+    power: powers[at],
+    noise: thresholds[at] / 20.0,
+    threshold: thresholds[at],
+  })
+}
+
+test "the stronger of two peaks wins, unless it's only noise" {
+  powers = [0.0, 4.0, 0.0, 0.0, 0.0, 9.0, 0.0]
+  expect judge(tones_with(powers, [1.0; 7])) is :note(note) and note.frequency > 0.005
+  expect judge(tones_with(powers, [1.0, 1.0, 1.0, 1.0, 1.0, 10.0, 1.0])) is :note(note)
+    and note.frequency < 0.002
+}
+
+test "a broad hump isn't a note" {
+  expect judge(tones_with([0.0, 3.0, 4.0, 4.0, 3.0, 0.0], [1.0; 6])) == :too_broad
+  expect judge(tones_with([0.0, 0.0, 4.0], [1.0; 3])) == :too_broad
+}
