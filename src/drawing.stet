@@ -11,9 +11,10 @@ pub table Heading | symbol: Char | right: F64 | up: F64 {
 // What one character stands for. `cavity` is air whose density is recorded.
 pub type Cell = air | wall | cavity | jet(Heading)
 
-// The open air that's put around whatever was drawn.
-const margin_columns = 8
-const margin_rows = 4
+// The open air that's put around whatever was drawn. The edges soak up sound, and with half this
+// margin they were near enough to damp the note.
+const margin_columns = 16
+const margin_rows = 8
 
 // The cells are listed row by row, and include the margin.
 pub type Drawing { pub readonly columns: Size, pub readonly rows: Size, cells: List<Cell> }

@@ -1,9 +1,9 @@
 test "each symbol is read, and a margin of air is added" {
   drawing = Drawing.parse("#. ><\n^v")
-  expect (drawing.columns, drawing.rows) == (21, 10)
-  expect List.filled_by(5, i => drawing.cell(8 + i, 4))
+  expect (drawing.columns, drawing.rows) == (37, 18)
+  expect List.filled_by(5, i => drawing.cell(16 + i, 8))
     == [:wall, :cavity, :air, :jet(:rightward), :jet(:leftward)]
-  expect List.filled_by(3, i => drawing.cell(8 + i, 5)) == [:jet(:upward), :jet(:downward), :air]
+  expect List.filled_by(3, i => drawing.cell(16 + i, 9)) == [:jet(:upward), :jet(:downward), :air]
   expect drawing.cells.count(cell => cell is not :air) == 6
 }
 
@@ -24,7 +24,7 @@ test "a character covers a block of sites" {
   drawing = Drawing.parse(">.")
   for y in 0..drawing.rows * 6 {
     for x in 0..drawing.columns * 3 {
-      expect (drawing.at_site(x, y, 3) is :cavity) == (27 <= x < 30 and 24 <= y < 30)
+      expect (drawing.at_site(x, y, 3) is :cavity) == (51 <= x < 54 and 48 <= y < 54)
     }
   }
 }

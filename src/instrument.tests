@@ -21,7 +21,7 @@ test "a jet blows the way that it points" {
   heading = each(Heading.all)
   row = "{heading.symbol}".repeat(4)
   var instrument = Instrument(Drawing.parse(".\n\n{row}\n{row}"), 2, 1)
-  around = instrument.gas.grid.patch_where((x, y) => 10 <= x < 30 and 18 <= y < 38)
+  around = instrument.gas.grid.patch_where((x, y) => 26 <= x < 46 and 34 <= y < 54)
   var right = 0, up = 0
   for _ in 0..200 {
     instrument.step(100)

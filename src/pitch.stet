@@ -8,11 +8,18 @@ import math { pi, tau }
 const shortest_period = 16
 const tones_per_octave = 48
 
+// A ring dies within a few cycles. Listening for longer would only add noise, whose ripples in the
+// spectrum could pass for sharp peaks.
+const cycles_heard = 6.0
+
 // How often noise alone may pass for a signal, at any one frequency.
 const false_alarm_rate = 0.00001
 
 // A peak that's wider than its own frequency is a thud, and not a note.
 const lowest_quality = 1.0
+
+// How far noise is supposed to have bent a peak's shape, in standard deviations.
+const doubt = 1.5
 
 // The steps in a puff, and in the pause after it. A shorter one would leave no octave to search.
 pub type Hold = Int where it >= 2 * shortest_period
@@ -25,17 +32,18 @@ pub data Record { hold: Hold, densities: List<F64> }
     (densities.size - 1) / hold % 2 == 0,
     (densities.size - 1) / hold >= 4
 
-fn Record.puffs(self) -> Int { (@densities.size - 1) / @hold / 2 }
+pub fn Record.puffs(self) -> Int { (@densities.size - 1) / @hold / 2 }
 
 // What was heard at one frequency, in cycles per step. `noise` is the power that noise adds to the
 // mean, and `threshold` is the most that it could plausibly have added.
 pub data Tone { frequency: F64, power: F64, noise: F64, threshold: F64 }
 
-// `quality` is the frequency over the width of its peak at half power, and `decibels` is how far
-// the peak is above the noise.
+// `quality` is the frequency over the width of its peak at half power. That's less than the
+// cavity's own Q, since the window widens a peak. `decibels` is how far the peak is above the
+// noise.
 pub data Note { frequency: F64, quality: F64, decibels: F64 }
 
-pub type Verdict = note(Note) | only_noise | too_broad | too_low
+pub type Verdict = note(Note) | only_noise | blurred(frequency: F64) | too_broad | too_low
 
 // Goes up from one cycle in a spell, in equal musical steps.
 pub fn Record.spectrum(self) -> List<Tone> {
@@ -43,23 +51,24 @@ pub fn Record.spectrum(self) -> List<Tone> {
   // differences evens that out, so that a peak belongs to the cavity and not to the breath.
   changes = List.filled_by(@densities.size - 1, at => @densities[at + 1] - @densities[at])
 
-  // A ring is loudest at first, so the window starts at full height and fades out.
-  window = List.filled_by(@hold, at => (pi / 2.0 * F64(at) / F64(@hold)).cos().powi(2))
-
   var tones = List<Tone>()
   loop {
     frequency = (F64(tones.size) / F64(tones_per_octave)).exp2() / F64(@hold)
     if frequency > 1.0 / F64(shortest_period) { return tones }
-    tones.push(measure(changes, window, frequency, @puffs()))
+    tones.push(measure(changes, @hold, @puffs(), frequency))
   }
 }
 
-fn measure(changes: [F64], window: [F64], frequency: F64, puffs: Int) -> Tone {
-  hold = window.size
+fn measure(changes: [F64], hold: Hold, puffs: Int, frequency: F64) -> Tone {
+  // A ring is loudest at first, so the window starts at full height and fades out.
+  length = min(F64(hold), cycles_heard / frequency)
+  count = length.ceil().to_int(1, hold) else panic("the window fits in a spell")
+  window = List.filled_by(count, at => (pi / 2.0 * F64(at) / length).cos().powi(2))
+
   var power = 0.0, scatter = 0.0
   for phase in [0.0, pi / 2.0] {
-    wave = List.filled_by(hold, at => window[at] * (tau * frequency * F64(at) + phase).cos())
-    spells = List.filled_by(2 * puffs, spell => math.dot(changes[spell * hold..][..hold], wave))
+    wave = List.filled_by(count, at => window[at] * (tau * frequency * F64(at) + phase).cos())
+    spells = List.filled_by(2 * puffs, spell => math.dot(changes[spell * hold..][..count], wave))
 
     // A pause's ring is upside down. It's also a little different, since no air is flowing, and
     // that difference isn't noise. So each kind of spell has its own mean.
@@ -84,25 +93,50 @@ fn mean_and_scatter(values: [F64]) -> (F64, F64) {
 
 // Takes the strongest tone that stands above the noise, if it's the top of a clear peak.
 pub fn judge(tones: [Tone]) -> Verdict {
-  audible = List.filled_by(tones.size, at => at).filter(at => tones[at].power > tones[at].threshold)
+  // It has to do so even at half its power, which is where a peak's width is measured.
+  audible =
+    List.filled_by(tones.size, at => at).filter(at => tones[at].power / 2.0 > tones[at].threshold)
   top = audible.max_by(at => tones[at].power) else return :only_noise
   half = tones[top].power / 2.0
-  below = tones[..top].find_last_where(tone => tone.power < half) else return :too_low
-  above = top + (tones[top..].find_where(tone => tone.power < half) else return :too_broad)
+  if tones[..top].all(tone => tone.power >= half) { return :too_low }
+  peak = find_peak(tones, top, half, tone => tone.power) else return :too_broad
 
   // The very top of a broad peak wanders with the noise, but its center of mass is steady. A tone
   // stands for a band whose width is in proportion to its frequency.
-  peak = tones[below + 1..above]
-  mass = math.sum_of(peak, tone => (tone.power - half) * tone.frequency)
-  frequency = math.sum_of(peak, tone => (tone.power - half) * tone.frequency.powi(2)) / mass
-  width =
-    crossing(tones[above - 1], tones[above], half) - crossing(tones[below], tones[below + 1], half)
-  quality = frequency / width
+  inside = tones[peak.start..peak.end]
+  mass = math.sum_of(inside, tone => (tone.power - half) * tone.frequency)
+  frequency = math.sum_of(inside, tone => (tone.power - half) * tone.frequency.powi(2)) / mass
+  quality = frequency / peak.width
   if quality < lowest_quality { return :too_broad }
+
+  // Open air gives a broad hump, and noise can put a spike on that. So the peak has to stay narrow
+  // even if noise raised its top and lowered its sides.
+  widest = find_peak(tones, top, tones[top].shifted(-doubt) / 2.0, tone => tone.shifted(doubt))
+    else return :blurred(frequency)
+  if frequency / widest.width < lowest_quality { return :blurred(frequency) }
+
   :note(Note { frequency, quality, decibels: 10.0 * (tones[top].power / tones[top].noise).log10() })
 }
 
-// The frequency between two neighboring tones at which the power is `level`.
-fn crossing(low: Tone, high: Tone, level: F64) -> F64 {
-  low.frequency + (high.frequency - low.frequency) * (level - low.power) / (high.power - low.power)
+// The power, if the amplitude were off by some standard deviations of the noise.
+fn Tone.shifted(self, deviations: F64) -> F64 {
+  (@power.sqrt() + deviations * (@noise / 2.0).sqrt()).powi(2)
+}
+
+// A run of tones, and how wide it is in frequency.
+data Peak { start: Int, end: Int, width: F64 }
+
+// Finds the tones around `top` that reach `level`. Returns none if they run off either end.
+fn find_peak(tones: [Tone], top: Int, level: F64, height: fn(Tone) -> F64) -> Peak? {
+  start = 1 + (try tones[..top].find_last_where(tone => height(tone) < level))
+  end = top + (try tones[top..].find_where(tone => height(tone) < level))
+  (low, high) = (tones[start - 1], tones[end])
+  width = crossing(tones[end - 1], high, level, height) - crossing(low, tones[start], level, height)
+  Peak { start, end, width }
+}
+
+// The frequency between two neighboring tones at which the height is `level`.
+fn crossing(low: Tone, high: Tone, level: F64, height: fn(Tone) -> F64) -> F64 {
+  share = (level - height(low)) / (height(high) - height(low))
+  low.frequency + share * (high.frequency - low.frequency)
 }

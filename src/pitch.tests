@@ -30,7 +30,9 @@ test "a ring's frequency and quality are found" {
   spring = Spring { period: each(40.0, 63.0, 100.0), quality: 4.0, shaking: 0.3 }
   :note(note) = spring.verdict() else panic("no note")
   expect spring.error(note) < 0.03
-  expect 3.0 < note.quality < 5.0
+
+  // The spring's peak is 0.25 of its frequency wide, and the window's is 0.21.
+  expect (note.quality - 1.0 / F64(0.25).hypot(0.21)).abs() < 0.4
 }
 
 test "a note doesn't depend on how long the puffs are" {
@@ -77,4 +79,10 @@ test "the stronger of two peaks wins, unless it's only noise" {
 test "a broad hump isn't a note" {
   expect judge(tones_with([0.0, 3.0, 4.0, 4.0, 3.0, 0.0], [1.0; 6])) == :too_broad
   expect judge(tones_with([0.0, 0.0, 4.0], [1.0; 3])) == :too_broad
+}
+
+test "a spike of noise on a broad hump isn't a note" {
+  powers = [0.5, 4.0, 4.5, 4.0, 10.0, 4.0, 4.5, 4.0, 0.5]
+  expect judge(tones_with(powers, [4.9; 9])) is :blurred(_)
+  expect judge(tones_with(powers, [0.01; 9])) is :note(_)
 }

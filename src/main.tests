@@ -1,0 +1,63 @@
+// These run the real main on a simulated machine, at a small scale. The scripts in test/ check the
+// acoustics at full size.
+import server/scenarios { CommandResult, run_command, write_file }
+
+const cup = """
+  ; A comment
+  ####
+  #>>   v
+  ####    <#
+     #.....#
+     ####### ^
+  """
+
+const quick = "--scale 1 --puffs 2 --hold 40"
+
+fn with_tool(scene: fn()) {
+  scenarios.run(main, autostart: false, files: [("cup.txt", cup)], scene)
+}
+
+fn refusal(message: Str) -> CommandResult {
+  CommandResult { exit_code: 2, stderr: "ocarina: {message}\n" }
+}
+
+test "a run describes itself and gives a verdict" with scenarios {
+  with_tool(() => {
+    run = run_command("cup.txt {quick}")
+    expect (run.exit_code, run.stderr) == (0, "")
+    expect run.stdout.contains("Lattice    44 by 42, which is 1,848 sites\n")
+    expect run.stdout.contains("Breath     2 puffs and pauses of 40 steps, 160 steps in all\n")
+    expect run.stdout.contains("No clear note: nothing rises above the noise.")
+  })
+}
+
+test "a seed repeats its run" with scenarios {
+  with_tool(() => {
+    first = run_command("cup.txt {quick} --seed 5")
+    expect run_command("cup.txt {quick} --seed 5") == first
+    expect run_command("cup.txt {quick} --seed 6") != first
+  })
+}
+
+test "a bad drawing is refused" with scenarios {
+  with_tool(() => {
+    expect run_command("missing") == refusal("\"missing\": no such file or folder")
+    write_file("bad", ">.\n##o")
+    expect run_command("bad") == refusal("line 2, column 3: draw only with spaces and # . > < ^ v")
+    write_file("bad", "#.#")
+    expect run_command("bad") == refusal("there's nothing to blow, so draw a jet with > < ^ or v")
+    expect run_command("cup.txt --scale 16777216")
+      == refusal("at this scale, the lattice is too large to hold")
+  })
+}
+
+test "a number out of range is refused" with scenarios {
+  with_tool(() => {
+    for option in [
+      "--scale 0", "--breath 101", "--breath -1", "--puffs 1", "--hold 31", "--seed x",
+    ] {
+      run = run_command("cup.txt {option}")
+      expect (run.exit_code, run.stdout) == (2, "")
+    }
+  })
+}
