@@ -1,4 +1,4 @@
-// ocarina FILE
+// ocarina [FILE]
 //
 // Blows across the mouth of a drawn instrument, and prints its note.
 import cli
@@ -9,23 +9,30 @@ import ./instrument { Breath }
 import ./performance { Plan, Puffs, perform }
 import ./pitch { Hold }
 import ./report { report }
+import ./shapes { Shape }
 
 // Blows across an ocarina made of lattice gas, and measures its note.
 //
 // Draw one in FILE, with # for wall, periods in the cavity, and > < ^ or v for a jet.
 data Options {
-  file: cli.File,
+  file: cli.File?,
+  shape: Shape?,  // a built-in drawing; with no FILE either, it's the ocarina
   scale: Side = 6,  // how many sites wide each character is
   breath: Breath = 100,  // how hard to blow, in percent
   puffs: Puffs = 16,  // how many times to blow; more lifts a faint note out of the noise
   hold: Hold?,  // the steps in each puff and each pause; by default, it suits the lattice's size
   seed: u64 = 1,  // picks the gas's random choices
-}
+} where file is none or shape is none, "give either a FILE or a --shape"
 
-Options is cli.Cli { file as "FILE", hold as "--hold STEPS" }
+Options is cli.Cli { file as "FILE", shape as "--shape", hold as "--hold STEPS" }
 
 fn play(options: Options) -> Text {
-  drawing = Drawing.parse(io.read_text(options.file.path()))
+  drawing = if options.file is some(file) {
+    Drawing.parse(io.read_text(file.path()))
+  } else {
+    Drawing.parse((options.shape else Shape.ocarina).drawn())
+  }
+
   Options { scale, breath, puffs, hold, seed, .. } = options
   report(perform(drawing, Plan { scale, breath, puffs, hold, seed }))
 }

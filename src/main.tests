@@ -61,3 +61,13 @@ test "a number out of range is refused" with scenarios {
     }
   })
 }
+
+test "a built-in shape stands in for a file" with scenarios {
+  with_tool(() => {
+    write_file("pipe.txt", Shape.pipe.drawn())
+    expect run_command("--shape pipe {quick}") == run_command("pipe.txt {quick}")
+    expect run_command(quick) == run_command("--shape ocarina {quick}")
+    expect run_command("--shape tuba").exit_code == 2
+    expect run_command("cup.txt --shape pipe").stderr.contains("give either a FILE or a --shape")
+  })
+}

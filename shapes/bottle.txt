@@ -1,0 +1,17 @@
+; A bottle, whose long neck holds a heavy plug of air.
+######
+#>>
+#>>
+########      ##
+      ##      ##
+      ##      ##
+      ##      ##
+    ####      ####
+  ###............###
+ ##................##
+ ##................##
+ ##................##
+ ##................##
+ ##................##
+ ##................##
+ ####################

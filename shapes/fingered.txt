@@ -1,0 +1,13 @@
+; The same ocarina, with a finger lifted from a hole in its top.
+   #########
+   #>>
+   #>>
+   ##########      ####
+       ######      #####     #
+   ##########      #####     ###
+ ####.........................####
+###.............................###
+##...............................##
+###.............................###
+ #####.......................#####
+    ###########################

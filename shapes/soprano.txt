@@ -1,0 +1,11 @@
+; The ocarina's mouth on a smaller body.
+#########
+#>>
+#>>
+##########      ##
+    ######      ####
+   #######      #####
+   ##..............###
+   ##...............##
+   ###.............###
+     ###############
