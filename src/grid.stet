@@ -53,3 +53,17 @@ pub fn Grid.patch_where(self, is_in: fn(Int, Int) -> Bool) -> Patch {
 
   patch
 }
+
+// The sites of a rectangle. Unlike `patch_where`, this doesn't visit the rest of the grid.
+pub fn Grid.block(self, left: Int, top: Int, width: Int, height: Int) -> Patch {
+  var patch = List<PatchWord>()
+  for y in top..top + height {
+    for x in left..left + width {
+      bit = @bit(x, y)
+      if patch.last()?.at != bit / 64 { patch.push(PatchWord { at: bit / 64, sites: 0 }) }
+      patch[patch.size - 1].sites |= u64(1) << (bit % 64)
+    }
+  }
+
+  patch
+}

@@ -25,3 +25,10 @@ test "a step in each direction is a fixed number of bits, and off the edge there
     }
   }
 }
+
+test "a block is the patch of its sites" {
+  grid = Grid { width: 127, height: 6 }
+  (left, width) = each((0, 1), (60, 6), (0, 127))
+  expect grid.block(left, 1, width, 4)
+    == grid.patch_where((x, y) => left <= x < left + width and 1 <= y < 5)
+}

@@ -3,6 +3,7 @@
 // The gas is too viscous for a steady jet to whistle, so it's the start and the end of each puff
 // that make the cavity ring.
 import ./drawing { Drawing }
+import ./flow { Flow }
 import ./grid { Grid, Side }
 import ./instrument { Breath, Instrument, Tally }
 import ./pitch { Hold, Record }
@@ -12,18 +13,24 @@ pub type Puffs = Int where it >= 2
 // With no `hold`, one is chosen to suit the lattice.
 pub data Plan { scale: Side, breath: Breath, puffs: Puffs, hold: Hold?, seed: u64 }
 
-pub data Performance { grid: Grid, record: Record, tally: Tally }
+pub data Performance { grid: Grid, record: Record, tally: Tally, flow: Flow }
 
 pub fn perform(drawing: Drawing, plan: Plan) -> Performance {
   var instrument = Instrument(drawing, plan.scale, plan.seed)
   grid = instrument.gas.grid
   hold = plan.hold else usual_hold(grid)
   var densities: List<F64> = [instrument.cavity_density()]
+  var flow = Flow(drawing, grid, plan.scale)
   for _ in 0..plan.puffs {
-    for breath in [plan.breath, 0] {
-      for _ in 0..hold {
-        instrument.step(breath)
+    for is_puff in [true, false] {
+      for steps_left in reverse 0..hold {
+        instrument.step(if is_puff { plan.breath } else { 0 })
         densities.push(instrument.cavity_density())
+
+        // By the second half of a puff, the flow has settled.
+        if is_puff and steps_left < hold / 2 and steps_left % flow.interval == 0 {
+          flow.sample(instrument.gas)
+        }
       }
 
       if instrument.gas.particle_count() != instrument.tally.balance() {
@@ -32,7 +39,7 @@ pub fn perform(drawing: Drawing, plan: Plan) -> Performance {
     }
   }
 
-  Performance { grid, record: Record { hold, densities }, tally: instrument.tally }
+  Performance { grid, record: Record { hold, densities }, tally: instrument.tally, flow }
 }
 
 // Long enough for a few cycles of the lowest note that a cavity of this size is likely to have.

@@ -1,9 +1,14 @@
 // What a run prints.
+import ./flow { fast_speed }
 import ./performance { Performance }
 import ./pitch { Note, Verdict, judge }
 
 pub fn report(run: Performance) -> Text {
-  "{summary(run)}\n{verdict_text(judge(run.record.spectrum()))}"
+  [
+    "The flow during a puff (⇒ is at least {fast_speed} sites per step)\n{run.flow.picture()}",
+    summary(run),
+    verdict_text(judge(run.record.spectrum())),
+  ].join("\n")
 }
 
 fn summary(run: Performance) -> Text {

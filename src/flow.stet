@@ -1,0 +1,83 @@
+// The air's mean velocity under each character of a drawing, and a picture of it.
+import math { tau }
+import ./collision { Direction }
+import ./drawing { Cell, Drawing }
+import ./gas { Gas }
+import ./grid { Grid, Patch, Side }
+
+// These go counterclockwise from the right.
+const slow_arrows = ["→", "↗", "↑", "↖", "←", "↙", "↓", "↘"]
+const fast_arrows = ["⇒", "⇗", "⇑", "⇖", "⇐", "⇙", "⇓", "⇘"]
+
+// Speeds are in sites per step.
+pub const fast_speed = 0.08
+
+// Chance alone gives a mean velocity, so one only gets an arrow at this many standard deviations.
+// It's generous because eddies of noise linger, so that samples are never quite independent.
+const least_deviations = 7.0
+
+// Totals for one character's sites, over all the samples. Momentum is in Direction's units.
+data Probe { patch: Patch, particles: Int = 0, right: Int = 0, up: Int = 0 }
+
+// The probes are listed row by row. `interval` is the steps to leave between samples, which is
+// enough for most of an eddy that's the size of a character to fade.
+pub type Flow { drawing: Drawing, probes: List<Probe>, pub readonly interval: Int }
+
+pub fn Flow.new(drawing: Drawing, grid: Grid, scale: Side) -> Flow {
+  probes = List.filled_by(drawing.columns * drawing.rows, at => {
+    (column, row) = (at % drawing.columns, at / drawing.columns)
+    Probe { patch: grid.block(column * scale, row * 2 * scale, scale, 2 * scale) }
+  })
+
+  Flow { drawing, probes, interval: 8 * scale * scale }
+}
+
+pub fn Flow.sample(edit self, gas: Gas) {
+  for edit probe in @probes {
+    counts = gas.census(probe.patch)
+    for way in Direction.all {
+      count = counts[Int(way)]
+      probe.particles += count
+      probe.right += way.right * count
+      probe.up += way.up * count
+    }
+  }
+}
+
+// Rows of still air above and below are left out.
+pub fn Flow.picture(self) -> Text {
+  var picture = ""
+  for row in 0..@drawing.rows {
+    var line = ""
+    for column in 0..@drawing.columns {
+      line.add(symbol(@drawing.cell(column, row), @probes[row * @drawing.columns + column]))
+    }
+
+    picture.add("{line.trim_end()}\n")
+  }
+
+  "{picture.trim_chars("\n")}\n"
+}
+
+fn symbol(cell: Cell, probe: Probe) -> Text {
+  match cell {
+    :wall => "█"
+    :jet(heading) => "{heading.symbol}"
+    :cavity => probe.arrow() else "·"
+    :air => probe.arrow() else " "
+  }
+}
+
+fn Probe.arrow(self) -> Text? {
+  (right, up) = (F64(@right) / 2.0, F64(@up) * F64(3).sqrt() / 2.0)
+  momentum = right.hypot(up)
+
+  // In still air, each particle adds 3/7 to the variance of each component, and a quarter less
+  // because no two can share a place.
+  deviation = (F64(@particles) * 3.0 / 7.0 * 0.75).sqrt()
+  if momentum <= least_deviations * deviation { return none }
+
+  eighths = (8.0 * up.atan2(right) / tau).round().to_int(-4, 4) else panic("an angle is finite")
+  arrows = if momentum / F64(@particles) >= fast_speed { fast_arrows } else { slow_arrows }
+  arrows[eighths.floor_mod(8)]
+}
