@@ -34,6 +34,13 @@ pub data Record { hold: Hold, densities: List<F64> }
 
 pub fn Record.puffs(self) -> Int { (@densities.size - 1) / @hold / 2 }
 
+// The density through a puff and its pause, averaged over all the puffs.
+pub fn Record.mean_cycle(self) -> List<F64> {
+  List.filled_by(2 * @hold, at => {
+    math.sum(List.filled_by(@puffs(), puff => @densities[2 * @hold * puff + at])) / F64(@puffs())
+  })
+}
+
 // What was heard at one frequency, in cycles per step. `noise` is the power that noise adds to the
 // mean, and `threshold` is the most that it could plausibly have added.
 pub data Tone { frequency: F64, power: F64, noise: F64, threshold: F64 }
@@ -51,12 +58,11 @@ pub fn Record.spectrum(self) -> List<Tone> {
   // differences evens that out, so that a peak belongs to the cavity and not to the breath.
   changes = List.filled_by(@densities.size - 1, at => @densities[at + 1] - @densities[at])
 
-  var tones = List<Tone>()
-  loop {
-    frequency = (F64(tones.size) / F64(tones_per_octave)).exp2() / F64(@hold)
-    if frequency > 1.0 / F64(shortest_period) { return tones }
-    tones.push(measure(changes, @hold, @puffs(), frequency))
-  }
+  octaves = (F64(@hold) / F64(shortest_period)).log2()
+  last = (octaves * F64(tones_per_octave)).to_int() else panic("a hold has under 64 octaves")
+  List.filled_by(last + 1, at => {
+    measure(changes, @hold, @puffs(), (F64(at) / F64(tones_per_octave)).exp2() / F64(@hold))
+  })
 }
 
 fn measure(changes: [F64], hold: Hold, puffs: Int, frequency: F64) -> Tone {

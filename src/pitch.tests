@@ -86,3 +86,8 @@ test "a spike of noise on a broad hump isn't a note" {
   expect judge(tones_with(powers, [4.9; 9])) is :blurred(_)
   expect judge(tones_with(powers, [0.01; 9])) is :note(_)
 }
+
+test "the mean cycle lines the puffs up" {
+  record = Record { hold: 32, densities: List.filled_by(129, at => F64(at)) }
+  expect record.mean_cycle() == List.filled_by(64, at => F64(at + 32))
+}

@@ -1,14 +1,43 @@
 // What a run prints.
+import ./chart { Chart }
 import ./flow { fast_speed }
 import ./performance { Performance }
-import ./pitch { Note, Verdict, judge }
+import ./pitch { Note, Record, Tone, Verdict, judge }
 
 pub fn report(run: Performance) -> Text {
+  tones = run.record.spectrum()
   [
     "The flow during a puff (⇒ is at least {fast_speed} sites per step)\n{run.flow.picture()}",
+    ring_chart(run.record),
+    spectrum_chart(tones),
     summary(run),
-    verdict_text(judge(run.record.spectrum())),
+    verdict_text(judge(tones)),
   ].join("\n")
+}
+
+fn ring_chart(record: Record) -> Text {
+  densities = record.mean_cycle()
+  var chart = Chart.spanning(densities)
+  chart.draw_line(densities)
+  "Density in the cavity, from {chart.low.to_fixed(3)} to {chart.high.to_fixed(3)}, averaged over the puffs\n"
+    + chart.picture([(0.0, "puff"), (0.5, "pause")])
+}
+
+fn spectrum_chart(tones: [Tone]) -> Text {
+  signal = tones.map(tone => tone.power.sqrt())
+  noise = tones.map(tone => tone.noise.sqrt())
+  var chart = Chart.spanning(signal + noise + [0.0])
+  chart.draw_area(noise)
+  chart.draw_line(signal)
+
+  var labels = List<(F64, Text)>()
+  for octave in reverse 0..63 {
+    period = 1 << octave
+    at = tones.find_where(tone => tone.frequency * F64(period) >= 1.0) else continue
+    if at > 0 { labels.push((F64(at) / F64(tones.size), "{period}")) }
+  }
+
+  "Strength by period in steps, with the noise shaded\n" + chart.picture(labels)
 }
 
 fn summary(run: Performance) -> Text {
