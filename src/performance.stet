@@ -13,7 +13,7 @@ pub type Puffs = Int where it >= 2
 // With no `hold`, one is chosen to suit the lattice.
 pub data Plan { scale: Side, breath: Breath, puffs: Puffs, hold: Hold?, seed: u64 }
 
-pub data Performance { grid: Grid, record: Record, tally: Tally, flow: Flow }
+pub data Performance { grid: Grid, scale: Side, record: Record, tally: Tally, flow: Flow }
 
 pub fn perform(drawing: Drawing, plan: Plan) -> Performance {
   var instrument = Instrument(drawing, plan.scale, plan.seed)
@@ -39,7 +39,13 @@ pub fn perform(drawing: Drawing, plan: Plan) -> Performance {
     }
   }
 
-  Performance { grid, record: Record { hold, densities }, tally: instrument.tally, flow }
+  Performance {
+    grid,
+    scale: plan.scale,
+    record: Record { hold, densities },
+    tally: instrument.tally,
+    flow,
+  }
 }
 
 // Long enough for a few cycles of the lowest note that a cavity of this size is likely to have.

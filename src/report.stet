@@ -1,8 +1,14 @@
 // What a run prints.
 import ./chart { Chart }
 import ./flow { fast_speed }
+import ./grid { Side }
+import ./instrument { Tally }
 import ./performance { Performance }
 import ./pitch { Note, Record, Tone, Verdict, judge }
+
+const character_mm = 5.0
+const sound_mm_per_second = 343_000.0
+const note_names = ["C", "C#", "D", "D#", "E", "F", "F#", "G", "G#", "A", "A#", "B"]
 
 pub fn report(run: Performance) -> Text {
   tones = run.record.spectrum()
@@ -11,7 +17,7 @@ pub fn report(run: Performance) -> Text {
     ring_chart(run.record),
     spectrum_chart(tones),
     summary(run),
-    verdict_text(judge(tones)),
+    verdict_text(judge(tones), run.scale),
   ].join("\n")
 }
 
@@ -41,30 +47,63 @@ fn spectrum_chart(tones: [Tone]) -> Text {
 }
 
 fn summary(run: Performance) -> Text {
-  (grid, record, tally) = (run.grid, run.record, run.tally)
+  (grid, record) = (run.grid, run.record)
+  (hold, steps) = (record.hold.with_commas(), (record.densities.size - 1).with_commas())
   """
     Lattice    {grid.width} by {grid.height}, which is {grid.site_count().with_commas()} sites
-    Breath     {record.puffs()} puffs and pauses of {record.hold.with_commas()} steps, {(record.densities.size - 1).with_commas()} steps in all
-    Particles  {tally.at_start.with_commas()} + {tally.blown_in.with_commas()} blown in - {tally.let_out.with_commas()} let out = {tally.balance().with_commas()}
+    Breath     {record.puffs()} puffs and pauses of {hold} steps, {steps} steps in all
+    Particles  {tally_text(run.tally)}
 
     """
 }
 
-fn verdict_text(verdict: Verdict) -> Text {
-  match verdict {
-    :note(note) => note_text(note)
-    :only_noise =>
-      "No clear note: nothing rises above the noise. A wider jet or more --puffs may help.\n"
-    :blurred(frequency) => "No clear note: there's a swell at a period near {(1.0 / frequency).to_fixed(0)} steps, but the noise blurs it. More --puffs may help.\n"
-    :too_broad => "No clear note: the cavity hears each puff, but it doesn't ring.\n"
-    :too_low => "No clear note: the cavity moves too slowly to ring. A longer --hold may help.\n"
+// A jet with no windway behind it can take out more air than it puts in, so either sign can change.
+fn tally_text(tally: Tally) -> Text {
+  changes = "{signed(tally.blown_in)} at jets {signed(-tally.let_out)} at edges"
+  "{tally.at_start.with_commas()} {changes} = {tally.balance().with_commas()}"
+}
+
+fn signed(count: Int) -> Text {
+  (if count < 0 { "- " } else { "+ " }) + count.abs().with_commas()
+}
+
+fn verdict_text(verdict: Verdict, scale: Side) -> Text {
+  (reason, advice) = match verdict {
+    :note(note) => return note_text(note, scale)
+    :only_noise => ("nothing rises above the noise", "A wider jet or more --puffs")
+    :blurred(frequency) =>
+      ("noise blurs a peak at a period near {period_text(frequency)}", "More --puffs")
+    :too_broad =>
+      ("the cavity feels each puff, but doesn't ring", "A deeper cavity or a longer neck")
+    :too_low => ("the cavity responds too slowly to ring", "A wider mouth or a longer --hold")
   }
+
+  "No clear note: {reason}.\n{advice} may help.\n"
 }
 
-fn note_text(note: Note) -> Text {
+fn note_text(note: Note, scale: Side) -> Text {
+  real = hertz(note.frequency, scale)
+  (decibels, quality) = (note.decibels.to_fixed(0), note.quality.to_fixed(1))
   """
-    Note       {note.frequency.to_fixed(6)} cycles per step, a period of {(1.0 / note.frequency).to_fixed(0)} steps
-    Clarity    {note.decibels.to_fixed(0)} dB above the noise, with a Q of {note.quality.to_fixed(1)}
+    Note       {note.frequency.to_fixed(6)} cycles per step, a period of {period_text(note.frequency)}
+    Clarity    {decibels} dB above the noise, with a Q of about {quality}
+    In air     {real.to_fixed(0)} Hz, near {note_name(real)}, if a character were {character_mm} mm wide
 
     """
+}
+
+fn period_text(frequency: F64) -> Text { "{(1.0 / frequency).to_fixed(0)} steps" }
+
+// The frequency of a real note whose wavelength spans as many characters.
+fn hertz(frequency: F64, scale: Side) -> F64 {
+  sites_per_step = F64(3.0 / 7.0).sqrt()
+  wavelength_mm = sites_per_step / frequency / F64(scale) * character_mm
+  sound_mm_per_second / wavelength_mm
+}
+
+fn note_name(frequency: F64) -> Text {
+  // A4 is 440 Hz, and 57 semitones above C0.
+  semitones =
+    (57.0 + 12.0 * (frequency / 440.0).log2()).round().to_int() else panic("a note has a frequency")
+  "{note_names[semitones.floor_mod(12)]}{semitones.floor_div(12)}"
 }

@@ -1,0 +1,28 @@
+test note_name {
+  440.0  => "A4"
+  261.6  => "C4"
+  246.9  => "B3"
+  1480.0 => "F#6"
+  15.4   => "B-1"
+}
+
+test "a note is given in lattice units, and as it would sound in air" {
+  note = Note { frequency: 0.0007, quality: 1.84, decibels: 25.2 }
+  expect verdict_text(:note(note), 6).lines() == [
+    "Note       0.000700 cycles per step, a period of 1429 steps",
+    "Clarity    25 dB above the noise, with a Q of about 1.8",
+    "In air     440 Hz, near A4, if a character were 5 mm wide",
+  ]
+}
+
+test "every other verdict says that there's no clear note" {
+  verdict = each(Verdict.only_noise, Verdict.blurred(0.01), Verdict.too_broad, Verdict.too_low)
+  expect verdict_text(verdict, 6).starts_with("No clear note: ")
+}
+
+test "the tally reads as a sum" {
+  expect tally_text(Tally { at_start: 1000, blown_in: 30, let_out: 20 })
+    == "1,000 + 30 at jets - 20 at edges = 1,010"
+  expect tally_text(Tally { at_start: 1000, blown_in: -30, let_out: -20 })
+    == "1,000 - 30 at jets + 20 at edges = 990"
+}
