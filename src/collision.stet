@@ -30,6 +30,7 @@ pub inline fn collide(sites: Sites, coins: u64) -> Sites {
   claim every i in 0..64 { mass(result, i) == mass(sites, i) } by bits
   claim every i in 0..64 { momentum_right(result, i) == momentum_right(sites, i) } by bits
   claim every i in 0..64 { momentum_up(result, i) == momentum_up(sites, i) } by bits
+  claim occupied(result) == occupied(sites) by bits
 
   heads = [sites[0], sites[2], sites[4]]
   odd = [sites[0] ^ sites[3], sites[2] ^ sites[5], sites[4] ^ sites[1]]
@@ -106,6 +107,8 @@ pub inline fn choose(mask: u64, if_set: u64, if_clear: u64) -> u64 {
 spec fn bit(word: u64, i: Int) -> Int {
   if 0 <= i < 64 and (word >> i) & 1 == 1 { 1 } else { 0 }
 }
+
+pub spec fn occupied(s: Sites) -> u64 { s[0] | s[1] | s[2] | s[3] | s[4] | s[5] | s[6] }
 
 spec fn mass(s: Sites, i: Int) -> Int {
   bit(s[0], i)

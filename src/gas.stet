@@ -1,7 +1,7 @@
 // The packed gas: a bit plane for each direction, and the step that moves and collides them.
 import arrays
 import cpu/simd512
-import ./collision { Sites, choose, collide, direction_count }
+import ./collision { Sites, choose, collide, direction_count, occupied }
 import ./grid { Grid, Patch, Plane }
 
 // A list of words for each Direction.
@@ -9,6 +9,21 @@ pub type Planes = [List<u64>; direction_count]
 
 // `air` has the sites that aren't wall. A step writes to `spare`, and then swaps it with `planes`.
 pub type Gas { pub readonly grid: Grid, air: Plane, planes: Planes, spare: Planes }
+  // No particle is ever in a wall.
+  claim all_in_air(@planes, @air)
+  claim all_in_air(@spare, @air)
+
+spec fn in_air(plane: [u64], air: [u64]) -> Bool {
+  plane.size == air.size and every at in 0..air.size { plane[at] & ~air[at] == 0 }
+}
+
+spec fn all_in_air(planes: Planes, air: [u64]) -> Bool {
+  every direction in 0..direction_count { in_air(planes[direction], air) }
+}
+
+spec fn total(planes: Planes) -> Int { planes.sum(plane => particles(plane)) }
+
+spec fn particles(plane: [u64]) -> Int { plane.sum(word => word.count_ones()) }
 
 // Makes a vacuum. Beyond the grid, there's wall.
 pub fn Gas.new(grid: Grid, is_air: fn(Int, Int) -> Bool) -> Gas {
@@ -39,6 +54,8 @@ pub simd fn Gas.census(self, patch: Patch) -> [Int; direction_count] {
 // Replaces the particles at a patch's sites, apart from any that are wall. `fresh` has a word for
 // each of the patch's. Returns how many particles the gas gained, which may be negative.
 pub fn Gas.refill(edit self, patch: Patch, fresh: Planes) -> Int {
+  claim total(@planes) == total(old @planes) + result
+
   var gained = 0
   for direction in 0..direction_count {
     gained += refill_plane(edit @planes[direction], @air, patch, fresh[direction])
@@ -49,6 +66,8 @@ pub fn Gas.refill(edit self, patch: Patch, fresh: Planes) -> Int {
 
 simd fn refill_plane(edit plane: [u64], air: [u64], patch: Patch, fresh: [u64]) -> Int {
   require plane.size == air.size, fresh.size == patch.size
+  claim if in_air(old plane, air) { in_air(plane, air) }
+  claim particles(plane) == particles(old plane) + result
 
   var gained = 0
   for k, word in patch {
@@ -77,9 +96,13 @@ simd fn sweep(from: Planes, air: [u64], coins: [u64], row: Size, edit to: Planes
   require to[0].size == air.size, to[1].size == air.size, to[2].size == air.size
   require to[3].size == air.size, to[4].size == air.size, to[5].size == air.size
   require to[6].size == air.size
+  proved require all_in_air(from, air), all_in_air(to, air)
+  claim all_in_air(to, air)
 
   simd512.enable()
   for at in row + 1..air.size - row - 1 {
+    invariant all_in_air(to, air)
+
     (above, below) = (at - row, at + row)
     here = air[at]
     sites = collide(
@@ -94,6 +117,9 @@ simd fn sweep(from: Planes, air: [u64], coins: [u64], row: Size, edit to: Planes
       ],
       coins[at],
     )
+    prove in_air(from[6], air)
+    prove occupied(sites) & ~here == 0
+    prove every direction in 0..direction_count { sites[direction] & ~here == 0 }
 
     // A loop over the directions here would stop the outer one from being vectorized.
     to[0][at] = sites[0]
