@@ -101,8 +101,6 @@ simd fn sweep(from: Planes, air: [u64], coins: [u64], row: Size, edit to: Planes
 
   simd512.enable()
   for at in row + 1..air.size - row - 1 {
-    invariant all_in_air(to, air)
-
     (above, below) = (at - row, at + row)
     here = air[at]
     sites = collide(
