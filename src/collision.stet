@@ -30,6 +30,8 @@ pub inline fn collide(sites: Sites, coins: u64) -> Sites {
   claim every i in 0..64 { mass(result, i) == mass(sites, i) } by bits
   claim every i in 0..64 { momentum_right(result, i) == momentum_right(sites, i) } by bits
   claim every i in 0..64 { momentum_up(result, i) == momentum_up(sites, i) } by bits
+
+  // Empty sites, such as walls, stay empty.
   claim occupied(result) == occupied(sites) by bits
 
   heads = [sites[0], sites[2], sites[4]]

@@ -1,5 +1,4 @@
 // The packed gas: a bit plane for each direction, and the step that moves and collides them.
-import arrays
 import cpu/simd512
 import ./collision { Sites, choose, collide, direction_count, occupied }
 import ./grid { Grid, Patch, Plane }
@@ -32,7 +31,8 @@ pub fn Gas.new(grid: Grid, is_air: fn(Int, Int) -> Bool) -> Gas {
 }
 
 pub fn empty_planes(word_count: Size) -> Planes {
-  arrays.map([0; direction_count], _ => List.filled(word_count, u64(0)))
+  plane = List.filled(word_count, u64(0))
+  [plane, plane, plane, plane, plane, plane, plane]
 }
 
 pub simd fn Gas.particle_count(self) -> Int {
@@ -89,6 +89,7 @@ pub fn Gas.step(edit self, coins: [u64]) {
 }
 
 simd fn sweep(from: Planes, air: [u64], coins: [u64], row: Size, edit to: Planes) {
+  // The sizes are spelled out so that the loop has no guards, and can be vectorized.
   require coins.size == air.size
   require from[0].size == air.size, from[1].size == air.size, from[2].size == air.size
   require from[3].size == air.size, from[4].size == air.size, from[5].size == air.size

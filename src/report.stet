@@ -25,7 +25,8 @@ fn ring_chart(record: Record) -> Text {
   densities = record.mean_cycle()
   var chart = Chart.spanning(densities)
   chart.draw_line(densities)
-  "Density in the cavity, from {chart.low.to_fixed(3)} to {chart.high.to_fixed(3)}, averaged over the puffs\n"
+  (low, high) = (chart.low.to_fixed(3), chart.high.to_fixed(3))
+  "Density in the cavity, from {low} to {high}, averaged over the puffs\n"
     + chart.picture([(0.0, "puff"), (0.5, "pause")])
 }
 
@@ -83,9 +84,10 @@ fn verdict_text(verdict: Verdict, scale: Side) -> Text {
 
 fn note_text(note: Note, scale: Side) -> Text {
   real = hertz(note.frequency, scale)
+  (frequency, period) = (note.frequency.to_fixed(6), period_text(note.frequency))
   (decibels, quality) = (note.decibels.to_fixed(0), note.quality.to_fixed(1))
   """
-    Note       {note.frequency.to_fixed(6)} cycles per step, a period of {period_text(note.frequency)}
+    Note       {frequency} cycles per step, a period of {period}
     Clarity    {decibels} dB above the noise, with a Q of about {quality}
     In air     {real.to_fixed(0)} Hz, near {note_name(real)}, if a character were {character_mm} mm wide
 
