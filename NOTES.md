@@ -14,3 +14,18 @@
    boundaries and on odd and even rows.
 5. Noise is never reported as a note, and a note that is reported is the cavity's own.
 6. A hundred thousand sites run for tens of thousands of steps in seconds.
+
+## Other rules
+- The same drawing, options and seed always print the same report.
+- "No clear note" is an answer, and exits with 0. A bad drawing or option exits with 2.
+- A drawing needs at least one jet and one period. Any other symbol, even a tab, is refused.
+- Blank space around a drawing is ignored. The margin is 16 characters at each side, and 8 above and
+  below.
+- A character is `--scale` sites wide, and twice as many rows tall.
+- Walls that only meet at their corners are airtight.
+- All the periods are heard as one cavity, and all the jets blow together.
+- A run is `--puffs` puffs and as many pauses, each of `--hold` steps. By default that's ten times the
+  sum of the lattice's width and height, rounded up to a hundred.
+- Only periods between 16 steps and `--hold` steps are searched.
+- The tally's numbers are net, so a jet that takes out more air than it puts in counts as negative.
+- A side of over 16,777,216 sites is refused. Below that, only memory limits the lattice.
