@@ -39,6 +39,14 @@ pub simd fn Gas.particle_count(self) -> Int {
   @planes.sum(plane => plane.sum(word => word.count_ones()))
 }
 
+// The particles at one site, with a bit for each Direction.
+pub fn Gas.site(self, x: Int, y: Int) -> u8 {
+  bit = @grid.bit(x, y)
+  var site: u8 = 0
+  for direction, plane in @planes { site |= u8((plane[bit / 64] >> (bit % 64)) & 1) << direction }
+  site
+}
+
 // Counts a patch's particles in each Direction.
 pub simd fn Gas.census(self, patch: Patch) -> [Int; direction_count] {
   var counts = [0; direction_count]

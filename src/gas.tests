@@ -2,13 +2,6 @@ import random
 import ./collision { Direction }
 import ./plain { Site }
 
-fn Gas.site(self, x: Int, y: Int) -> Site {
-  bit = @grid.bit(x, y)
-  var site: u8 = 0
-  for direction, plane in @planes { site |= u8((plane[bit / 64] >> (bit % 64)) & 1) << direction }
-  site
-}
-
 // Sets each site that `site_at` gives a value for.
 fn Gas.put(edit self, site_at: fn(Int, Int) -> Site?) -> Int {
   patch = @grid.patch_where((x, y) => site_at(x, y) is not none)

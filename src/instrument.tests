@@ -1,3 +1,60 @@
+import sim
+import ./plain_instrument
+
+// Plays both instruments, for each spell's steps at its breath.
+fn compare(text: Str, scale: Side, seed: u64, spells: [(Size, Breath)]) {
+  drawing = Drawing.parse(text)
+  var instrument = Instrument(drawing, scale, seed)
+  var model = plain_instrument.Instrument(drawing, scale, seed)
+  for (steps, breath) in spells {
+    for _ in 0..steps {
+      instrument.step(breath)
+      model.step(breath)
+      expect instrument.cavity_density() == F64(model.cavity_count()) / F64(model.cavity.size)
+    }
+
+    expect instrument.tally
+      == Tally { at_start: model.at_start, blown_in: model.blown_in, let_out: model.let_out }
+    for at, site in model.gas.sites {
+      expect instrument.gas.site(at % model.grid.width, at / model.grid.width) == (site else 0)
+    }
+  }
+}
+
+fn any_drawing(columns: Int, rows: Int) -> Text {
+  var text = ".>\n"
+  for _ in 0..rows {
+    for _ in 0..columns {
+      text.add(sim.one_of([" ", " ", "#", "#", ".", ".", ">", "<", "^", "v"]))
+    }
+
+    text.add("\n")
+  }
+
+  text
+}
+
+test "it matches the plain instrument on any drawing" (
+  width: u8,
+  steps: u8,
+  breath: Breath,
+  seed: u64,
+) {
+  text = any_drawing(width % 100, Sim.below(4))
+  trace(text)
+  compare(text, 1, seed, [(steps % 12, breath), (2, 0)])
+}
+
+// The margins are 32 sites, so these rows end at or beside a word boundary.
+test "it matches the plain instrument where the two sides share a word" {
+  width = each(62, 63, 64, 65, 127, 128)
+  compare(">" + ".".repeat(width - 33), 1, 1, [(6, 100)])
+}
+
+test "it matches the plain instrument at a larger scale" {
+  compare("###\n#> #\n #.#\n  #", 4, 7, [(5, 100), (3, 37)])
+}
+
 test "the count changes only by what's tallied, and walls stay empty" (
   breaths: List<Breath>,
   seed: u64,
