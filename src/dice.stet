@@ -2,12 +2,11 @@
 // the gas does, so eight xoshiro256++ generators run side by side in a vector.
 import random
 import cpu/simd512
+import ./row { Row, empty_row, lanes }
 
-const lanes = 8
-
-type Row = [u64; lanes]
-
-pub type Dice { a: Row, b: Row, c: Row, d: Row }
+// The published generator's state is a, b, c and d. It only needs c to make the next b, so keeping
+// that instead saves one of its six instructions.
+pub type Dice { a: Row, b: Row, next_b: Row, d: Row }
 
 // A probability, in 256ths.
 pub type Chance = u8
@@ -15,43 +14,61 @@ pub type Chance = u8
 pub const even_chance: Chance = 128
 
 pub fn Dice.new(seed: u64) -> Dice {
-  var rng = random.new(seed)
-  Dice {
-    a: seed_row(edit rng),
-    b: seed_row(edit rng),
-    c: seed_row(edit rng),
-    d: seed_row(edit rng),
+  var rng = random.new(seed), state = [empty_row; 4]
+  for edit row in state {
+    for edit word in row { word = rng.next() }
+  }
+
+  Dice.of_state(state)
+}
+
+fn Dice.of_state(state: [Row; 4]) -> Dice {
+  var next_b = empty_row
+  for k in 0..lanes { next_b[k] = state[0][k] ^ state[1][k] ^ state[2][k] }
+  Dice { a: state[0], b: state[1], next_b, d: state[3] }
+}
+
+// Dice that are copied in and out by this stay in registers. Others are stored after every roll.
+pub inline fn Dice.copied(self) -> Dice { Dice { a: @a, b: @b, next_b: @next_b, d: @d } }
+
+// Returns a row of fair bits.
+pub inline fn Dice.roll(edit self) -> Row {
+  var fair = empty_row
+  for k in 0..lanes { fair[k] = (@a[k] +% @d[k]).rotate_left(23) +% @a[k] }
+  @advance()
+  fair
+}
+
+inline fn Dice.advance(edit self) {
+  for k in 0..lanes {
+    (b, mixed) = (@b[k], @b[k] ^ @d[k])
+    @a[k] ^= mixed
+    @b[k] = @next_b[k]
+    @next_b[k] = b ^ (b <<% 17) ^ @a[k]
+    @d[k] = mixed.rotate_left(45)
   }
 }
 
-fn seed_row(edit rng: random.Rng) -> Row {
-  var row = [u64(0); lanes]
-  for edit word in row { word = rng.next() }
+// Returns a row whose bits are each set with the given chance, independently of the others.
+pub inline fn Dice.roll_with(edit self, chance: Chance) -> Row {
+  // The chance is built up from its lowest binary digit. Anding in fair bits halves it, and oring
+  // them in halves it and adds a half.
+  var row = empty_row
+  for digit in chance.trailing_zeros()..8 {
+    ones = if (chance >> digit) & 1 == 1 { ~u64(0) } else { 0 }
+    fair = @roll()
+    for k in 0..lanes { row[k] = (row[k] & fair[k]) | (ones & (row[k] | fair[k])) }
+  }
+
   row
 }
 
 // Sets each bit of `words` with the given chance, independently of the others.
 pub simd fn Dice.fill(edit self, edit words: [u64], chance: Chance) {
   simd512.enable()
-  var a = @a, b = @b, c = @c, d = @d
+  var dice = @copied()
   for at in 0..words.size by lanes {
-    // The chance is built up from its lowest binary digit. Anding in fair bits halves it, and oring
-    // them in halves it and adds a half.
-    var row = [u64(0); lanes]
-    for digit in chance.trailing_zeros()..8 {
-      ones = if (chance >> digit) & 1 == 1 { ~u64(0) } else { 0 }
-      for k in 0..lanes {
-        fair = (a[k] +% d[k]).rotate_left(23) +% a[k]
-        row[k] = (row[k] & fair) | (ones & (row[k] | fair))
-
-        (mixed_c, mixed_d) = (c[k] ^ a[k], d[k] ^ b[k])
-        c[k] = mixed_c ^ (b[k] <<% 17)
-        b[k] ^= mixed_c
-        a[k] ^= mixed_d
-        d[k] = mixed_d.rotate_left(45)
-      }
-    }
-
+    row = dice.roll_with(chance)
     if at + lanes <= words.size {
       for k in 0..lanes { words[at + k] = row[k] }
     } else {
@@ -60,5 +77,5 @@ pub simd fn Dice.fill(edit self, edit words: [u64], chance: Chance) {
     }
   }
 
-  self = Dice { a, b, c, d }
+  self = dice.copied()
 }

@@ -1,4 +1,6 @@
-fn Dice.roll(edit self, word_count: Size, chance: Chance = even_chance) -> List<u64> {
+import ./plain_instrument
+
+fn Dice.words(edit self, word_count: Size, chance: Chance = even_chance) -> List<u64> {
   var words = List.filled(word_count, u64(0x5555))
   @fill(edit words, chance)
   words
@@ -14,13 +16,13 @@ fn has_share(words: [u64], chance: F64) -> Bool {
 test "bits are set as often as the chance says" {
   var dice = Dice.new(1)
   for chance in 0..256 {
-    expect has_share(dice.roll(1003, u8(chance)), F64(chance) / 256.0)
+    expect has_share(dice.words(1003, u8(chance)), F64(chance) / 256.0)
   }
 }
 
 test "nearby words are independent" {
   var dice = Dice.new(2)
-  words = dice.roll(1020, 64)
+  words = dice.words(1020, 64)
   for gap in 1..20 {
     expect has_share(List.filled_by(1000, i => words[i] & words[i + gap]), 0.0625)
   }
@@ -28,14 +30,21 @@ test "nearby words are independent" {
 
 test "a seed repeats its words, and no word comes twice" {
   var first = Dice.new(3), again = Dice.new(3), other = Dice.new(4)
-  words = first.roll(13) + first.roll(5)
-  expect again.roll(13) + again.roll(5) == words
-  expect Set.of(words + other.roll(18)).size == 36
+  words = first.words(13) + first.words(5)
+  expect again.words(13) + again.words(5) == words
+  expect Set.of(words + other.words(18)).size == 36
 }
 
 test "a lane gives xoshiro256++'s published sequence" {
-  var dice = Dice { a: [1; lanes], b: [2; lanes], c: [3; lanes], d: [4; lanes] }
-  words = dice.roll(4 * lanes)
+  var dice = Dice.of_state([[1; lanes], [2; lanes], [3; lanes], [4; lanes]])
+  words = dice.words(4 * lanes)
   expect List.filled_by(4, i => words[i * lanes + 5])
     == [41_943_041, 58_720_359, 3_588_806_011_781_223, 3_591_011_842_654_386]
+}
+
+test "it rolls what the published generators do" (seed: u64, chances: List<Chance>) {
+  var dice = Dice.new(seed), plain = plain_instrument.Dice.new(seed)
+  for chance in chances {
+    expect dice.words(13, chance) == plain.words(13, chance)[..13]
+  }
 }
