@@ -17,7 +17,12 @@ pub table Direction | right: Int | up: Int {
 }
 
 pub const direction_count = 7
+pub const moving_count = 6
 const rest = 6
+
+pub fn Direction.opposite(self) -> Direction {
+  if self is :rest { :rest } else { Direction.all[(Int(self) + 3) % moving_count] }
+}
 
 // Sixty-four sites, as a word for each Direction. Each site has the same bit in all seven.
 pub type Sites = [u64; direction_count]

@@ -26,7 +26,7 @@ pub type Flow { drawing: Drawing, probes: List<Probe>, pub readonly interval: In
 pub fn Flow.new(drawing: Drawing, grid: Grid, scale: Side) -> Flow {
   probes = List.filled_by(drawing.columns * drawing.rows, at => {
     (column, row) = (at % drawing.columns, at / drawing.columns)
-    Probe { patch: grid.block(column * scale, row * 2 * scale, scale, 2 * scale) }
+    Probe { patch: grid.rectangle(column * scale, row * 2 * scale, scale, 2 * scale) }
   })
 
   Flow { drawing, probes, interval: 8 * scale * scale }

@@ -1,5 +1,6 @@
 import random
 import ./collision { Direction }
+import ./dice { even_chance }
 import ./plain { Site }
 
 // Sets each site that `site_at` gives a value for.
@@ -35,9 +36,13 @@ fn compare(grid: Grid, wall_percent: Int, steps: Int, seed: u64) {
       if site is not none and model.sites[at] is not none { model.sites[at] = site }
     }
 
-    coins = List.filled_by(count, _ => rng.chance(0.5))
-    gas.step(grid.plane_where((x, y) => coins[y * width + x]))
-    model.step((x, y) => coins[y * width + x])
+    var dice = Dice.new(rng.next())
+    var same_dice = copy dice
+    var coins = List.filled(grid.word_count(), u64(0))
+    same_dice.fill(edit coins, even_chance)
+    gas.step(edit dice)
+    model.step((x, y) => (coins[grid.bit(x, y) / 64] >> (grid.bit(x, y) % 64)) & 1 == 1)
+    expect dice == same_dice
 
     for at, site in model.sites { expect gas.site(at % width, at / width) == (site else 0) }
 
@@ -55,6 +60,11 @@ test "it matches the plain gas where rows end at or beside a word boundary" {
   compare(Grid { width: each(1, 62, 63, 64, 65, 127, 128, 129), height: each(1, 2, 7) }, 5, 8, 1)
 }
 
+// The sweep has a version for each number of words that a row has beyond its whole blocks.
+test "it matches the plain gas with any number of words in a row" {
+  compare(Grid { width: 64 * each(2..10) + 30, height: 5 }, each(0, 3), 3, 3)
+}
+
 // After 128 rows, the skew has put the start of a row at every bit of a word.
 test "it matches the plain gas on a tall grid" {
   compare(Grid { width: each(3, 63, 64), height: 135 }, 10, 4, 2)
@@ -63,10 +73,10 @@ test "it matches the plain gas on a tall grid" {
 test "a particle crosses a word boundary, turns around at a wall and comes back" {
   grid = Grid { width: 70, height: 2 }
   row = each(0, 1)
-  var gas = Gas.new(grid, (x, _) => x != 66)
+  var gas = Gas.new(grid, (x, _) => x != 66), dice = Dice.new(1)
   expect gas.put((x, y) => if x == 60 and y == row { Site(1) } else { none }) == 1
   for (x, direction) in [(61, 0), (62, 0), (63, 0), (64, 0), (65, 0), (65, 3), (64, 3), (63, 3)] {
-    gas.step(grid.plane_where((_, _) => false))
+    gas.step(edit dice)
     expect gas.site(x, row) == u8(1) << direction
     expect gas.particle_count() == 1
   }
@@ -84,7 +94,8 @@ test "gas that hasn't reached a wall keeps its momentum" (seed: u64) {
   })
 
   before = momentum(gas.census(everywhere))
-  for _ in 0..8 { gas.step(List.filled_by(grid.word_count(), _ => rng.next())) }
+  var dice = Dice.new(rng.next())
+  for _ in 0..8 { gas.step(edit dice) }
   expect momentum(gas.census(everywhere)) == before
 }
 

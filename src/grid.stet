@@ -4,6 +4,8 @@
 // another, and each odd row starts one bit late. That skew gives every site its neighbors at the
 // same distances, whichever kind of row it's in: 1 bit away, a row's words away, and both. So one
 // loop over the words moves the whole gas. The bits between and around the rows are never sites.
+import ./collision { Direction }
+import ./row { lanes }
 
 // A lattice with two sides this long wouldn't fit in any machine's memory.
 pub type Side = Int where 1 <= it <= 1 << 24
@@ -23,7 +25,15 @@ pub fn Grid.row_words(self) -> Size { @width / 64 + 1 }
 // The empty words at each end of a plane, which give every word that has sites its neighbors.
 pub fn Grid.padding(self) -> Size { @row_words() + 1 }
 
-pub fn Grid.word_count(self) -> Size { @bit(@width - 1, @height - 1) / 64 + 1 + @padding() }
+// The gas is worked on in blocks, each of which is a vector of words from every plane.
+pub fn Grid.block_count(self) -> Size {
+  (@bit(@width - 1, @height - 1) / 64 + 1 + @padding()).ceil_div(lanes)
+}
+
+pub fn Grid.word_count(self) -> Size { lanes * @block_count() }
+
+// The most blocks that a particle can cross in a step.
+pub fn Grid.reach(self) -> Size { @row_words() / lanes + 1 }
 
 pub fn Grid.site_count(self) -> Size { @width * @height }
 
@@ -45,6 +55,17 @@ pub fn Grid.plane_where(self, is_set: fn(Int, Int) -> Bool) -> Plane {
   plane
 }
 
+// Returns the bits whose neighbor in that direction is one of `plane`'s.
+pub fn Grid.facing(self, plane: Plane, way: Direction) -> Plane {
+  distance = (way.right - way.up) / 2 - 64 * @row_words() * way.up
+  (words, bits) = (distance.floor_div(64), distance.floor_mod(64))
+  List.filled_by(plane.size, at => {
+    // There are no sites beyond the ends of a plane.
+    (low, high) = (plane.get(at + words) else 0, plane.get(at + words + 1) else 0)
+    (low >> bits) | ((high <<% 1) <<% (63 - bits))
+  })
+}
+
 pub fn Grid.patch_where(self, is_in: fn(Int, Int) -> Bool) -> Patch {
   var patch = List<PatchWord>()
   for at, sites in @plane_where(is_in) {
@@ -55,7 +76,7 @@ pub fn Grid.patch_where(self, is_in: fn(Int, Int) -> Bool) -> Patch {
 }
 
 // The sites of a rectangle. Unlike `patch_where`, this doesn't visit the rest of the grid.
-pub fn Grid.block(self, left: Int, top: Int, width: Int, height: Int) -> Patch {
+pub fn Grid.rectangle(self, left: Int, top: Int, width: Int, height: Int) -> Patch {
   var patch = List<PatchWord>()
   for y in top..top + height {
     for x in left..left + width {

@@ -3,7 +3,7 @@
 // Jets and edges work the same way: after each step, their particles are replaced by a fresh sample
 // of air. At the edges it's still air, which soaks up most of any sound that gets there.
 import ./collision { Direction }
-import ./dice { Chance, Dice, even_chance }
+import ./dice { Chance, Dice }
 import ./drawing { Drawing, Heading }
 import ./gas { Gas, Planes, empty_planes }
 import ./grid { Grid, Patch, Side }
@@ -33,7 +33,6 @@ pub type Instrument {
   edges: Vent,
   jets: List<Jet>,
   dice: Dice,
-  coins: List<u64>,
 }
 
 pub type TooLarge {}
@@ -70,13 +69,11 @@ pub fn Instrument.new(drawing: Drawing, scale: Side, seed: u64) -> Instrument {
     edges: Vent(edges),
     jets: jets.filter(jet => not jet.vent.patch.is_empty()),
     dice,
-    coins: List.filled(grid.word_count(), u64(0)),
   }
 }
 
 pub fn Instrument.step(edit self, breath: Breath) {
-  @dice.fill(edit @coins, even_chance)
-  @gas.step(@coins)
+  @gas.step(edit @dice)
   @tally.let_out -= @edges.refill(edit @gas, edit @dice, _ => still_chance)
   for edit jet in @jets {
     heading = jet.heading

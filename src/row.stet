@@ -5,3 +5,22 @@ pub const lanes = 8
 pub type Row = [u64; lanes]
 
 pub const empty_row: Row = [0; lanes]
+
+// The lanes of two rows, laid end to end, from `start` on. With a constant, it's one instruction.
+pub inline fn spliced(low: Row, high: Row, start: Int) -> Row {
+  require 0 <= start <= lanes
+
+  var row = empty_row
+  for k in 0..lanes {
+    row[k] = if k + start < lanes { low[k + start] } else { high[k + start - lanes] }
+  }
+
+  row
+}
+
+// Takes a list of words as a list of rows.
+pub inline fn row_at(words: [u64], at: Int) -> Row {
+  var row = empty_row
+  row.copy_from(words[at * lanes..][..lanes])
+  row
+}

@@ -1,0 +1,127 @@
+// The inner loop, which moves and collides a stretch of blocks.
+import cpu/simd512
+import ./collision { choose, collide, direction_count, moving_count }
+import ./dice { Dice }
+import ./row { Row, empty_row, lanes, spliced }
+import ./terrain { Movers, Terrain }
+
+// A step reads the moving particles from one of two places, and writes them to the other.
+pub type Turn = Int where 0 <= it <= 1
+
+// A row of words from each plane. Particles at rest have no neighbor to be kept for.
+pub data Block { moving: [Movers; 2] = [[empty_row; moving_count]; 2], rest: Row = empty_row }
+
+// Moves each particle to the next site, or turns it around if that's a wall. Then collides them,
+// with a roll of `coins` for each block.
+//
+// `blocks` has the terrain's blocks from `start` on, and the grid's reach more at each end, which
+// are only read.
+pub fn sweep(edit blocks: [Block], start: Size, turn: Turn, terrain: Terrain, edit coins: Dice) {
+  match terrain.row_words % lanes {
+    0 => sweep_with<0>(edit blocks, start, turn, terrain, edit coins)
+    1 => sweep_with<1>(edit blocks, start, turn, terrain, edit coins)
+    2 => sweep_with<2>(edit blocks, start, turn, terrain, edit coins)
+    3 => sweep_with<3>(edit blocks, start, turn, terrain, edit coins)
+    4 => sweep_with<4>(edit blocks, start, turn, terrain, edit coins)
+    5 => sweep_with<5>(edit blocks, start, turn, terrain, edit coins)
+    6 => sweep_with<6>(edit blocks, start, turn, terrain, edit coins)
+    else => sweep_with<7>(edit blocks, start, turn, terrain, edit coins)
+  }
+}
+
+// A row of the lattice is some whole blocks and `extra` words long.
+simd fn sweep_with<extra>(
+  edit blocks: [Block],
+  start: Size,
+  turn: Turn,
+  terrain: Terrain,
+  edit coins: Dice,
+) {
+  simd512.enable()
+  reach = terrain.row_words / lanes + 1
+  var dice = coins.copied()
+  for index, place in terrain.places[start..][..blocks.size - 2 * reach] {
+    at = reach + index
+    var moved = arrivals<extra>(blocks, at, reach, turn)
+    if place.links is some(links) {
+      bounce(edit moved, terrain.links[links], blocks[at].moving[turn])
+    }
+
+    collided = collide_rows(moved, blocks[at].rest, dice.roll())
+    for way in 0..moving_count { blocks[at].moving[1 - turn][way] = collided[way] }
+    blocks[at].rest = collided[moving_count]
+  }
+
+  coins = dice.copied()
+}
+
+// The particles that would end a move in a block, if there were no walls.
+inline fn arrivals<extra>(blocks: [Block], at: Int, reach: Int, turn: Turn) -> Movers {
+  (before, here, after) =
+    (blocks[at - 1].moving[turn], blocks[at].moving[turn], blocks[at + 1].moving[turn])
+
+  // The row of the lattice that's above these sites lies across two blocks, as does the one below.
+  (above, above_next) = (blocks[at - reach].moving[turn], blocks[at - reach + 1].moving[turn])
+  (below, below_next) = (blocks[at + reach - 1].moving[turn], blocks[at + reach].moving[turn])
+  [
+    from_left(before[0], here[0], lanes),
+    spliced(below[1], below_next[1], extra),
+    from_right(below[2], below_next[2], extra),
+    from_right(here[3], after[3], 0),
+    spliced(above[4], above_next[4], lanes - extra),
+    from_left(above[5], above_next[5], lanes - extra),
+  ]
+}
+
+// Splices two rows, and gives each site the bit before its own.
+inline fn from_left(low: Row, high: Row, start: Int) -> Row {
+  (own, before) = (spliced(low, high, start), spliced(low, high, start - 1))
+  var row = empty_row
+  for k in 0..lanes { row[k] = (own[k] <<% 1) | (before[k] >> 63) }
+  row
+}
+
+// Splices two rows, and gives each site the bit after its own.
+inline fn from_right(low: Row, high: Row, start: Int) -> Row {
+  (own, after) = (spliced(low, high, start), spliced(low, high, start + 1))
+  var row = empty_row
+  for k in 0..lanes { row[k] = (own[k] >> 1) | (after[k] <<% 63) }
+  row
+}
+
+// Where the site behind is a wall, the particle that arrives is the one that ran into it. A wall
+// has no links and no particles, so it gets none.
+inline fn bounce(edit moved: Movers, links: Movers, before: Movers) {
+  for way in 0..moving_count {
+    (linked, oncoming) = (links[way], before[(way + 3) % moving_count])
+    for k in 0..lanes {
+      moved[way][k] = choose(linked[k], moved[way][k], oncoming[k])
+    }
+  }
+}
+
+inline fn collide_rows(moving: Movers, rest: Row, coins: Row) -> [Row; direction_count] {
+  var rows = [empty_row; direction_count]
+  for k in 0..lanes {
+    sites = collide(
+      [moving[0][k], moving[1][k], moving[2][k], moving[3][k], moving[4][k], moving[5][k], rest[k]],
+      coins[k],
+    )
+
+    // A loop over the directions here would stop the outer one from being vectorized.
+    rows[0][k] = sites[0]
+    rows[1][k] = sites[1]
+    rows[2][k] = sites[2]
+    rows[3][k] = sites[3]
+    rows[4][k] = sites[4]
+    rows[5][k] = sites[5]
+    rows[6][k] = sites[6]
+  }
+
+  rows
+}
+
+// One of the block's words, as a step of this turn would read it.
+pub inline fn Block.word(self, turn: Turn, way: Int, lane: Int) -> edit u64 {
+  if way < moving_count { @moving[turn][way][lane] } else { @rest[lane] }
+}
