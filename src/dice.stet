@@ -39,6 +39,10 @@ pub inline fn Dice.roll(edit self) -> Row {
   fair
 }
 
+pub inline fn Dice.skip(edit self, rolls: Size) {
+  for _ in 0..rolls { @advance() }
+}
+
 inline fn Dice.advance(edit self) {
   for k in 0..lanes {
     (b, mixed) = (@b[k], @b[k] ^ @d[k])

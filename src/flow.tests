@@ -16,9 +16,9 @@ test arrow {
 fn picture_of(text: Str, breath: Breath) -> Text {
   drawing = Drawing.parse(text)
   var instrument = Instrument(drawing, 2, 1), flow = Flow(drawing, instrument.gas.grid, 2)
-  for step in 1..=2000 {
-    instrument.step(breath)
-    if step % flow.interval == 0 { flow.sample(instrument.gas) }
+  for _ in 0..2000 / flow.interval {
+    _ = instrument.blow(breath, flow.interval)
+    flow.sample(instrument.gas)
   }
 
   flow.picture()

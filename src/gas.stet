@@ -1,8 +1,9 @@
 // The packed gas: a bit plane for each direction, cut into blocks.
-import ./collision { choose, direction_count }
-import ./dice { Dice }
+import ./collision { direction_count }
+import ./draw { Draw, Vent }
 import ./grid { Grid, Patch, Plane }
 import ./row { lanes }
+import ./sides { Sides }
 import ./sweep { Block, Turn, sweep }
 import ./terrain { Terrain }
 
@@ -19,20 +20,22 @@ pub type Gas {
   turn: Turn = 0,
 }
   // No particle is ever in a wall.
-  tested claim every at in 0..@air.size {
-    occupied(@blocks[@margin + at / lanes], @turn, at % lanes) & ~@air[at] == 0
+  tested claim every y in 0..@grid.height {
+    every x in 0..@grid.width { @is_air(x, y) or @site(x, y) == 0 }
   }
 
-spec fn occupied(block: Block, turn: Turn, lane: Int) -> u64 {
-  m = block.moving[turn]
-  m[0][lane] | m[1][lane] | m[2][lane] | m[3][lane] | m[4][lane] | m[5][lane] | block.rest[lane]
+spec fn Gas.is_air(self, x: Int, y: Int) -> Bool {
+  (@air[@grid.bit(x, y) / 64] >> (@grid.bit(x, y) % 64)) & 1 == 1
 }
 
-// Makes a vacuum. Beyond the grid, there's wall.
-pub fn Gas.new(grid: Grid, is_air: fn(Int, Int) -> Bool) -> Gas {
-  (air, margin) = (grid.plane_where(is_air), grid.reach())
+// The net numbers of particles that have come and gone.
+pub data Traffic { blown_in: Int = 0, let_out: Int = 0 }
+
+// Makes a vacuum. Beyond the grid there's wall, except at any open sides.
+pub fn Gas.new(grid: Grid, take air: Plane, sides: Sides) -> Gas {
+  margin = grid.reach()
   blocks = List.filled(grid.block_count() + 2 * margin, Block {})
-  Gas { grid, terrain: Terrain(grid, air), air, margin, blocks }
+  Gas { grid, terrain: Terrain(grid, air, sides), air, margin, blocks }
 }
 
 pub fn empty_planes(word_count: Size) -> Planes {
@@ -40,14 +43,14 @@ pub fn empty_planes(word_count: Size) -> Planes {
   [plane, plane, plane, plane, plane, plane, plane]
 }
 
-inline fn Gas.word(self, way: Int, at: Int) -> u64 {
+pub inline fn Gas.word(self, way: Int, at: Int) -> u64 {
   @blocks[@margin + at / lanes].word(@turn, way, at % lanes)
 }
 
 pub simd fn Gas.particle_count(self) -> Int {
   var count = 0
-  for at in 0..@air.size {
-    for way in 0..direction_count { count += @word(way, at).count_ones() }
+  for at, air in @air {
+    for way in 0..direction_count { count += (@word(way, at) & air).count_ones() }
   }
 
   count
@@ -80,19 +83,27 @@ pub simd fn Gas.refill(edit self, patch: Patch, fresh: Planes) -> Int {
 
   var gained = 0
   for k, word in patch {
-    sites = word.sites & @air[word.at]
+    var sites = [u64(0); direction_count]
+    for way in 0..direction_count { sites[way] = fresh[way][k] }
     edit block = @blocks[@margin + word.at / lanes]
-    for way in 0..direction_count {
-      edit particles = block.word(@turn, way, word.at % lanes)
-      gained += (fresh[way][k] & sites).count_ones() - (particles & sites).count_ones()
-      particles = choose(sites, fresh[way][k], particles)
-    }
+    gained += block.refill(@turn, word.at % lanes, word.sites & @air[word.at], sites)
   }
 
   gained
 }
 
-pub fn Gas.step(edit self, edit coins: Dice) {
-  sweep(edit @blocks, 0, @turn, @terrain, edit coins)
+// At the sides, this only keeps track of the particles that are about to move in.
+pub simd fn Gas.step(edit self, draw: Draw, vents: [Vent], edit traffic: Traffic) {
+  left = sweep(edit @blocks, 0, @turn, @terrain, draw.coins, draw.inflow)
+  traffic.let_out += left - draw.inflow_count
   @turn = 1 - @turn
+  for vent in vents {
+    var fresh = [u64(0); direction_count]
+    for way in 0..direction_count {
+      fresh[way] = draw.fresh[vent.fresh / lanes][way][vent.fresh % lanes]
+    }
+
+    gained = @blocks[@margin + vent.at / lanes].refill(@turn, vent.at % lanes, vent.sites, fresh)
+    if vent.is_jet { traffic.blown_in += gained } else { traffic.let_out -= gained }
+  }
 }

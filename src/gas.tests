@@ -1,7 +1,29 @@
 import random
 import ./collision { Direction }
-import ./dice { even_chance }
+import ./dice { Dice, even_chance }
 import ./plain { Site }
+
+// These tests are of a gas with no open sides or vents. The instrument's tests have those.
+fn Gas.closed(grid: Grid, is_air: fn(Int, Int) -> Bool) -> Gas {
+  nowhere = grid.plane_where((_, _) => false)
+  sides = Sides { sites: nowhere, inward: List.filled(6, nowhere), edges: [], slot_bits: 1 }
+  Gas(grid, grid.plane_where(is_air), sides)
+}
+
+fn Gas.step_with(edit self, edit dice: Dice) {
+  var traffic = Traffic {}
+  @step(Draw { coins: dice, at_edges: dice, inflow: [0; 8], fresh: [] }, [], edit traffic)
+  dice.skip(@grid.block_count())
+  expect traffic == Traffic {}
+}
+
+fn Gas.bit_count(self) -> Int {
+  count = Direction.all.sum(
+    way => List.filled_by(@air.size, at => @word(Int(way), at).count_ones()).sum()
+  )
+  expect count == @particle_count()
+  count
+}
 
 // Sets each site that `site_at` gives a value for.
 fn Gas.put(edit self, site_at: fn(Int, Int) -> Site?) -> Int {
@@ -23,7 +45,7 @@ fn compare(grid: Grid, wall_percent: Int, steps: Int, seed: u64) {
   sites: List<Site?> =
     List.filled_by(count, _ => if rng.below(100) < wall_percent { none } else { Site(0) })
   var model = plain.Gas { width, height: grid.height, sites }
-  var gas = Gas.new(grid, (x, y) => sites[y * width + x] is not none), tally = 0
+  var gas = Gas.closed(grid, (x, y) => sites[y * width + x] is not none), tally = 0
   for step in 0..steps {
     fresh: List<Site?> = List.filled_by(count, _ => if step == 0 or rng.below(20) == 0 {
       Site(rng.below(128))
@@ -40,15 +62,14 @@ fn compare(grid: Grid, wall_percent: Int, steps: Int, seed: u64) {
     var same_dice = copy dice
     var coins = List.filled(grid.word_count(), u64(0))
     same_dice.fill(edit coins, even_chance)
-    gas.step(edit dice)
+    gas.step_with(edit dice)
     model.step((x, y) => (coins[grid.bit(x, y) / 64] >> (grid.bit(x, y) % 64)) & 1 == 1)
-    expect dice == same_dice
 
     for at, site in model.sites { expect gas.site(at % width, at / width) == (site else 0) }
 
     // The packed count takes in every bit, so this also shows that none has strayed off the grid.
-    expect gas.particle_count() == model.particle_count()
-    expect gas.particle_count() == tally
+    expect gas.bit_count() == model.particle_count()
+    expect gas.bit_count() == tally
   }
 }
 
@@ -73,19 +94,19 @@ test "it matches the plain gas on a tall grid" {
 test "a particle crosses a word boundary, turns around at a wall and comes back" {
   grid = Grid { width: 70, height: 2 }
   row = each(0, 1)
-  var gas = Gas.new(grid, (x, _) => x != 66), dice = Dice.new(1)
+  var gas = Gas.closed(grid, (x, _) => x != 66), dice = Dice.new(1)
   expect gas.put((x, y) => if x == 60 and y == row { Site(1) } else { none }) == 1
   for (x, direction) in [(61, 0), (62, 0), (63, 0), (64, 0), (65, 0), (65, 3), (64, 3), (63, 3)] {
-    gas.step(edit dice)
+    gas.step_with(edit dice)
     expect gas.site(x, row) == u8(1) << direction
-    expect gas.particle_count() == 1
+    expect gas.bit_count() == 1
   }
 }
 
 test "gas that hasn't reached a wall keeps its momentum" (seed: u64) {
   grid = Grid { width: 80, height: 24 }
   everywhere = grid.patch_where((_, _) => true)
-  var rng = random.new(seed), gas = Gas.new(grid, (_, _) => true)
+  var rng = random.new(seed), gas = Gas.closed(grid, (_, _) => true)
   blob = List.filled_by(64, _ => Site(rng.below(128)))
   _ = gas.put((x, y) => if 56 <= x < 64 and 8 <= y < 16 {
     blob[(y - 8) * 8 + x - 56]
@@ -95,7 +116,7 @@ test "gas that hasn't reached a wall keeps its momentum" (seed: u64) {
 
   before = momentum(gas.census(everywhere))
   var dice = Dice.new(rng.next())
-  for _ in 0..8 { gas.step(edit dice) }
+  for _ in 0..8 { gas.step_with(edit dice) }
   expect momentum(gas.census(everywhere)) == before
 }
 
@@ -105,7 +126,7 @@ fn momentum(counts: [Int; 7]) -> (Int, Int) {
 
 test "a census counts only its patch" {
   grid = Grid { width: 70, height: 3 }
-  var gas = Gas.new(grid, (x, _) => x != 69)
+  var gas = Gas.closed(grid, (x, _) => x != 69)
   _ = gas.put((_, y) => if y == 1 { Site(0b100_0001) } else { Site(0b1000) })
   expect gas.census(grid.patch_where((x, y) => x >= 60 and y >= 1)) == [9, 0, 0, 9, 0, 0, 9]
 }

@@ -2,23 +2,16 @@
 //
 // Jets and edges work the same way: after each step, their particles are replaced by a fresh sample
 // of air. At the edges it's still air, which soaks up most of any sound that gets there.
-import ./collision { Direction }
+import ./collision { Direction, direction_count }
 import ./dice { Chance, Dice }
+import ./draw { Chances, Dealer, still_chance }
 import ./drawing { Drawing, Heading }
-import ./gas { Gas, Planes, empty_planes }
+import ./gas { Gas, Traffic, empty_planes }
 import ./grid { Grid, Patch, Side }
-
-// In still air, a quarter of the places for particles are full. That's near where the gas is
-// thinnest, and it only takes two random bits to draw.
-const still_chance = 64
+import ./sides { Sides }
 
 // How hard the jets blow. At 100, no particle leaves one against its heading.
 pub type Breath = Int where 0 <= it <= 100
-
-// Sites whose air is replaced at each step. `fresh` is room for the new air.
-type Vent { patch: Patch, fresh: Planes }
-
-type Jet { heading: Heading, vent: Vent }
 
 // The particles that there were at first, and the net numbers that have come and gone since.
 pub data Tally { at_start: Int, blown_in: Int = 0, let_out: Int = 0 }
@@ -30,8 +23,8 @@ pub type Instrument {
   pub readonly tally: Tally,
   cavity: Patch,
   cavity_sites: Int,
-  edges: Vent,
-  jets: List<Jet>,
+  sides: Sides,
+  dealer: Dealer,
   dice: Dice,
 }
 
@@ -48,41 +41,64 @@ pub fn Instrument.new(drawing: Drawing, scale: Side, seed: u64) -> Instrument {
     height: Side.of(drawing.rows * 2 * scale) else fail TooLarge {},
   }
 
+  sides = Sides.open(grid)
   var dice = Dice.new(seed)
-  var gas = Gas.new(grid, (x, y) => drawing.at_site(x, y, scale) is not :wall)
-  var everywhere = Vent(grid.patch_where((_, _) => true))
-  at_start = everywhere.refill(edit gas, edit dice, _ => still_chance)
+  var gas = Gas(grid, grid.plane_where((x, y) => drawing.at_site(x, y, scale) is not :wall), sides)
+  at_start = fill_with_still_air(edit gas, grid.patch_where((_, _) => true), edit dice)
 
   cavity = grid.patch_where((x, y) => drawing.at_site(x, y, scale) is :cavity)
-  edges =
-    grid.patch_where((x, y) => x == 0 or y == 0 or x == grid.width - 1 or y == grid.height - 1)
-  jets = Heading.all.map(heading => Jet {
-    heading,
-    vent: Vent(grid.patch_where((x, y) => drawing.at_site(x, y, scale) == :jet(heading))),
-  })
-
+  jets = Heading.all.map(
+    heading => grid.patch_where((x, y) => drawing.at_site(x, y, scale) == :jet(heading))
+  )
   Instrument {
     gas,
     tally: Tally { at_start },
     cavity,
     cavity_sites: cavity.sum(word => word.sites.count_ones()),
-    edges: Vent(edges),
-    jets: jets.filter(jet => not jet.vent.patch.is_empty()),
+    dealer: Dealer(grid, sides, jets),
+    sides,
     dice,
   }
 }
 
-pub fn Instrument.step(edit self, breath: Breath) {
-  @gas.step(edit @dice)
-  @tally.let_out -= @edges.refill(edit @gas, edit @dice, _ => still_chance)
-  for edit jet in @jets {
-    heading = jet.heading
-    @tally.blown_in += jet.vent.refill(
-      edit @gas,
-      edit @dice,
-      way => jet_chance(heading, breath, way),
-    )
+// Returns how many particles the gas gained.
+fn fill_with_still_air(edit gas: Gas, patch: Patch, edit dice: Dice) -> Int {
+  var fresh = empty_planes(patch.size)
+  for edit words in fresh { dice.fill(edit words, still_chance) }
+  gas.refill(patch, fresh)
+}
+
+// Blows for some steps, and returns the cavity's density after each.
+pub fn Instrument.blow(edit self, breath: Breath, steps: Size) -> List<F64> {
+  require steps > 0
+
+  chances = Heading.all.map(heading => jet_chances(heading, breath))
+  var draw = @dealer.blank(), densities = List<F64>()
+  var traffic = Traffic { let_out: @idle_at_sides() }
+  for _ in 0..steps {
+    @dealer.deal(edit @dice, chances, edit draw)
+    @gas.step(draw, @dealer.vents, edit traffic)
+    densities.push(@cavity_density())
   }
+
+  // The last step's edges are drawn again, to put all of their air in place of the sides' junk.
+  _ = fill_with_still_air(edit @gas, @sides.edges, edit draw.at_edges)
+  @tally.let_out += traffic.let_out - @idle_at_sides()
+  @tally.blown_in += traffic.blown_in
+  densities
+}
+
+// Counts the particles at the sides that a step loses track of, since they aren't about to move in.
+simd fn Instrument.idle_at_sides(self) -> Int {
+  var count = 0
+  for word in @sides.edges {
+    for way in 0..direction_count {
+      inward = if @sides.inward.get(way) is some(plane) { plane[word.at] } else { 0 }
+      count += (@gas.word(way, word.at) & @sides.sites[word.at] & ~inward).count_ones()
+    }
+  }
+
+  count
 }
 
 // The mean number of particles at a site of the cavity.
@@ -90,17 +106,15 @@ pub fn Instrument.cavity_density(self) -> F64 {
   F64(@gas.census(@cavity).sum()) / F64(@cavity_sites)
 }
 
+fn jet_chances(heading: Heading, breath: Breath) -> Chances {
+  var chances: Chances = [0; direction_count]
+  for way in Direction.all { chances[Int(way)] = jet_chance(heading, breath, way) }
+  chances
+}
+
 // A jet's air is as dense as still air, but more of it is moving along the heading.
 fn jet_chance(heading: Heading, breath: Breath, way: Direction) -> Chance {
   along = (F64(way.right) * heading.right + F64(way.up) * F64(3).sqrt() * heading.up) / 2.0
   extra = (along * F64(still_chance * breath) / 100.0).round()
   u8(still_chance + (extra.to_int() else panic("a cosine is finite")))
-}
-
-fn Vent.new(take patch: Patch) -> Vent { Vent { fresh: empty_planes(patch.size), patch } }
-
-// Returns how many particles the gas gained.
-fn Vent.refill(edit self, edit gas: Gas, edit dice: Dice, chance: fn(Direction) -> Chance) -> Int {
-  for way in Direction.all { dice.fill(edit @fresh[Int(way)], chance(way)) }
-  gas.refill(@patch, @fresh)
 }

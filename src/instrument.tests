@@ -7,10 +7,9 @@ fn compare(text: Str, scale: Side, seed: u64, spells: [(Size, Breath)]) {
   var instrument = Instrument(drawing, scale, seed)
   var model = plain_instrument.Instrument(drawing, scale, seed)
   for (steps, breath) in spells {
-    for _ in 0..steps {
-      instrument.step(breath)
+    for density in instrument.blow(breath, steps) {
       model.step(breath)
-      expect instrument.cavity_density() == F64(model.cavity_count()) / F64(model.cavity.size)
+      expect density == F64(model.cavity_count()) / F64(model.cavity.size)
     }
 
     expect instrument.tally
@@ -42,7 +41,7 @@ test "it matches the plain instrument on any drawing" (
 ) {
   text = any_drawing(width % 100, Sim.below(4))
   trace(text)
-  compare(text, 1, seed, [(steps % 12, breath), (2, 0)])
+  compare(text, 1, seed, [(1 + steps % 12, breath), (2, 0)])
 }
 
 // The margins are 32 sites, so these rows end at or beside a word boundary.
@@ -63,7 +62,7 @@ test "the count changes only by what's tallied, and walls stay empty" (
   var instrument = Instrument(drawing, 3, seed)
   walls = instrument.gas.grid.patch_where((x, y) => drawing.at_site(x, y, 3) is :wall)
   for breath in breaths + [100] {
-    instrument.step(breath)
+    _ = instrument.blow(breath, 1)
     expect instrument.gas.particle_count() == instrument.tally.balance()
     expect instrument.gas.census(walls).sum() == 0
   }
@@ -81,7 +80,7 @@ test "a jet blows the way that it points" {
   around = instrument.gas.grid.patch_where((x, y) => 26 <= x < 46 and 34 <= y < 54)
   var right = 0, up = 0
   for _ in 0..200 {
-    instrument.step(100)
+    _ = instrument.blow(100, 1)
     counts = instrument.gas.census(around)
     right += Direction.all.sum(way => way.right * counts[Int(way)])
     up += Direction.all.sum(way => way.up * counts[Int(way)])
@@ -94,7 +93,7 @@ test "a jet blows the way that it points" {
 
 test "air that's blown in through a windway leaves at the edges" {
   var instrument = Instrument(Drawing.parse("####\n#>>  .\n####"), 3, 1)
-  for _ in 0..2000 { instrument.step(100) }
+  _ = instrument.blow(100, 2000)
   tally = instrument.tally
   expect tally.blown_in > 2000
   expect (tally.blown_in - tally.let_out).abs() < tally.blown_in / 5
@@ -105,7 +104,7 @@ test "a sealed cavity keeps its air, even if its walls only meet at their corner
   var instrument = Instrument(Drawing.parse(text), each(1, 2, 3), 1)
   before = instrument.cavity_density()
   for _ in 0..200 {
-    instrument.step(100)
+    _ = instrument.blow(100, 1)
     expect instrument.cavity_density() == before
   }
 }

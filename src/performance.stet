@@ -23,14 +23,17 @@ pub fn perform(drawing: Drawing, plan: Plan) -> Performance {
   var flow = Flow(drawing, grid, plan.scale)
   for _ in 0..plan.puffs {
     for is_puff in [true, false] {
-      for steps_left in reverse 0..hold {
-        instrument.step(if is_puff { plan.breath } else { 0 })
-        densities.push(instrument.cavity_density())
+      if is_puff {
+        var steps_left = hold
 
         // By the second half of a puff, the flow has settled.
-        if is_puff and steps_left < hold / 2 and steps_left % flow.interval == 0 {
+        for next_sample in reverse 0..hold / 2 by flow.interval {
+          densities.append(instrument.blow(plan.breath, steps_left - next_sample))
           flow.sample(instrument.gas)
+          steps_left = next_sample
         }
+      } else {
+        densities.append(instrument.blow(0, hold))
       }
 
       if instrument.gas.particle_count() != instrument.tally.balance() {

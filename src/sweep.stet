@@ -1,31 +1,40 @@
 // The inner loop, which moves and collides a stretch of blocks.
 import cpu/simd512
-import ./collision { choose, collide, direction_count, moving_count }
+import ./collision { Sites, choose, collide, direction_count, moving_count }
 import ./dice { Dice }
-import ./row { Row, empty_row, lanes, spliced }
-import ./terrain { Movers, Terrain }
+import ./row { Row, empty_row, lanes, row_at, spliced }
+import ./sides { slots }
+import ./terrain { Movers, Terrain, no_movers }
 
 // A step reads the moving particles from one of two places, and writes them to the other.
 pub type Turn = Int where 0 <= it <= 1
 
 // A row of words from each plane. Particles at rest have no neighbor to be kept for.
-pub data Block { moving: [Movers; 2] = [[empty_row; moving_count]; 2], rest: Row = empty_row }
+pub data Block { moving: [Movers; 2] = [no_movers; 2], rest: Row = empty_row }
 
 // Moves each particle to the next site, or turns it around if that's a wall. Then collides them,
-// with a roll of `coins` for each block.
+// with a roll of `coins` for each block, and puts the inflow at the sides. Returns how many
+// particles left by the sides.
 //
 // `blocks` has the terrain's blocks from `start` on, and the grid's reach more at each end, which
 // are only read.
-pub fn sweep(edit blocks: [Block], start: Size, turn: Turn, terrain: Terrain, edit coins: Dice) {
+pub fn sweep(
+  edit blocks: [Block],
+  start: Size,
+  turn: Turn,
+  terrain: Terrain,
+  coins: Dice,
+  inflow: [u64],
+) -> Int {
   match terrain.row_words % lanes {
-    0 => sweep_with<0>(edit blocks, start, turn, terrain, edit coins)
-    1 => sweep_with<1>(edit blocks, start, turn, terrain, edit coins)
-    2 => sweep_with<2>(edit blocks, start, turn, terrain, edit coins)
-    3 => sweep_with<3>(edit blocks, start, turn, terrain, edit coins)
-    4 => sweep_with<4>(edit blocks, start, turn, terrain, edit coins)
-    5 => sweep_with<5>(edit blocks, start, turn, terrain, edit coins)
-    6 => sweep_with<6>(edit blocks, start, turn, terrain, edit coins)
-    else => sweep_with<7>(edit blocks, start, turn, terrain, edit coins)
+    0 => sweep_with<0>(edit blocks, start, turn, terrain, coins, inflow)
+    1 => sweep_with<1>(edit blocks, start, turn, terrain, coins, inflow)
+    2 => sweep_with<2>(edit blocks, start, turn, terrain, coins, inflow)
+    3 => sweep_with<3>(edit blocks, start, turn, terrain, coins, inflow)
+    4 => sweep_with<4>(edit blocks, start, turn, terrain, coins, inflow)
+    5 => sweep_with<5>(edit blocks, start, turn, terrain, coins, inflow)
+    6 => sweep_with<6>(edit blocks, start, turn, terrain, coins, inflow)
+    else => sweep_with<7>(edit blocks, start, turn, terrain, coins, inflow)
   }
 }
 
@@ -35,24 +44,67 @@ simd fn sweep_with<extra>(
   start: Size,
   turn: Turn,
   terrain: Terrain,
-  edit coins: Dice,
-) {
+  coins: Dice,
+  inflow: [u64],
+) -> Int {
   simd512.enable()
   reach = terrain.row_words / lanes + 1
-  var dice = coins.copied()
-  for index, place in terrain.places[start..][..blocks.size - 2 * reach] {
-    at = reach + index
+  places = terrain.places[start..][..blocks.size - 2 * reach]
+  openings = terrain.openings[start..][..places.size]
+  var dice = coins.copied(), leavers = no_movers, exits = places[0].exits, left = empty_row
+  for index, place in places {
+    (at, opening) = (reach + index, openings[index])
+    if place.exits != exits {
+      count_into(edit left, leavers, terrain.exits[exits])
+      (leavers, exits) = (no_movers, place.exits)
+    }
+
     var moved = arrivals<extra>(blocks, at, reach, turn)
     if place.links is some(links) {
       bounce(edit moved, terrain.links[links], blocks[at].moving[turn])
     }
 
+    for way in 0..moving_count {
+      leavers[way] = blend(opening.sites, moved[way], leavers[way])
+    }
+
     collided = collide_rows(moved, blocks[at].rest, dice.roll())
-    for way in 0..moving_count { blocks[at].moving[1 - turn][way] = collided[way] }
+    incoming = unpack(inflow[place.inflow..][..lanes], opening.picks, terrain.slot_bits)
+    for way in 0..moving_count {
+      blocks[at].moving[1 - turn][way] = blend(opening.sites, incoming[slots[way]], collided[way])
+    }
+
     blocks[at].rest = collided[moving_count]
   }
 
-  coins = dice.copied()
+  count_into(edit left, leavers, terrain.exits[exits])
+  Int(left.sum())
+}
+
+// Gives each lane its word of the inflow, with each slot in turn rotated to the sides' own bits.
+inline fn unpack(inflow: [u64], picks: Row, slot_bits: Int) -> [Row; 3] {
+  words = row_at(inflow, 0)
+  var picked = empty_row, second = empty_row, third = empty_row
+  for k in 0..lanes { picked[k] = words[Int(picks[k] & 7)] }
+  for k in 0..lanes {
+    second[k] = picked[k].rotate_right(slot_bits)
+    third[k] = picked[k].rotate_right(2 * slot_bits)
+  }
+
+  [picked, second, third]
+}
+
+inline fn count_into(edit counts: Row, particles: Movers, sites: Movers) {
+  for way in 0..moving_count {
+    (row, mask) = (particles[way], sites[way])
+    for k in 0..lanes { counts[k] += u64((row[k] & mask[k]).count_ones()) }
+  }
+}
+
+inline fn blend(mask: Row, if_set: Row, if_clear: Row) -> Row {
+  var row = empty_row
+  for k in 0..lanes { row[k] = choose(mask[k], if_set[k], if_clear[k]) }
+  row
 }
 
 // The particles that would end a move in a block, if there were no walls.
@@ -124,4 +176,16 @@ inline fn collide_rows(moving: Movers, rest: Row, coins: Row) -> [Row; direction
 // One of the block's words, as a step of this turn would read it.
 pub inline fn Block.word(self, turn: Turn, way: Int, lane: Int) -> edit u64 {
   if way < moving_count { @moving[turn][way][lane] } else { @rest[lane] }
+}
+
+// Replaces the particles at some sites of a word, and returns how many that gained.
+pub inline fn Block.refill(edit self, turn: Turn, lane: Int, sites: u64, fresh: Sites) -> Int {
+  var gained = 0
+  for way in 0..direction_count {
+    edit particles = @word(turn, way, lane)
+    gained += (fresh[way] & sites).count_ones() - (particles & sites).count_ones()
+    particles = choose(sites, fresh[way], particles)
+  }
+
+  gained
 }

@@ -1,0 +1,153 @@
+// The random choices of one step, drawn ahead of it.
+//
+// A seed's words are always dealt out in the same order. First there's a coin for each bit of a
+// plane. Then come the edges and each jet, which take a word for each of theirs in each direction.
+import cpu/simd512
+import ./collision { direction_count, moving_count }
+import ./dice { Chance, Dice }
+import ./grid { Grid, Patch }
+import ./row { Row, empty_row, lanes }
+import ./sides { Sides, SlotBits, slots }
+
+// In still air, a quarter of the places for particles are full. That's near where the gas is
+// thinnest, and it only takes two random bits to draw.
+pub const still_chance = 64
+
+// The chance of a particle in each Direction.
+pub type Chances = [Chance; direction_count]
+
+// A row of words for each Direction.
+pub type Fresh = [Row; direction_count]
+
+// The coins would fill a plane, so the sweep rolls them as it goes, from `coins`. `inflow` is for
+// the sides, and has `inflow_count` particles. `fresh` is for the vents. `at_edges` is the dice as
+// they were before any of that was drawn.
+pub data Draw {
+  coins: Dice,
+  at_edges: Dice,
+  inflow: List<u64>,
+  inflow_count: Int = 0,
+  fresh: List<Fresh>,
+}
+
+// Sites of one word whose air is replaced at each step, in a jet or the top or bottom row. `fresh`
+// counts words in a Draw's.
+pub data Vent { at: Size, sites: u64, fresh: Size, is_jet: Bool }
+
+// Knows what a step draws. The edges' rows before `top_rows` and from `bottom_row` on have vents.
+pub type Dealer {
+  pub readonly vents: List<Vent>,
+  coin_rows: Size,
+  inward: List<List<Row>>,
+  slot_bits: SlotBits,
+  top_rows: Size,
+  bottom_row: Size,
+  jet_rows: List<Size>,
+  fresh_rows: Size,
+}
+
+pub fn Dealer.new(grid: Grid, sides: Sides, jets: [Patch]) -> Dealer {
+  (edges, edge_rows) = (sides.edges, sides.edges.size.ceil_div(lanes))
+  top_rows = edges.count(word => word.at <= grid.bit(grid.width - 1, 0) / 64).ceil_div(lanes)
+  bottom_row =
+    max(edges.count(word => word.at < grid.bit(0, grid.height - 1) / 64) / lanes, top_rows)
+
+  var vents = List<Vent>(), fresh_rows = top_rows + edge_rows - bottom_row
+  for k, word in edges {
+    sites = word.sites & ~sides.sites[word.at]
+    fresh = if k < top_rows * lanes { k } else { k - (bottom_row - top_rows) * lanes }
+    if sites != 0 {
+      vents.push(Vent { at: word.at, sites, fresh, is_jet: false })
+    }
+  }
+
+  for jet in jets {
+    for k, word in jet {
+      vents.push(Vent {
+        at: word.at,
+        sites: word.sites,
+        fresh: fresh_rows * lanes + k,
+        is_jet: true,
+      })
+    }
+
+    fresh_rows += jet.size.ceil_div(lanes)
+  }
+
+  vents.sort_by(vent => vent.at)
+  inward = sides.inward.map(plane => {
+    var rows = List.filled(edge_rows, empty_row)
+    for k, word in edges { rows[k / lanes][k % lanes] = plane[word.at] }
+    rows
+  })
+
+  Dealer {
+    vents,
+    coin_rows: grid.block_count(),
+    inward,
+    slot_bits: sides.slot_bits,
+    top_rows,
+    bottom_row,
+    jet_rows: jets.map(jet => jet.size.ceil_div(lanes)),
+    fresh_rows,
+  }
+}
+
+// Room for one step's choices. The inflow has a spare row, since it's read from any word on.
+pub fn Dealer.blank(self) -> Draw {
+  Draw {
+    coins: Dice.new(0),
+    at_edges: Dice.new(0),
+    inflow: List.filled((@inward[0].size + 1) * lanes, u64(0)),
+    fresh: List.filled(@fresh_rows, [empty_row; direction_count]),
+  }
+}
+
+// `jets` has the chances for each jet.
+pub simd fn Dealer.deal(self, edit source: Dice, jets: [Chances], edit draw: Draw) {
+  simd512.enable()
+  var dice = source.copied()
+  draw.coins = dice.copied()
+  dice.skip(@coin_rows)
+  draw.at_edges = dice.copied()
+  @deal_edges(edit dice, edit draw)
+
+  var first = @top_rows + @inward[0].size - @bottom_row
+  for at, rows in @jet_rows {
+    for way, chance in jets[at] {
+      for edit fresh in draw.fresh[first..][..rows] { fresh[way] = dice.roll_with(chance) }
+    }
+
+    first += rows
+  }
+
+  source = dice.copied()
+}
+
+inline fn Dealer.deal_edges(self, edit dice: Dice, edit draw: Draw) {
+  (top, bottom, rows) = (@top_rows, @bottom_row, @inward[0].size)
+  edit inflow = draw.inflow[..rows * lanes]
+  inflow.fill(0)
+  for way, inward in @inward {
+    (rotation, masks) = (slots[way] * @slot_bits, inward[..rows])
+    var kept = 0
+    for at in 0..rows {
+      (air, mask) = (dice.roll_with(still_chance), masks[at])
+      for k in 0..lanes {
+        inflow[at * lanes + k] |= (air[k] & mask[k]).rotate_left(rotation)
+      }
+
+      if at < top or at >= bottom {
+        draw.fresh[kept][way] = air
+        kept += 1
+      }
+    }
+  }
+
+  // No particle at rest leads in, so only the vents need theirs.
+  for at in 0..top { draw.fresh[at][moving_count] = dice.roll_with(still_chance) }
+  dice.skip(2 * (bottom - top))
+  for at in top..top + rows - bottom { draw.fresh[at][moving_count] = dice.roll_with(still_chance) }
+
+  draw.inflow_count = inflow.sum(word => word.count_ones())
+}
