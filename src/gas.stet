@@ -1,5 +1,6 @@
 // The packed gas: a bit plane for each direction, cut into blocks.
 import ./collision { direction_count }
+import ./doorway { Doorway }
 import ./draw { Draw, Vent }
 import ./grid { Grid, Patch, Plane }
 import ./row { lanes }
@@ -90,6 +91,11 @@ pub simd fn Gas.refill(edit self, patch: Patch, fresh: Planes) -> Int {
   }
 
   gained
+}
+
+// How many particles the next step will add to the region that has these doorways.
+pub simd fn Gas.change_through(self, doorways: [Doorway]) -> Int {
+  doorways.sum(doorway => doorway.change(@word(doorway.way, doorway.at)))
 }
 
 // At the sides, this only keeps track of the particles that are about to move in.

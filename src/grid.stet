@@ -67,8 +67,12 @@ pub fn Grid.facing(self, plane: Plane, way: Direction) -> Plane {
 }
 
 pub fn Grid.patch_where(self, is_in: fn(Int, Int) -> Bool) -> Patch {
+  patch_of(@plane_where(is_in))
+}
+
+pub fn patch_of(plane: Plane) -> Patch {
   var patch = List<PatchWord>()
-  for at, sites in @plane_where(is_in) {
+  for at, sites in plane {
     if sites != 0 { patch.push(PatchWord { at, sites }) }
   }
 

@@ -4,10 +4,11 @@
 // of air. At the edges it's still air, which soaks up most of any sound that gets there.
 import ./collision { Direction, direction_count }
 import ./dice { Chance, Dice }
+import ./doorway { Doorway, doorways }
 import ./draw { Chances, Dealer, still_chance }
 import ./drawing { Drawing, Heading }
 import ./gas { Gas, Traffic, empty_planes }
-import ./grid { Grid, Patch, Side }
+import ./grid { Grid, Patch, Side, patch_of }
 import ./sides { Sides }
 
 // How hard the jets blow. At 100, no particle leaves one against its heading.
@@ -21,8 +22,9 @@ pub fn Tally.balance(self) -> Int { @at_start + @blown_in - @let_out }
 pub type Instrument {
   pub readonly gas: Gas,
   pub readonly tally: Tally,
-  cavity: Patch,
-  cavity_sites: Int,
+  pub readonly cavity_sites: Int,
+  pub readonly cavity_count: Int,
+  doorways: List<Doorway>,
   sides: Sides,
   dealer: Dealer,
   dice: Dice,
@@ -43,18 +45,20 @@ pub fn Instrument.new(drawing: Drawing, scale: Side, seed: u64) -> Instrument {
 
   sides = Sides.open(grid)
   var dice = Dice.new(seed)
-  var gas = Gas(grid, grid.plane_where((x, y) => drawing.at_site(x, y, scale) is not :wall), sides)
+  air = grid.plane_where((x, y) => drawing.at_site(x, y, scale) is not :wall)
+  var gas = Gas(grid, air, sides)
   at_start = fill_with_still_air(edit gas, grid.patch_where((_, _) => true), edit dice)
 
-  cavity = grid.patch_where((x, y) => drawing.at_site(x, y, scale) is :cavity)
+  cavity = grid.plane_where((x, y) => drawing.at_site(x, y, scale) is :cavity)
   jets = Heading.all.map(
     heading => grid.patch_where((x, y) => drawing.at_site(x, y, scale) == :jet(heading))
   )
   Instrument {
     gas,
     tally: Tally { at_start },
-    cavity,
-    cavity_sites: cavity.sum(word => word.sites.count_ones()),
+    cavity_sites: cavity.sum(word => word.count_ones()),
+    cavity_count: gas.census(patch_of(cavity)).sum(),
+    doorways: doorways(grid, air, cavity),
     dealer: Dealer(grid, sides, jets),
     sides,
     dice,
@@ -77,6 +81,7 @@ pub fn Instrument.blow(edit self, breath: Breath, steps: Size) -> List<F64> {
   var traffic = Traffic { let_out: @idle_at_sides() }
   for _ in 0..steps {
     @dealer.deal(edit @dice, chances, edit draw)
+    @cavity_count += @gas.change_through(@doorways)
     @gas.step(draw, @dealer.vents, edit traffic)
     densities.push(@cavity_density())
   }
@@ -102,9 +107,7 @@ simd fn Instrument.idle_at_sides(self) -> Int {
 }
 
 // The mean number of particles at a site of the cavity.
-pub fn Instrument.cavity_density(self) -> F64 {
-  F64(@gas.census(@cavity).sum()) / F64(@cavity_sites)
-}
+pub fn Instrument.cavity_density(self) -> F64 { F64(@cavity_count) / F64(@cavity_sites) }
 
 fn jet_chances(heading: Heading, breath: Breath) -> Chances {
   var chances: Chances = [0; direction_count]

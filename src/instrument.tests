@@ -101,11 +101,15 @@ test "air that's blown in through a windway leaves at the edges" {
 
 test "a sealed cavity keeps its air, even if its walls only meet at their corners" {
   text = "   ##\n  #..#\n>#....#\n  #..#\n   ##"
-  var instrument = Instrument(Drawing.parse(text), each(1, 2, 3), 1)
+  (drawing, scale) = (Drawing.parse(text), each(1, 2, 3))
+  var instrument = Instrument(drawing, scale, 1)
+  cavity = instrument.gas.grid.patch_where((x, y) => drawing.at_site(x, y, scale) is :cavity)
   before = instrument.cavity_density()
+  count = instrument.gas.census(cavity).sum()
   for _ in 0..200 {
     _ = instrument.blow(100, 1)
     expect instrument.cavity_density() == before
+    expect instrument.gas.census(cavity).sum() == count
   }
 }
 
