@@ -83,3 +83,72 @@ pub simd fn Dice.fill(edit self, edit words: [u64], chance: Chance) {
 
   self = dice.copied()
 }
+
+// A number of rolls to pass over all at once, so that each core can draw its own steps' words.
+//
+// A roll is a linear map on the state's bits. So n rolls are a sum of the first 256 powers of that
+// map, and `terms` says which: it's x^n modulo the map's characteristic polynomial.
+pub type Jump { terms: Polynomial }
+
+// A bit for each coefficient, from the lowest up.
+type Polynomial = [u64; 4]
+
+const degree = 256
+
+// xoshiro256's, without its leading term.
+const characteristic: Polynomial = [
+  0x9d11_6f2b_b0f0_f001, 0x0280_002b_cefd_1a5e, 0x04b4_edcf_2625_9f85, 0x0003_c03c_3f3e_cb19,
+]
+
+pub fn Jump.over(rolls: Size) -> Jump {
+  var jump = Jump { terms: [1, 0, 0, 0] }
+  for digit in reverse 0..rolls.bit_width() {
+    jump = jump.plus(jump)
+    if (rolls >> digit) & 1 == 1 { jump = Jump { terms: times_x(jump.terms) } }
+  }
+
+  jump
+}
+
+// Passes over both jumps' rolls.
+pub fn Jump.plus(self, other: Jump) -> Jump {
+  var terms: Polynomial = [0; 4]
+  for power in reverse 0..degree {
+    terms = times_x(terms)
+    for at, edit word in terms { word ^= @terms[at] & other.mask(power) }
+  }
+
+  Jump { terms }
+}
+
+// All ones if the jump has this term, and otherwise all zeros.
+inline fn Jump.mask(self, power: Int) -> u64 { 0 -% ((@terms[power / 64] >> (power % 64)) & 1) }
+
+inline fn times_x(terms: Polynomial) -> Polynomial {
+  overflow = 0 -% (terms[3] >> 63)
+  var product = terms, carry: u64 = 0
+  for at in 0..4 {
+    product[at] = ((terms[at] <<% 1) | carry) ^ (characteristic[at] & overflow)
+    carry = terms[at] >> 63
+  }
+
+  product
+}
+
+pub simd fn Dice.after(self, jump: Jump) -> Dice {
+  simd512.enable()
+  var dice = @copied(), a = empty_row, b = empty_row, next_b = empty_row, d = empty_row
+  for power in 0..degree {
+    mask = jump.mask(power)
+    for k in 0..lanes {
+      a[k] ^= dice.a[k] & mask
+      b[k] ^= dice.b[k] & mask
+      next_b[k] ^= dice.next_b[k] & mask
+      d[k] ^= dice.d[k] & mask
+    }
+
+    dice.advance()
+  }
+
+  Dice { a, b, next_b, d }
+}

@@ -48,3 +48,18 @@ test "it rolls what the published generators do" (seed: u64, chances: List<Chanc
     expect dice.words(13, chance) == plain.words(13, chance)[..13]
   }
 }
+
+test "a jump lands where as many rolls would" (seed: u64, first: u16, second: u8) {
+  start = Dice.new(seed)
+  var rolled = copy start
+  for _ in 0..Int(first) % 3000 + second { _ = rolled.roll() }
+  expect start.after(Jump.over(Int(first) % 3000 + second)) == rolled
+  expect start.after(Jump.over(first % 3000).plus(Jump.over(second))) == rolled
+}
+
+test "a jump of 2^128 is the one that was published with xoshiro256" {
+  var jump = Jump.over(1 << 40)
+  for _ in 40..128 { jump = jump.plus(jump) }
+  expect jump.terms
+    == [0x180e_c6d3_3cfd_0aba, 0xd5a6_1266_f0c9_392c, 0xa958_2618_e03f_c9aa, 0x39ab_dc45_29b1_661c]
+}
