@@ -53,6 +53,9 @@ inline fn Dice.advance(edit self) {
   }
 }
 
+// How many rolls `roll_with` takes.
+pub fn rolls_for(chance: Chance) -> Size { 8 - chance.trailing_zeros() }
+
 // Returns a row whose bits are each set with the given chance, independently of the others.
 pub inline fn Dice.roll_with(edit self, chance: Chance) -> Row {
   // The chance is built up from its lowest binary digit. Anding in fair bits halves it, and oring

@@ -14,7 +14,7 @@ pub inline fn Doorway.change(self, particles: u64) -> Int {
   (particles & @entering).count_ones() - (particles & @leaving).count_ones()
 }
 
-// Lists them in the order of their words. The region has to be air, with no jet or edge in it.
+// The region has to be air, with no jet or edge in it.
 pub fn doorways(grid: Grid, air: Plane, region: Plane) -> List<Doorway> {
   around = List.filled_by(air.size, at => air[at] & ~region[at])
   var found = List<Doorway>()
@@ -27,6 +27,5 @@ pub fn doorways(grid: Grid, air: Plane, region: Plane) -> List<Doorway> {
     }
   }
 
-  found.sort_by(doorway => doorway.at)
   found
 }

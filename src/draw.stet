@@ -4,10 +4,11 @@
 // plane. Then come the edges and each jet, which take a word for each of theirs in each direction.
 import cpu/simd512
 import ./collision { direction_count, moving_count }
-import ./dice { Chance, Dice }
+import ./dice { Chance, Dice, Jump, rolls_for }
 import ./grid { Grid, Patch }
 import ./row { Row, empty_row, lanes }
 import ./sides { Sides, SlotBits, slots }
+import ./tiling { Tiling }
 
 // In still air, a quarter of the places for particles are full. That's near where the gas is
 // thinnest, and it only takes two random bits to draw.
@@ -19,11 +20,11 @@ pub type Chances = [Chance; direction_count]
 // A row of words for each Direction.
 pub type Fresh = [Row; direction_count]
 
-// The coins would fill a plane, so the sweep rolls them as it goes, from `coins`. `inflow` is for
-// the sides, and has `inflow_count` particles. `fresh` is for the vents. `at_edges` is the dice as
-// they were before any of that was drawn.
+// The coins would fill a plane, so each tile rolls its own as it goes, from `coins`. `inflow` is
+// for the sides, and has `inflow_count` particles. `fresh` is for the vents. `at_edges` is the dice
+// as they were before any of that was drawn.
 pub data Draw {
-  coins: Dice,
+  coins: List<Dice>,
   at_edges: Dice,
   inflow: List<u64>,
   inflow_count: Int = 0,
@@ -74,7 +75,6 @@ pub fn Dealer.new(grid: Grid, sides: Sides, jets: [Patch]) -> Dealer {
     fresh_rows += jet.size.ceil_div(lanes)
   }
 
-  vents.sort_by(vent => vent.at)
   inward = sides.inward.map(plane => {
     var rows = List.filled(edge_rows, empty_row)
     for k, word in edges { rows[k / lanes][k % lanes] = plane[word.at] }
@@ -94,27 +94,57 @@ pub fn Dealer.new(grid: Grid, sides: Sides, jets: [Patch]) -> Dealer {
 }
 
 // Room for one step's choices. The inflow has a spare row, since it's read from any word on.
-pub fn Dealer.blank(self) -> Draw {
+pub fn Dealer.blank(self, tiling: Tiling) -> Draw {
   Draw {
-    coins: Dice.new(0),
+    coins: List.filled(tiling.tiles(), Dice.new(0)),
     at_edges: Dice.new(0),
     inflow: List.filled((@inward[0].size + 1) * lanes, u64(0)),
     fresh: List.filled(@fresh_rows, [empty_row; direction_count]),
   }
 }
 
-// `jets` has the chances for each jet.
-pub simd fn Dealer.deal(self, edit source: Dice, jets: [Chances], edit draw: Draw) {
+// How hard the jets blow, as the chances for each. That decides how many rolls a step takes, and
+// `jumps` passes over each number of steps in a batch.
+pub type Deck { jets: List<Chances>, jumps: List<Jump> }
+
+pub fn Dealer.deck(self, take jets: List<Chances>, tiling: Tiling) -> Deck {
+  var rolls = @coin_rows + @inward[0].size * direction_count * rolls_for(still_chance)
+  for at, rows in @jet_rows { rolls += rows * jets[at].sum(chance => rolls_for(chance)) }
+  step = Jump.over(rolls)
+  var jumps: List<Jump> = [Jump.over(0)]
+  for at in 1..tiling.steps { jumps.push(jumps[at - 1].plus(step)) }
+  Deck { jets, jumps }
+}
+
+pub fn Deck.after_steps(self, dice: Dice, steps: Size) -> Dice {
+  if steps == 0 { dice } else { dice.after(@jumps[steps]) }
+}
+
+// Draws a step of a batch. `shrinking` is the parity of the tiles that shrink through that.
+pub simd fn Dealer.deal(
+  self,
+  edit source: Dice,
+  deck: Deck,
+  tiling: Tiling,
+  step: Size,
+  shrinking: Int,
+  edit draw: Draw,
+) {
   simd512.enable()
-  var dice = source.copied()
-  draw.coins = dice.copied()
-  dice.skip(@coin_rows)
+  var dice = source.copied(), start: Size = 0
+  for tile, edit coins in draw.coins {
+    coins = dice.copied()
+    end = tiling.start(tile + 1, step, tile % 2 != shrinking)
+    dice.skip(end - start)
+    start = end
+  }
+
   draw.at_edges = dice.copied()
   @deal_edges(edit dice, edit draw)
 
   var first = @top_rows + @inward[0].size - @bottom_row
   for at, rows in @jet_rows {
-    for way, chance in jets[at] {
+    for way, chance in deck.jets[at] {
       for edit fresh in draw.fresh[first..][..rows] { fresh[way] = dice.roll_with(chance) }
     }
 

@@ -1,21 +1,19 @@
 // The packed gas: a bit plane for each direction, cut into blocks.
 import ./collision { direction_count }
-import ./doorway { Doorway }
-import ./draw { Draw, Vent }
+import ./crew { Crew, Outcome, Setting }
+import ./dice { Dice }
 import ./grid { Grid, Patch, Plane }
 import ./row { lanes }
-import ./sides { Sides }
-import ./sweep { Block, Turn, sweep }
-import ./terrain { Terrain }
+import ./sweep { Block, Turn }
+import ./tiling { Tiling }
 
 // A list of words for each Direction.
 pub type Planes = [List<u64>; direction_count]
 
-// `air` has the sites that aren't wall. `blocks` has a `margin` of empty ones at each end.
+// `air` has the sites that aren't wall. `blocks` starts with a `margin` of empty ones.
 pub type Gas {
   pub readonly grid: Grid,
   air: Plane,
-  terrain: Terrain,
   margin: Size,
   blocks: List<Block>,
   turn: Turn = 0,
@@ -29,14 +27,12 @@ spec fn Gas.is_air(self, x: Int, y: Int) -> Bool {
   (@air[@grid.bit(x, y) / 64] >> (@grid.bit(x, y) % 64)) & 1 == 1
 }
 
-// The net numbers of particles that have come and gone.
-pub data Traffic { blown_in: Int = 0, let_out: Int = 0 }
+// Makes a vacuum.
+pub fn Gas.new(grid: Grid, take air: Plane, tiling: Tiling) -> Gas {
+  require air.size == grid.word_count(), tiling.blocks == grid.block_count()
 
-// Makes a vacuum. Beyond the grid there's wall, except at any open sides.
-pub fn Gas.new(grid: Grid, take air: Plane, sides: Sides) -> Gas {
-  margin = grid.reach()
-  blocks = List.filled(grid.block_count() + 2 * margin, Block {})
-  Gas { grid, terrain: Terrain(grid, air, sides), air, margin, blocks }
+  blocks = List.filled((tiling.tiles() + 1) * tiling.half, Block {})
+  Gas { grid, air, margin: tiling.half, blocks }
 }
 
 pub fn empty_planes(word_count: Size) -> Planes {
@@ -93,23 +89,15 @@ pub simd fn Gas.refill(edit self, patch: Patch, fresh: Planes) -> Int {
   gained
 }
 
-// How many particles the next step will add to the region that has these doorways.
-pub simd fn Gas.change_through(self, doorways: [Doorway]) -> Int {
-  doorways.sum(doorway => doorway.change(@word(doorway.way, doorway.at)))
-}
-
 // At the sides, this only keeps track of the particles that are about to move in.
-pub simd fn Gas.step(edit self, draw: Draw, vents: [Vent], edit traffic: Traffic) {
-  left = sweep(edit @blocks, 0, @turn, @terrain, draw.coins, draw.inflow)
-  traffic.let_out += left - draw.inflow_count
-  @turn = 1 - @turn
-  for vent in vents {
-    var fresh = [u64(0); direction_count]
-    for way in 0..direction_count {
-      fresh[way] = draw.fresh[vent.fresh / lanes][way][vent.fresh % lanes]
-    }
-
-    gained = @blocks[@margin + vent.at / lanes].refill(@turn, vent.at % lanes, vent.sites, fresh)
-    if vent.is_jet { traffic.blown_in += gained } else { traffic.let_out -= gained }
-  }
+pub fn Gas.run(
+  edit self,
+  edit crew: Crew,
+  setting: Setting,
+  edit dice: Dice,
+  steps: Size,
+) -> Outcome {
+  outcome = crew.run(edit @blocks, @turn, setting, edit dice, steps)
+  @turn = (@turn + steps) % 2
+  outcome
 }

@@ -1,20 +1,27 @@
 import random
 import ./collision { Direction }
-import ./dice { Dice, even_chance }
+import ./dice { even_chance }
 import ./plain { Site }
+import ./sides { Sides }
+import ./sweep { sweep }
+import ./terrain { Terrain }
 
 // These tests are of a gas with no open sides or vents. The instrument's tests have those.
 fn Gas.closed(grid: Grid, is_air: fn(Int, Int) -> Bool) -> Gas {
-  nowhere = grid.plane_where((_, _) => false)
-  sides = Sides { sites: nowhere, inward: List.filled(6, nowhere), edges: [], slot_bits: 1 }
-  Gas(grid, grid.plane_where(is_air), sides)
+  Gas(grid, grid.plane_where(is_air), Tiling(grid, 1))
 }
 
-fn Gas.step_with(edit self, edit dice: Dice) {
-  var traffic = Traffic {}
-  @step(Draw { coins: dice, at_edges: dice, inflow: [0; 8], fresh: [] }, [], edit traffic)
+fn Gas.terrain(self) -> Terrain {
+  nowhere = List.filled(@air.size, u64(0))
+  sides = Sides { sites: nowhere, inward: List.filled(6, nowhere), edges: [], slot_bits: 1 }
+  Terrain(@grid, @air, sides, [], [])
+}
+
+fn Gas.step_with(edit self, terrain: Terrain, edit dice: Dice) {
+  edit reached = @blocks[@margin - @grid.reach()..@margin + @grid.block_count() + @grid.reach()]
+  expect sweep(edit reached, 0, @turn, terrain, dice, [0; 8]) == 0
+  @turn = 1 - @turn
   dice.skip(@grid.block_count())
-  expect traffic == Traffic {}
 }
 
 fn Gas.bit_count(self) -> Int {
@@ -46,6 +53,7 @@ fn compare(grid: Grid, wall_percent: Int, steps: Int, seed: u64) {
     List.filled_by(count, _ => if rng.below(100) < wall_percent { none } else { Site(0) })
   var model = plain.Gas { width, height: grid.height, sites }
   var gas = Gas.closed(grid, (x, y) => sites[y * width + x] is not none), tally = 0
+  terrain = gas.terrain()
   for step in 0..steps {
     fresh: List<Site?> = List.filled_by(count, _ => if step == 0 or rng.below(20) == 0 {
       Site(rng.below(128))
@@ -62,7 +70,7 @@ fn compare(grid: Grid, wall_percent: Int, steps: Int, seed: u64) {
     var same_dice = copy dice
     var coins = List.filled(grid.word_count(), u64(0))
     same_dice.fill(edit coins, even_chance)
-    gas.step_with(edit dice)
+    gas.step_with(terrain, edit dice)
     model.step((x, y) => (coins[grid.bit(x, y) / 64] >> (grid.bit(x, y) % 64)) & 1 == 1)
 
     for at, site in model.sites { expect gas.site(at % width, at / width) == (site else 0) }
@@ -95,9 +103,10 @@ test "a particle crosses a word boundary, turns around at a wall and comes back"
   grid = Grid { width: 70, height: 2 }
   row = each(0, 1)
   var gas = Gas.closed(grid, (x, _) => x != 66), dice = Dice.new(1)
+  terrain = gas.terrain()
   expect gas.put((x, y) => if x == 60 and y == row { Site(1) } else { none }) == 1
   for (x, direction) in [(61, 0), (62, 0), (63, 0), (64, 0), (65, 0), (65, 3), (64, 3), (63, 3)] {
-    gas.step_with(edit dice)
+    gas.step_with(terrain, edit dice)
     expect gas.site(x, row) == u8(1) << direction
     expect gas.bit_count() == 1
   }
@@ -116,7 +125,8 @@ test "gas that hasn't reached a wall keeps its momentum" (seed: u64) {
 
   before = momentum(gas.census(everywhere))
   var dice = Dice.new(rng.next())
-  for _ in 0..8 { gas.step_with(edit dice) }
+  terrain = gas.terrain()
+  for _ in 0..8 { gas.step_with(terrain, edit dice) }
   expect momentum(gas.census(everywhere)) == before
 }
 

@@ -3,13 +3,16 @@
 // Jets and edges work the same way: after each step, their particles are replaced by a fresh sample
 // of air. At the edges it's still air, which soaks up most of any sound that gets there.
 import ./collision { Direction, direction_count }
+import ./crew { Crew, Setting }
 import ./dice { Chance, Dice }
-import ./doorway { Doorway, doorways }
-import ./draw { Chances, Dealer, still_chance }
+import ./doorway { doorways }
+import ./draw { Chances, Dealer, Deck, still_chance }
 import ./drawing { Drawing, Heading }
-import ./gas { Gas, Traffic, empty_planes }
+import ./gas { Gas, empty_planes }
 import ./grid { Grid, Patch, Side, patch_of }
 import ./sides { Sides }
+import ./terrain { Terrain }
+import ./tiling { Tiling }
 
 // How hard the jets blow. At 100, no particle leaves one against its heading.
 pub type Breath = Int where 0 <= it <= 100
@@ -24,9 +27,12 @@ pub type Instrument {
   pub readonly tally: Tally,
   pub readonly cavity_sites: Int,
   pub readonly cavity_count: Int,
-  doorways: List<Doorway>,
+  terrain: Terrain,
   sides: Sides,
   dealer: Dealer,
+  decks: Map<Breath, Deck> = Map(),
+  tiling: Tiling,
+  crew: Crew,
   dice: Dice,
 }
 
@@ -37,29 +43,37 @@ pub TooLarge is Shown {
 }
 
 // Starts with still air everywhere. Each character of the drawing is `scale` sites wide.
-pub fn Instrument.new(drawing: Drawing, scale: Side, seed: u64) -> Instrument {
+pub fn Instrument.new(
+  drawing: Drawing,
+  scale: Side,
+  seed: u64,
+  tile_count: Size? = none,
+) -> Instrument {
   grid = Grid {
     width: Side.of(drawing.columns * scale) else fail TooLarge {},
     height: Side.of(drawing.rows * 2 * scale) else fail TooLarge {},
   }
 
-  sides = Sides.open(grid)
+  (sides, tiling) = (Sides.open(grid), Tiling(grid, tile_count))
   var dice = Dice.new(seed)
   air = grid.plane_where((x, y) => drawing.at_site(x, y, scale) is not :wall)
-  var gas = Gas(grid, air, sides)
+  var gas = Gas(grid, air, tiling)
   at_start = fill_with_still_air(edit gas, grid.patch_where((_, _) => true), edit dice)
 
   cavity = grid.plane_where((x, y) => drawing.at_site(x, y, scale) is :cavity)
   jets = Heading.all.map(
     heading => grid.patch_where((x, y) => drawing.at_site(x, y, scale) == :jet(heading))
   )
+  dealer = Dealer(grid, sides, jets)
   Instrument {
     gas,
     tally: Tally { at_start },
     cavity_sites: cavity.sum(word => word.count_ones()),
     cavity_count: gas.census(patch_of(cavity)).sum(),
-    doorways: doorways(grid, air, cavity),
-    dealer: Dealer(grid, sides, jets),
+    terrain: Terrain(grid, air, sides, dealer.vents, doorways(grid, air, cavity)),
+    crew: Crew(tiling, dealer),
+    dealer,
+    tiling,
     sides,
     dice,
   }
@@ -76,20 +90,26 @@ fn fill_with_still_air(edit gas: Gas, patch: Patch, edit dice: Dice) -> Int {
 pub fn Instrument.blow(edit self, breath: Breath, steps: Size) -> List<F64> {
   require steps > 0
 
-  chances = Heading.all.map(heading => jet_chances(heading, breath))
-  var draw = @dealer.blank(), densities = List<F64>()
-  var traffic = Traffic { let_out: @idle_at_sides() }
-  for _ in 0..steps {
-    @dealer.deal(edit @dice, chances, edit draw)
-    @cavity_count += @gas.change_through(@doorways)
-    @gas.step(draw, @dealer.vents, edit traffic)
+  if not @decks.has(breath) {
+    @decks[breath] = @dealer.deck(Heading.all.map(heading => jet_chances(heading, breath)), @tiling)
+  }
+
+  deck = @decks.get(breath) else panic("it was just added")
+  idle_before = @idle_at_sides()
+  setting = Setting { terrain: @terrain, dealer: @dealer, deck }
+  var outcome = @gas.run(edit @crew, setting, edit @dice, steps)
+
+  // The last step's edges are drawn again, to put all of their air in place of the sides' junk.
+  _ = fill_with_still_air(edit @gas, @sides.edges, edit outcome.at_last_edges)
+  @tally.let_out += outcome.traffic.let_out + idle_before - @idle_at_sides()
+  @tally.blown_in += outcome.traffic.blown_in
+
+  var densities = List<F64>()
+  for change in outcome.changes {
+    @cavity_count += change
     densities.push(@cavity_density())
   }
 
-  // The last step's edges are drawn again, to put all of their air in place of the sides' junk.
-  _ = fill_with_still_air(edit @gas, @sides.edges, edit draw.at_edges)
-  @tally.let_out += traffic.let_out - @idle_at_sides()
-  @tally.blown_in += traffic.blown_in
   densities
 }
 

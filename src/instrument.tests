@@ -2,9 +2,9 @@ import sim
 import ./plain_instrument
 
 // Plays both instruments, for each spell's steps at its breath.
-fn compare(text: Str, scale: Side, seed: u64, spells: [(Size, Breath)]) {
+fn compare(text: Str, scale: Side, seed: u64, spells: [(Size, Breath)], tile_count: Size? = none) {
   drawing = Drawing.parse(text)
-  var instrument = Instrument(drawing, scale, seed)
+  var instrument = Instrument(drawing, scale, seed, tile_count)
   var model = plain_instrument.Instrument(drawing, scale, seed)
   for (steps, breath) in spells {
     for density in instrument.blow(breath, steps) {
@@ -41,13 +41,19 @@ test "it matches the plain instrument on any drawing" (
 ) {
   text = any_drawing(width % 100, Sim.below(4))
   trace(text)
-  compare(text, 1, seed, [(1 + steps % 12, breath), (2, 0)])
+  compare(text, 1, seed, [(1 + steps % 12, breath), (2, 0)], 1 + Sim.below(4))
 }
 
 // The margins are 32 sites, so these rows end at or beside a word boundary.
 test "it matches the plain instrument where the two sides share a word" {
   width = each(62, 63, 64, 65, 127, 128)
   compare(">" + ".".repeat(width - 33), 1, 1, [(6, 100)])
+}
+
+// The second lattice is wide enough for a particle to cross two blocks in a step.
+test "it matches the plain instrument through several batches, however many tiles there are" {
+  (text, steps) = each(("#>.#\n#..", 41), ("#>.#" + " ".repeat(480) + "^", 11))
+  compare(text, 1, 3, [(steps, 100), (1, 100), (4, 0)], each(1, 2, 5))
 }
 
 test "it matches the plain instrument at a larger scale" {

@@ -1,5 +1,8 @@
-// What the sweep needs to know about each block's walls and open sides, worked out once.
+// What a step needs to know about each block, worked out once: its walls, sides, vents and
+// doorways.
 import ./collision { Direction, moving_count }
+import ./doorway { Doorway }
+import ./draw { Vent }
 import ./grid { Grid, Plane }
 import ./row { Row, empty_row, lanes, row_at }
 import ./sides { Sides, SlotBits }
@@ -16,6 +19,22 @@ pub data Place { links: u32?, inflow: u32, exits: u32 }
 // A block's sites that are on a side, and which of its words of the inflow each lane takes.
 pub data Opening { sites: Row, picks: Row }
 
+// Items in the order of their words, and where each block's start.
+pub type ByBlock<T> { items: List<T>, starts: List<u32> }
+
+fn by_block<T: Plain>(grid: Grid, take items: List<T>, word: fn(T) -> Size) -> ByBlock<T> {
+  items.sort_by(item => word(item))
+  starts = List.filled_by(
+    grid.block_count() + 1,
+    block => u32(items.partition_point(item => word(item) < block * lanes)),
+  )
+  ByBlock { items, starts }
+}
+
+pub inline fn ByBlock.within<T>(self, start: Size, end: Size) -> [T] {
+  @items[@starts[start]..@starts[end]]
+}
+
 // Links are the sites that a particle can reach by moving each way, since both they and the sites
 // behind them are air.
 //
@@ -24,14 +43,28 @@ pub data Opening { sites: Row, picks: Row }
 pub data Terrain {
   row_words: Size,
   slot_bits: SlotBits,
+  vents: ByBlock<Vent>,
+  doorways: ByBlock<Doorway>,
   places: List<Place> = [],
   openings: List<Opening> = [],
   links: List<Movers> = [],
   exits: List<Movers> = [no_movers],
 }
 
-pub fn Terrain.new(grid: Grid, air: Plane, sides: Sides) -> Terrain {
-  var terrain = Terrain { row_words: grid.row_words(), slot_bits: sides.slot_bits }
+pub fn Terrain.new(
+  grid: Grid,
+  air: Plane,
+  sides: Sides,
+  take vents: List<Vent>,
+  take doorways: List<Doorway>,
+) -> Terrain {
+  var terrain = Terrain {
+    row_words: grid.row_words(),
+    slot_bits: sides.slot_bits,
+    vents: by_block(grid, vents, vent => vent.at),
+    doorways: by_block(grid, doorways, doorway => doorway.at),
+  }
+
   inner = List.filled_by(air.size, at => air[at] & ~sides.sites[at])
   air_behind = List.filled_by(moving_count, way => grid.facing(air, backward(way)))
   inner_behind = List.filled_by(moving_count, way => grid.facing(inner, backward(way)))
