@@ -29,9 +29,11 @@ pub type Sites = [u64; direction_count]
 
 // Where a collision has two outcomes, the site's bit in `coins` picks one.
 //
-// It works on three axes, whose heads point east, northwest and southwest. An axis is odd if it
-// holds one particle, and even if it holds a head-on pair or nothing.
+// This is `plain_collide` in 27 gates of up to three inputs, each of which is one instruction with
+// AVX-512. They were found by a random search that rewired that function's 80 or so, so the wires
+// mean nothing by themselves. To change the rules, change that function and start again from it.
 pub inline fn collide(sites: Sites, coins: u64) -> Sites {
+  claim same as plain_collide
   claim every i in 0..64 { mass(result, i) == mass(sites, i) } by bits
   claim every i in 0..64 { momentum_right(result, i) == momentum_right(sites, i) } by bits
   claim every i in 0..64 { momentum_up(result, i) == momentum_up(sites, i) } by bits
@@ -39,6 +41,40 @@ pub inline fn collide(sites: Sites, coins: u64) -> Sites {
   // Empty sites, such as walls, stay empty.
   claim occupied(result) == occupied(sites) by bits
 
+  [e, ne, nw, w, sw, se, still] = sites
+  g1 = majority(ne, se, ~w)
+  g2 = majority(e, nw, sw)
+  g3 = ne ^ se
+  g4 = g1 ^ g2 ^ g3
+  g5 = coins ^ (g2 | g4)
+  g6 = nw ^ sw ^ g3
+  g7 = choose(g6, ne, g5)
+  g8 = majority(nw, se, ~g7)
+  g9 = g6 ^ e ^ w
+  g10 = sw ^ ne ^ still
+  g11 = ~g4 & (g5 ^ g10)
+  g12 = choose(g11, g6, g9 & ~g6)
+  g13 = g5 ^ g8 ^ g12
+  g14 = g4 ^ (g9 & g13)
+  new_still = still ^ g9 ^ g14
+  g15 = (e ^ w) & (e ^ new_still)
+  g16 = g15 ^ g3
+  new_e = g1 ^ (g13 & g16)
+  g17 = majority(e, g1, ~new_e)
+  new_w = g6 ^ g14 ^ new_e
+  g18 = majority(still, new_e, new_w)
+  g19 = e ^ g16 ^ g18
+  g20 = majority(nw, g7, ~sw)
+  new_ne = choose(g19, g20, g17)
+  new_sw = g10 ^ new_still ^ new_ne
+  [new_e, new_ne, g6 ^ g19 ^ new_sw, new_w, new_sw, new_ne ^ g19, new_still]
+}
+
+inline fn majority(a: u64, b: u64, c: u64) -> u64 { (a & b) | (c & (a | b)) }
+
+// The rules work on three axes, whose heads point east, northwest and southwest. An axis is odd if
+// it holds one particle, and even if it holds a head-on pair or nothing.
+fn plain_collide(sites: Sites, coins: u64) -> Sites {
   heads = [sites[0], sites[2], sites[4]]
   odd = [sites[0] ^ sites[3], sites[2] ^ sites[5], sites[4] ^ sites[1]]
 
@@ -108,7 +144,7 @@ inline fn along_axis(heads: [u64; 3], odd: [u64; 3], resting: u64, coins: u64) -
 inline fn same(a: u64, b: u64) -> u64 { ~(a ^ b) }
 
 pub inline fn choose(mask: u64, if_set: u64, if_clear: u64) -> u64 {
-  (mask & if_set) | (~mask & if_clear)
+  if_clear ^ (mask & (if_set ^ if_clear))
 }
 
 spec fn bit(word: u64, i: Int) -> Int {
