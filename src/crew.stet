@@ -3,9 +3,9 @@
 // A batch of steps takes three rounds: it's drawn in the first, half of the tiles shrink through it
 // in the second, and the others grow through it in the third. So three are under way at once.
 import parallel
-import ./collision { direction_count }
+import cpu/simd512
 import ./dice { Dice }
-import ./draw { Dealer, Deck, Draw }
+import ./draw { Dealer, Deck, Draw, Source }
 import ./row { lanes }
 import ./sweep { Block, Turn, sweep }
 import ./terrain { Terrain }
@@ -23,7 +23,7 @@ data Batch { draws: List<Draw>, steps: Size = 0, first_step: Size = 0, turn: Tur
 
 // What a worker has counted in a round. It has changes for the growing batch and then the
 // shrinking.
-data Notes { dice: Dice, traffic: Traffic = Traffic {}, changes: [List<Int>; 2] }
+data Notes { source: Source, traffic: Traffic = Traffic {}, changes: [List<Int>; 2] }
 
 pub type Crew {
   tiling: Tiling,
@@ -36,7 +36,11 @@ pub type Crew {
 pub fn Crew.new(tiling: Tiling, dealer: Dealer) -> Crew {
   batch = Batch { draws: List.filled(tiling.steps, dealer.blank(tiling)) }
   changes = List.filled(tiling.steps, 0)
-  notes = List.filled(tiling.count, Notes { dice: Dice.new(0), changes: [changes, changes] })
+  notes = List.filled(tiling.count, Notes {
+    source: Source { dice: Dice.new(0), at_last_edges: Dice.new(0) },
+    changes: [changes, changes],
+  })
+
   Crew { tiling, growing: batch, shrinking: batch, drawing: batch, notes }
 }
 
@@ -102,18 +106,17 @@ fn Crew.work(
     }
 
     if worker * share < steps {
-      notes.dice = setting.deck.after_steps(dice, worker * share)
+      notes.source.dice = setting.deck.after_steps(dice, worker * share)
       edit own = draws.chunk_up_to(worker, share)
       for at, edit draw in own {
-        setting.dealer.deal(
-          edit notes.dice,
+        notes.traffic.let_out -= setting.dealer.deal(
+          edit notes.source,
           setting.deck,
           tiling,
           worker * share + at,
           1 - parity,
           edit draw,
         )
-        notes.traffic.let_out -= draw.inflow_count
       }
     }
   })
@@ -135,8 +138,8 @@ fn Crew.collect(self, edit outcome: Outcome, edit dice: Dice) {
   }
 
   if @drawing.steps > 0 {
-    dice = @notes[(@drawing.steps - 1) / @draws_each()].dice
-    outcome.at_last_edges = @drawing.draws[@drawing.steps - 1].at_edges
+    source = @notes[(@drawing.steps - 1) / @draws_each()].source
+    (dice, outcome.at_last_edges) = (source.dice, source.at_last_edges)
   }
 }
 
@@ -157,6 +160,7 @@ simd fn Round.step_through(
   edit traffic: Traffic,
   edit changes: [Int],
 ) {
+  simd512.enable()
   (tiling, terrain, origin) = (@tiling, @terrain, (tile - 1) * @tiling.half)
   batch = if is_shrinking { @shrinking } else { @growing }
   for step, draw in batch.draws[..batch.steps] {
@@ -172,12 +176,7 @@ simd fn Round.step_through(
     edit reached = blocks[start - origin - tiling.reach..end - origin + tiling.reach]
     traffic.let_out += sweep(edit reached, start, turn, terrain, draw.coins[tile], draw.inflow)
     for vent in terrain.vents.within(start, end) {
-      var fresh = [u64(0); direction_count]
-      for way in 0..direction_count {
-        fresh[way] = draw.fresh[vent.fresh / lanes][way][vent.fresh % lanes]
-      }
-
-      gained = blocks[vent.at / lanes - origin].refill(1 - turn, vent.at % lanes, vent.sites, fresh)
+      gained = blocks[vent.block - origin].vent(1 - turn, vent, draw.fresh[vent.fresh]).sum()
       if vent.is_jet { traffic.blown_in += gained } else { traffic.let_out -= gained }
     }
   }

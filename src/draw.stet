@@ -5,7 +5,7 @@
 import cpu/simd512
 import ./collision { direction_count, moving_count }
 import ./dice { Chance, Dice, Jump, rolls_for }
-import ./grid { Grid, Patch }
+import ./grid { Grid, Patch, PatchWord }
 import ./row { Row, empty_row, lanes }
 import ./sides { Sides, SlotBits, slots }
 import ./tiling { Tiling }
@@ -21,19 +21,31 @@ pub type Chances = [Chance; direction_count]
 pub type Fresh = [Row; direction_count]
 
 // The coins would fill a plane, so each tile rolls its own as it goes, from `coins`. `inflow` is
-// for the sides, and has `inflow_count` particles. `fresh` is for the vents. `at_edges` is the dice
-// as they were before any of that was drawn.
-pub data Draw {
-  coins: List<Dice>,
-  at_edges: Dice,
-  inflow: List<u64>,
-  inflow_count: Int = 0,
-  fresh: List<Fresh>,
-}
+// for the sides, and `fresh` is for the vents.
+pub data Draw { coins: List<Dice>, inflow: List<u64>, fresh: List<Fresh> }
 
-// Sites of one word whose air is replaced at each step, in a jet or the top or bottom row. `fresh`
-// counts words in a Draw's.
-pub data Vent { at: Size, sites: u64, fresh: Size, is_jet: Bool }
+// Sites of a block whose air is replaced at each step, in a jet or the top or bottom row. `fresh`
+// is one of a Draw's, and `picks` says which of its words each lane takes.
+pub data Vent { sites: Row, picks: Row, block: Size, fresh: Size, is_jet: Bool }
+
+// Adds a word's sites, which take the word of a Draw's fresh air that's at `fresh`.
+fn add_vent(edit vents: List<Vent>, word: PatchWord, fresh: Size, is_jet: Bool) {
+  blank = Vent {
+    sites: empty_row,
+    picks: empty_row,
+    block: word.at / lanes,
+    fresh: fresh / lanes,
+    is_jet,
+  }
+
+  if not (vents.last() is some(last) and (last.block, last.fresh) == (blank.block, blank.fresh)) {
+    vents.push(blank)
+  }
+
+  edit vent = vents[vents.size - 1]
+  vent.sites[word.at % lanes] = word.sites
+  vent.picks[word.at % lanes] = u64(fresh % lanes)
+}
 
 // Knows what a step draws. The edges' rows before `top_rows` and from `bottom_row` on have vents.
 pub type Dealer {
@@ -58,19 +70,12 @@ pub fn Dealer.new(grid: Grid, sides: Sides, jets: [Patch]) -> Dealer {
     sites = word.sites & ~sides.sites[word.at]
     fresh = if k < top_rows * lanes { k } else { k - (bottom_row - top_rows) * lanes }
     if sites != 0 {
-      vents.push(Vent { at: word.at, sites, fresh, is_jet: false })
+      add_vent(edit vents, PatchWord { at: word.at, sites }, fresh, false)
     }
   }
 
   for jet in jets {
-    for k, word in jet {
-      vents.push(Vent {
-        at: word.at,
-        sites: word.sites,
-        fresh: fresh_rows * lanes + k,
-        is_jet: true,
-      })
-    }
+    for k, word in jet { add_vent(edit vents, word, fresh_rows * lanes + k, true) }
 
     fresh_rows += jet.size.ceil_div(lanes)
   }
@@ -97,7 +102,6 @@ pub fn Dealer.new(grid: Grid, sides: Sides, jets: [Patch]) -> Dealer {
 pub fn Dealer.blank(self, tiling: Tiling) -> Draw {
   Draw {
     coins: List.filled(tiling.tiles(), Dice.new(0)),
-    at_edges: Dice.new(0),
     inflow: List.filled((@inward[0].size + 1) * lanes, u64(0)),
     fresh: List.filled(@fresh_rows, [empty_row; direction_count]),
   }
@@ -120,18 +124,26 @@ pub fn Deck.after_steps(self, dice: Dice, steps: Size) -> Dice {
   if steps == 0 { dice } else { dice.after(@jumps[steps]) }
 }
 
-// Draws a step of a batch. `shrinking` is the parity of the tiles that shrink through that.
+// The dice for the next step, and as they were before the last step's edges were drawn.
+pub data Source { dice: Dice, at_last_edges: Dice }
+
+// Draws a step of a batch. `shrinking` is the parity of the tiles that shrink through that. Returns
+// the number of particles in the inflow.
 pub simd fn Dealer.deal(
   self,
-  edit source: Dice,
+  edit source: Source,
   deck: Deck,
   tiling: Tiling,
   step: Size,
   shrinking: Int,
   edit draw: Draw,
-) {
+) -> Int {
   simd512.enable()
-  var dice = source.copied(), start: Size = 0
+
+  // Other cores last had the inflow. Clearing it first gives it time to get here.
+  draw.inflow.fill(0)
+
+  var dice = source.dice.copied(), start: Size = 0
   for tile, edit coins in draw.coins {
     coins = dice.copied()
     end = tiling.start(tile + 1, step, tile % 2 != shrinking)
@@ -139,7 +151,7 @@ pub simd fn Dealer.deal(
     start = end
   }
 
-  draw.at_edges = dice.copied()
+  source.at_last_edges = dice.copied()
   @deal_edges(edit dice, edit draw)
 
   var first = @top_rows + @inward[0].size - @bottom_row
@@ -151,13 +163,13 @@ pub simd fn Dealer.deal(
     first += rows
   }
 
-  source = dice.copied()
+  source.dice = dice.copied()
+  draw.inflow.sum(word => word.count_ones())
 }
 
 inline fn Dealer.deal_edges(self, edit dice: Dice, edit draw: Draw) {
   (top, bottom, rows) = (@top_rows, @bottom_row, @inward[0].size)
   edit inflow = draw.inflow[..rows * lanes]
-  inflow.fill(0)
   for way, inward in @inward {
     (rotation, masks) = (slots[way] * @slot_bits, inward[..rows])
     var kept = 0
@@ -178,6 +190,4 @@ inline fn Dealer.deal_edges(self, edit dice: Dice, edit draw: Draw) {
   for at in 0..top { draw.fresh[at][moving_count] = dice.roll_with(still_chance) }
   dice.skip(2 * (bottom - top))
   for at in top..top + rows - bottom { draw.fresh[at][moving_count] = dice.roll_with(still_chance) }
-
-  draw.inflow_count = inflow.sum(word => word.count_ones())
 }

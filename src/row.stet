@@ -24,3 +24,11 @@ pub inline fn row_at(words: [u64], at: Int) -> Row {
   row.copy_from(words[at * lanes..][..lanes])
   row
 }
+
+// Gives each lane the word that its pick names. Only a pick's low bits count, as in the
+// instruction.
+pub inline fn picked(words: Row, picks: Row) -> Row {
+  var row = empty_row
+  for k in 0..lanes { row[k] = words[Int(picks[k] & 7)] }
+  row
+}

@@ -2,7 +2,8 @@
 import cpu/simd512
 import ./collision { Sites, choose, collide, direction_count, moving_count }
 import ./dice { Dice }
-import ./row { Row, empty_row, lanes, row_at, spliced }
+import ./draw { Fresh, Vent }
+import ./row { Row, empty_row, lanes, picked, row_at, spliced }
 import ./sides { slots }
 import ./terrain { Movers, Terrain, no_movers }
 
@@ -83,15 +84,14 @@ simd fn sweep_with<extra>(
 
 // Gives each lane its word of the inflow, with each slot in turn rotated to the sides' own bits.
 inline fn unpack(inflow: [u64], picks: Row, slot_bits: Int) -> [Row; 3] {
-  words = row_at(inflow, 0)
-  var picked = empty_row, second = empty_row, third = empty_row
-  for k in 0..lanes { picked[k] = words[Int(picks[k] & 7)] }
+  first = picked(row_at(inflow, 0), picks)
+  var second = empty_row, third = empty_row
   for k in 0..lanes {
-    second[k] = picked[k].rotate_right(slot_bits)
-    third[k] = picked[k].rotate_right(2 * slot_bits)
+    second[k] = first[k].rotate_right(slot_bits)
+    third[k] = first[k].rotate_right(2 * slot_bits)
   }
 
-  [picked, second, third]
+  [first, second, third]
 }
 
 inline fn count_into(edit counts: Row, particles: Movers, sites: Movers) {
@@ -188,4 +188,21 @@ pub inline fn Block.refill(edit self, turn: Turn, lane: Int, sites: u64, fresh: 
   }
 
   gained
+}
+
+// Replaces the particles at a vent's sites, and returns how many each lane gained.
+pub inline fn Block.vent(edit self, turn: Turn, vent: Vent, fresh: Fresh) -> [Int; lanes] {
+  var gained = [0; lanes]
+  for way in 0..moving_count {
+    refill_row(edit @moving[turn][way], vent.sites, picked(fresh[way], vent.picks), edit gained)
+  }
+
+  refill_row(edit @rest, vent.sites, picked(fresh[moving_count], vent.picks), edit gained)
+  gained
+}
+
+inline fn refill_row(edit row: Row, sites: Row, fresh: Row, edit gained: [Int; lanes]) {
+  after = blend(sites, fresh, row)
+  for k in 0..lanes { gained[k] += after[k].count_ones() - row[k].count_ones() }
+  row = after
 }

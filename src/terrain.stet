@@ -19,14 +19,14 @@ pub data Place { links: u32?, inflow: u32, exits: u32 }
 // A block's sites that are on a side, and which of its words of the inflow each lane takes.
 pub data Opening { sites: Row, picks: Row }
 
-// Items in the order of their words, and where each block's start.
+// Items in the order of their blocks, and where each block's start.
 pub type ByBlock<T> { items: List<T>, starts: List<u32> }
 
-fn by_block<T: Plain>(grid: Grid, take items: List<T>, word: fn(T) -> Size) -> ByBlock<T> {
-  items.sort_by(item => word(item))
+fn by_block<T: Plain>(grid: Grid, take items: List<T>, block_of: fn(T) -> Size) -> ByBlock<T> {
+  items.sort_by(item => block_of(item))
   starts = List.filled_by(
     grid.block_count() + 1,
-    block => u32(items.partition_point(item => word(item) < block * lanes)),
+    block => u32(items.partition_point(item => block_of(item) < block)),
   )
   ByBlock { items, starts }
 }
@@ -61,8 +61,8 @@ pub fn Terrain.new(
   var terrain = Terrain {
     row_words: grid.row_words(),
     slot_bits: sides.slot_bits,
-    vents: by_block(grid, vents, vent => vent.at),
-    doorways: by_block(grid, doorways, doorway => doorway.at),
+    vents: by_block(grid, vents, vent => vent.block),
+    doorways: by_block(grid, doorways, doorway => doorway.at / lanes),
   }
 
   inner = List.filled_by(air.size, at => air[at] & ~sides.sites[at])
