@@ -7,7 +7,7 @@ import cpu/simd512
 import ./dice { Dice }
 import ./draw { Dealer, Deck, Draw, Source }
 import ./row { lanes }
-import ./sweep { Block, Turn, sweep }
+import ./sweep { Block, Luck, Turn, sweep }
 import ./terrain { Terrain }
 import ./tiling { Tiling }
 
@@ -173,11 +173,21 @@ simd fn Round.step_through(
       changes[step] += doorway.change(block.moving[turn][doorway.way][doorway.at % lanes])
     }
 
+    next = @draw_after(is_shrinking, step)
+    next.prefetch_coins(tile)
+    luck = Luck { coins: draw.coins[tile], inflow: draw.inflow, next_inflow: next.inflow }
     edit reached = blocks[start - origin - tiling.reach..end - origin + tiling.reach]
-    traffic.let_out += sweep(edit reached, start, turn, terrain, draw.coins[tile], draw.inflow)
+    traffic.let_out += sweep(edit reached, start, turn, terrain, luck)
     for vent in terrain.vents.within(start, end) {
+      next.prefetch_fresh(vent.fresh)
       gained = blocks[vent.block - origin].vent(1 - turn, vent, draw.fresh[vent.fresh]).sum()
       if vent.is_jet { traffic.blown_in += gained } else { traffic.let_out -= gained }
     }
   }
+}
+
+// The draw that a tile will need next. After its last, any will do.
+inline fn Round.draw_after(self, is_shrinking: Bool, step: Size) -> read Draw {
+  batch = if is_shrinking { @shrinking } else { @growing }
+  if step + 1 < batch.steps { batch.draws[step + 1] } else { @shrinking.draws[0] }
 }

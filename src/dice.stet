@@ -31,6 +31,13 @@ fn Dice.of_state(state: [Row; 4]) -> Dice {
 // Dice that are copied in and out by this stay in registers. Others are stored after every roll.
 pub inline fn Dice.copied(self) -> Dice { Dice { a: @a, b: @b, next_b: @next_b, d: @d } }
 
+pub inline fn Dice.prefetch(self) {
+  @a.prefetch(0)
+  @b.prefetch(0)
+  @next_b.prefetch(0)
+  @d.prefetch(0)
+}
+
 // Returns a row of fair bits.
 pub inline fn Dice.roll(edit self) -> Row {
   var fair = empty_row

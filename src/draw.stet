@@ -24,6 +24,12 @@ pub type Fresh = [Row; direction_count]
 // for the sides, and `fresh` is for the vents.
 pub data Draw { coins: List<Dice>, inflow: List<u64>, fresh: List<Fresh> }
 
+pub inline fn Draw.prefetch_coins(self, tile: Int) { @coins[tile].prefetch() }
+
+pub inline fn Draw.prefetch_fresh(self, at: Int) {
+  for way in 0..direction_count { @fresh[at].prefetch(way) }
+}
+
 // Sites of a block whose air is replaced at each step, in a jet or the top or bottom row. `fresh`
 // is one of a Draw's, and `picks` says which of its words each lane takes.
 pub data Vent { sites: Row, picks: Row, block: Size, fresh: Size, is_jet: Bool }

@@ -3,7 +3,7 @@ import ./collision { Direction }
 import ./dice { even_chance }
 import ./plain { Site }
 import ./sides { Sides }
-import ./sweep { sweep }
+import ./sweep { Luck, sweep }
 import ./terrain { Terrain }
 
 // These tests are of a gas with no open sides or vents. The instrument's tests have those.
@@ -19,7 +19,9 @@ fn Gas.terrain(self) -> Terrain {
 
 fn Gas.step_with(edit self, terrain: Terrain, edit dice: Dice) {
   edit reached = @blocks[@margin - @grid.reach()..@margin + @grid.block_count() + @grid.reach()]
-  expect sweep(edit reached, 0, @turn, terrain, dice, [0; 8]) == 0
+  inflow = [u64(0); 8]
+  expect sweep(edit reached, 0, @turn, terrain, Luck { coins: dice, inflow, next_inflow: inflow })
+    == 0
   @turn = 1 - @turn
   dice.skip(@grid.block_count())
 }

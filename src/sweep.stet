@@ -13,29 +13,26 @@ pub type Turn = Int where 0 <= it <= 1
 // A row of words from each plane. Particles at rest have no neighbor to be kept for.
 pub data Block { moving: [Movers; 2] = [no_movers; 2], rest: Row = empty_row }
 
+// A stretch's random choices. Another core probably drew them, so the sweep asks ahead for the next
+// step's inflow.
+pub data Luck { coins: read Dice, inflow: [u64], next_inflow: [u64] }
+
 // Moves each particle to the next site, or turns it around if that's a wall. Then collides them,
-// with a roll of `coins` for each block, and puts the inflow at the sides. Returns how many
+// with a roll of the coins for each block, and puts the inflow at the sides. Returns how many
 // particles left by the sides.
 //
 // `blocks` has the terrain's blocks from `start` on, and the grid's reach more at each end, which
 // are only read.
-pub fn sweep(
-  edit blocks: [Block],
-  start: Size,
-  turn: Turn,
-  terrain: Terrain,
-  coins: Dice,
-  inflow: [u64],
-) -> Int {
+pub fn sweep(edit blocks: [Block], start: Size, turn: Turn, terrain: Terrain, luck: Luck) -> Int {
   match terrain.row_words % lanes {
-    0 => sweep_with<0>(edit blocks, start, turn, terrain, coins, inflow)
-    1 => sweep_with<1>(edit blocks, start, turn, terrain, coins, inflow)
-    2 => sweep_with<2>(edit blocks, start, turn, terrain, coins, inflow)
-    3 => sweep_with<3>(edit blocks, start, turn, terrain, coins, inflow)
-    4 => sweep_with<4>(edit blocks, start, turn, terrain, coins, inflow)
-    5 => sweep_with<5>(edit blocks, start, turn, terrain, coins, inflow)
-    6 => sweep_with<6>(edit blocks, start, turn, terrain, coins, inflow)
-    else => sweep_with<7>(edit blocks, start, turn, terrain, coins, inflow)
+    0 => sweep_with<0>(edit blocks, start, turn, terrain, luck)
+    1 => sweep_with<1>(edit blocks, start, turn, terrain, luck)
+    2 => sweep_with<2>(edit blocks, start, turn, terrain, luck)
+    3 => sweep_with<3>(edit blocks, start, turn, terrain, luck)
+    4 => sweep_with<4>(edit blocks, start, turn, terrain, luck)
+    5 => sweep_with<5>(edit blocks, start, turn, terrain, luck)
+    6 => sweep_with<6>(edit blocks, start, turn, terrain, luck)
+    else => sweep_with<7>(edit blocks, start, turn, terrain, luck)
   }
 }
 
@@ -45,18 +42,18 @@ simd fn sweep_with<extra>(
   start: Size,
   turn: Turn,
   terrain: Terrain,
-  coins: Dice,
-  inflow: [u64],
+  luck: Luck,
 ) -> Int {
   simd512.enable()
   reach = terrain.row_words / lanes + 1
   places = terrain.places[start..][..blocks.size - 2 * reach]
   openings = terrain.openings[start..][..places.size]
-  var dice = coins.copied(), leavers = no_movers, exits = places[0].exits, left = empty_row
+  (inflow, next_inflow) = (luck.inflow, luck.next_inflow)
+  var dice = luck.coins.copied(), leavers = no_movers, exits = places[0].exits, left = 0
   for index, place in places {
     (at, opening) = (reach + index, openings[index])
     if place.exits != exits {
-      count_into(edit left, leavers, terrain.exits[exits])
+      left += count_at(leavers, terrain.exits[exits])
       (leavers, exits) = (no_movers, place.exits)
     }
 
@@ -66,11 +63,13 @@ simd fn sweep_with<extra>(
     }
 
     for way in 0..moving_count {
-      leavers[way] = blend(opening.sites, moved[way], leavers[way])
+      for k in 0..lanes { leavers[way][k] |= moved[way][k] & opening.sites[k] }
     }
 
     collided = collide_rows(moved, blocks[at].rest, dice.roll())
-    incoming = unpack(inflow[place.inflow..][..lanes], opening.picks, terrain.slot_bits)
+    next_inflow.prefetch(Int(place.inflow) + lanes)
+    incoming =
+      unpack(inflow[place.inflow..Int(place.inflow) + lanes], opening.picks, terrain.slot_bits)
     for way in 0..moving_count {
       blocks[at].moving[1 - turn][way] = blend(opening.sites, incoming[slots[way]], collided[way])
     }
@@ -78,8 +77,7 @@ simd fn sweep_with<extra>(
     blocks[at].rest = collided[moving_count]
   }
 
-  count_into(edit left, leavers, terrain.exits[exits])
-  Int(left.sum())
+  left + count_at(leavers, terrain.exits[exits])
 }
 
 // Gives each lane its word of the inflow, with each slot in turn rotated to the sides' own bits.
@@ -94,11 +92,14 @@ inline fn unpack(inflow: [u64], picks: Row, slot_bits: Int) -> [Row; 3] {
   [first, second, third]
 }
 
-inline fn count_into(edit counts: Row, particles: Movers, sites: Movers) {
+inline fn count_at(particles: Movers, sites: Movers) -> Int {
+  var counts = [0; lanes]
   for way in 0..moving_count {
     (row, mask) = (particles[way], sites[way])
-    for k in 0..lanes { counts[k] += u64((row[k] & mask[k]).count_ones()) }
+    for k in 0..lanes { counts[k] += (row[k] & mask[k]).count_ones() }
   }
+
+  counts.sum()
 }
 
 inline fn blend(mask: Row, if_set: Row, if_clear: Row) -> Row {
