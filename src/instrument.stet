@@ -86,8 +86,8 @@ fn fill_with_still_air(edit gas: Gas, patch: Patch, edit dice: Dice) -> Int {
   gas.refill(patch, fresh)
 }
 
-// Blows for some steps, and returns the cavity's density after each.
-pub fn Instrument.blow(edit self, breath: Breath, steps: Size) -> List<F64> {
+// Blows for some steps, and returns how many particles each added to the cavity.
+pub fn Instrument.blow(edit self, breath: Breath, steps: Size) -> List<Int> {
   require steps > 0
 
   if not @decks.has(breath) {
@@ -103,14 +103,8 @@ pub fn Instrument.blow(edit self, breath: Breath, steps: Size) -> List<F64> {
   _ = fill_with_still_air(edit @gas, @sides.edges, edit outcome.at_last_edges)
   @tally.let_out += outcome.traffic.let_out + idle_before - @idle_at_sides()
   @tally.blown_in += outcome.traffic.blown_in
-
-  var densities = List<F64>()
-  for change in outcome.changes {
-    @cavity_count += change
-    densities.push(@cavity_density())
-  }
-
-  densities
+  @cavity_count += outcome.changes.sum()
+  outcome.changes
 }
 
 // Counts the particles at the sides that a step loses track of, since they aren't about to move in.
@@ -125,9 +119,6 @@ simd fn Instrument.idle_at_sides(self) -> Int {
 
   count
 }
-
-// The mean number of particles at a site of the cavity.
-pub fn Instrument.cavity_density(self) -> F64 { F64(@cavity_count) / F64(@cavity_sites) }
 
 fn jet_chances(heading: Heading, breath: Breath) -> Chances {
   var chances: Chances = [0; direction_count]

@@ -1,17 +1,22 @@
 import sim
 import ./plain_instrument
 
+fn Instrument.cavity_density(self) -> F64 { F64(@cavity_count) / F64(@cavity_sites) }
+
 // Plays both instruments, for each spell's steps at its breath.
 fn compare(text: Str, scale: Side, seed: u64, spells: [(Size, Breath)], tile_count: Size? = none) {
   drawing = Drawing.parse(text)
   var instrument = Instrument(drawing, scale, seed, tile_count)
   var model = plain_instrument.Instrument(drawing, scale, seed)
   for (steps, breath) in spells {
-    for density in instrument.blow(breath, steps) {
+    var count = instrument.cavity_count
+    for change in instrument.blow(breath, steps) {
       model.step(breath)
-      expect density == F64(model.cavity_count()) / F64(model.cavity.size)
+      count += change
+      expect count == model.cavity_count()
     }
 
+    expect (instrument.cavity_count, instrument.cavity_sites) == (count, model.cavity.size)
     expect instrument.tally
       == Tally { at_start: model.at_start, blown_in: model.blown_in, let_out: model.let_out }
     for at, site in model.gas.sites {

@@ -7,7 +7,7 @@ import ./drawing { Drawing }
 import ./grid { Side }
 import ./instrument { Breath }
 import ./performance { Plan, Puffs, perform }
-import ./pitch { Hold }
+import ./record { Hold }
 import ./report { report }
 import ./shapes { Shape }
 

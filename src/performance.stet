@@ -6,7 +6,7 @@ import ./drawing { Drawing }
 import ./flow { Flow }
 import ./grid { Grid, Side }
 import ./instrument { Breath, Instrument, Tally }
-import ./pitch { Hold, Record }
+import ./record { Hold, Record, Spell }
 
 pub type Puffs = Int where it >= 2
 
@@ -19,23 +19,26 @@ pub fn perform(drawing: Drawing, plan: Plan) -> Performance {
   var instrument = Instrument(drawing, plan.scale, plan.seed)
   grid = instrument.gas.grid
   hold = plan.hold else usual_hold(grid)
-  var densities: List<F64> = [instrument.cavity_density()]
+  var spells = List<Spell>(), changes = List<Int>()
   var flow = Flow(drawing, grid, plan.scale)
   for _ in 0..plan.puffs {
     for is_puff in [true, false] {
+      start_count = instrument.cavity_count
+      changes.clear()
       if is_puff {
         var steps_left = hold
 
         // By the second half of a puff, the flow has settled.
         for next_sample in reverse 0..hold / 2 by flow.interval {
-          densities.append(instrument.blow(plan.breath, steps_left - next_sample))
+          changes.extend(instrument.blow(plan.breath, steps_left - next_sample))
           flow.sample(instrument.gas)
           steps_left = next_sample
         }
       } else {
-        densities.append(instrument.blow(0, hold))
+        changes.extend(instrument.blow(0, hold))
       }
 
+      spells.push(Spell(start_count, changes))
       if instrument.gas.particle_count() != instrument.tally.balance() {
         panic("particles came or went without being tallied")
       }
@@ -45,7 +48,7 @@ pub fn perform(drawing: Drawing, plan: Plan) -> Performance {
   Performance {
     grid,
     scale: plan.scale,
-    record: Record { hold, densities },
+    record: Record { hold, sites: instrument.cavity_sites, spells },
     tally: instrument.tally,
     flow,
   }

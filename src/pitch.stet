@@ -4,8 +4,10 @@
 // The ring is the same every time, while the gas's noise isn't. So the mean of the spells' spectra
 // is the ring's, and their scatter around that mean measures the noise, at each frequency.
 import math { pi, tau }
+import parallel
+import cpu/simd512
+import ./record { Record, shortest_period }
 
-const shortest_period = 16
 const tones_per_octave = 48
 
 // A ring dies within a few cycles. Listening for longer would only add noise, whose ripples in the
@@ -21,26 +23,6 @@ const lowest_quality = 1.0
 // How far noise is supposed to have bent a peak's shape, in standard deviations.
 const doubt = 1.5
 
-// The steps in a puff, and in the pause after it. A shorter one would leave no octave to search.
-pub type Hold = Int where it >= 2 * shortest_period
-
-// The density before the first step and after each one, through puffs and pauses in turn. It takes
-// two puffs to measure any scatter.
-pub data Record { hold: Hold, densities: List<F64> }
-  where densities.size > 0,
-    (densities.size - 1) % hold == 0,
-    (densities.size - 1) / hold % 2 == 0,
-    (densities.size - 1) / hold >= 4
-
-pub fn Record.puffs(self) -> Int { (@densities.size - 1) / @hold / 2 }
-
-// The density through a puff and its pause, averaged over all the puffs.
-pub fn Record.mean_cycle(self) -> List<F64> {
-  List.filled_by(2 * @hold, at => {
-    math.sum(List.filled_by(@puffs(), puff => @densities[2 * @hold * puff + at])) / F64(@puffs())
-  })
-}
-
 // What was heard at one frequency, in cycles per step. `noise` is the power that noise adds to the
 // mean, and `threshold` is the most that it could plausibly have added.
 pub data Tone { frequency: F64, power: F64, noise: F64, threshold: F64 }
@@ -53,29 +35,92 @@ pub data Note { frequency: F64, quality: F64, decibels: F64 }
 pub type Verdict = note(Note) | only_noise | blurred(frequency: F64) | too_broad | too_low
 
 // Goes up from one cycle in a spell, in equal musical steps.
-pub fn Record.spectrum(self) -> List<Tone> {
-  // The breath changes in a step, which has more of low frequencies than of high ones. Taking
-  // differences evens that out, so that a peak belongs to the cavity and not to the breath.
-  changes = List.filled_by(@densities.size - 1, at => @densities[at + 1] - @densities[at])
-
-  octaves = (F64(@hold) / F64(shortest_period)).log2()
+pub fn spectrum(record: Record) -> List<Tone> {
+  octaves = (F64(record.hold) / F64(shortest_period)).log2()
   last = (octaves * F64(tones_per_octave)).to_int() else panic("a hold has under 64 octaves")
-  List.filled_by(last + 1, at => {
-    measure(changes, @hold, @puffs(), (F64(at) / F64(tones_per_octave)).exp2() / F64(@hold))
+  parallel.filled_by(last + 1, at => {
+    measure(record, (F64(at) / F64(tones_per_octave)).exp2() / F64(record.hold))
   })
 }
 
-fn measure(changes: [F64], hold: Hold, puffs: Int, frequency: F64) -> Tone {
+// The waves are made a piece at a time, so that they stay in the fastest cache for all the spells.
+const piece_steps = 1024
+
+// How much of a frequency each spell has, in phase with a cosine and with a sine.
+//
+// The breath changes in a step, which has more of low frequencies than of high ones. Listening to
+// the density's changes evens that out, so that a peak belongs to the cavity and not to the breath.
+fn amplitudes(record: Record, frequency: F64) -> [List<F64>; 2] {
   // A ring is loudest at first, so the window starts at full height and fades out.
-  length = min(F64(hold), cycles_heard / frequency)
-  count = length.ceil().to_int(1, hold) else panic("the window fits in a spell")
-  window = List.filled_by(count, at => (pi / 2.0 * F64(at) / length).cos().powi(2))
+  length = min(F64(record.hold), cycles_heard / frequency)
+  count = length.ceil().to_int(1, record.hold) else panic("the window fits in a spell")
 
+  var tone = Rotor(tau * frequency), fade = Rotor(pi / 2.0 / length)
+  var cosines = [0.0; piece_steps], sines = [0.0; piece_steps]
+  var along = List.filled(record.spells.size, 0.0), across = List.filled(record.spells.size, 0.0)
+  for first in 0..count by piece_steps {
+    steps = min(piece_steps, count - first)
+    fill_waves(
+      edit cosines[..steps.round_up(8)],
+      edit sines[..steps.round_up(8)],
+      edit tone,
+      edit fade,
+    )
+    for at, spell in record.spells {
+      sums = spell.weighed(first, cosines[..steps], sines[..steps])
+      along[at] += sums.0 / F64(record.sites)
+      across[at] += sums.1 / F64(record.sites)
+    }
+  }
+
+  [along, across]
+}
+
+// The cosines and sines of eight steps' angles, and of the turn that leads to the next eight.
+data Rotor { cosines: [F64; 8], sines: [F64; 8], turn: (F64, F64) }
+
+fn Rotor.new(angle: F64) -> Rotor {
+  var rotor = Rotor {
+    cosines: [0.0; 8],
+    sines: [0.0; 8],
+    turn: ((8.0 * angle).cos(), (8.0 * angle).sin()),
+  }
+
+  for k in 0..8 {
+    (rotor.cosines[k], rotor.sines[k]) = ((F64(k) * angle).cos(), (F64(k) * angle).sin())
+  }
+
+  rotor
+}
+
+inline fn Rotor.advance(edit self) {
+  (cosine, sine) = @turn
+  for k in 0..8 {
+    (@cosines[k], @sines[k]) =
+      (@cosines[k] * cosine - @sines[k] * sine, @sines[k] * cosine + @cosines[k] * sine)
+  }
+}
+
+// The window is the square of `fade`'s cosine.
+simd fn fill_waves(edit cosines: [F64], edit sines: [F64], edit tone: Rotor, edit fade: Rotor) {
+  require sines.size == cosines.size, cosines.size % 8 == 0
+
+  simd512.enable()
+  for at in 0..cosines.size by 8 {
+    for k in 0..8 {
+      window = fade.cosines[k] * fade.cosines[k]
+      (cosines[at + k], sines[at + k]) = (window * tone.cosines[k], window * tone.sines[k])
+    }
+
+    tone.advance()
+    fade.advance()
+  }
+}
+
+fn measure(record: Record, frequency: F64) -> Tone {
+  puffs = record.puffs()
   var power = 0.0, scatter = 0.0
-  for phase in [0.0, pi / 2.0] {
-    wave = List.filled_by(count, at => window[at] * (tau * frequency * F64(at) + phase).cos())
-    spells = List.filled_by(2 * puffs, spell => math.dot(changes[spell * hold..][..count], wave))
-
+  for spells in amplitudes(record, frequency) {
     // A pause's ring is upside down. It's also a little different, since no air is flowing, and
     // that difference isn't noise. So each kind of spell has its own mean.
     (puff_mean, puff_scatter) = mean_and_scatter(List.filled_by(puffs, i => spells[2 * i]))

@@ -1,19 +1,32 @@
 import random
+import ./record { Hold, Spell }
 
 // A mass on a spring, which the breath pushes with `force`, and noise shakes.
 data Spring { period: F64, quality: F64, force: F64 = 1.0, shaking: F64 = 1.0 }
 
-fn Spring.record(self, hold: Hold, puffs: Int, seed: u64) -> Record {
-  var rng = random.new(seed), densities: List<F64> = [1.75], position = 0.0, speed = 0.0
+const sites = 100_000
+
+// The particles in a cavity before the first step and after each one.
+fn Spring.counts(self, hold: Hold, puffs: Int, seed: u64) -> List<Int> {
+  var rng = random.new(seed), counts: List<Int> = [175_000], position = 0.0, speed = 0.0
   omega = tau / @period
   for step in 0..2 * puffs * hold {
     push = (if step / hold % 2 == 0 { @force } else { 0.0 }) + @shaking * rng.normal()
     speed += omega * omega * (push - position) - omega / @quality * speed
     position += speed
-    densities.push(1.75 + 0.01 * position)
+    counts.push(((1.75 + 0.01 * position) * F64(sites)).round().to_int() else panic("it's finite"))
   }
 
-  Record { hold, densities }
+  counts
+}
+
+fn record_of(counts: [Int], hold: Hold) -> Record {
+  spells = List.filled_by(counts.size / hold, spell => {
+    own = counts[spell * hold..]
+    Spell(own[0], List.filled_by(hold, at => own[at + 1] - own[at]))
+  })
+
+  Record { hold, sites, spells }
 }
 
 // How far a note is from the spring's strongest frequency, which damping puts below its natural
@@ -23,7 +36,7 @@ fn Spring.error(self, note: Note) -> F64 {
 }
 
 fn Spring.verdict(self, hold: Hold = 600, puffs: Int = 8, seed: u64 = 1) -> Verdict {
-  judge(@record(hold, puffs, seed).spectrum())
+  judge(spectrum(record_of(@counts(hold, puffs, seed), hold)))
 }
 
 test "a ring's frequency and quality are found" {
@@ -87,7 +100,30 @@ test "a spike of noise on a broad hump isn't a note" {
   expect judge(tones_with(powers, [0.01; 9])) is :note(_)
 }
 
-test "the mean cycle lines the puffs up" {
-  record = Record { hold: 32, densities: List.filled_by(129, at => F64(at)) }
-  expect record.mean_cycle() == List.filled_by(64, at => F64(at + 32))
+// The same amplitudes, with a cosine worked out for every step.
+fn plain_amplitudes(counts: [Int], hold: Hold, frequency: F64, phase: F64) -> List<F64> {
+  length = min(F64(hold), 6.0 / frequency)
+  List.filled_by(counts.size / hold, spell => {
+    var sum = 0.0
+    for at in 0..hold {
+      if F64(at) >= length { break }
+      change = F64(counts[spell * hold + at + 1]) / F64(sites)
+        - F64(counts[spell * hold + at]) / F64(sites)
+      sum += change * (pi / 2.0 * F64(at) / length).cos().powi(2)
+        * (tau * frequency * F64(at) + phase).cos()
+    }
+
+    sum
+  })
+}
+
+test "the amplitudes are the plain ones, but for rounding" {
+  (hold, frequency) = (each(32, 1031, 2500), each(0.0004, 0.00431, 0.0625))
+  counts = Spring { period: 40.0, quality: 3.0 }.counts(hold, 2, 1)
+  fast = amplitudes(record_of(counts, hold), frequency)
+  for part, phase in [0.0, -pi / 2.0] {
+    for spell, plain in plain_amplitudes(counts, hold, frequency, phase) {
+      expect (fast[part][spell] - plain).abs() < 1e-13
+    }
+  }
 }

@@ -4,14 +4,15 @@ import ./flow { fast_speed }
 import ./grid { Side }
 import ./instrument { Tally }
 import ./performance { Performance }
-import ./pitch { Note, Record, Tone, Verdict, judge }
+import ./pitch { Note, Tone, Verdict, judge, spectrum }
+import ./record { Record }
 
 const character_mm = 5.0
 const sound_mm_per_second = 343_000.0
 const note_names = ["C", "C#", "D", "D#", "E", "F", "F#", "G", "G#", "A", "A#", "B"]
 
 pub fn report(run: Performance) -> Text {
-  tones = run.record.spectrum()
+  tones = spectrum(run.record)
   [
     "The flow during a puff (⇒ is at least {fast_speed} sites per step)\n{run.flow.picture()}",
     ring_chart(run.record),
@@ -49,7 +50,7 @@ fn spectrum_chart(tones: [Tone]) -> Text {
 
 fn summary(run: Performance) -> Text {
   (grid, record) = (run.grid, run.record)
-  (hold, steps) = (record.hold.with_commas(), (record.densities.size - 1).with_commas())
+  (hold, steps) = (record.hold.with_commas(), record.steps().with_commas())
   """
     Lattice    {grid.width} by {grid.height}, which is {grid.site_count().with_commas()} sites
     Breath     {record.puffs()} puffs and pauses of {hold} steps, {steps} steps in all
