@@ -3,7 +3,8 @@ import math { tau }
 import ./collision { Direction }
 import ./drawing { Cell, Drawing }
 import ./gas { Gas }
-import ./grid { Grid, Patch, Side }
+import ./grid { Side }
+import ./row { lanes }
 
 // These go counterclockwise from the right.
 const slow_arrows = ["→", "↗", "↑", "↖", "←", "↙", "↓", "↘"]
@@ -17,31 +18,33 @@ pub const fast_speed = 0.08
 const least_deviations = 7.0
 
 // Totals for one character's sites, over all the samples. Momentum is in Direction's units.
-data Probe { patch: Patch, particles: Int = 0, right: Int = 0, up: Int = 0 }
+data Probe { particles: Int = 0, right: Int = 0, up: Int = 0 }
 
 // The probes are listed row by row. `interval` is the steps to leave between samples, which is
 // enough for most of an eddy that's the size of a character to fade.
-pub type Flow { drawing: Drawing, probes: List<Probe>, pub readonly interval: Int }
+pub type Flow { drawing: Drawing, scale: Side, probes: List<Probe>, pub readonly interval: Int }
 
-pub fn Flow.new(drawing: Drawing, grid: Grid, scale: Side) -> Flow {
-  probes = List.filled_by(drawing.columns * drawing.rows, at => {
-    (column, row) = (at % drawing.columns, at / drawing.columns)
-    Probe { patch: grid.rectangle(column * scale, row * 2 * scale, scale, 2 * scale) }
-  })
-
-  Flow { drawing, probes, interval: 8 * scale * scale }
+pub fn Flow.new(drawing: Drawing, scale: Side) -> Flow {
+  probes = List.filled(drawing.columns * drawing.rows, Probe {})
+  Flow { drawing, scale, probes, interval: 8 * scale * scale }
 }
 
 pub fn Flow.sample(edit self, gas: Gas) {
-  for edit probe in @probes {
-    counts = gas.census(probe.patch)
-    for way in Direction.all {
-      count = counts[Int(way)]
-      probe.particles += count
-      probe.right += way.right * count
-      probe.up += way.up * count
+  (columns, scale) = (@drawing.columns, @scale)
+  @probes.parallel_chunks(columns, (start, edit row) => {
+    for first in 0..columns by lanes {
+      counts = gas.census_across(first * scale, start / columns * 2 * scale, scale, 2 * scale)
+      for k, edit probe in row[first..min(first + lanes, columns)] {
+        for way in Direction.all { probe.add(way, counts[Int(way)][k]) }
+      }
     }
-  }
+  })
+}
+
+fn Probe.add(edit self, way: Direction, count: Int) {
+  @particles += count
+  @right += way.right * count
+  @up += way.up * count
 }
 
 // Rows of still air above and below are left out.

@@ -1,6 +1,6 @@
 import ./instrument { Breath, Instrument }
 
-fn arrow(right: Int, up: Int) -> Text? { Probe { patch: [], particles: 10_000, right, up }.arrow() }
+fn arrow(right: Int, up: Int) -> Text? { Probe { particles: 10_000, right, up }.arrow() }
 
 test arrow {
   0, 0        => none
@@ -15,7 +15,7 @@ test arrow {
 
 fn picture_of(text: Str, breath: Breath) -> Text {
   drawing = Drawing.parse(text)
-  var instrument = Instrument(drawing, 2, 1), flow = Flow(drawing, instrument.gas.grid, 2)
+  var instrument = Instrument(drawing, 2, 1), flow = Flow(drawing, 2)
   for _ in 0..2000 / flow.interval {
     _ = instrument.blow(breath, flow.interval)
     flow.sample(instrument.gas)

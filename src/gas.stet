@@ -1,9 +1,10 @@
 // The packed gas: a bit plane for each direction, cut into blocks.
+import cpu/simd512
 import ./collision { direction_count }
 import ./crew { Crew, Outcome, Setting }
 import ./dice { Dice }
-import ./grid { Grid, Patch, Plane }
-import ./row { lanes }
+import ./grid { Grid, Patch, Plane, Side, bits_below }
+import ./row { empty_row, lanes }
 import ./sweep { Block, Turn }
 import ./tiling { Tiling }
 
@@ -67,6 +68,37 @@ pub simd fn Gas.census(self, patch: Patch) -> [Int; direction_count] {
   for word in patch {
     for way in 0..direction_count {
       counts[way] += (@word(way, word.at) & word.sites).count_ones()
+    }
+  }
+
+  counts
+}
+
+// Counts each Direction's particles in eight rectangles that stand side by side, one in each lane.
+// Any part of one that's beyond the right of the grid is left out.
+pub simd fn Gas.census_across(
+  self,
+  left: Size,
+  top: Size,
+  width: Side,
+  height: Size,
+) -> [[Int; lanes]; direction_count] {
+  simd512.enable()
+  var counts = [[0; lanes]; direction_count], bounds = [0; lanes + 1]
+  for k, edit bound in bounds { bound = min(k * width, @grid.width - left) }
+  for y in top..top + height {
+    first = @grid.bit(left, y)
+    for at in first / 64..(first + bounds[lanes]).ceil_div(64) {
+      var masks = empty_row
+      for k in 0..lanes {
+        masks[k] =
+          bits_below(first - 64 * at + bounds[k + 1]) & ~bits_below(first - 64 * at + bounds[k])
+      }
+
+      for way in 0..direction_count {
+        word = @word(way, at)
+        for k in 0..lanes { counts[way][k] += (word & masks[k]).count_ones() }
+      }
     }
   }
 

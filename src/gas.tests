@@ -142,3 +142,16 @@ test "a census counts only its patch" {
   _ = gas.put((_, y) => if y == 1 { Site(0b100_0001) } else { Site(0b1000) })
   expect gas.census(grid.patch_where((x, y) => x >= 60 and y >= 1)) == [9, 0, 0, 9, 0, 0, 9]
 }
+
+test "a census of rectangles is that of their patches" {
+  grid = Grid { width: 127, height: 6 }
+  (left, width) = each((0, 1), (60, 6), (0, 127), (3, 70), (96, 12))
+  var gas = Gas.closed(grid, (_, _) => true)
+  _ = gas.put((x, y) => Site((x * x + 37 * y) % 128))
+  counts = gas.census_across(left, 1, width, 4)
+  for k in 0..lanes {
+    patch =
+      grid.patch_where((x, y) => left + k * width <= x < left + (k + 1) * width and 1 <= y < 5)
+    for way, count in gas.census(patch) { expect counts[way][k] == count }
+  }
+}

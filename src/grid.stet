@@ -79,16 +79,7 @@ pub fn patch_of(plane: Plane) -> Patch {
   patch
 }
 
-// The sites of a rectangle. Unlike `patch_where`, this doesn't visit the rest of the grid.
-pub fn Grid.rectangle(self, left: Int, top: Int, width: Int, height: Int) -> Patch {
-  var patch = List<PatchWord>()
-  for y in top..top + height {
-    for x in left..left + width {
-      bit = @bit(x, y)
-      if patch.last()?.at != bit / 64 { patch.push(PatchWord { at: bit / 64, sites: 0 }) }
-      patch[patch.size - 1].sites |= u64(1) << (bit % 64)
-    }
-  }
-
-  patch
+// The bits of a word whose places are less than `end`, which may be outside it.
+pub inline fn bits_below(end: Int) -> u64 {
+  if end >= 64 { ~u64(0) } else { ~(~u64(0) <<% end.clamp(0, 63)) }
 }

@@ -26,13 +26,6 @@ test "a step in each direction is a fixed number of bits, and off the edge there
   }
 }
 
-test "a rectangle is the patch of its sites" {
-  grid = Grid { width: 127, height: 6 }
-  (left, width) = each((0, 1), (60, 6), (0, 127))
-  expect grid.rectangle(left, 1, width, 4)
-    == grid.patch_where((x, y) => left <= x < left + width and 1 <= y < 5)
-}
-
 test "a site is faced by its six neighbors" {
   grid = Grid { width: 70, height: 4 }
   (x, y) = (each(62, 63), each(1, 2))

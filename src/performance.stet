@@ -20,7 +20,7 @@ pub fn perform(drawing: Drawing, plan: Plan) -> Performance {
   grid = instrument.gas.grid
   hold = plan.hold else usual_hold(grid)
   var spells = List<Spell>(), changes = List<Int>()
-  var flow = Flow(drawing, grid, plan.scale)
+  var flow = Flow(drawing, plan.scale)
   for _ in 0..plan.puffs {
     for is_puff in [true, false] {
       start_count = instrument.cavity_count
