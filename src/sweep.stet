@@ -62,16 +62,20 @@ simd fn sweep_with<extra>(
       bounce(edit moved, terrain.links[links], blocks[at].moving[turn])
     }
 
-    for way in 0..moving_count {
-      for k in 0..lanes { leavers[way][k] |= moved[way][k] & opening.sites[k] }
-    }
-
     collided = collide_rows(moved, blocks[at].rest, dice.roll())
-    next_inflow.prefetch(Int(place.inflow) + lanes)
-    incoming =
-      unpack(inflow[place.inflow..Int(place.inflow) + lanes], opening.picks, terrain.slot_bits)
-    for way in 0..moving_count {
-      blocks[at].moving[1 - turn][way] = blend(opening.sites, incoming[slots[way]], collided[way])
+    if place.has_sides {
+      for way in 0..moving_count {
+        for k in 0..lanes { leavers[way][k] |= moved[way][k] & opening.sites[k] }
+      }
+
+      next_inflow.prefetch(Int(place.inflow) + lanes)
+      incoming =
+        unpack(inflow[place.inflow..Int(place.inflow) + lanes], opening.picks, terrain.slot_bits)
+      for way in 0..moving_count {
+        blocks[at].moving[1 - turn][way] = blend(opening.sites, incoming[slots[way]], collided[way])
+      }
+    } else {
+      for way in 0..moving_count { blocks[at].moving[1 - turn][way] = collided[way] }
     }
 
     blocks[at].rest = collided[moving_count]

@@ -12,9 +12,9 @@ pub type Movers = [Row; moving_count]
 
 pub const no_movers: Movers = [empty_row; moving_count]
 
-// Indexes for one block. It has `links` if there's a wall in it or beside it. `inflow` is where its
+// About one block. It has `links` if there's a wall in it or beside it. `inflow` is where its
 // words of the inflow start, and `exits` is shared by a run of blocks.
-pub data Place { links: u32?, inflow: u32, exits: u32 }
+pub data Place { links: u32?, has_sides: Bool, inflow: u32, exits: u32 }
 
 // A block's sites that are on a side, and which of its words of the inflow each lane takes.
 pub data Opening { sites: Row, picks: Row }
@@ -95,6 +95,7 @@ pub fn Terrain.new(
 
     terrain.places.push(Place {
       links: if has_walls { u32(terrain.links.size) } else { none },
+      has_sides: opening.sites != empty_row,
       inflow: u32(first_inflow),
       exits: u32(terrain.exits.size - 1),
     })
