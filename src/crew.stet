@@ -18,30 +18,39 @@ pub data Traffic { blown_in: Int = 0, let_out: Int = 0 }
 // they were before the last step's edges were drawn.
 pub data Outcome { traffic: Traffic, changes: List<Int>, at_last_edges: Dice }
 
-// Only the first `steps` draws are in use.
+// A job can only edit the part of a list that has its own number. So `draws` starts with a share of
+// empty ones for each job that steps a tile.
 data Batch { draws: List<Draw>, steps: Size = 0, first_step: Size = 0, turn: Turn = 0 }
 
-// What a worker has counted in a round. It has changes for the growing batch and then the
-// shrinking.
-data Notes { source: Source, traffic: Traffic = Traffic {}, changes: [List<Int>; 2] }
+// `traffic` and `heard` are what it has counted since they were last collected. `heard` has a
+// step's number and a change in the cavity.
+data Job { source: Source, traffic: Traffic = Traffic {}, heard: List<(Size, Int)> = [] }
 
+// Collecting the counts holds up every core, but they take memory meanwhile.
+const rounds_between_collections = 16
+
+// Every job that draws has to jump ahead in the dice first, so they can't be too small.
+const draw_jobs_per_tile = 3
+
+// The first `tile_jobs` step tiles, and each of the others draws a `share` of a batch's steps.
 pub type Crew {
   tiling: Tiling,
+  tile_jobs: Size,
+  share: Size,
+  jobs: List<Job>,
   growing: Batch,
   shrinking: Batch,
   drawing: Batch,
-  notes: List<Notes>,
 }
 
 pub fn Crew.new(tiling: Tiling, dealer: Dealer) -> Crew {
-  batch = Batch { draws: List.filled(tiling.steps, dealer.blank(tiling)) }
-  changes = List.filled(tiling.steps, 0)
-  notes = List.filled(tiling.count, Notes {
-    source: Source { dice: Dice.new(0), at_last_edges: Dice.new(0) },
-    changes: [changes, changes],
-  })
-
-  Crew { tiling, growing: batch, shrinking: batch, drawing: batch, notes }
+  (tile_jobs, share) = (tiling.count + 1, tiling.steps.ceil_div(draw_jobs_per_tile * tiling.count))
+  var draws = List.filled(tile_jobs * share, Draw { coins: [], inflow: [], fresh: [] })
+  draws.grow_by(tiling.steps, dealer.blank(tiling))
+  job = Job { source: Source { dice: Dice.new(0), at_last_edges: Dice.new(0) } }
+  jobs = List.filled(draws.size.ceil_div(share), job)
+  batch = Batch { draws }
+  Crew { tiling, tile_jobs, share, jobs, growing: batch, shrinking: batch, drawing: batch }
 }
 
 // What stays the same through a run.
@@ -59,8 +68,8 @@ pub fn Crew.run(
   require steps > 0
 
   var outcome = Outcome { traffic: Traffic {}, changes: List.filled(steps, 0), at_last_edges: dice }
-  batches = steps.ceil_div(@tiling.steps)
-  for round in 0..batches + 2 {
+  rounds = steps.ceil_div(@tiling.steps) + 2
+  for round in 0..rounds {
     swap(edit @growing, edit @shrinking)
     swap(edit @shrinking, edit @drawing)
     first_step = min(round * @tiling.steps, steps)
@@ -68,52 +77,52 @@ pub fn Crew.run(
     @drawing.steps = min(@tiling.steps, steps - first_step)
     @drawing.turn = (turn + first_step) % 2
 
-    // An even round's tiles overhang both ends by half. Its first worker takes both of those.
-    start = round % 2 * @tiling.half
-    end = start + 2 * @tiling.count * @tiling.half
-    @work(edit blocks[start..end], edit blocks[end..], round % 2, setting, dice)
-    @collect(edit outcome, edit dice)
+    @work(edit blocks[round % 2 * @tiling.half..], round % 2, setting, dice)
+    if @drawing.steps > 0 {
+      source = @jobs[@tile_jobs + (@drawing.steps - 1) / @share].source
+      dice = source.dice
+      if first_step + @drawing.steps == steps { outcome.at_last_edges = source.at_last_edges }
+    }
+
+    if (rounds - 1 - round) % rounds_between_collections == 0 { @collect(edit outcome) }
   }
 
-  (@shrinking.steps, @growing.steps) = (0, 0)
   outcome
 }
 
-// Each worker steps a tile of this parity, and draws its share of a batch.
-fn Crew.work(
-  edit self,
-  edit body: [Block],
-  edit tail: [Block],
-  parity: Int,
-  setting: Setting,
-  dice: Dice,
-) {
-  (tiling, width) = (@tiling, 2 * @tiling.half)
-  round = Round { tiling, growing: @growing, shrinking: @shrinking, terrain: setting.terrain }
-  (steps, share) = (@drawing.steps, @draws_each())
-  edit draws = @drawing.draws[..steps]
-  edit all_notes = @notes[..]
-  parallel.each_index(tiling.count, worker => {
-    edit notes = all_notes[worker]
-    notes.traffic = Traffic {}
-    for edit changes in notes.changes { changes.fill(0) }
+// Steps the tiles of this parity, and draws the batch that the others will shrink through.
+//
+// Tiles differ, since walls and jets take time, and so do cores, if they're shared with other work.
+// So the small jobs come last, where they're left for whichever cores finish their tiles first.
+fn Crew.work(edit self, edit blocks: [Block], parity: Int, setting: Setting, dice: Dice) {
+  (tiling, tile_jobs, share, steps) = (@tiling, @tile_jobs, @share, @drawing.steps)
+  round = Round {
+    tiling,
+    first_draw: tile_jobs * share,
+    growing: @growing,
+    shrinking: @shrinking,
+    terrain: setting.terrain,
+  }
 
-    edit blocks = body.chunk(worker, width)
-    round.step_tile(edit blocks, 2 * worker + parity, edit notes)
-    if worker == 0 and parity == 0 {
-      edit last_blocks = tail.chunk(worker, width)
-      round.step_tile(edit last_blocks, 2 * tiling.count, edit notes)
-    }
-
-    if worker * share < steps {
-      notes.source.dice = setting.deck.after_steps(dice, worker * share)
-      edit own = draws.chunk_up_to(worker, share)
+  edit draws = @drawing.draws[..tile_jobs * share + steps]
+  edit jobs = @jobs[..]
+  parallel.each_index(tile_jobs + steps.ceil_div(share), number => {
+    edit job = jobs[number]
+    tile = 2 * number + parity
+    if tile < tiling.tiles() {
+      edit own = blocks.chunk(number, 2 * tiling.half)
+      round.step_through(edit own, tile, false, edit job)
+      round.step_through(edit own, tile, true, edit job)
+    } else if number >= tile_jobs {
+      first = (number - tile_jobs) * share
+      job.source.dice = setting.deck.after_steps(dice, first)
+      edit own = draws.chunk_up_to(number, share)
       for at, edit draw in own {
-        notes.traffic.let_out -= setting.dealer.deal(
-          edit notes.source,
+        job.traffic.let_out -= setting.dealer.deal(
+          edit job.source,
           setting.deck,
           tiling,
-          worker * share + at,
+          first + at,
           1 - parity,
           edit draw,
         )
@@ -122,33 +131,23 @@ fn Crew.work(
   })
 }
 
-fn Crew.draws_each(self) -> Size { max(@drawing.steps.ceil_div(@tiling.count), 1) }
-
-fn Crew.collect(self, edit outcome: Outcome, edit dice: Dice) {
-  for notes in @notes {
-    outcome.traffic.blown_in += notes.traffic.blown_in
-    outcome.traffic.let_out += notes.traffic.let_out
-    for at in 0..@growing.steps {
-      outcome.changes[@growing.first_step + at] += notes.changes[0][at]
-    }
-
-    for at in 0..@shrinking.steps {
-      outcome.changes[@shrinking.first_step + at] += notes.changes[1][at]
-    }
-  }
-
-  if @drawing.steps > 0 {
-    source = @notes[(@drawing.steps - 1) / @draws_each()].source
-    (dice, outcome.at_last_edges) = (source.dice, source.at_last_edges)
+fn Crew.collect(edit self, edit outcome: Outcome) {
+  for edit job in @jobs {
+    outcome.traffic.blown_in += job.traffic.blown_in
+    outcome.traffic.let_out += job.traffic.let_out
+    for (step, change) in job.heard { outcome.changes[step] += change }
+    job.traffic = Traffic {}
+    job.heard.clear()
   }
 }
 
-// What the workers read in a round.
-data Round { tiling: Tiling, growing: read Batch, shrinking: read Batch, terrain: read Terrain }
-
-fn Round.step_tile(self, edit blocks: [Block], tile: Int, edit notes: Notes) {
-  @step_through(edit blocks, tile, false, edit notes.traffic, edit notes.changes[0])
-  @step_through(edit blocks, tile, true, edit notes.traffic, edit notes.changes[1])
+// What the jobs read in a round.
+data Round {
+  tiling: Tiling,
+  first_draw: Size,
+  growing: read Batch,
+  shrinking: read Batch,
+  terrain: read Terrain,
 }
 
 // Takes a tile's share of each step of a batch.
@@ -157,37 +156,40 @@ simd fn Round.step_through(
   edit blocks: [Block],
   tile: Int,
   is_shrinking: Bool,
-  edit traffic: Traffic,
-  edit changes: [Int],
+  edit job: Job,
 ) {
   simd512.enable()
   (tiling, terrain, origin) = (@tiling, @terrain, (tile - 1) * @tiling.half)
   batch = if is_shrinking { @shrinking } else { @growing }
-  for step, draw in batch.draws[..batch.steps] {
-    (start, end) =
-      (tiling.start(tile, step, is_shrinking), tiling.start(tile + 1, step, not is_shrinking))
+  draws = batch.draws[@first_draw..]
+  var blown_in = 0, let_out = 0
+  for step in 0..batch.steps {
+    (start, end) = tiling.stretch(tile, step, is_shrinking)
     if start == end { continue }
+
+    // After its last draw, a tile goes on to the shrinking batch, if it hasn't done that already.
+    draw = draws[step]
+    next = if step + 1 < batch.steps { draws[step + 1] } else { @shrinking.draws[@first_draw] }
+    next.prefetch_coins(tile)
+
     turn = (batch.turn + step) % 2
+    var change = 0
     for doorway in terrain.doorways.within(start, end) {
       block = blocks[doorway.at / lanes - origin]
-      changes[step] += doorway.change(block.moving[turn][doorway.way][doorway.at % lanes])
+      change += doorway.change(block.moving[turn][doorway.way][doorway.at % lanes])
     }
 
-    next = @draw_after(is_shrinking, step)
-    next.prefetch_coins(tile)
+    if change != 0 { job.heard.push((batch.first_step + step, change)) }
     luck = Luck { coins: draw.coins[tile], inflow: draw.inflow, next_inflow: next.inflow }
     edit reached = blocks[start - origin - tiling.reach..end - origin + tiling.reach]
-    traffic.let_out += sweep(edit reached, start, turn, terrain, luck)
+    let_out += sweep(edit reached, start, turn, terrain, luck)
     for vent in terrain.vents.within(start, end) {
       next.prefetch_fresh(vent.fresh)
       gained = blocks[vent.block - origin].vent(1 - turn, vent, draw.fresh[vent.fresh]).sum()
-      if vent.is_jet { traffic.blown_in += gained } else { traffic.let_out -= gained }
+      if vent.is_jet { blown_in += gained } else { let_out -= gained }
     }
   }
-}
 
-// The draw that a tile will need next. After its last, any will do.
-inline fn Round.draw_after(self, is_shrinking: Bool, step: Size) -> read Draw {
-  batch = if is_shrinking { @shrinking } else { @growing }
-  if step + 1 < batch.steps { batch.draws[step + 1] } else { @shrinking.draws[0] }
+  job.traffic.blown_in += blown_in
+  job.traffic.let_out += let_out
 }

@@ -36,16 +36,7 @@ pub fn Tiling.new(grid: Grid, chosen_count: Size? = none) -> Tiling {
   count = chosen_count else (if blocks < fewest_to_share { 1 } else { 4 * fours })
   least_half = reach * (if count == 1 { most_steps + 1 } else { 2 })
   half = max(blocks.ceil_div(2 * count), least_half)
-
-  // The tiles also share the drawing of a batch's steps.
-  steps = min(half / reach - 1, most_steps)
-  Tiling {
-    blocks,
-    reach,
-    count,
-    half,
-    steps: if steps > count { steps - steps % count } else { steps },
-  }
+  Tiling { blocks, reach, count, half, steps: min(half / reach - 1, most_steps) }
 }
 
 // How many tiles have a share of each step.
@@ -56,4 +47,9 @@ pub inline fn Tiling.start(self, tile: Int, step: Int, is_shrinking: Bool) -> Si
   slope = (step + 1) * @reach
   start = if is_shrinking { (tile - 1) * @half + slope } else { tile * @half - slope }
   start.clamp(0, @blocks)
+}
+
+// The blocks that a tile sweeps in a step of a batch, as their start and end.
+pub inline fn Tiling.stretch(self, tile: Int, step: Int, is_shrinking: Bool) -> (Size, Size) {
+  (@start(tile, step, is_shrinking), @start(tile + 1, step, not is_shrinking))
 }
