@@ -30,7 +30,7 @@ data Job { source: Source, traffic: Traffic = Traffic {}, heard: List<(Size, Int
 const rounds_between_collections = 16
 
 // Every job that draws has to jump ahead in the dice first, so they can't be too small.
-const draw_jobs_per_tile = 3
+const draw_jobs_per_tile = 1
 
 // The first `tile_jobs` step tiles, and each of the others draws a `share` of a batch's steps.
 pub type Crew {

@@ -67,11 +67,15 @@ pub fn rolls_for(chance: Chance) -> Size { 8 - chance.trailing_zeros() }
 pub inline fn Dice.roll_with(edit self, chance: Chance) -> Row {
   // The chance is built up from its lowest binary digit. Anding in fair bits halves it, and oring
   // them in halves it and adds a half.
-  var row = empty_row
-  for digit in chance.trailing_zeros()..8 {
-    ones = if (chance >> digit) & 1 == 1 { ~u64(0) } else { 0 }
+  if chance == 0 { return empty_row }
+  var row = @roll()
+  for digit in chance.trailing_zeros() + 1..8 {
     fair = @roll()
-    for k in 0..lanes { row[k] = (row[k] & fair[k]) | (ones & (row[k] | fair[k])) }
+    if (chance >> digit) & 1 == 1 {
+      for k in 0..lanes { row[k] |= fair[k] }
+    } else {
+      for k in 0..lanes { row[k] &= fair[k] }
+    }
   }
 
   row

@@ -177,18 +177,18 @@ inline fn Dealer.deal_edges(self, edit dice: Dice, edit draw: Draw) {
   (top, bottom, rows) = (@top_rows, @bottom_row, @inward[0].size)
   edit inflow = draw.inflow[..rows * lanes]
   for way, inward in @inward {
-    (rotation, masks) = (slots[way] * @slot_bits, inward[..rows])
-    var kept = 0
-    for at in 0..rows {
-      (air, mask) = (dice.roll_with(still_chance), masks[at])
-      for k in 0..lanes {
-        inflow[at * lanes + k] |= (air[k] & mask[k]).rotate_left(rotation)
-      }
+    rotation = slots[way] * @slot_bits
+    for at in 0..top {
+      draw.fresh[at][way] = deal_row(edit dice, edit inflow, at, inward[at], rotation)
+    }
 
-      if at < top or at >= bottom {
-        draw.fresh[kept][way] = air
-        kept += 1
-      }
+    for at, sites in inward[top..bottom] {
+      _ = deal_row(edit dice, edit inflow[top * lanes..bottom * lanes], at, sites, rotation)
+    }
+
+    for at in bottom..rows {
+      draw.fresh[top + at - bottom][way] =
+        deal_row(edit dice, edit inflow, at, inward[at], rotation)
     }
   }
 
@@ -196,4 +196,20 @@ inline fn Dealer.deal_edges(self, edit dice: Dice, edit draw: Draw) {
   for at in 0..top { draw.fresh[at][moving_count] = dice.roll_with(still_chance) }
   dice.skip(2 * (bottom - top))
   for at in top..top + rows - bottom { draw.fresh[at][moving_count] = dice.roll_with(still_chance) }
+}
+
+// Rolls a row of still air, and adds its particles at these sites to a row of the inflow.
+inline fn deal_row(
+  edit dice: Dice,
+  edit inflow: [u64],
+  at: Size,
+  sites: Row,
+  rotation: Int,
+) -> Row {
+  air = dice.roll_with(still_chance)
+  for k in 0..lanes {
+    inflow[at * lanes + k] |= (air[k] & sites[k]).rotate_left(rotation)
+  }
+
+  air
 }
