@@ -18,7 +18,7 @@ const usual_half = 38
 
 // Cores meet after each batch, which would cost too much if it were shorter than this. A longer one
 // than the most would only need more room for its draws.
-const fewest_steps = 16
+const fewest_steps = 32
 const most_steps = 36
 
 // A lattice of fewer blocks is quicker on one core.
