@@ -1,4 +1,5 @@
 // An instrument's cross-section, as it's drawn in text.
+import ./grid { Grid, Plane, Rectangle, Side }
 
 // The way that a jet blows, as a unit vector.
 pub table Heading | symbol: Char | right: F64 | up: F64 {
@@ -100,6 +101,23 @@ pub fn Drawing.at_site(self, x: Int, y: Int, scale: Int) -> Cell {
   is_last = (x + 1) % scale == 0 and (y + 1) % (2 * scale) == 0
   if is_last and @is_wall(column + 1, row) and @is_wall(column, row + 1) { return :wall }
   @cell(column, row)
+}
+
+// The sites for which `at_site` gives a wanted cell. They're painted a character at a time.
+pub fn Drawing.plane(self, grid: Grid, scale: Side, is_wanted: fn(Cell) -> Bool) -> Plane {
+  var plane = grid.empty_plane()
+  for at, cell in @cells {
+    (left, top) = (at % @columns * scale, at / @columns * 2 * scale)
+    if is_wanted(cell) {
+      grid.paint(edit plane, Rectangle { left, top, width: scale, height: 2 * scale })
+    }
+
+    last = Rectangle { left: left + scale - 1, top: top + 2 * scale - 1, width: 1, height: 1 }
+    at_last = @at_site(last.left, last.top, scale)
+    if at_last != cell { grid.paint(edit plane, last, is_wanted(at_last)) }
+  }
+
+  plane
 }
 
 fn Drawing.is_wall(self, column: Int, row: Int) -> Bool {

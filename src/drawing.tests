@@ -28,3 +28,11 @@ test "a character covers a block of sites" {
     }
   }
 }
+
+test "a plane has the sites of the cells that are wanted" {
+  (drawing, scale) = (Drawing.parse("   ##\n  #..#\n>#....#\n#^#..#\n # ##"), each(1, 3))
+  grid = Grid { width: drawing.columns * scale, height: drawing.rows * 2 * scale }
+  wanted = each(Cell.air, Cell.wall, Cell.cavity, Cell.jet(:upward))
+  expect drawing.plane(grid, scale, cell => cell == wanted)
+    == grid.plane_where((x, y) => drawing.at_site(x, y, scale) == wanted)
+}

@@ -12,6 +12,8 @@ pub type Side = Int where 1 <= it <= 1 << 24
 
 pub data Grid { width: Side, height: Side }
 
+pub data Rectangle { left: Size, top: Size, width: Side, height: Side }
+
 // A bit for each site.
 pub type Plane = List<u64>
 
@@ -43,8 +45,32 @@ pub fn Grid.bit(self, x: Int, y: Int) -> Size {
   64 * (@padding() + y * @row_words()) + (y + 1) / 2 + x
 }
 
+pub fn Grid.empty_plane(self) -> Plane { List.filled(@word_count(), u64(0)) }
+
+// Sets or clears the sites of a rectangle.
+pub fn Grid.paint(self, edit plane: Plane, area: Rectangle, is_set: Bool = true) {
+  for y in area.top..area.top + area.height {
+    (first, end) = (@bit(area.left, y), @bit(area.left + area.width - 1, y) + 1)
+    for at in first / 64..end.ceil_div(64) {
+      sites = bits_below(end - 64 * at) & ~bits_below(first - 64 * at)
+      plane[at] = if is_set { plane[at] | sites } else { plane[at] & ~sites }
+    }
+  }
+}
+
+pub fn Grid.plane_of(self, areas: [Rectangle]) -> Plane {
+  var plane = @empty_plane()
+  for area in areas { @paint(edit plane, area) }
+  plane
+}
+
+pub fn Grid.all(self) -> Rectangle {
+  Rectangle { left: 0, top: 0, width: @width, height: @height }
+}
+
+// This asks about every site, so it's slow on a large grid.
 pub fn Grid.plane_where(self, is_set: fn(Int, Int) -> Bool) -> Plane {
-  var plane = List.filled(@word_count(), u64(0))
+  var plane = @empty_plane()
   for y in 0..@height {
     for x in 0..@width {
       bit = @bit(x, y)

@@ -35,3 +35,10 @@ test "a site is faced by its six neighbors" {
     expect grid.facing(site, way) == grid.plane_where((at_x, at_y) => (at_x, at_y) == from)
   }
 }
+
+test "a rectangle is the plane of its sites" {
+  grid = Grid { width: 127, height: 6 }
+  (left, width) = each((0, 1), (60, 6), (0, 127))
+  expect grid.plane_of([Rectangle { left, top: 1, width, height: 4 }])
+    == grid.plane_where((x, y) => left <= x < left + width and 1 <= y < 5)
+}

@@ -56,14 +56,13 @@ pub fn Instrument.new(
 
   (sides, tiling) = (Sides.open(grid), Tiling(grid, tile_count))
   var dice = Dice.new(seed)
-  air = grid.plane_where((x, y) => drawing.at_site(x, y, scale) is not :wall)
+  air = drawing.plane(grid, scale, cell => cell is not :wall)
   var gas = Gas(grid, air, tiling)
-  at_start = fill_with_still_air(edit gas, grid.patch_where((_, _) => true), edit dice)
+  at_start = fill_with_still_air(edit gas, patch_of(grid.plane_of([grid.all()])), edit dice)
 
-  cavity = grid.plane_where((x, y) => drawing.at_site(x, y, scale) is :cavity)
-  jets = Heading.all.map(
-    heading => grid.patch_where((x, y) => drawing.at_site(x, y, scale) == :jet(heading))
-  )
+  cavity = drawing.plane(grid, scale, cell => cell is :cavity)
+  jets =
+    Heading.all.map(heading => patch_of(drawing.plane(grid, scale, cell => cell == :jet(heading))))
   dealer = Dealer(grid, sides, jets)
   Instrument {
     gas,

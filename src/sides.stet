@@ -4,7 +4,7 @@
 // which are about to move in. The sweep counts the first and writes the second, and leaves junk in
 // the sides' other places and in the bits beyond them. None of that can reach the rest of the gas.
 import ./collision { Direction, moving_count }
-import ./grid { Grid, Patch, Plane }
+import ./grid { Grid, Patch, Plane, Rectangle, patch_of }
 
 // A side's word has at most two of its sites, so one word of *inflow* can hold the particles of
 // every direction, each rotated by its own number of slots. Two directions can share a slot, as one
@@ -21,15 +21,17 @@ pub type SlotBits = Int where 1 <= it < 32
 pub fn Sides.open(grid: Grid) -> Sides {
   require grid.width > 2
 
-  sites = grid.plane_where((x, _) => x == 0 or x == grid.width - 1)
-  inner = grid.plane_where((x, _) => 0 < x < grid.width - 1)
+  (left, top) = (Rectangle { ..grid.all(), width: 1 }, Rectangle { ..grid.all(), height: 1 })
+  (right, bottom) =
+    (Rectangle { ..left, left: grid.width - 1 }, Rectangle { ..top, top: grid.height - 1 })
+  sites = grid.plane_of([left, right])
+  inner = grid.plane_of([Rectangle { ..grid.all(), left: 1, width: grid.width - 2 }])
   inward = List.filled_by(moving_count, way => {
     facing = grid.facing(inner, Direction.all[way])
     List.filled_by(sites.size, at => sites[at] & facing[at])
   })
 
-  edges =
-    grid.patch_where((x, y) => x == 0 or y == 0 or x == grid.width - 1 or y == grid.height - 1)
+  edges = patch_of(grid.plane_of([left, right, top, bottom]))
   Sides { sites, inward, edges, slot_bits: slot_bits(sites) }
 }
 
