@@ -20,9 +20,9 @@ pub fn doorways(grid: Grid, air: Plane, region: Plane) -> List<Doorway> {
   var found = List<Doorway>()
   for way in 0..moving_count {
     direction = Direction.all[way]
-    (inward, outward) = (grid.facing(region, direction), grid.facing(around, direction))
     for at in 0..air.size {
-      (entering, leaving) = (around[at] & inward[at], region[at] & outward[at])
+      entering = around[at] & grid.facing(region, direction, at)
+      leaving = region[at] & grid.facing(around, direction, at)
       if entering | leaving != 0 { found.push(Doorway { at, way, entering, leaving }) }
     }
   }

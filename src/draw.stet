@@ -6,8 +6,8 @@ import cpu/simd512
 import ./collision { direction_count, moving_count }
 import ./dice { Chance, Dice, Jump, rolls_for }
 import ./grid { Grid, Patch, PatchWord }
-import ./row { Row, empty_row, lanes }
-import ./sides { Sides, SlotBits, slots }
+import ./row { Row, empty_row, lanes, row_at }
+import ./sides { Sides, slots }
 import ./tiling { Tiling }
 
 // In still air, a quarter of the places for particles are full. That's near where the gas is
@@ -57,23 +57,22 @@ fn add_vent(edit vents: List<Vent>, word: PatchWord, fresh: Size, is_jet: Bool) 
 pub type Dealer {
   pub readonly vents: List<Vent>,
   coin_rows: Size,
-  inward: List<List<Row>>,
-  slot_bits: SlotBits,
+  pub readonly sides: Sides,
   top_rows: Size,
   bottom_row: Size,
   jet_rows: List<Size>,
   fresh_rows: Size,
 }
 
-pub fn Dealer.new(grid: Grid, sides: Sides, jets: [Patch]) -> Dealer {
-  (edges, edge_rows) = (sides.edges, sides.edges.size.ceil_div(lanes))
+pub fn Dealer.new(grid: Grid, take sides: Sides, jets: [Patch]) -> Dealer {
+  (edges, edge_rows) = (sides.edges, sides.rows())
   top_rows = edges.count(word => word.at <= grid.bit(grid.width - 1, 0) / 64).ceil_div(lanes)
   bottom_row =
     max(edges.count(word => word.at < grid.bit(0, grid.height - 1) / 64) / lanes, top_rows)
 
   var vents = List<Vent>(), fresh_rows = top_rows + edge_rows - bottom_row
   for k, word in edges {
-    sites = word.sites & ~sides.sites[word.at]
+    sites = word.sites & ~sides.sites[k]
     fresh = if k < top_rows * lanes { k } else { k - (bottom_row - top_rows) * lanes }
     if sites != 0 {
       add_vent(edit vents, PatchWord { at: word.at, sites }, fresh, false)
@@ -86,21 +85,14 @@ pub fn Dealer.new(grid: Grid, sides: Sides, jets: [Patch]) -> Dealer {
     fresh_rows += jet.size.ceil_div(lanes)
   }
 
-  inward = sides.inward.map(plane => {
-    var rows = List.filled(edge_rows, empty_row)
-    for k, word in edges { rows[k / lanes][k % lanes] = plane[word.at] }
-    rows
-  })
-
   Dealer {
     vents,
     coin_rows: grid.block_count(),
-    inward,
-    slot_bits: sides.slot_bits,
     top_rows,
     bottom_row,
     jet_rows: jets.map(jet => jet.size.ceil_div(lanes)),
     fresh_rows,
+    sides,
   }
 }
 
@@ -108,7 +100,7 @@ pub fn Dealer.new(grid: Grid, sides: Sides, jets: [Patch]) -> Dealer {
 pub fn Dealer.blank(self, tiling: Tiling) -> Draw {
   Draw {
     coins: List.filled(tiling.tiles(), Dice.new(0)),
-    inflow: List.filled((@inward[0].size + 1) * lanes, u64(0)),
+    inflow: List.filled((@sides.rows() + 1) * lanes, u64(0)),
     fresh: List.filled(@fresh_rows, [empty_row; direction_count]),
   }
 }
@@ -118,7 +110,7 @@ pub fn Dealer.blank(self, tiling: Tiling) -> Draw {
 pub type Deck { jets: List<Chances>, jumps: List<Jump> }
 
 pub fn Dealer.deck(self, take jets: List<Chances>, tiling: Tiling) -> Deck {
-  var rolls = @coin_rows + @inward[0].size * direction_count * rolls_for(still_chance)
+  var rolls = @coin_rows + @sides.rows() * direction_count * rolls_for(still_chance)
   for at, rows in @jet_rows { rolls += rows * jets[at].sum(chance => rolls_for(chance)) }
   step = Jump.over(rolls)
   var jumps: List<Jump> = [Jump.over(0)]
@@ -160,7 +152,7 @@ pub simd fn Dealer.deal(
   source.at_last_edges = dice.copied()
   @deal_edges(edit dice, edit draw)
 
-  var first = @top_rows + @inward[0].size - @bottom_row
+  var first = @top_rows + @sides.rows() - @bottom_row
   for at, rows in @jet_rows {
     for way, chance in deck.jets[at] {
       for edit fresh in draw.fresh[first..][..rows] { fresh[way] = dice.roll_with(chance) }
@@ -174,21 +166,22 @@ pub simd fn Dealer.deal(
 }
 
 inline fn Dealer.deal_edges(self, edit dice: Dice, edit draw: Draw) {
-  (top, bottom, rows) = (@top_rows, @bottom_row, @inward[0].size)
+  (top, bottom, rows) = (@top_rows, @bottom_row, @sides.rows())
   edit inflow = draw.inflow[..rows * lanes]
-  for way, inward in @inward {
-    rotation = slots[way] * @slot_bits
+  for way, inward in @sides.inward {
+    rotation = slots[way] * @sides.slot_bits
     for at in 0..top {
-      draw.fresh[at][way] = deal_row(edit dice, edit inflow, at, inward[at], rotation)
+      draw.fresh[at][way] = deal_row(edit dice, edit inflow, inward, at, rotation)
     }
 
-    for at, sites in inward[top..bottom] {
-      _ = deal_row(edit dice, edit inflow[top * lanes..bottom * lanes], at, sites, rotation)
+    middle = inward[top * lanes..bottom * lanes]
+    edit middle_inflow = inflow[top * lanes..][..middle.size]
+    for at in 0..middle.size / lanes {
+      _ = deal_row(edit dice, edit middle_inflow, middle, at, rotation)
     }
 
     for at in bottom..rows {
-      draw.fresh[top + at - bottom][way] =
-        deal_row(edit dice, edit inflow, at, inward[at], rotation)
+      draw.fresh[top + at - bottom][way] = deal_row(edit dice, edit inflow, inward, at, rotation)
     }
   }
 
@@ -198,15 +191,15 @@ inline fn Dealer.deal_edges(self, edit dice: Dice, edit draw: Draw) {
   for at in top..top + rows - bottom { draw.fresh[at][moving_count] = dice.roll_with(still_chance) }
 }
 
-// Rolls a row of still air, and adds its particles at these sites to a row of the inflow.
+// Rolls a row of still air, and adds those of its particles that lead in to the inflow.
 inline fn deal_row(
   edit dice: Dice,
   edit inflow: [u64],
+  inward: [u64],
   at: Size,
-  sites: Row,
   rotation: Int,
 ) -> Row {
-  air = dice.roll_with(still_chance)
+  (air, sites) = (dice.roll_with(still_chance), row_at(inward, at))
   for k in 0..lanes {
     inflow[at * lanes + k] |= (air[k] & sites[k]).rotate_left(rotation)
   }

@@ -41,7 +41,7 @@ pub fn empty_planes(word_count: Size) -> Planes {
   [plane, plane, plane, plane, plane, plane, plane]
 }
 
-pub inline fn Gas.word(self, way: Int, at: Int) -> u64 {
+inline fn Gas.word(self, way: Int, at: Int) -> u64 {
   @blocks[@margin + at / lanes].word(@turn, way, at % lanes)
 }
 
@@ -60,6 +60,16 @@ pub fn Gas.site(self, x: Int, y: Int) -> u8 {
   var site: u8 = 0
   for way in 0..direction_count { site |= u8((@word(way, bit / 64) >> (bit % 64)) & 1) << way }
   site
+}
+
+// The particles in each of a patch's words.
+pub fn Gas.words(self, patch: Patch) -> Planes {
+  var planes = empty_planes(patch.size)
+  for way, edit words in planes {
+    for k, word in patch { words[k] = @word(way, word.at) }
+  }
+
+  planes
 }
 
 // Counts a patch's particles in each Direction.

@@ -12,8 +12,7 @@ fn Gas.closed(grid: Grid, is_air: fn(Int, Int) -> Bool) -> Gas {
 }
 
 fn Gas.terrain(self) -> Terrain {
-  nowhere = List.filled(@air.size, u64(0))
-  sides = Sides { sites: nowhere, inward: List.filled(6, nowhere), edges: [], slot_bits: 1 }
+  sides = Sides { edges: [], sites: [], inward: [], slot_bits: 1 }
   Terrain(@grid, @air, sides, [], [])
 }
 

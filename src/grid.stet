@@ -81,15 +81,14 @@ pub fn Grid.plane_where(self, is_set: fn(Int, Int) -> Bool) -> Plane {
   plane
 }
 
-// Returns the bits whose neighbor in that direction is one of `plane`'s.
-pub fn Grid.facing(self, plane: Plane, way: Direction) -> Plane {
-  distance = (way.right - way.up) / 2 - 64 * @row_words() * way.up
-  (words, bits) = (distance.floor_div(64), distance.floor_mod(64))
-  List.filled_by(plane.size, at => {
-    // There are no sites beyond the ends of a plane.
-    (low, high) = (plane.get(at + words) else 0, plane.get(at + words + 1) else 0)
-    (low >> bits) | ((high <<% 1) <<% (63 - bits))
-  })
+// Returns the bits of a word whose neighbor in that direction is one of `plane`'s.
+pub inline fn Grid.facing(self, plane: Plane, way: Direction, at: Size) -> u64 {
+  bit = 64 * (at - @row_words() * way.up) + (way.right - way.up) / 2
+  (first, shift) = (bit.floor_div(64), bit.floor_mod(64))
+
+  // There are no sites beyond the ends of a plane.
+  (low, high) = (plane.get(first) else 0, plane.get(first + 1) else 0)
+  (low >> shift) | ((high <<% 1) <<% (63 - shift))
 }
 
 pub fn Grid.patch_where(self, is_in: fn(Int, Int) -> Bool) -> Patch {

@@ -32,7 +32,8 @@ test "a site is faced by its six neighbors" {
   site = grid.plane_where((at_x, at_y) => (at_x, at_y) == (x, y))
   for way in Direction.all {
     from = ((2 * x + y % 2 - way.right) / 2, y + way.up)
-    expect grid.facing(site, way) == grid.plane_where((at_x, at_y) => (at_x, at_y) == from)
+    expect List.filled_by(site.size, at => grid.facing(site, way, at))
+      == grid.plane_where((at_x, at_y) => (at_x, at_y) == from)
   }
 }
 

@@ -8,7 +8,7 @@ import ./dice { Chance, Dice }
 import ./doorway { doorways }
 import ./draw { Chances, Dealer, Deck, still_chance }
 import ./drawing { Drawing, Heading }
-import ./gas { Gas, empty_planes }
+import ./gas { Gas, Planes, empty_planes }
 import ./grid { Grid, Patch, Side, patch_of }
 import ./sides { Sides }
 import ./terrain { Terrain }
@@ -27,8 +27,8 @@ pub type Instrument {
   pub readonly tally: Tally,
   pub readonly cavity_sites: Int,
   pub readonly cavity_count: Int,
+  idle_at_sides: Int,
   terrain: Terrain,
-  sides: Sides,
   dealer: Dealer,
   decks: Map<Breath, Deck> = Map(),
   tiling: Tiling,
@@ -54,35 +54,40 @@ pub fn Instrument.new(
     height: Side.of(drawing.rows * 2 * scale) else fail TooLarge {},
   }
 
-  (sides, tiling) = (Sides.open(grid), Tiling(grid, tile_count))
+  tiling = Tiling(grid, tile_count)
   var dice = Dice.new(seed)
   air = drawing.plane(grid, scale, cell => cell is not :wall)
   var gas = Gas(grid, air, tiling)
-  at_start = fill_with_still_air(edit gas, patch_of(grid.plane_of([grid.all()])), edit dice)
+  at_start = fill_with_still_air(edit gas, edit dice)
 
   cavity = drawing.plane(grid, scale, cell => cell is :cavity)
   jets =
     Heading.all.map(heading => patch_of(drawing.plane(grid, scale, cell => cell == :jet(heading))))
-  dealer = Dealer(grid, sides, jets)
+  dealer = Dealer(grid, Sides.open(grid), jets)
   Instrument {
-    gas,
     tally: Tally { at_start },
     cavity_sites: cavity.sum(word => word.count_ones()),
     cavity_count: gas.census(patch_of(cavity)).sum(),
-    terrain: Terrain(grid, air, sides, dealer.vents, doorways(grid, air, cavity)),
+    idle_at_sides: dealer.sides.idle(gas.words(dealer.sides.edges)),
+    terrain: Terrain(grid, air, dealer.sides, dealer.vents, doorways(grid, air, cavity)),
     crew: Crew(tiling, dealer),
     dealer,
     tiling,
-    sides,
     dice,
+    gas,
   }
 }
 
 // Returns how many particles the gas gained.
-fn fill_with_still_air(edit gas: Gas, patch: Patch, edit dice: Dice) -> Int {
+fn fill_with_still_air(edit gas: Gas, edit dice: Dice) -> Int {
+  everywhere = patch_of(gas.grid.plane_of([gas.grid.all()]))
+  gas.refill(everywhere, still_air(everywhere, edit dice))
+}
+
+fn still_air(patch: Patch, edit dice: Dice) -> Planes {
   var fresh = empty_planes(patch.size)
   for edit words in fresh { dice.fill(edit words, still_chance) }
-  gas.refill(patch, fresh)
+  fresh
 }
 
 // Blows for some steps, and returns how many particles each added to the cavity.
@@ -94,29 +99,20 @@ pub fn Instrument.blow(edit self, breath: Breath, steps: Size) -> List<Int> {
   }
 
   deck = @decks.get(breath) else panic("it was just added")
-  idle_before = @idle_at_sides()
   setting = Setting { terrain: @terrain, dealer: @dealer, deck }
   var outcome = @gas.run(edit @crew, setting, edit @dice, steps)
 
   // The last step's edges are drawn again, to put all of their air in place of the sides' junk.
-  _ = fill_with_still_air(edit @gas, @sides.edges, edit outcome.at_last_edges)
-  @tally.let_out += outcome.traffic.let_out + idle_before - @idle_at_sides()
+  // Those that lead in have been tallied already.
+  sides = @dealer.sides
+  fresh = still_air(sides.edges, edit outcome.at_last_edges)
+  _ = @gas.refill(sides.edges, fresh)
+  idle = sides.idle(fresh)
+  @tally.let_out += outcome.traffic.let_out + @idle_at_sides - idle
+  @idle_at_sides = idle
   @tally.blown_in += outcome.traffic.blown_in
   @cavity_count += outcome.changes.sum()
   outcome.changes
-}
-
-// Counts the particles at the sides that a step loses track of, since they aren't about to move in.
-simd fn Instrument.idle_at_sides(self) -> Int {
-  var count = 0
-  for word in @sides.edges {
-    for way in 0..direction_count {
-      inward = if @sides.inward.get(way) is some(plane) { plane[word.at] } else { 0 }
-      count += (@gas.word(way, word.at) & @sides.sites[word.at] & ~inward).count_ones()
-    }
-  }
-
-  count
 }
 
 fn jet_chances(heading: Heading, breath: Breath) -> Chances {

@@ -4,16 +4,19 @@
 // which are about to move in. The sweep counts the first and writes the second, and leaves junk in
 // the sides' other places and in the bits beyond them. None of that can reach the rest of the gas.
 import ./collision { Direction, moving_count }
-import ./grid { Grid, Patch, Plane, Rectangle, patch_of }
+import ./grid { Grid, Patch, Rectangle, patch_of }
+import ./row { lanes }
 
 // A side's word has at most two of its sites, so one word of *inflow* can hold the particles of
 // every direction, each rotated by its own number of slots. Two directions can share a slot, as one
 // only leads in from the left and the other from the right.
 pub const slots: [Int; moving_count] = [0, 1, 1, 0, 2, 2]
 
-// `inward` has the sites from which each direction leads in. The inflow has a word for each of
-// `edges`, which also takes in the top and bottom rows. `slot_bits` is how far apart its slots are.
-pub data Sides { sites: Plane, inward: List<Plane>, edges: Patch, slot_bits: SlotBits }
+// `edges` also takes in the top and bottom rows, and the inflow has a word for each of its words.
+// So do `sites`, which are those on the sides, and `inward`, which are those of them from which
+// each direction leads in. Those two are padded to whole rows. `slot_bits` is how far apart slots
+// are.
+pub data Sides { edges: Patch, sites: List<u64>, inward: List<List<u64>>, slot_bits: SlotBits }
 
 pub type SlotBits = Int where 1 <= it < 32
 
@@ -24,19 +27,43 @@ pub fn Sides.open(grid: Grid) -> Sides {
   (left, top) = (Rectangle { ..grid.all(), width: 1 }, Rectangle { ..grid.all(), height: 1 })
   (right, bottom) =
     (Rectangle { ..left, left: grid.width - 1 }, Rectangle { ..top, top: grid.height - 1 })
-  sites = grid.plane_of([left, right])
-  inner = grid.plane_of([Rectangle { ..grid.all(), left: 1, width: grid.width - 2 }])
-  inward = List.filled_by(moving_count, way => {
-    facing = grid.facing(inner, Direction.all[way])
-    List.filled_by(sites.size, at => sites[at] & facing[at])
-  })
-
   edges = patch_of(grid.plane_of([left, right, top, bottom]))
-  Sides { sites, inward, edges, slot_bits: slot_bits(sites) }
+  columns = grid.plane_of([left, right])
+  inner = grid.plane_of([Rectangle { ..grid.all(), left: 1, width: grid.width - 2 }])
+  var sites = List.filled(edges.size.round_up(lanes), u64(0))
+  var inward = List.filled(moving_count, sites)
+  for k, word in edges {
+    sites[k] = columns[word.at]
+    for way, edit words in inward {
+      words[k] = sites[k] & grid.facing(inner, Direction.all[way], word.at)
+    }
+  }
+
+  Sides { edges, slot_bits: slot_bits(sites), sites, inward }
+}
+
+pub fn Sides.rows(self) -> Size { @sites.size / lanes }
+
+// Counts the particles that a step loses track of, since they're at the sides and aren't about to
+// move in. `particles` has each Direction's words of `edges`.
+pub simd fn Sides.idle(self, particles: [List<u64>]) -> Int {
+  var count = 0
+  for way, words in particles {
+    count += count_within(words, @sites)
+    if way < moving_count { count -= count_within(words, @inward[way]) }
+  }
+
+  count
+}
+
+inline fn count_within(words: [u64], masks: [u64]) -> Int {
+  var count = 0
+  for k, mask in masks[..words.size] { count += (words[k] & mask).count_ones() }
+  count
 }
 
 // Finds a spacing at which the slots of two sites in a word never overlap.
-fn slot_bits(sites: Plane) -> SlotBits {
+fn slot_bits(sites: [u64]) -> SlotBits {
   for bits in 1..32 {
     if sites.all(word => word & (word.rotate_left(bits) | word.rotate_left(2 * bits)) == 0) {
       return bits

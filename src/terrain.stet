@@ -4,7 +4,7 @@ import ./collision { Direction, moving_count }
 import ./doorway { Doorway }
 import ./draw { Vent }
 import ./grid { Grid, Plane }
-import ./row { Row, empty_row, lanes, row_at }
+import ./row { Row, empty_row, lanes }
 import ./sides { Sides, SlotBits }
 
 // A row for each moving Direction.
@@ -65,54 +65,80 @@ pub fn Terrain.new(
     doorways: by_block(grid, doorways, doorway => doorway.at / lanes),
   }
 
-  inner = List.filled_by(air.size, at => air[at] & ~sides.sites[at])
-  air_behind = List.filled_by(moving_count, way => grid.facing(air, backward(way)))
-  inner_behind = List.filled_by(moving_count, way => grid.facing(inner, backward(way)))
+  var inner = copy air
+  for k, word in sides.edges { inner[word.at] &= ~sides.sites[k] }
+
   var inflow = 0, overlaid = empty_row
   for block in 0..grid.block_count() {
-    var links = no_movers, has_walls = false, first_inflow = inflow
-    var opening = Opening { sites: row_at(sides.sites, block), picks: empty_row }
-    if lanes_overlap(overlaid, opening.sites) {
+    count = sides.edges[inflow..].find_where(word => word.at / lanes > block)
+      else (sides.edges.size - inflow)
+    (opening, exits) = opening_of(sides, inflow, count)
+    if overlap(overlaid, opening.sites) {
       terrain.exits.push(no_movers)
       overlaid = empty_row
     }
 
-    edit exits = terrain.exits[terrain.exits.size - 1]
-    for k in 0..lanes {
-      at = block * lanes + k
-      overlaid[k] |= opening.sites[k]
-      if sides.edges.get(inflow)?.at == at {
-        opening.picks[k] = u64(inflow - first_inflow)
-        inflow += 1
-      }
+    run = terrain.exits.size - 1
+    overlay(edit overlaid, opening.sites)
+    for way, sites in exits { overlay(edit terrain.exits[run][way], sites) }
 
-      for way in 0..moving_count {
-        links[way][k] = air[at] & air_behind[way][at]
-        exits[way][k] |= sides.inward[Int(backward(way))][at]
-        if (inner[at] | inner_behind[way][at]) & ~links[way][k] != 0 { has_walls = true }
-      }
+    var place = Place {
+      links: none,
+      has_sides: opening.sites != empty_row,
+      inflow: u32(inflow),
+      exits: u32(run),
     }
 
-    terrain.places.push(Place {
-      links: if has_walls { u32(terrain.links.size) } else { none },
-      has_sides: opening.sites != empty_row,
-      inflow: u32(first_inflow),
-      exits: u32(terrain.exits.size - 1),
-    })
+    if links_of(grid, air, inner, block) is some(links) {
+      place.links = u32(terrain.links.size)
+      terrain.links.push(links)
+    }
 
+    terrain.places.push(place)
     terrain.openings.push(opening)
-    if has_walls { terrain.links.push(links) }
+    inflow += count
   }
 
   terrain
 }
 
+// Returns the opening and the exits of the block that has these words of the edges.
+fn opening_of(sides: Sides, first: Size, count: Size) -> (Opening, Movers) {
+  var opening = Opening { sites: empty_row, picks: empty_row }, exits = no_movers
+  for pick, word in sides.edges[first..][..count] {
+    lane = word.at % lanes
+    opening.sites[lane] = sides.sites[first + pick]
+    opening.picks[lane] = u64(pick)
+    for way, edit sites in exits { sites[lane] = sides.inward[Int(backward(way))][first + pick] }
+  }
+
+  (opening, exits)
+}
+
+// Returns none if no particle can bounce in the block. `inner` is the air that isn't on a side.
+fn links_of(grid: Grid, air: Plane, inner: Plane, block: Size) -> Movers? {
+  var links = no_movers, has_walls = false
+  for way, edit row in links {
+    for lane, edit linked in row {
+      at = block * lanes + lane
+      linked = air[at] & grid.facing(air, backward(way), at)
+      if (inner[at] | grid.facing(inner, backward(way), at)) & ~linked != 0 { has_walls = true }
+    }
+  }
+
+  if has_walls { links } else { none }
+}
+
 fn backward(way: Int) -> Direction { Direction.all[way].opposite() }
 
-fn lanes_overlap(a: Row, b: Row) -> Bool {
+fn overlap(a: Row, b: Row) -> Bool {
   for k in 0..lanes {
     if a[k] & b[k] != 0 { return true }
   }
 
   false
+}
+
+fn overlay(edit row: Row, other: Row) {
+  for k in 0..lanes { row[k] |= other[k] }
 }
