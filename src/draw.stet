@@ -96,6 +96,9 @@ pub fn Dealer.new(grid: Grid, take sides: Sides, jets: [Patch]) -> Dealer {
   }
 }
 
+// About how many rows of memory a step's choices take.
+pub fn Dealer.draw_rows(self) -> Size { @sides.rows() + direction_count * @fresh_rows }
+
 // Room for one step's choices. The inflow has a spare row, since it's read from any word on.
 pub fn Dealer.blank(self, tiling: Tiling) -> Draw {
   Draw {

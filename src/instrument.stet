@@ -4,12 +4,13 @@
 // of air. At the edges it's still air, which soaks up most of any sound that gets there.
 import ./collision { Direction, direction_count }
 import ./crew { Crew, Setting }
-import ./dice { Chance, Dice }
+import ./dice { Chance, Dice, Jump, rolls_for }
 import ./doorway { doorways }
 import ./draw { Chances, Dealer, Deck, still_chance }
 import ./drawing { Drawing, Heading }
 import ./gas { Gas, Planes, empty_planes }
 import ./grid { Grid, Patch, Side, patch_of }
+import ./row { lanes }
 import ./sides { Sides }
 import ./terrain { Terrain }
 import ./tiling { Tiling }
@@ -54,16 +55,15 @@ pub fn Instrument.new(
     height: Side.of(drawing.rows * 2 * scale) else fail TooLarge {},
   }
 
-  tiling = Tiling(grid, tile_count)
-  var dice = Dice.new(seed)
   air = drawing.plane(grid, scale, cell => cell is not :wall)
-  var gas = Gas(grid, air, tiling)
-  at_start = fill_with_still_air(edit gas, edit dice)
-
   cavity = drawing.plane(grid, scale, cell => cell is :cavity)
   jets =
     Heading.all.map(heading => patch_of(drawing.plane(grid, scale, cell => cell == :jet(heading))))
   dealer = Dealer(grid, Sides.open(grid), jets)
+  tiling = Tiling(grid, tile_count).with_draws_of(dealer.draw_rows())
+
+  var gas = Gas(grid, air, tiling), dice = Dice.new(seed)
+  at_start = fill_with_still_air(edit gas, edit dice)
   Instrument {
     tally: Tally { at_start },
     cavity_sites: cavity.sum(word => word.count_ones()),
@@ -81,7 +81,20 @@ pub fn Instrument.new(
 // Returns how many particles the gas gained.
 fn fill_with_still_air(edit gas: Gas, edit dice: Dice) -> Int {
   everywhere = patch_of(gas.grid.plane_of([gas.grid.all()]))
-  gas.refill(everywhere, still_air(everywhere, edit dice))
+
+  // Each direction's words come after all of the last one's. To need little memory, each gets its
+  // own dice, and they fill a piece at a time.
+  jump = Jump.over(everywhere.size.ceil_div(lanes) * rolls_for(still_chance))
+  var each_way: List<Dice> = [dice], gained = 0
+  for way in 1..direction_count { each_way.push(each_way[way - 1].after(jump)) }
+  for piece in everywhere.chunks(64 * lanes) {
+    var fresh = empty_planes(piece.size)
+    for way, edit words in fresh { each_way[way].fill(edit words, still_chance) }
+    gained += gas.refill(piece, fresh)
+  }
+
+  dice = each_way[direction_count - 1]
+  gained
 }
 
 fn still_air(patch: Patch, edit dice: Dice) -> Planes {

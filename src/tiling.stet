@@ -39,6 +39,16 @@ pub fn Tiling.new(grid: Grid, chosen_count: Size? = none) -> Tiling {
   Tiling { blocks, reach, count, half, steps: min(half / reach - 1, most_steps) }
 }
 
+// Shortens the batches if their draws would take too much memory, as they would for a drawing
+// that's mostly jets. A batch may always have a small lattice's worth, and otherwise a sixth of the
+// gas's.
+pub fn Tiling.with_draws_of(self, rows: Size) -> Tiling {
+  require rows > 0
+
+  room = max(12_000, 2 * @blocks)
+  Tiling { ..self, steps: min(@steps, max(room / rows, 2)) }
+}
+
 // How many tiles have a share of each step.
 pub fn Tiling.tiles(self) -> Size { 2 * @count + 1 }
 

@@ -24,3 +24,8 @@ expect Tiling(Grid { width: 402, height: 336 })
   == Tiling { blocks: 297, reach: 1, count: 4, half: 38, steps: 36 }
 
 expect Tiling(Grid { width: 34, height: 34 }).count == 1
+
+test "large draws make for short batches" {
+  tiling = Tiling(Grid { width: 402, height: 336 })
+  expect [150, 1000, 1_000_000].map(rows => tiling.with_draws_of(rows).steps) == [36, 12, 2]
+}
