@@ -20,13 +20,17 @@ pub type Gas {
   turn: Turn = 0,
 }
   // No particle is ever in a wall.
-  tested claim every y in 0..@grid.height {
-    every x in 0..@grid.width { @is_air(x, y) or @site(x, y) == 0 }
-  }
+  tested claim every y in 0..@grid.height { @row_is_in_air(y) }
 
-spec fn Gas.is_air(self, x: Int, y: Int) -> Bool {
-  (@air[@grid.bit(x, y) / 64] >> (@grid.bit(x, y) % 64)) & 1 == 1
+spec fn Gas.row_is_in_air(self, y: Int) -> Bool {
+  (first, end) = (@grid.bit(0, y), @grid.bit(0, y) + @grid.width)
+  every at in first / 64..end.ceil_div(64) {
+    walls = ~@air[at] & bits_below(end - 64 * at) & ~bits_below(first - 64 * at)
+    walls == 0 or every way in 0..direction_count { @word(way, at) & walls == 0 }
+  }
 }
+
+spec fn total(blocks: [Block], turn: Turn) -> Int { blocks.sum(block => block.particles(turn)) }
 
 // Makes a vacuum.
 pub fn Gas.new(grid: Grid, take air: Plane, tiling: Tiling) -> Gas {
@@ -118,7 +122,7 @@ pub simd fn Gas.census_across(
 // Replaces the particles at a patch's sites, apart from any that are wall. `fresh` has a word for
 // each of the patch's. Returns how many particles the gas gained, which may be negative.
 pub simd fn Gas.refill(edit self, patch: Patch, fresh: Planes) -> Int {
-  tested claim @particle_count() == (old self).particle_count() + result
+  claim total(@blocks, @turn) == total(old @blocks, @turn) + result
 
   var gained = 0
   for k, word in patch {

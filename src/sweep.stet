@@ -178,25 +178,41 @@ inline fn collide_rows(moving: Movers, rest: Row, coins: Row) -> [Row; direction
   rows
 }
 
+pub spec fn Block.particles(self, turn: Turn) -> Int {
+  @moving[turn].sum(row => particles_in(row)) + particles_in(@rest)
+}
+
+spec fn particles_in(row: Row) -> Int { row.sum(word => word.count_ones()) }
+
 // One of the block's words, as a step of this turn would read it.
-pub inline fn Block.word(self, turn: Turn, way: Int, lane: Int) -> edit u64 {
+pub inline fn Block.word(self, turn: Turn, way: Int, lane: Int) -> u64 {
   if way < moving_count { @moving[turn][way][lane] } else { @rest[lane] }
 }
 
 // Replaces the particles at some sites of a word, and returns how many that gained.
 pub inline fn Block.refill(edit self, turn: Turn, lane: Int, sites: u64, fresh: Sites) -> Int {
-  var gained = 0
-  for way in 0..direction_count {
-    edit particles = @word(turn, way, lane)
-    gained += (fresh[way] & sites).count_ones() - (particles & sites).count_ones()
-    particles = choose(sites, fresh[way], particles)
+  claim @particles(turn) == (old self).particles(turn) + result
+
+  var gained = refill_word(edit @rest, lane, sites, fresh[moving_count])
+  for way in 0..moving_count {
+    gained += refill_word(edit @moving[turn][way], lane, sites, fresh[way])
   }
 
   gained
 }
 
+inline fn refill_word(edit row: Row, lane: Int, sites: u64, fresh: u64) -> Int {
+  claim particles_in(row) == particles_in(old row) + result
+
+  before = row[lane]
+  row[lane] = choose(sites, fresh, before)
+  row[lane].count_ones() - before.count_ones()
+}
+
 // Replaces the particles at a vent's sites, and returns how many each lane gained.
 pub inline fn Block.vent(edit self, turn: Turn, vent: Vent, fresh: Fresh) -> [Int; lanes] {
+  claim @particles(turn) == (old self).particles(turn) + result.sum()
+
   var gained = [0; lanes]
   for way in 0..moving_count {
     refill_row(edit @moving[turn][way], vent.sites, picked(fresh[way], vent.picks), edit gained)
@@ -207,6 +223,8 @@ pub inline fn Block.vent(edit self, turn: Turn, vent: Vent, fresh: Fresh) -> [In
 }
 
 inline fn refill_row(edit row: Row, sites: Row, fresh: Row, edit gained: [Int; lanes]) {
+  claim particles_in(row) - gained.sum() == particles_in(old row) - (old gained).sum()
+
   after = blend(sites, fresh, row)
   for k in 0..lanes { gained[k] += after[k].count_ones() - row[k].count_ones() }
   row = after
