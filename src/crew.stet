@@ -29,9 +29,6 @@ data Job { source: Source, traffic: Traffic = Traffic {}, heard: List<(Size, Int
 // Collecting the counts holds up every core, but they take memory meanwhile.
 const rounds_between_collections = 16
 
-// Every job that draws has to jump ahead in the dice first, so they can't be too small.
-const draw_jobs_per_tile = 1
-
 // The first `tile_jobs` step tiles, and each of the others draws a `share` of a batch's steps.
 pub type Crew {
   tiling: Tiling,
@@ -44,7 +41,8 @@ pub type Crew {
 }
 
 pub fn Crew.new(tiling: Tiling, dealer: Dealer) -> Crew {
-  (tile_jobs, share) = (tiling.count + 1, tiling.steps.ceil_div(draw_jobs_per_tile * tiling.count))
+  // Every job that draws has to jump ahead in the dice first, so there's only one for each tile.
+  (tile_jobs, share) = (tiling.count + 1, tiling.steps.ceil_div(tiling.count))
   var draws = List.filled(tile_jobs * share, Draw { coins: [], inflow: [], fresh: [] })
   draws.grow_by(tiling.steps, dealer.blank(tiling))
   job = Job { source: Source { dice: Dice.new(0), at_last_edges: Dice.new(0) } }

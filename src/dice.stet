@@ -11,8 +11,6 @@ pub type Dice { a: Row, b: Row, next_b: Row, d: Row }
 // A probability, in 256ths.
 pub type Chance = u8
 
-pub const even_chance: Chance = 128
-
 pub fn Dice.new(seed: u64) -> Dice {
   var rng = random.new(seed), state = [empty_row; 4]
   for edit row in state {

@@ -1,5 +1,7 @@
 import ./plain_instrument
 
+pub const even_chance: Chance = 128
+
 fn Dice.words(edit self, word_count: Size, chance: Chance = even_chance) -> List<u64> {
   var words = List.filled(word_count, u64(0x5555))
   @fill(edit words, chance)

@@ -1,3 +1,5 @@
+import ./grid { plane_where }
+
 test "each symbol is read, and a margin of air is added" {
   drawing = Drawing.parse("#. ><\n^v")
   expect (drawing.columns, drawing.rows) == (37, 18)
@@ -34,5 +36,5 @@ test "a plane has the sites of the cells that are wanted" {
   grid = Grid { width: drawing.columns * scale, height: drawing.rows * 2 * scale }
   wanted = each(Cell.air, Cell.wall, Cell.cavity, Cell.jet(:upward))
   expect drawing.plane(grid, scale, cell => cell == wanted)
-    == grid.plane_where((x, y) => drawing.at_site(x, y, scale) == wanted)
+    == plane_where(grid, (x, y) => drawing.at_site(x, y, scale) == wanted)
 }

@@ -58,14 +58,6 @@ pub simd fn Gas.particle_count(self) -> Int {
   count
 }
 
-// The particles at one site, with a bit for each Direction.
-pub fn Gas.site(self, x: Int, y: Int) -> u8 {
-  bit = @grid.bit(x, y)
-  var site: u8 = 0
-  for way in 0..direction_count { site |= u8((@word(way, bit / 64) >> (bit % 64)) & 1) << way }
-  site
-}
-
 // The particles in each of a patch's words.
 pub fn Gas.words(self, patch: Patch) -> Planes {
   var planes = empty_planes(patch.size)

@@ -5,10 +5,22 @@ import ./plain { Site }
 import ./sides { Sides }
 import ./sweep { Luck, sweep }
 import ./terrain { Terrain }
+import ./grid { patch_where, plane_where }
+
+// The particles at one site, with a bit for each Direction.
+pub fn site_of(gas: Gas, x: Int, y: Int) -> u8 {
+  bit = gas.grid.bit(x, y)
+  var site: u8 = 0
+  for way in 0..direction_count {
+    site |= u8((gas.word(way, bit / 64) >> (bit % 64)) & 1) << way
+  }
+
+  site
+}
 
 // These tests are of a gas with no open sides or vents. The instrument's tests have those.
 fn Gas.closed(grid: Grid, is_air: fn(Int, Int) -> Bool) -> Gas {
-  Gas(grid, grid.plane_where(is_air), Tiling(grid, 1))
+  Gas(grid, plane_where(grid, is_air), Tiling(grid, 1))
 }
 
 fn Gas.terrain(self) -> Terrain {
@@ -35,11 +47,11 @@ fn Gas.bit_count(self) -> Int {
 
 // Sets each site that `site_at` gives a value for.
 fn Gas.put(edit self, site_at: fn(Int, Int) -> Site?) -> Int {
-  patch = @grid.patch_where((x, y) => site_at(x, y) is not none)
+  patch = patch_where(@grid, (x, y) => site_at(x, y) is not none)
   var fresh = empty_planes(0)
   for direction in 0..7 {
     // The bits outside the patch are set, to show that they're ignored.
-    plane = @grid.plane_where((x, y) => plain.has(site_at(x, y) else 127, direction))
+    plane = plane_where(@grid, (x, y) => plain.has(site_at(x, y) else 127, direction))
     fresh[direction] = patch.map(word => plane[word.at] | ~word.sites)
   }
 
@@ -74,7 +86,7 @@ fn compare(grid: Grid, wall_percent: Int, steps: Int, seed: u64) {
     gas.step_with(terrain, edit dice)
     model.step((x, y) => (coins[grid.bit(x, y) / 64] >> (grid.bit(x, y) % 64)) & 1 == 1)
 
-    for at, site in model.sites { expect gas.site(at % width, at / width) == (site else 0) }
+    for at, site in model.sites { expect site_of(gas, at % width, at / width) == (site else 0) }
 
     // The packed count takes in every bit, so this also shows that none has strayed off the grid.
     expect gas.bit_count() == model.particle_count()
@@ -108,14 +120,14 @@ test "a particle crosses a word boundary, turns around at a wall and comes back"
   expect gas.put((x, y) => if x == 60 and y == row { Site(1) } else { none }) == 1
   for (x, direction) in [(61, 0), (62, 0), (63, 0), (64, 0), (65, 0), (65, 3), (64, 3), (63, 3)] {
     gas.step_with(terrain, edit dice)
-    expect gas.site(x, row) == u8(1) << direction
+    expect site_of(gas, x, row) == u8(1) << direction
     expect gas.bit_count() == 1
   }
 }
 
 test "gas that hasn't reached a wall keeps its momentum" (seed: u64) {
   grid = Grid { width: 80, height: 24 }
-  everywhere = grid.patch_where((_, _) => true)
+  everywhere = patch_where(grid, (_, _) => true)
   var rng = random.new(seed), gas = Gas.closed(grid, (_, _) => true)
   blob = List.filled_by(64, _ => Site(rng.below(128)))
   _ = gas.put((x, y) => if 56 <= x < 64 and 8 <= y < 16 {
@@ -139,7 +151,7 @@ test "a census counts only its patch" {
   grid = Grid { width: 70, height: 3 }
   var gas = Gas.closed(grid, (x, _) => x != 69)
   _ = gas.put((_, y) => if y == 1 { Site(0b100_0001) } else { Site(0b1000) })
-  expect gas.census(grid.patch_where((x, y) => x >= 60 and y >= 1)) == [9, 0, 0, 9, 0, 0, 9]
+  expect gas.census(patch_where(grid, (x, y) => x >= 60 and y >= 1)) == [9, 0, 0, 9, 0, 0, 9]
 }
 
 test "a census of rectangles is that of their patches" {
@@ -150,7 +162,7 @@ test "a census of rectangles is that of their patches" {
   counts = gas.census_across(left, 1, width, 4)
   for k in 0..lanes {
     patch =
-      grid.patch_where((x, y) => left + k * width <= x < left + (k + 1) * width and 1 <= y < 5)
+      patch_where(grid, (x, y) => left + k * width <= x < left + (k + 1) * width and 1 <= y < 5)
     for way, count in gas.census(patch) { expect counts[way][k] == count }
   }
 }

@@ -68,19 +68,6 @@ pub fn Grid.all(self) -> Rectangle {
   Rectangle { left: 0, top: 0, width: @width, height: @height }
 }
 
-// This asks about every site, so it's slow on a large grid.
-pub fn Grid.plane_where(self, is_set: fn(Int, Int) -> Bool) -> Plane {
-  var plane = @empty_plane()
-  for y in 0..@height {
-    for x in 0..@width {
-      bit = @bit(x, y)
-      if is_set(x, y) { plane[bit / 64] |= u64(1) << (bit % 64) }
-    }
-  }
-
-  plane
-}
-
 // Returns the bits of a word whose neighbor in that direction is one of `plane`'s.
 pub inline fn Grid.facing(self, plane: Plane, way: Direction, at: Size) -> u64 {
   bit = 64 * (at - @row_words() * way.up) + (way.right - way.up) / 2
@@ -89,10 +76,6 @@ pub inline fn Grid.facing(self, plane: Plane, way: Direction, at: Size) -> u64 {
   // There are no sites beyond the ends of a plane.
   (low, high) = (plane.get(first) else 0, plane.get(first + 1) else 0)
   (low >> shift) | ((high <<% 1) <<% (63 - shift))
-}
-
-pub fn Grid.patch_where(self, is_in: fn(Int, Int) -> Bool) -> Patch {
-  patch_of(@plane_where(is_in))
 }
 
 pub fn patch_of(plane: Plane) -> Patch {

@@ -1,5 +1,7 @@
 import sim
 import ./plain_instrument
+import ./gas { site_of }
+import ./grid { patch_where }
 
 fn Instrument.cavity_density(self) -> F64 { F64(@cavity_count) / F64(@cavity_sites) }
 
@@ -20,7 +22,7 @@ fn compare(text: Str, scale: Side, seed: u64, spells: [(Size, Breath)], tile_cou
     expect instrument.tally
       == Tally { at_start: model.at_start, blown_in: model.blown_in, let_out: model.let_out }
     for at, site in model.gas.sites {
-      expect instrument.gas.site(at % model.grid.width, at / model.grid.width) == (site else 0)
+      expect site_of(instrument.gas, at % model.grid.width, at / model.grid.width) == (site else 0)
     }
   }
 }
@@ -71,7 +73,7 @@ test "the count changes only by what's tallied, and walls stay empty" (
 ) {
   drawing = Drawing.parse(">>  <\n#...#\n#####\n ^ v")
   var instrument = Instrument(drawing, 3, seed)
-  walls = instrument.gas.grid.patch_where((x, y) => drawing.at_site(x, y, 3) is :wall)
+  walls = patch_where(instrument.gas.grid, (x, y) => drawing.at_site(x, y, 3) is :wall)
   for breath in breaths + [100] {
     _ = instrument.blow(breath, 1)
     expect instrument.gas.particle_count() == instrument.tally.balance()
@@ -88,7 +90,7 @@ test "a jet blows the way that it points" {
   heading = each(Heading.all)
   row = "{heading.symbol}".repeat(4)
   var instrument = Instrument(Drawing.parse(".\n\n{row}\n{row}"), 2, 1)
-  around = instrument.gas.grid.patch_where((x, y) => 26 <= x < 46 and 34 <= y < 54)
+  around = patch_where(instrument.gas.grid, (x, y) => 26 <= x < 46 and 34 <= y < 54)
   var right = 0, up = 0
   for _ in 0..200 {
     _ = instrument.blow(100, 1)
@@ -114,7 +116,7 @@ test "a sealed cavity keeps its air, even if its walls only meet at their corner
   text = "   ##\n  #..#\n>#....#\n  #..#\n   ##"
   (drawing, scale) = (Drawing.parse(text), each(1, 2, 3))
   var instrument = Instrument(drawing, scale, 1)
-  cavity = instrument.gas.grid.patch_where((x, y) => drawing.at_site(x, y, scale) is :cavity)
+  cavity = patch_where(instrument.gas.grid, (x, y) => drawing.at_site(x, y, scale) is :cavity)
   before = instrument.cavity_density()
   count = instrument.gas.census(cavity).sum()
   for _ in 0..200 {

@@ -1,6 +1,6 @@
 #!/bin/sh
 # Over a hundred thousand sites have to run for tens of thousands of steps in seconds. This takes
-# about one, and the limit leaves room for a busy machine or an unoptimized build.
+# under one, and the limit leaves room for a busy machine or an unoptimized build.
 set -eu
 
 timeout 30 "$PROGRAM" --puffs 4 > out
