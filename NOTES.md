@@ -16,7 +16,8 @@
 6. A hundred thousand sites run for tens of thousands of steps in seconds.
 
 ## Other rules
-- The same drawing, options and seed always print the same report.
+- The same drawing, options and seed always print the same report, on any number of cores.
+- A run keeps all the cores busy, unless its lattice is small. `STET_CORES=1` limits it to one.
 - "No clear note" is an answer, and exits with 0. A bad drawing or option exits with 2.
 - A drawing needs at least one jet and one period. Any other symbol, even a tab, is refused.
 - Blank space around a drawing is ignored. The margin is 16 characters at each side, and 8 above and
