@@ -40,6 +40,7 @@ pub inline fn collide(sites: Sites, coins: u64) -> Sites {
 
   // Empty sites, such as walls, stay empty.
   claim occupied(result) == occupied(sites) by bits
+  claim is_collision(sites, result)
 
   [e, ne, nw, w, sw, se, still] = sites
   g1 = majority(ne, se, ~w)
@@ -145,6 +146,12 @@ inline fn same(a: u64, b: u64) -> u64 { ~(a ^ b) }
 
 pub inline fn choose(mask: u64, if_set: u64, if_clear: u64) -> u64 {
   if_clear ^ (mask & (if_set ^ if_clear))
+}
+
+// What the sweep's proofs need to know of a collision.
+pub spec fn is_collision(before: Sites, after: Sites) -> Bool {
+  opaque
+  occupied(after) == occupied(before) and every i in 0..64 { mass(after, i) == mass(before, i) }
 }
 
 spec fn bit(word: u64, i: Int) -> Int {

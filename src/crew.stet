@@ -7,7 +7,7 @@ import cpu/simd512
 import ./dice { Dice }
 import ./draw { Dealer, Deck, Draw, Source }
 import ./row { lanes }
-import ./sweep { Block, Luck, Turn, sweep }
+import ./sweep { Block, Luck, Turn, keeps_out, refill_keeps_out, sweep }
 import ./terrain { Terrain }
 import ./tiling { Tiling }
 
@@ -31,7 +31,7 @@ const rounds_between_collections = 16
 
 // The first `tile_jobs` step tiles, and each of the others draws a `share` of a batch's steps.
 pub type Crew {
-  tiling: Tiling,
+  pub readonly tiling: Tiling,
   tile_jobs: Size,
   share: Size,
   jobs: List<Job>,
@@ -64,10 +64,17 @@ pub fn Crew.run(
   steps: Size,
 ) -> Outcome {
   require steps > 0
+  proved require @tiling.reach == setting.terrain.row_words / lanes + 1
+  proved require keeps_out(blocks, setting.terrain.walls, -@tiling.half)
+  claim keeps_out(blocks, setting.terrain.walls, -@tiling.half)
+  claim @tiling == old @tiling
 
   var outcome = Outcome { traffic: Traffic {}, changes: List.filled(steps, 0), at_last_edges: dice }
   rounds = steps.ceil_div(@tiling.steps) + 2
   for round in 0..rounds {
+    invariant @tiling == old @tiling
+    invariant keeps_out(blocks, setting.terrain.walls, -@tiling.half)
+
     swap(edit @growing, edit @shrinking)
     swap(edit @shrinking, edit @drawing)
     first_step = min(round * @tiling.steps, steps)
@@ -93,6 +100,10 @@ pub fn Crew.run(
 // Tiles differ, since walls and jets take time, and so do cores, if they're shared with other work.
 // So the small jobs come last, where they're left for whichever cores finish their tiles first.
 fn Crew.work(edit self, edit blocks: [Block], parity: Int, setting: Setting, dice: Dice) {
+  proved require @tiling.reach == setting.terrain.row_words / lanes + 1
+  proved require keeps_out(blocks, setting.terrain.walls, (parity - 1) * @tiling.half)
+  claim keeps_out(blocks, setting.terrain.walls, (parity - 1) * @tiling.half)
+
   (tiling, tile_jobs, share, steps) = (@tiling, @tile_jobs, @share, @drawing.steps)
   round = Round {
     tiling,
@@ -105,6 +116,8 @@ fn Crew.work(edit self, edit blocks: [Block], parity: Int, setting: Setting, dic
   edit draws = @drawing.draws[..tile_jobs * share + steps]
   edit jobs = @jobs[..]
   parallel.each_index(tile_jobs + steps.ceil_div(share), number => {
+    invariant keeps_out(blocks, setting.terrain.walls, (parity - 1) * tiling.half)
+
     edit job = jobs[number]
     tile = 2 * number + parity
     if tile < tiling.tiles() {
@@ -156,12 +169,18 @@ simd fn Round.step_through(
   is_shrinking: Bool,
   edit job: Job,
 ) {
+  proved require @tiling.reach == @terrain.row_words / lanes + 1
+  proved require keeps_out(blocks, @terrain.walls, (tile - 1) * @tiling.half)
+  claim keeps_out(blocks, @terrain.walls, (tile - 1) * @tiling.half)
+
   simd512.enable()
   (tiling, terrain, origin) = (@tiling, @terrain, (tile - 1) * @tiling.half)
   batch = if is_shrinking { @shrinking } else { @growing }
   draws = batch.draws[@first_draw..]
   var blown_in = 0, let_out = 0
   for step in 0..batch.steps {
+    invariant keeps_out(blocks, terrain.walls, origin)
+
     (start, end) = tiling.stretch(tile, step, is_shrinking)
     if start == end { continue }
 
@@ -182,8 +201,13 @@ simd fn Round.step_through(
     edit reached = blocks[start - origin - tiling.reach..end - origin + tiling.reach]
     let_out += sweep(edit reached, start, turn, terrain, luck)
     for vent in terrain.vents.within(start, end) {
+      invariant keeps_out(blocks, terrain.walls, origin)
+
       next.prefetch_fresh(vent.fresh)
-      gained = blocks[vent.block - origin].vent(1 - turn, vent, draw.fresh[vent.fresh]).sum()
+      edit block = blocks[vent.block - origin]
+      spec unvented = block
+      gained = block.vent(1 - turn, vent, draw.fresh[vent.fresh]).sum()
+      proof refill_keeps_out(unvented, block, 1 - turn, vent.sites, terrain.walls, vent.block)
       if vent.is_jet { blown_in += gained } else { let_out -= gained }
     }
   }

@@ -3,41 +3,57 @@ import cpu/simd512
 import ./collision { direction_count }
 import ./crew { Crew, Outcome, Setting }
 import ./dice { Dice }
-import ./grid { Grid, Patch, Plane, Side, bits_below }
+import ./draw { Dealer, Deck }
+import ./grid { Grid, Patch, Side, bit_is_in_a_block, bits_below, has_bit, word_of }
 import ./row { empty_row, lanes }
-import ./sweep { Block, Turn }
+import ./sweep { Block, Turn, in_lane, keeps_out, refill_keeps_out }
+import ./terrain { Terrain }
 import ./tiling { Tiling }
 
 // A list of words for each Direction.
 pub type Planes = [List<u64>; direction_count]
 
-// `air` has the sites that aren't wall. `blocks` starts with a `margin` of empty ones.
+// `blocks` starts with a `margin` of empty ones.
 pub type Gas {
   pub readonly grid: Grid,
-  air: Plane,
-  margin: Size,
+  pub readonly terrain: Terrain,
+  pub readonly margin: Size,
   blocks: List<Block>,
   turn: Turn = 0,
 }
-  // No particle is ever in a wall.
-  tested claim every y in 0..@grid.height { @row_is_in_air(y) }
+  claim @grid == @terrain.grid and @margin + @grid.block_count() <= @blocks.size
+  claim keeps_out(@blocks, @terrain.walls, -@margin)
 
-spec fn Gas.row_is_in_air(self, y: Int) -> Bool {
-  (first, end) = (@grid.bit(0, y), @grid.bit(0, y) + @grid.width)
-  every at in first / 64..end.ceil_div(64) {
-    walls = ~@air[at] & bits_below(end - 64 * at) & ~bits_below(first - 64 * at)
-    walls == 0 or every way in 0..direction_count { @word(way, at) & walls == 0 }
-  }
+// No particle is ever in a wall, which is any site that isn't air.
+pub proof fn walls_are_empty(gas: Gas, x: Int, y: Int, way: Int) {
+  require 0 <= x < gas.grid.width, 0 <= y < gas.grid.height, 0 <= way < direction_count
+
+  spec bit = gas.grid.bit(x, y)
+  spec at = bit / 64
+  claim if has_bit(gas.word(way, at), bit) { has_bit(word_of(gas.terrain.air, at), bit) }
+
+  bit_is_in_a_block(gas.grid, x, y)
+  walls = word_of(gas.terrain.walls, at)
+  prove has_bit(word_of(gas.terrain.air, at), bit) or has_bit(walls, bit)
+  prove gas.blocks[gas.margin + at / lanes].keeps_out(gas.terrain.walls, at / lanes)
+  unfold gas.blocks[gas.margin + at / lanes].keeps_out(gas.terrain.walls, at / lanes)
+  prove gas.word(way, at) & walls == 0 by { cases gas.turn, way < 6 }
+  not_in_both(gas.word(way, at), walls, bit)
+}
+
+proof fn not_in_both(a: u64, b: u64, bit: Int) {
+  require a & b == 0
+  claim not (has_bit(a, bit) and has_bit(b, bit))
 }
 
 spec fn total(blocks: [Block], turn: Turn) -> Int { blocks.sum(block => block.particles(turn)) }
 
 // Makes a vacuum.
-pub fn Gas.new(grid: Grid, take air: Plane, tiling: Tiling) -> Gas {
-  require air.size == grid.word_count(), tiling.blocks == grid.block_count()
+pub fn Gas.new(take terrain: Terrain, tiling: Tiling) -> Gas {
+  require tiling.blocks == terrain.grid.block_count()
 
   blocks = List.filled((tiling.tiles() + 1) * tiling.half, Block {})
-  Gas { grid, air, margin: tiling.half, blocks }
+  Gas { grid: terrain.grid, terrain, margin: tiling.half, blocks }
 }
 
 pub fn empty_planes(word_count: Size) -> Planes {
@@ -51,7 +67,7 @@ inline fn Gas.word(self, way: Int, at: Int) -> u64 {
 
 pub simd fn Gas.particle_count(self) -> Int {
   var count = 0
-  for at, air in @air {
+  for at, air in @terrain.air {
     for way in 0..direction_count { count += (@word(way, at) & air).count_ones() }
   }
 
@@ -118,10 +134,23 @@ pub simd fn Gas.refill(edit self, patch: Patch, fresh: Planes) -> Int {
 
   var gained = 0
   for k, word in patch {
+    invariant keeps_out(@blocks, @terrain.walls, -@margin)
+
     var sites = [u64(0); direction_count]
     for way in 0..direction_count { sites[way] = fresh[way][k] }
     edit block = @blocks[@margin + word.at / lanes]
-    gained += block.refill(@turn, word.at % lanes, word.sites & @air[word.at], sites)
+    spec before = block
+    open = word.sites & @terrain.air[word.at]
+    prove open & word_of(@terrain.walls, word.at) == 0
+    gained += block.refill(@turn, word.at % lanes, open, sites)
+    proof refill_keeps_out(
+      before,
+      block,
+      @turn,
+      in_lane(word.at % lanes, open),
+      @terrain.walls,
+      word.at / lanes,
+    )
   }
 
   gained
@@ -131,10 +160,15 @@ pub simd fn Gas.refill(edit self, patch: Patch, fresh: Planes) -> Int {
 pub fn Gas.run(
   edit self,
   edit crew: Crew,
-  setting: Setting,
+  dealer: Dealer,
+  deck: Deck,
   edit dice: Dice,
   steps: Size,
 ) -> Outcome {
+  proved require crew.tiling.half == @margin, crew.tiling.reach == @terrain.row_words / lanes + 1
+  claim crew.tiling == old crew.tiling
+
+  setting = Setting { terrain: @terrain, dealer, deck }
   outcome = crew.run(edit @blocks, @turn, setting, edit dice, steps)
   @turn = (@turn + steps) % 2
   outcome

@@ -4,7 +4,6 @@ import ./dice { even_chance }
 import ./plain { Site }
 import ./sides { Sides }
 import ./sweep { Luck, sweep }
-import ./terrain { Terrain }
 import ./grid { patch_where, plane_where }
 
 // The particles at one site, with a bit for each Direction.
@@ -20,18 +19,14 @@ pub fn site_of(gas: Gas, x: Int, y: Int) -> u8 {
 
 // These tests are of a gas with no open sides or vents. The instrument's tests have those.
 fn Gas.closed(grid: Grid, is_air: fn(Int, Int) -> Bool) -> Gas {
-  Gas(grid, plane_where(grid, is_air), Tiling(grid, 1))
-}
-
-fn Gas.terrain(self) -> Terrain {
   sides = Sides { edges: [], sites: [], inward: [], slot_bits: 1 }
-  Terrain(@grid, @air, sides, [], [])
+  Gas(Terrain(grid, plane_where(grid, is_air), sides, [], []), Tiling(grid, 1))
 }
 
-fn Gas.step_with(edit self, terrain: Terrain, edit dice: Dice) {
+fn Gas.step_with(edit self, edit dice: Dice) {
   edit reached = @blocks[@margin - @grid.reach()..@margin + @grid.block_count() + @grid.reach()]
   inflow = [u64(0); 8]
-  expect sweep(edit reached, 0, @turn, terrain, Luck { coins: dice, inflow, next_inflow: inflow })
+  expect sweep(edit reached, 0, @turn, @terrain, Luck { coins: dice, inflow, next_inflow: inflow })
     == 0
   @turn = 1 - @turn
   dice.skip(@grid.block_count())
@@ -39,7 +34,7 @@ fn Gas.step_with(edit self, terrain: Terrain, edit dice: Dice) {
 
 fn Gas.bit_count(self) -> Int {
   count = Direction.all.sum(
-    way => List.filled_by(@air.size, at => @word(Int(way), at).count_ones()).sum()
+    way => List.filled_by(@terrain.air.size, at => @word(Int(way), at).count_ones()).sum()
   )
   expect count == @particle_count()
   count
@@ -66,7 +61,6 @@ fn compare(grid: Grid, wall_percent: Int, steps: Int, seed: u64) {
     List.filled_by(count, _ => if rng.below(100) < wall_percent { none } else { Site(0) })
   var model = plain.Gas { width, height: grid.height, sites }
   var gas = Gas.closed(grid, (x, y) => sites[y * width + x] is not none), tally = 0
-  terrain = gas.terrain()
   for step in 0..steps {
     fresh: List<Site?> = List.filled_by(count, _ => if step == 0 or rng.below(20) == 0 {
       Site(rng.below(128))
@@ -83,7 +77,7 @@ fn compare(grid: Grid, wall_percent: Int, steps: Int, seed: u64) {
     var same_dice = copy dice
     var coins = List.filled(grid.word_count(), u64(0))
     same_dice.fill(edit coins, even_chance)
-    gas.step_with(terrain, edit dice)
+    gas.step_with(edit dice)
     model.step((x, y) => (coins[grid.bit(x, y) / 64] >> (grid.bit(x, y) % 64)) & 1 == 1)
 
     for at, site in model.sites { expect site_of(gas, at % width, at / width) == (site else 0) }
@@ -116,10 +110,9 @@ test "a particle crosses a word boundary, turns around at a wall and comes back"
   grid = Grid { width: 70, height: 2 }
   row = each(0, 1)
   var gas = Gas.closed(grid, (x, _) => x != 66), dice = Dice.new(1)
-  terrain = gas.terrain()
   expect gas.put((x, y) => if x == 60 and y == row { Site(1) } else { none }) == 1
   for (x, direction) in [(61, 0), (62, 0), (63, 0), (64, 0), (65, 0), (65, 3), (64, 3), (63, 3)] {
-    gas.step_with(terrain, edit dice)
+    gas.step_with(edit dice)
     expect site_of(gas, x, row) == u8(1) << direction
     expect gas.bit_count() == 1
   }
@@ -138,8 +131,7 @@ test "gas that hasn't reached a wall keeps its momentum" (seed: u64) {
 
   before = momentum(gas.census(everywhere))
   var dice = Dice.new(rng.next())
-  terrain = gas.terrain()
-  for _ in 0..8 { gas.step_with(terrain, edit dice) }
+  for _ in 0..8 { gas.step_with(edit dice) }
   expect momentum(gas.census(everywhere)) == before
 }
 

@@ -17,6 +17,14 @@ pub data Rectangle { left: Size, top: Size, width: Side, height: Side }
 // A bit for each site.
 pub type Plane = List<u64>
 
+// There are no sites beyond the ends of a plane.
+pub spec fn word_of(plane: [u64], at: Int) -> u64 {
+  if 0 <= at < plane.size { plane[at] } else { 0 }
+}
+
+// Whether a site's bit is set, given the word of a plane that it's in.
+pub spec fn has_bit(word: u64, bit: Int) -> Bool { (word >> bit.floor_mod(64)) & 1 == 1 }
+
 // A set of sites, as only those words of a plane that have some of them.
 pub type Patch = List<PatchWord>
 pub data PatchWord { at: Size, sites: u64 }
@@ -39,10 +47,29 @@ pub fn Grid.reach(self) -> Size { @row_words() / lanes + 1 }
 
 pub fn Grid.site_count(self) -> Size { @width * @height }
 
+pub spec fn Grid.row_start(self, y: Int) -> Int {
+  opaque
+  64 * (@width / 64 + 2 + y * (@width / 64 + 1)) + (y + 1) / 2
+}
+
+// Whether a plane has all of the bits in a range.
+pub spec fn covers(plane: [u64], first: Int, end: Int) -> Bool {
+  every bit in first..end { has_bit(word_of(plane, bit / 64), bit) }
+}
+
 pub fn Grid.bit(self, x: Int, y: Int) -> Size {
   require 0 <= x < @width, 0 <= y < @height
+  claim result == @row_start(y) + x
 
   64 * (@padding() + y * @row_words()) + (y + 1) / 2 + x
+}
+
+pub proof fn bit_is_in_a_block(grid: Grid, x: Int, y: Int) {
+  require 0 <= x < grid.width, 0 <= y < grid.height
+  claim grid.bit(x, y) / 64 / lanes < grid.block_count()
+
+  prove y * grid.row_words() <= (grid.height - 1) * grid.row_words()
+  prove grid.bit(x, y) <= grid.bit(grid.width - 1, grid.height - 1)
 }
 
 pub fn Grid.empty_plane(self) -> Plane { List.filled(@word_count(), u64(0)) }
@@ -50,12 +77,39 @@ pub fn Grid.empty_plane(self) -> Plane { List.filled(@word_count(), u64(0)) }
 // Sets or clears the sites of a rectangle.
 pub fn Grid.paint(self, edit plane: Plane, area: Rectangle, is_set: Bool = true) {
   for y in area.top..area.top + area.height {
-    (first, end) = (@bit(area.left, y), @bit(area.left + area.width - 1, y) + 1)
-    for at in first / 64..end.ceil_div(64) {
-      sites = bits_below(end - 64 * at) & ~bits_below(first - 64 * at)
-      plane[at] = if is_set { plane[at] | sites } else { plane[at] & ~sites }
-    }
+    paint_bits(edit plane, @bit(area.left, y), @bit(area.left + area.width - 1, y) + 1, is_set)
   }
+}
+
+inline fn paint_bits(edit plane: Plane, first: Size, end: Size, is_set: Bool) {
+  claim if is_set { covers(plane, first, end) and has_all_of(plane, old plane) }
+
+  for at in first / 64..end.ceil_div(64) {
+    invariant if is_set {
+      covers(plane, first, min(64 * at, end)) and has_all_of(plane, old plane)
+    }
+
+    sites = bits_below(end - 64 * at) & ~bits_below(first - 64 * at)
+    prove every bit in max(first, 64 * at)..min(end, 64 * at + 64) { has_bit(sites, bit) }
+    plane[at] = if is_set { plane[at] | sites } else { plane[at] & ~sites }
+  }
+}
+
+spec fn has_all_of(plane: [u64], other: [u64]) -> Bool {
+  plane.size == other.size and every at in 0..plane.size { other[at] & ~plane[at] == 0 }
+}
+
+pub fn Grid.full_plane(self) -> Plane {
+  claim every y in 0..@height { covers(result, @row_start(y), @row_start(y) + @width) }
+
+  var plane = @empty_plane()
+  for y in 0..@height {
+    invariant every done in 0..y { covers(plane, @row_start(done), @row_start(done) + @width) }
+
+    paint_bits(edit plane, @bit(0, y), @bit(0, y) + @width, true)
+  }
+
+  plane
 }
 
 pub fn Grid.plane_of(self, areas: [Rectangle]) -> Plane {
@@ -89,5 +143,7 @@ pub fn patch_of(plane: Plane) -> Patch {
 
 // The bits of a word whose places are less than `end`, which may be outside it.
 pub inline fn bits_below(end: Int) -> u64 {
+  claim every place in 0..64 { has_bit(result, place) == (place < end) } by bits
+
   if end >= 64 { ~u64(0) } else { ~(~u64(0) <<% end.clamp(0, 63)) }
 }

@@ -3,7 +3,7 @@
 // Jets and edges work the same way: after each step, their particles are replaced by a fresh sample
 // of air. At the edges it's still air, which soaks up most of any sound that gets there.
 import ./collision { Direction, direction_count }
-import ./crew { Crew, Setting }
+import ./crew { Crew }
 import ./dice { Chance, Dice, Jump, rolls_for }
 import ./doorway { doorways }
 import ./draw { Chances, Dealer, Deck, still_chance }
@@ -29,13 +29,14 @@ pub type Instrument {
   pub readonly cavity_sites: Int,
   pub readonly cavity_count: Int,
   idle_at_sides: Int,
-  terrain: Terrain,
   dealer: Dealer,
   decks: Map<Breath, Deck> = Map(),
   tiling: Tiling,
   crew: Crew,
   dice: Dice,
 }
+  claim @crew.tiling.half == @gas.margin
+    and @crew.tiling.reach == @gas.terrain.row_words / lanes + 1
 
 pub type TooLarge {}
 
@@ -62,14 +63,14 @@ pub fn Instrument.new(
   dealer = Dealer(grid, Sides.open(grid), jets)
   tiling = Tiling(grid, tile_count).with_draws_of(dealer.draw_rows())
 
-  var gas = Gas(grid, air, tiling), dice = Dice.new(seed)
+  terrain = Terrain(grid, air, dealer.sides, dealer.vents, doorways(grid, air, cavity))
+  var gas = Gas(terrain, tiling), dice = Dice.new(seed)
   at_start = fill_with_still_air(edit gas, edit dice)
   Instrument {
     tally: Tally { at_start },
     cavity_sites: cavity.sum(word => word.count_ones()),
     cavity_count: gas.census(patch_of(cavity)).sum(),
     idle_at_sides: dealer.sides.idle(gas.words(dealer.sides.edges)),
-    terrain: Terrain(grid, air, dealer.sides, dealer.vents, doorways(grid, air, cavity)),
     crew: Crew(tiling, dealer),
     dealer,
     tiling,
@@ -80,7 +81,7 @@ pub fn Instrument.new(
 
 // Returns how many particles the gas gained.
 fn fill_with_still_air(edit gas: Gas, edit dice: Dice) -> Int {
-  everywhere = patch_of(gas.grid.plane_of([gas.grid.all()]))
+  everywhere = patch_of(gas.grid.full_plane())
 
   // Each direction's words come after all of the last one's. To need little memory, each gets its
   // own dice, and they fill a piece at a time.
@@ -112,8 +113,7 @@ pub fn Instrument.blow(edit self, breath: Breath, steps: Size) -> List<Int> {
   }
 
   deck = @decks.get(breath) else panic("it was just added")
-  setting = Setting { terrain: @terrain, dealer: @dealer, deck }
-  var outcome = @gas.run(edit @crew, setting, edit @dice, steps)
+  var outcome = @gas.run(edit @crew, @dealer, deck, edit @dice, steps)
 
   // The last step's edges are drawn again, to put all of their air in place of the sides' junk.
   // Those that lead in have been tallied already.

@@ -1,17 +1,35 @@
 // The inner loop, which moves and collides a stretch of blocks.
+part proofs/walls
+
 import cpu/simd512
-import ./collision { Sites, choose, collide, direction_count, moving_count }
+import ./collision { Sites, choose, collide, direction_count, is_collision, occupied, moving_count }
 import ./dice { Dice }
 import ./draw { Fresh, Vent }
+import ./grid { word_of }
 import ./row { Row, empty_row, lanes, picked, row_at, spliced }
 import ./sides { slots }
-import ./terrain { Movers, Terrain, no_movers }
+import ./terrain { Movers, Opening, Place, Terrain, all_miss, misses, no_movers }
 
 // A step reads the moving particles from one of two places, and writes them to the other.
 pub type Turn = Int where 0 <= it <= 1
 
+type Rows = [Row; direction_count]
+
 // A row of words from each plane. Particles at rest have no neighbor to be kept for.
 pub data Block { moving: [Movers; 2] = [no_movers; 2], rest: Row = empty_row }
+
+// Whether a block has no particle in a wall, in either turn's places. `number` says where it is.
+pub spec fn Block.keeps_out(self, walls: [u64], number: Int) -> Bool {
+  opaque
+  all_miss(@moving[0], walls, number)
+    and all_miss(@moving[1], walls, number)
+    and misses(@rest, walls, number)
+}
+
+// The same for some blocks, of which the first is number `origin`.
+pub spec fn keeps_out(blocks: [Block], walls: [u64], origin: Int) -> Bool {
+  every at in 0..blocks.size { blocks[at].keeps_out(walls, origin + at) }
+}
 
 // A stretch's random choices. Another core probably drew them, so the sweep asks ahead for the next
 // step's inflow.
@@ -24,6 +42,9 @@ pub data Luck { coins: read Dice, inflow: [u64], next_inflow: [u64] }
 // `blocks` has the terrain's blocks from `start` on, and the grid's reach more at each end, which
 // are only read.
 pub fn sweep(edit blocks: [Block], start: Size, turn: Turn, terrain: Terrain, luck: Luck) -> Int {
+  proved require keeps_out(blocks, terrain.walls, start - terrain.row_words / lanes - 1)
+  claim keeps_out(blocks, terrain.walls, start - terrain.row_words / lanes - 1)
+
   match terrain.row_words % lanes {
     0 => sweep_with<0>(edit blocks, start, turn, terrain, luck)
     1 => sweep_with<1>(edit blocks, start, turn, terrain, luck)
@@ -44,6 +65,9 @@ simd fn sweep_with<extra>(
   terrain: Terrain,
   luck: Luck,
 ) -> Int {
+  proved require keeps_out(blocks, terrain.walls, start - terrain.row_words / lanes - 1)
+  claim keeps_out(blocks, terrain.walls, start - terrain.row_words / lanes - 1)
+
   simd512.enable()
   reach = terrain.row_words / lanes + 1
   places = terrain.places[start..][..blocks.size - 2 * reach]
@@ -51,37 +75,95 @@ simd fn sweep_with<extra>(
   (inflow, next_inflow) = (luck.inflow, luck.next_inflow)
   var dice = luck.coins.copied(), leavers = no_movers, exits = places[0].exits, left = 0
   for index, place in places {
+    invariant keeps_out(blocks, terrain.walls, start - reach)
+
     (at, opening) = (reach + index, openings[index])
     if place.exits != exits {
       left += count_at(leavers, terrain.exits[exits])
       (leavers, exits) = (no_movers, place.exits)
     }
 
-    var moved = arrivals<extra>(blocks, at, reach, turn)
-    if place.links is some(links) {
-      bounce(edit moved, terrain.links[links], blocks[at].moving[turn])
-    }
-
-    collided = collide_rows(moved, blocks[at].rest, dice.roll())
-    if place.has_sides {
-      for way in 0..moving_count {
-        for k in 0..lanes { leavers[way][k] |= moved[way][k] & opening.sites[k] }
-      }
-
-      next_inflow.prefetch(Int(place.inflow) + lanes)
-      incoming =
-        unpack(inflow[place.inflow..Int(place.inflow) + lanes], opening.picks, terrain.slot_bits)
-      for way in 0..moving_count {
-        blocks[at].moving[1 - turn][way] = blend(opening.sites, incoming[slots[way]], collided[way])
-      }
-    } else {
-      for way in 0..moving_count { blocks[at].moving[1 - turn][way] = collided[way] }
-    }
-
-    blocks[at].rest = collided[moving_count]
+    arrived = arrivals<extra>(blocks, at, reach, turn)
+    spot = Spot { number: proof_only(start + index), place, opening, inflow, next_inflow }
+    blocks[at].step(arrived, turn, terrain, spot, dice.roll(), edit leavers)
   }
 
   left + count_at(leavers, terrain.exits[exits])
+}
+
+// Where a block is in the terrain, and the inflows that it takes its share of.
+data Spot {
+  number: ProofOnly<Int>,
+  place: read Place,
+  opening: read Opening,
+  inflow: [u64],
+  next_inflow: [u64],
+}
+
+// Bounces and collides the particles that have arrived, and adds those at the sides to `leavers`.
+inline fn Block.step(
+  edit self,
+  arrived: Movers,
+  turn: Turn,
+  terrain: Terrain,
+  spot: Spot,
+  coins: Row,
+  edit leavers: Movers,
+) {
+  proved require 0 <= spot.number < min(terrain.places.size, terrain.openings.size)
+  proved require spot.place == terrain.places[spot.number]
+  proved require spot.opening == terrain.openings[spot.number]
+  proved require @keeps_out(terrain.walls, spot.number)
+  claim @keeps_out(terrain.walls, spot.number)
+
+  Spot { place, opening, inflow, next_inflow, .. } = spot
+  proof unfold @keeps_out(terrain.walls, spot.number)
+  var moved = arrived
+  if place.links is some(links) {
+    bounce(edit moved, terrain.links[links], @moving[turn])
+    proof bounce_misses(
+      arrived,
+      moved,
+      terrain.links[links],
+      @moving[turn],
+      terrain.walls,
+      spot.number,
+    )
+  }
+
+  collided = collide_rows(moved, @rest, coins)
+  proof collision_misses(moved, @rest, collided, terrain.walls, spot.number)
+  if place.has_sides {
+    for way in 0..moving_count {
+      for k in 0..lanes { leavers[way][k] |= moved[way][k] & opening.sites[k] }
+    }
+
+    next_inflow.prefetch(Int(place.inflow) + lanes)
+    incoming =
+      unpack(inflow[place.inflow..Int(place.inflow) + lanes], opening.picks, terrain.slot_bits)
+    let_in(edit @moving[1 - turn], opening.sites, incoming, collided)
+    proof inflow_misses(
+      @moving[1 - turn],
+      opening.sites,
+      incoming,
+      collided,
+      terrain.walls,
+      spot.number,
+    )
+  } else {
+    for way in 0..moving_count { @moving[1 - turn][way] = collided[way] }
+  }
+
+  @rest = collided[moving_count]
+  proof unfold @keeps_out(terrain.walls, spot.number)
+}
+
+inline fn let_in(edit moving: Movers, sides: Row, incoming: [Row; 3], collided: Rows) {
+  claim is_let_in(moving, sides, incoming, collided)
+
+  for way in 0..moving_count {
+    moving[way] = blend(sides, incoming[slots[way]], collided[way])
+  }
 }
 
 // Gives each lane its word of the inflow, with each slot in turn rotated to the sides' own bits.
@@ -107,6 +189,8 @@ inline fn count_at(particles: Movers, sites: Movers) -> Int {
 }
 
 inline fn blend(mask: Row, if_set: Row, if_clear: Row) -> Row {
+  claim every k in 0..lanes { result[k] == choose(mask[k], if_set[k], if_clear[k]) }
+
   var row = empty_row
   for k in 0..lanes { row[k] = choose(mask[k], if_set[k], if_clear[k]) }
   row
@@ -149,6 +233,8 @@ inline fn from_right(low: Row, high: Row, start: Int) -> Row {
 // Where the site behind is a wall, the particle that arrives is the one that ran into it. A wall
 // has no links and no particles, so it gets none.
 inline fn bounce(edit moved: Movers, links: Movers, before: Movers) {
+  claim is_bounce(old moved, moved, links, before)
+
   for way in 0..moving_count {
     (linked, oncoming) = (links[way], before[(way + 3) % moving_count])
     for k in 0..lanes {
@@ -157,7 +243,9 @@ inline fn bounce(edit moved: Movers, links: Movers, before: Movers) {
   }
 }
 
-inline fn collide_rows(moving: Movers, rest: Row, coins: Row) -> [Row; direction_count] {
+inline fn collide_rows(moving: Movers, rest: Row, coins: Row) -> Rows {
+  claim is_collided(moving, rest, result)
+
   var rows = [empty_row; direction_count]
   for k in 0..lanes {
     sites = collide(
@@ -192,6 +280,7 @@ pub inline fn Block.word(self, turn: Turn, way: Int, lane: Int) -> u64 {
 // Replaces the particles at some sites of a word, and returns how many that gained.
 pub inline fn Block.refill(edit self, turn: Turn, lane: Int, sites: u64, fresh: Sites) -> Int {
   claim @particles(turn) == (old self).particles(turn) + result
+  claim differs_within(old self, self, turn, in_lane(lane, sites))
 
   var gained = refill_word(edit @rest, lane, sites, fresh[moving_count])
   for way in 0..moving_count {
@@ -203,15 +292,22 @@ pub inline fn Block.refill(edit self, turn: Turn, lane: Int, sites: u64, fresh: 
 
 inline fn refill_word(edit row: Row, lane: Int, sites: u64, fresh: u64) -> Int {
   claim particles_in(row) == particles_in(old row) + result
+  claim row_differs_within(old row, row, in_lane(lane, sites))
 
   before = row[lane]
   row[lane] = choose(sites, fresh, before)
+  prove (before ^ row[lane]) & ~sites == 0 by bits
+  prove every k in 0..lanes { ((old row)[k] ^ row[k]) & ~in_lane(lane, sites)[k] == 0 } by {
+    cases k == lane
+  }
+
   row[lane].count_ones() - before.count_ones()
 }
 
 // Replaces the particles at a vent's sites, and returns how many each lane gained.
 pub inline fn Block.vent(edit self, turn: Turn, vent: Vent, fresh: Fresh) -> [Int; lanes] {
   claim @particles(turn) == (old self).particles(turn) + result.sum()
+  claim differs_within(old self, self, turn, vent.sites)
 
   var gained = [0; lanes]
   for way in 0..moving_count {
@@ -224,6 +320,7 @@ pub inline fn Block.vent(edit self, turn: Turn, vent: Vent, fresh: Fresh) -> [In
 
 inline fn refill_row(edit row: Row, sites: Row, fresh: Row, edit gained: [Int; lanes]) {
   claim particles_in(row) - gained.sum() == particles_in(old row) - (old gained).sum()
+  claim row_differs_within(old row, row, sites)
 
   after = blend(sites, fresh, row)
   for k in 0..lanes { gained[k] += after[k].count_ones() - row[k].count_ones() }
