@@ -3,6 +3,7 @@
 // A site holds at most one particle moving in each of six directions, and one at rest. The rules
 // change every state that has another with the same mass and momentum, which makes the gas as thin
 // as it can be, so that a cavity rings for longer.
+import ./ones { bit, bit_of_both, ones_are_bits, ones_below }
 
 // The moving particles go counterclockwise, so that each is three places from its opposite.
 // Momentum is in whole numbers: `right` counts half spacings, and `up` counts rows.
@@ -154,8 +155,67 @@ pub spec fn is_collision(before: Sites, after: Sites) -> Bool {
   occupied(after) == occupied(before) and every i in 0..64 { mass(after, i) == mass(before, i) }
 }
 
-spec fn bit(word: u64, i: Int) -> Int {
-  if 0 <= i < 64 and (word >> i) & 1 == 1 { 1 } else { 0 }
+// A collision keeps the number of particles at any set of a word's sites.
+pub proof fn collision_keeps_count(before: Sites, after: Sites, sites: u64) {
+  require is_collision(before, after)
+  claim count_within(after, sites) == count_within(before, sites)
+
+  unfold is_collision(before, after)
+  same_mass_below(before, after, sites, 64)
+  prove every way in 0..direction_count {
+    (before[way] & sites).count_ones() == ones_below(before[way] & sites, 64)
+      and (after[way] & sites).count_ones() == ones_below(after[way] & sites, 64)
+  } by {
+    ones_are_bits(before[way] & sites)
+    ones_are_bits(after[way] & sites)
+  }
+}
+
+proof fn same_mass_below(a: Sites, b: Sites, sites: u64, end: Int) {
+  require 0 <= end <= 64, every i in 0..64 { mass(a, i) == mass(b, i) }
+  decreases end
+  claim mass_below(a, sites, end) == mass_below(b, sites, end)
+
+  if end > 0 {
+    same_mass_below(a, b, sites, end - 1)
+    one_more_site(a, sites, end - 1)
+    one_more_site(b, sites, end - 1)
+  }
+}
+
+proof fn one_more_site(s: Sites, sites: u64, i: Int) {
+  require 0 <= i < 64
+  claim mass_below(s, sites, i + 1)
+    == mass_below(s, sites, i) + if bit(sites, i) == 1 { mass(s, i) } else { 0 }
+
+  prove every way in 0..direction_count {
+    ones_below(s[way] & sites, i + 1)
+      == ones_below(s[way] & sites, i) + if bit(sites, i) == 1 { bit(s[way], i) } else { 0 }
+  } by {
+    bit_of_both(s[way], sites, i)
+  }
+
+  cases bit(sites, i) == 1
+}
+
+pub spec fn count_within(s: Sites, sites: u64) -> Int {
+  (s[0] & sites).count_ones()
+    + (s[1] & sites).count_ones()
+    + (s[2] & sites).count_ones()
+    + (s[3] & sites).count_ones()
+    + (s[4] & sites).count_ones()
+    + (s[5] & sites).count_ones()
+    + (s[6] & sites).count_ones()
+}
+
+spec fn mass_below(s: Sites, sites: u64, end: Int) -> Int {
+  ones_below(s[0] & sites, end)
+    + ones_below(s[1] & sites, end)
+    + ones_below(s[2] & sites, end)
+    + ones_below(s[3] & sites, end)
+    + ones_below(s[4] & sites, end)
+    + ones_below(s[5] & sites, end)
+    + ones_below(s[6] & sites, end)
 }
 
 pub spec fn occupied(s: Sites) -> u64 { s[0] | s[1] | s[2] | s[3] | s[4] | s[5] | s[6] }
