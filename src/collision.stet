@@ -25,6 +25,11 @@ pub fn Direction.opposite(self) -> Direction {
   if self is :rest { :rest } else { Direction.all[(Int(self) + 3) % moving_count] }
 }
 
+// The same for a moving Direction's number.
+pub spec fn back(way: Int) -> Int {
+  if way < 3 { way + 3 } else { way - 3 }
+}
+
 // Sixty-four sites, as a word for each Direction. Each site has the same bit in all seven.
 pub type Sites = [u64; direction_count]
 

@@ -8,7 +8,7 @@ import ./dice { Dice }
 import ./draw { Dealer, Deck, Draw, Source }
 import ./row { lanes }
 import ./sweep { Block, Luck, Turn, keeps_out, refill_keeps_out, sweep }
-import ./terrain { Terrain }
+import ./terrain { Terrain, inner_misses_walls }
 import ./tiling { Tiling }
 
 // The net numbers of particles that have come and gone.
@@ -207,6 +207,7 @@ simd fn Round.step_through(
       edit block = blocks[vent.block - origin]
       spec unvented = block
       gained = block.vent(1 - turn, vent, draw.fresh[vent.fresh]).sum()
+      proof inner_misses_walls(terrain, vent.sites, vent.block)
       proof refill_keeps_out(unvented, block, 1 - turn, vent.sites, terrain.walls, vent.block)
       if vent.is_jet { blown_in += gained } else { let_out -= gained }
     }

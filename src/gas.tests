@@ -2,7 +2,7 @@ import random
 import ./collision { Direction }
 import ./dice { even_chance }
 import ./plain { Site }
-import ./sides { Sides }
+import ./layout { Layout }
 import ./sweep { Luck, sweep }
 import ./grid { patch_where, plane_where }
 
@@ -19,8 +19,8 @@ pub fn site_of(gas: Gas, x: Int, y: Int) -> u8 {
 
 // These tests are of a gas with no open sides or vents. The instrument's tests have those.
 fn Gas.closed(grid: Grid, is_air: fn(Int, Int) -> Bool) -> Gas {
-  sides = Sides { edges: [], sites: [], inward: [], slot_bits: 1 }
-  Gas(Terrain(grid, plane_where(grid, is_air), sides, [], []), Tiling(grid, 1))
+  layout = Layout(grid, plane_where(grid, is_air), grid.empty_plane(), grid.empty_plane())
+  Gas(Terrain(layout, 1, [], []), Tiling(grid, 1))
 }
 
 fn Gas.step_with(edit self, edit dice: Dice) {

@@ -122,8 +122,44 @@ pub fn Grid.all(self) -> Rectangle {
   Rectangle { left: 0, top: 0, width: @width, height: @height }
 }
 
+pub fn without(plane: Plane, other: Plane) -> Plane {
+  require plane.size == other.size
+  claim result.size == plane.size
+  claim every at in 0..plane.size { result[at] == plane[at] & ~other[at] }
+
+  List.filled_by(plane.size, at => plane[at] & ~other[at])
+}
+
+// A step in a moving Direction goes this many words, and then this many bits.
+pub spec fn words_along(way: Int, row_words: Int) -> Int {
+  if way == 1 or way == 2 { -row_words } else if way == 4 or way == 5 { row_words } else { 0 }
+}
+
+pub spec fn bits_along(way: Int) -> Int {
+  if way == 0 or way == 5 { 1 } else if way == 2 or way == 3 { -1 } else { 0 }
+}
+
+// Gives each bit the one that's `bits` further on. `next` is the word on that side.
+pub spec fn pulled(word: u64, next: u64, bits: Int) -> u64 {
+  if bits > 0 {
+    (word >> 1) | (next <<% 63)
+  } else if bits < 0 {
+    (word <<% 1) | (next >> 63)
+  } else {
+    word
+  }
+}
+
+// Gives each site of a word its neighbor's bit of a plane.
+pub spec fn ahead(plane: [u64], row_words: Int, way: Int, at: Int) -> u64 {
+  near = at + words_along(way, row_words)
+  pulled(word_of(plane, near), word_of(plane, near + bits_along(way)), bits_along(way))
+}
+
 // Returns the bits of a word whose neighbor in that direction is one of `plane`'s.
 pub inline fn Grid.facing(self, plane: Plane, way: Direction, at: Size) -> u64 {
+  claim if way is not :rest { result == ahead(plane, @row_words(), Int(way), at) } by { cases way }
+
   bit = 64 * (at - @row_words() * way.up) + (way.right - way.up) / 2
   (first, shift) = (bit.floor_div(64), bit.floor_mod(64))
 
@@ -132,9 +168,27 @@ pub inline fn Grid.facing(self, plane: Plane, way: Direction, at: Size) -> u64 {
   (low >> shift) | ((high <<% 1) <<% (63 - shift))
 }
 
+// How many of a plane's words before this one have sites, which is its place in the plane's patch.
+pub spec fn rank(plane: [u64], at: Int) -> Int {
+  claim result >= 0
+
+  if at <= 0 { 0 } else { rank(plane, at - 1) + Int(word_of(plane, at - 1) != 0) }
+}
+
+// Whether a patch lists the words of a plane that have sites, as far as `end`.
+pub spec fn lists(patch: [PatchWord], plane: [u64], end: Int) -> Bool {
+  patch.size == rank(plane, end) and every at in 0..end {
+    word_of(plane, at) == 0 or (rank(plane, at) < patch.size and patch[rank(plane, at)].at == at)
+  }
+}
+
 pub fn patch_of(plane: Plane) -> Patch {
+  claim lists(result, plane, plane.size)
+
   var patch = List<PatchWord>()
   for at, sites in plane {
+    invariant lists(patch, plane, at)
+
     if sites != 0 { patch.push(PatchWord { at, sites }) }
   }
 

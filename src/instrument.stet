@@ -10,6 +10,7 @@ import ./draw { Chances, Dealer, Deck, still_chance }
 import ./drawing { Drawing, Heading }
 import ./gas { Gas, Planes, empty_planes }
 import ./grid { Grid, Patch, Side, patch_of }
+import ./layout { Layout }
 import ./row { lanes }
 import ./sides { Sides }
 import ./terrain { Terrain }
@@ -56,14 +57,15 @@ pub fn Instrument.new(
     height: Side.of(drawing.rows * 2 * scale) else fail TooLarge {},
   }
 
-  air = drawing.plane(grid, scale, cell => cell is not :wall)
+  layout = Layout.open(grid, drawing.plane(grid, scale, cell => cell is not :wall))
   cavity = drawing.plane(grid, scale, cell => cell is :cavity)
   jets =
     Heading.all.map(heading => patch_of(drawing.plane(grid, scale, cell => cell == :jet(heading))))
-  dealer = Dealer(grid, Sides.open(grid), jets)
+  dealer = Dealer(grid, Sides(layout), jets)
   tiling = Tiling(grid, tile_count).with_draws_of(dealer.draw_rows())
 
-  terrain = Terrain(grid, air, dealer.sides, dealer.vents, doorways(grid, air, cavity))
+  cavity_doorways = doorways(grid, layout.air, cavity)
+  terrain = Terrain(layout, dealer.sides.slot_bits, dealer.vents, cavity_doorways)
   var gas = Gas(terrain, tiling), dice = Dice.new(seed)
   at_start = fill_with_still_air(edit gas, edit dice)
   Instrument {

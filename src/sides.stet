@@ -3,8 +3,9 @@
 // Their air is replaced after every step, so all that matters there is which particles arrive and
 // which are about to move in. The sweep counts the first and writes the second, and leaves junk in
 // the sides' other places and in the bits beyond them. None of that can reach the rest of the gas.
-import ./collision { Direction, moving_count }
-import ./grid { Grid, Patch, Rectangle, patch_of }
+import ./collision { moving_count }
+import ./grid { Patch, patch_of }
+import ./layout { Layout }
 import ./row { lanes }
 
 // A side's word has at most two of its sites, so one word of *inflow* can hold the particles of
@@ -20,24 +21,14 @@ pub data Sides { edges: Patch, sites: List<u64>, inward: List<List<u64>>, slot_b
 
 pub type SlotBits = Int where 1 <= it < 32
 
-// No wall may touch the sides.
-pub fn Sides.open(grid: Grid) -> Sides {
-  require grid.width > 2
-
-  (left, top) = (Rectangle { ..grid.all(), width: 1 }, Rectangle { ..grid.all(), height: 1 })
-  (right, bottom) =
-    (Rectangle { ..left, left: grid.width - 1 }, Rectangle { ..top, top: grid.height - 1 })
-  edges = patch_of(grid.plane_of([left, right, top, bottom]))
-  columns = grid.plane_of([left, right])
-  inner = grid.plane_of([Rectangle { ..grid.all(), left: 1, width: grid.width - 2 }])
-  var sites = List.filled(edges.size.round_up(lanes), u64(0))
-  var inward = List.filled(moving_count, sites)
-  for k, word in edges {
-    sites[k] = columns[word.at]
-    for way, edit words in inward {
-      words[k] = sites[k] & grid.facing(inner, Direction.all[way], word.at)
-    }
-  }
+pub fn Sides.new(layout: Layout) -> Sides {
+  edges = patch_of(layout.edges)
+  size = edges.size.round_up(lanes)
+  var sites = edges.map(word => layout.air[word.at] & ~layout.inner[word.at])
+  sites.grow_to(size, 0)
+  inward = List.filled_by(moving_count, way => {
+    List.filled_by(size, k => if k < edges.size { layout.entries(way, edges[k].at) } else { 0 })
+  })
 
   Sides { edges, slot_bits: slot_bits(sites), sites, inward }
 }

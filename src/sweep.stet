@@ -8,7 +8,9 @@ import ./draw { Fresh, Vent }
 import ./grid { word_of }
 import ./row { Row, empty_row, lanes, picked, row_at, spliced }
 import ./sides { slots }
-import ./terrain { Movers, Opening, Place, Terrain, all_miss, misses, no_movers }
+import ./terrain {
+  Movers, Opening, Place, Terrain, all_miss, misses, no_movers, place_misses_walls,
+}
 
 // A step reads the moving particles from one of two places, and writes them to the other.
 pub type Turn = Int where 0 <= it <= 1
@@ -110,7 +112,7 @@ inline fn Block.step(
   coins: Row,
   edit leavers: Movers,
 ) {
-  proved require 0 <= spot.number < min(terrain.places.size, terrain.openings.size)
+  proved require 0 <= spot.number < terrain.places.size
   proved require spot.place == terrain.places[spot.number]
   proved require spot.opening == terrain.openings[spot.number]
   proved require @keeps_out(terrain.walls, spot.number)
@@ -118,6 +120,7 @@ inline fn Block.step(
 
   Spot { place, opening, inflow, next_inflow, .. } = spot
   proof unfold @keeps_out(terrain.walls, spot.number)
+  proof place_misses_walls(terrain, spot.number)
   var moved = arrived
   if place.links is some(links) {
     bounce(edit moved, terrain.links[links], @moving[turn])
