@@ -7,7 +7,7 @@ import ./collision { direction_count, moving_count }
 import ./dice { Chance, Dice, Jump, rolls_for }
 import ./grid { Grid, Patch, PatchWord }
 import ./row { Row, empty_row, lanes, row_at }
-import ./sides { Sides, slots }
+import ./sides { Sides, entered, every_way_has_room, inflow_is_exact, is_inflow, slots, still_fits }
 import ./tiling { Tiling }
 
 // In still air, a quarter of the places for particles are full. That's near where the gas is
@@ -65,6 +65,8 @@ pub type Dealer {
 }
 
 pub fn Dealer.new(grid: Grid, take sides: Sides, jets: [Patch]) -> Dealer {
+  claim result.sides == sides
+
   (edges, edge_rows) = (sides.edges, sides.rows())
   top_rows = edges.count(word => word.at <= grid.bit(grid.width - 1, 0) / 64).ceil_div(lanes)
   bottom_row =
@@ -139,6 +141,9 @@ pub simd fn Dealer.deal(
   shrinking: Int,
   edit draw: Draw,
 ) -> Int {
+  claim is_inflow(@sides.layout, @sides.slot_bits, draw.inflow)
+  claim result == entered(@sides.layout, draw.inflow, @sides.layout.blocks * lanes)
+
   simd512.enable()
 
   // Other cores last had the inflow. Clearing it first gives it time to get here.
@@ -165,26 +170,48 @@ pub simd fn Dealer.deal(
   }
 
   source.dice = dice.copied()
+  proof inflow_is_exact(@sides, draw.inflow)
   draw.inflow.sum(word => word.count_ones())
 }
 
 inline fn Dealer.deal_edges(self, edit dice: Dice, edit draw: Draw) {
+  proved require @sides.fits(draw.inflow, 0)
+  claim @sides.fits(draw.inflow, 0)
+
   (top, bottom, rows) = (@top_rows, @bottom_row, @sides.rows())
   edit inflow = draw.inflow[..rows * lanes]
   for way, inward in @sides.inward {
+    invariant @sides.fits(inflow, 0)
+
     rotation = slots[way] * @sides.slot_bits
+    proof every_way_has_room(@sides, way)
     for at in 0..top {
-      draw.fresh[at][way] = deal_row(edit dice, edit inflow, inward, at, rotation)
+      invariant @sides.fits(inflow, 0)
+
+      draw.fresh[at][way] =
+        deal_row(edit dice, edit inflow, inward, at, rotation, proof_only((@sides, 0)))
     }
 
     middle = inward[top * lanes..bottom * lanes]
     edit middle_inflow = inflow[top * lanes..][..middle.size]
     for at in 0..middle.size / lanes {
-      _ = deal_row(edit dice, edit middle_inflow, middle, at, rotation)
+      invariant @sides.fits(middle_inflow, top * lanes)
+
+      _ = deal_row(
+        edit dice,
+        edit middle_inflow,
+        middle,
+        at,
+        rotation,
+        proof_only((@sides, top * lanes)),
+      )
     }
 
     for at in bottom..rows {
-      draw.fresh[top + at - bottom][way] = deal_row(edit dice, edit inflow, inward, at, rotation)
+      invariant @sides.fits(inflow, 0)
+
+      draw.fresh[top + at - bottom][way] =
+        deal_row(edit dice, edit inflow, inward, at, rotation, proof_only((@sides, 0)))
     }
   }
 
@@ -194,17 +221,32 @@ inline fn Dealer.deal_edges(self, edit dice: Dice, edit draw: Draw) {
   for at in top..top + rows - bottom { draw.fresh[at][moving_count] = dice.roll_with(still_chance) }
 }
 
-// Rolls a row of still air, and adds those of its particles that lead in to the inflow.
+// Rolls a row of still air, and adds those of its particles that lead in to the inflow. `part` says
+// whose words `inflow` and `inward` are, and the first of them.
 inline fn deal_row(
   edit dice: Dice,
   edit inflow: [u64],
   inward: [u64],
   at: Size,
   rotation: Int,
+  part: ProofOnly<(Sides, Int)>,
 ) -> Row {
+  proved require part.0.fits(inflow, part.1), part.0.has_room_for(inward, rotation, part.1)
+  claim part.0.fits(inflow, part.1)
+
   (air, sites) = (dice.roll_with(still_chance), row_at(inward, at))
   for k in 0..lanes {
+    invariant part.0.fits(inflow, part.1)
+
+    spec before = inflow
     inflow[at * lanes + k] |= (air[k] & sites[k]).rotate_left(rotation)
+    proof still_fits(
+      before[at * lanes + k],
+      air[k],
+      sites[k],
+      rotation,
+      part.0.room(part.1 + at * lanes + k),
+    )
   }
 
   air

@@ -20,6 +20,9 @@ pub inline fn spliced(low: Row, high: Row, start: Int) -> Row {
 
 // Takes a list of words as a list of rows.
 pub inline fn row_at(words: [u64], at: Int) -> Row {
+  claim 0 <= at and (at + 1) * lanes <= words.size
+  claim every k in 0..lanes { result[k] == words[at * lanes + k] }
+
   var row = empty_row
   row.copy_from(words[at * lanes..][..lanes])
   row
