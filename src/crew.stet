@@ -7,6 +7,7 @@ import cpu/simd512
 import ./dice { Dice }
 import ./draw { Dealer, Deck, Draw, Source }
 import ./row { lanes }
+import ./sides { is_inflow }
 import ./sweep { Block, Luck, Turn, keeps_out, refill_keeps_out, sweep }
 import ./terrain { Terrain, inner_misses_walls }
 import ./tiling { Tiling }
@@ -19,8 +20,28 @@ pub data Traffic { blown_in: Int = 0, let_out: Int = 0 }
 pub data Outcome { traffic: Traffic, changes: List<Int>, at_last_edges: Dice }
 
 // A job can only edit the part of a list that has its own number. So `draws` starts with a share of
-// empty ones for each job that steps a tile.
-data Batch { draws: List<Draw>, steps: Size = 0, first_step: Size = 0, turn: Turn = 0 }
+// empty ones for each job that steps a tile, and the steps' own start at `first_draw`.
+data Batch {
+  draws: List<Draw>,
+  first_draw: Size,
+  steps: Size = 0,
+  first_step: Size = 0,
+  turn: Turn = 0,
+}
+
+spec fn inflow_of(draws: [Draw], at: Int) -> [u64] {
+  if 0 <= at < draws.size { draws[at].inflow } else { [] }
+}
+
+spec fn are_dealt(draws: [Draw], terrain: Terrain, first: Int, end: Int) -> Bool {
+  every at in first..end {
+    is_inflow(terrain.layout, terrain.slot_bits, inflow_of(draws, at))
+  }
+}
+
+spec fn Batch.is_ready(self, terrain: Terrain, tiling: Tiling) -> Bool {
+  @steps <= tiling.steps and are_dealt(@draws, terrain, @first_draw, @first_draw + @steps)
+}
 
 // `traffic` and `heard` are what it has counted since they were last collected. `heard` has a
 // step's number and a change in the cavity.
@@ -39,6 +60,9 @@ pub type Crew {
   shrinking: Batch,
   drawing: Batch,
 }
+  claim @tile_jobs == @tiling.count + 1 and @share > 0
+  claim @growing.first_draw == @tile_jobs * @share
+  claim @shrinking.first_draw == @growing.first_draw and @drawing.first_draw == @growing.first_draw
 
 pub fn Crew.new(tiling: Tiling, dealer: Dealer) -> Crew {
   // Every job that draws has to jump ahead in the dice first, so there's only one for each tile.
@@ -47,7 +71,7 @@ pub fn Crew.new(tiling: Tiling, dealer: Dealer) -> Crew {
   draws.grow_by(tiling.steps, dealer.blank(tiling))
   job = Job { source: Source { dice: Dice.new(0), at_last_edges: Dice.new(0) } }
   jobs = List.filled(draws.size.ceil_div(share), job)
-  batch = Batch { draws }
+  batch = Batch { draws, first_draw: tile_jobs * share }
   Crew { tiling, tile_jobs, share, jobs, growing: batch, shrinking: batch, drawing: batch }
 }
 
@@ -64,14 +88,19 @@ pub fn Crew.run(
   steps: Size,
 ) -> Outcome {
   require steps > 0
-  proved require @tiling.reach == setting.terrain.row_words / lanes + 1
+  proved require setting.dealer.suits(setting.terrain)
+  proved require @tiling.reach == setting.terrain.reach()
   proved require keeps_out(blocks, setting.terrain.walls, -@tiling.half)
   claim keeps_out(blocks, setting.terrain.walls, -@tiling.half)
   claim @tiling == old @tiling
 
   var outcome = Outcome { traffic: Traffic {}, changes: List.filled(steps, 0), at_last_edges: dice }
   rounds = steps.ceil_div(@tiling.steps) + 2
+  (@shrinking.steps, @shrinking.turn) = (0, turn)
+  (@drawing.steps, @drawing.turn) = (0, turn)
   for round in 0..rounds {
+    invariant @shrinking.is_ready(setting.terrain, @tiling)
+      and @drawing.is_ready(setting.terrain, @tiling)
     invariant @tiling == old @tiling
     invariant keeps_out(blocks, setting.terrain.walls, -@tiling.half)
 
@@ -100,23 +129,24 @@ pub fn Crew.run(
 // Tiles differ, since walls and jets take time, and so do cores, if they're shared with other work.
 // So the small jobs come last, where they're left for whichever cores finish their tiles first.
 fn Crew.work(edit self, edit blocks: [Block], parity: Int, setting: Setting, dice: Dice) {
-  proved require @tiling.reach == setting.terrain.row_words / lanes + 1
+  proved require setting.dealer.suits(setting.terrain),
+    0 <= parity <= 1,
+    @drawing.steps <= @tiling.steps
+  proved require @growing.is_ready(setting.terrain, @tiling),
+    @shrinking.is_ready(setting.terrain, @tiling)
+  proved require @tiling.reach == setting.terrain.reach()
   proved require keeps_out(blocks, setting.terrain.walls, (parity - 1) * @tiling.half)
   claim keeps_out(blocks, setting.terrain.walls, (parity - 1) * @tiling.half)
+  claim @drawing.is_ready(setting.terrain, @tiling)
 
   (tiling, tile_jobs, share, steps) = (@tiling, @tile_jobs, @share, @drawing.steps)
-  round = Round {
-    tiling,
-    first_draw: tile_jobs * share,
-    growing: @growing,
-    shrinking: @shrinking,
-    terrain: setting.terrain,
-  }
+  round = Round { tiling, growing: @growing, shrinking: @shrinking, terrain: setting.terrain }
 
   edit draws = @drawing.draws[..tile_jobs * share + steps]
   edit jobs = @jobs[..]
   parallel.each_index(tile_jobs + steps.ceil_div(share), number => {
     invariant keeps_out(blocks, setting.terrain.walls, (parity - 1) * tiling.half)
+    invariant are_dealt(draws, setting.terrain, tile_jobs * share, min(number * share, draws.size))
 
     edit job = jobs[number]
     tile = 2 * number + parity
@@ -129,6 +159,8 @@ fn Crew.work(edit self, edit blocks: [Block], parity: Int, setting: Setting, dic
       job.source.dice = setting.deck.after_steps(dice, first)
       edit own = draws.chunk_up_to(number, share)
       for at, edit draw in own {
+        invariant are_dealt(own, setting.terrain, 0, at)
+
         job.traffic.let_out -= setting.dealer.deal(
           edit job.source,
           setting.deck,
@@ -153,13 +185,7 @@ fn Crew.collect(edit self, edit outcome: Outcome) {
 }
 
 // What the jobs read in a round.
-data Round {
-  tiling: Tiling,
-  first_draw: Size,
-  growing: read Batch,
-  shrinking: read Batch,
-  terrain: read Terrain,
-}
+data Round { tiling: Tiling, growing: read Batch, shrinking: read Batch, terrain: read Terrain }
 
 // Takes a tile's share of each step of a batch.
 simd fn Round.step_through(
@@ -169,14 +195,15 @@ simd fn Round.step_through(
   is_shrinking: Bool,
   edit job: Job,
 ) {
-  proved require @tiling.reach == @terrain.row_words / lanes + 1
+  proved require @tiling.reach == @terrain.reach()
+  proved require @growing.is_ready(@terrain, @tiling), @shrinking.is_ready(@terrain, @tiling)
   proved require keeps_out(blocks, @terrain.walls, (tile - 1) * @tiling.half)
   claim keeps_out(blocks, @terrain.walls, (tile - 1) * @tiling.half)
 
   simd512.enable()
   (tiling, terrain, origin) = (@tiling, @terrain, (tile - 1) * @tiling.half)
   batch = if is_shrinking { @shrinking } else { @growing }
-  draws = batch.draws[@first_draw..]
+  draws = batch.draws[batch.first_draw..]
   var blown_in = 0, let_out = 0
   for step in 0..batch.steps {
     invariant keeps_out(blocks, terrain.walls, origin)
@@ -186,7 +213,7 @@ simd fn Round.step_through(
 
     // After its last draw, a tile goes on to the shrinking batch, if it hasn't done that already.
     draw = draws[step]
-    next = if step + 1 < batch.steps { draws[step + 1] } else { @shrinking.draws[@first_draw] }
+    next = if step + 1 < batch.steps { draws[step + 1] } else { @shrinking.draws[batch.first_draw] }
     next.prefetch_coins(tile)
 
     turn = (batch.turn + step) % 2

@@ -8,6 +8,7 @@ import ./dice { Chance, Dice, Jump, rolls_for }
 import ./grid { Grid, Patch, PatchWord }
 import ./row { Row, empty_row, lanes, row_at }
 import ./sides { Sides, entered, every_way_has_room, inflow_is_exact, is_inflow, slots, still_fits }
+import ./terrain { Terrain }
 import ./tiling { Tiling }
 
 // In still air, a quarter of the places for particles are full. That's near where the gas is
@@ -96,6 +97,10 @@ pub fn Dealer.new(grid: Grid, take sides: Sides, jets: [Patch]) -> Dealer {
     fresh_rows,
     sides,
   }
+}
+
+pub spec fn Dealer.suits(self, terrain: Terrain) -> Bool {
+  @sides.layout == terrain.layout and @sides.slot_bits == terrain.slot_bits
 }
 
 // About how many rows of memory a step's choices take.

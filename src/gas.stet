@@ -165,7 +165,8 @@ pub fn Gas.run(
   edit dice: Dice,
   steps: Size,
 ) -> Outcome {
-  proved require crew.tiling.half == @margin, crew.tiling.reach == @terrain.row_words / lanes + 1
+  proved require crew.tiling.half == @margin, crew.tiling.reach == @terrain.reach()
+  proved require dealer.suits(@terrain)
   claim crew.tiling == old crew.tiling
 
   setting = Setting { terrain: @terrain, dealer, deck }

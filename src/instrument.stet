@@ -36,8 +36,8 @@ pub type Instrument {
   crew: Crew,
   dice: Dice,
 }
-  claim @crew.tiling.half == @gas.margin
-    and @crew.tiling.reach == @gas.terrain.row_words / lanes + 1
+  claim @crew.tiling.half == @gas.margin and @crew.tiling.reach == @gas.terrain.reach()
+  claim @dealer.suits(@gas.terrain)
 
 pub type TooLarge {}
 

@@ -2,13 +2,14 @@
 //
 // Particles are counted at the inner sites, and at the sides if they're about to move in. The rest
 // of a block's bits may be junk.
-part proofs/moving, proofs/windows
+part proofs/moving, proofs/stretches, proofs/windows
 
 import ./collision { back, moving_count }
 import ./grid { ahead, bits_along, pulled, word_of, words_along }
 import ./layout { Layout, passages_are_air }
 import ./ones { bit, ones_add_up, ones_shifted_down, ones_shifted_up }
 import ./row { lanes }
+import ./sides { entered }
 import ./sweep { Block, Turn }
 
 // Some of a gas's blocks, of which the first is number `origin`.
@@ -34,6 +35,10 @@ pub spec fn Window.resting(self, at: Int) -> u64 {
 
 // Adds up a number for each moving Direction.
 pub spec fn over_ways(f: fn(Int) -> Int) -> Int { f(0) + f(1) + f(2) + f(3) + f(4) + f(5) }
+
+pub spec fn over_lanes(f: fn(Int) -> Int) -> Int {
+  f(0) + f(1) + f(2) + f(3) + f(4) + f(5) + f(6) + f(7)
+}
 
 pub spec fn Window.held_going(self, turn: Turn, way: Int, at: Int) -> Int {
   opaque
@@ -136,4 +141,43 @@ pub spec fn Window.held(self, turn: Turn, first: Int, end: Int) -> Int {
   decreases end - first
 
   if end <= first { 0 } else { @held(turn, first, end - 1) + @held_at(turn, end - 1) }
+}
+
+// The particles in some blocks.
+pub spec fn Window.count(self, turn: Turn, start: Int, end: Int) -> Int {
+  @held(turn, start * lanes, end * lanes)
+}
+
+// What the blocks before `cut` lose to the others in a step, less what they gain from its inflow.
+pub spec fn Window.crossing(self, turn: Turn, inflow: [u64], cut: Int) -> Int {
+  @flux(turn, cut * lanes) - entered(@layout, inflow, cut * lanes)
+}
+
+// Whether an edit left all but a stretch of the blocks alone.
+pub spec fn same_outside(before: Window, after: Window, start: Int, end: Int) -> Bool {
+  before.layout == after.layout
+    and before.origin == after.origin
+    and before.blocks.size == after.blocks.size
+    and every at in 0..before.blocks.size {
+      start <= before.origin + at < end or after.blocks[at] == before.blocks[at]
+    }
+}
+
+// A stretch of blocks, and the step that it's to take.
+pub spec data Stretch { start: Int, end: Int, turn: Turn, inflow: List<u64> }
+
+// Whether a stretch has taken its step, and `gained` is the only change in its count that
+// `crossing` doesn't explain.
+pub spec fn is_step(before: Window, after: Window, stretch: Stretch, gained: Int) -> Bool {
+  opaque
+  (start, end, turn, inflow) = (stretch.start, stretch.end, stretch.turn, stretch.inflow)
+  same_outside(before, after, start, end)
+    and (every at in 0..before.blocks.size {
+      after.blocks[at].moving[turn] == before.blocks[at].moving[turn]
+    })
+    and after.count(1 - turn, start, end)
+      == before.count(turn, start, end)
+        + before.crossing(turn, inflow, start)
+        - before.crossing(turn, inflow, end)
+        + gained
 }

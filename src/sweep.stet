@@ -1,15 +1,25 @@
 // The inner loop, which moves and collides a stretch of blocks.
-part proofs/walls
+part proofs/arrivals, proofs/leavers, proofs/step, proofs/walls
 
 import cpu/simd512
-import ./collision { Sites, choose, collide, direction_count, is_collision, occupied, moving_count }
+import ./collision {
+  Sites, back, choose, collide, collision_keeps_count, direction_count, is_collision, occupied,
+  moving_count,
+}
 import ./dice { Dice }
 import ./draw { Fresh, Vent }
-import ./grid { word_of }
+import ./grid { bits_along, pulled, word_of, words_along }
+import ./layout { Layout, passages_are_air }
+import ./ledger {
+  Stretch, Window, empty_step, is_block_step, is_step, moving_keeps_count, over_lanes,
+  block_count_is_lanes, over_ways, step_grows,
+}
+import ./ones { ones_add_up }
 import ./row { Row, empty_row, lanes, picked, row_at, spliced }
-import ./sides { slots }
+import ./sides { SlotBits, entered, entering, is_inflow, is_inflow_at, slots, unpacked }
 import ./terrain {
-  Movers, Opening, Place, Terrain, all_miss, misses, no_movers, place_misses_walls,
+  Movers, Opening, Place, Terrain, all_miss, are_exits, has_links, has_opening, misses,
+  misses_sides, runs_are_apart, sides_are_apart, no_movers, place_misses_walls,
 }
 
 // A step reads the moving particles from one of two places, and writes them to the other.
@@ -44,8 +54,10 @@ pub data Luck { coins: read Dice, inflow: [u64], next_inflow: [u64] }
 // `blocks` has the terrain's blocks from `start` on, and the grid's reach more at each end, which
 // are only read.
 pub fn sweep(edit blocks: [Block], start: Size, turn: Turn, terrain: Terrain, luck: Luck) -> Int {
-  proved require keeps_out(blocks, terrain.walls, start - terrain.row_words / lanes - 1)
-  claim keeps_out(blocks, terrain.walls, start - terrain.row_words / lanes - 1)
+  proved require keeps_out(blocks, terrain.walls, start - terrain.reach())
+  proved require is_inflow(terrain.layout, terrain.slot_bits, luck.inflow)
+  claim keeps_out(blocks, terrain.walls, start - terrain.reach())
+  claim is_sweep(old blocks, blocks, start, turn, terrain, luck.inflow, result)
 
   match terrain.row_words % lanes {
     0 => sweep_with<0>(edit blocks, start, turn, terrain, luck)
@@ -59,6 +71,25 @@ pub fn sweep(edit blocks: [Block], start: Size, turn: Turn, terrain: Terrain, lu
   }
 }
 
+// Whether just `left` particles were lost, apart from the inflow and those that crossed the ends.
+pub spec fn is_sweep(
+  before: [Block],
+  after: [Block],
+  start: Int,
+  turn: Turn,
+  terrain: Terrain,
+  inflow: [u64],
+  left: Int,
+) -> Bool {
+  origin = start - terrain.reach()
+  stretch = Stretch { start, end: origin + before.size - terrain.reach(), turn, inflow }
+  is_step(window(terrain, before, origin), window(terrain, after, origin), stretch, -left)
+}
+
+pub spec fn window(terrain: Terrain, blocks: [Block], origin: Int) -> Window {
+  Window { layout: terrain.layout, blocks, origin }
+}
+
 // A row of the lattice is some whole blocks and `extra` words long.
 simd fn sweep_with<extra>(
   edit blocks: [Block],
@@ -67,8 +98,11 @@ simd fn sweep_with<extra>(
   terrain: Terrain,
   luck: Luck,
 ) -> Int {
-  proved require keeps_out(blocks, terrain.walls, start - terrain.row_words / lanes - 1)
-  claim keeps_out(blocks, terrain.walls, start - terrain.row_words / lanes - 1)
+  proved require terrain.row_words % lanes == extra
+  proved require keeps_out(blocks, terrain.walls, start - terrain.reach())
+  proved require is_inflow(terrain.layout, terrain.slot_bits, luck.inflow)
+  claim keeps_out(blocks, terrain.walls, start - terrain.reach())
+  claim is_sweep(old blocks, blocks, start, turn, terrain, luck.inflow, result)
 
   simd512.enable()
   reach = terrain.row_words / lanes + 1
@@ -76,18 +110,52 @@ simd fn sweep_with<extra>(
   openings = terrain.openings[start..][..places.size]
   (inflow, next_inflow) = (luck.inflow, luck.next_inflow)
   var dice = luck.coins.copied(), leavers = no_movers, exits = places[0].exits, left = 0
+  spec before = window(terrain, blocks, start - reach)
+  proof empty_step(before, start, turn, inflow)
+  proof none_counted(terrain.exits[exits])
+  proof no_leavers_clash(terrain, start, exits)
   for index, place in places {
     invariant keeps_out(blocks, terrain.walls, start - reach)
+    invariant exits < terrain.exits.size and has_room_ahead(leavers, terrain, start + index, exits)
+    invariant is_step(
+      before,
+      window(terrain, blocks, start - reach),
+      Stretch { start, end: start + index, turn, inflow },
+      -left - counted(leavers, terrain.exits[exits]),
+    )
 
     (at, opening) = (reach + index, openings[index])
     if place.exits != exits {
       left += count_at(leavers, terrain.exits[exits])
       (leavers, exits) = (no_movers, place.exits)
+      proof none_counted(terrain.exits[exits])
+      proof no_leavers_clash(terrain, start + index, exits)
     }
 
     arrived = arrivals<extra>(blocks, at, reach, turn)
-    spot = Spot { number: proof_only(start + index), place, opening, inflow, next_inflow }
+    spec now = window(terrain, blocks, start - reach)
+    spec stretch = Stretch { start, end: start + index, turn, inflow }
+    spec fewer = leavers
+    proof arrivals_are_due(now, at, extra, turn, arrived)
+    spot = Spot {
+      number: proof_only(start + index),
+      gas: proof_only(now),
+      place,
+      opening,
+      inflow,
+      next_inflow,
+    }
+
     blocks[at].step(arrived, turn, terrain, spot, dice.roll(), edit leavers)
+    proof leavers_leave_room(fewer, leavers, terrain, start + index)
+    proof step_grows(
+      before,
+      now,
+      window(terrain, blocks, start - reach),
+      stretch,
+      -left - counted(fewer, terrain.exits[exits]),
+      counted(leavers, terrain.exits[exits]) - counted(fewer, terrain.exits[exits]),
+    )
   }
 
   left + count_at(leavers, terrain.exits[exits])
@@ -96,6 +164,7 @@ simd fn sweep_with<extra>(
 // Where a block is in the terrain, and the inflows that it takes its share of.
 data Spot {
   number: ProofOnly<Int>,
+  gas: ProofOnly<Window>,
   place: read Place,
   opening: read Opening,
   inflow: [u64],
@@ -116,7 +185,22 @@ inline fn Block.step(
   proved require spot.place == terrain.places[spot.number]
   proved require spot.opening == terrain.openings[spot.number]
   proved require @keeps_out(terrain.walls, spot.number)
+  proved require spot.gas.layout == terrain.layout, spot.gas.block(spot.number) == self
+  proved require are_due(spot.gas, turn, spot.number, arrived)
+  proved require is_inflow(terrain.layout, terrain.slot_bits, spot.inflow)
+  proved require has_room_ahead(leavers, terrain, spot.number, spot.place.exits)
   claim @keeps_out(terrain.walls, spot.number)
+  claim @moving[turn] == (old @moving)[turn]
+  claim only_gains_sides(old leavers, leavers, terrain.layout, spot.number)
+  claim is_block_step(
+    spot.gas,
+    self,
+    spot.number,
+    turn,
+    spot.inflow,
+    counted(leavers, terrain.exits[spot.place.exits])
+      - counted(old leavers, terrain.exits[spot.place.exits]),
+  )
 
   Spot { place, opening, inflow, next_inflow, .. } = spot
   proof unfold @keeps_out(terrain.walls, spot.number)
@@ -134,13 +218,11 @@ inline fn Block.step(
     )
   }
 
+  proof bounce_is_a_move(terrain, spot.number, arrived, moved, @moving[turn])
   collided = collide_rows(moved, @rest, coins)
   proof collision_misses(moved, @rest, collided, terrain.walls, spot.number)
   if place.has_sides {
-    for way in 0..moving_count {
-      for k in 0..lanes { leavers[way][k] |= moved[way][k] & opening.sites[k] }
-    }
-
+    gather(edit leavers, moved, opening.sites)
     next_inflow.prefetch(Int(place.inflow) + lanes)
     incoming =
       unpack(inflow[place.inflow..Int(place.inflow) + lanes], opening.picks, terrain.slot_bits)
@@ -153,12 +235,44 @@ inline fn Block.step(
       terrain.walls,
       spot.number,
     )
+    proof sides_are_served(
+      terrain,
+      spot.number,
+      inflow,
+      Served { moved, collided, after: @moving[1 - turn], fewer: old leavers, leavers },
+      incoming,
+    )
   } else {
     for way in 0..moving_count { @moving[1 - turn][way] = collided[way] }
+    proof no_sides_to_serve(terrain, spot.number, inflow, Served {
+      moved,
+      collided,
+      after: @moving[1 - turn],
+      fewer: old leavers,
+      leavers,
+    })
   }
 
   @rest = collided[moving_count]
+  proof block_keeps_count(
+    spot.gas,
+    terrain,
+    spot.number,
+    turn,
+    inflow,
+    arrived,
+    Served { moved, collided, after: @moving[1 - turn], fewer: old leavers, leavers },
+    self,
+  )
   proof unfold @keeps_out(terrain.walls, spot.number)
+}
+
+inline fn gather(edit leavers: Movers, moved: Movers, sides: Row) {
+  claim is_gathered(old leavers, leavers, moved, sides)
+
+  for way in 0..moving_count {
+    for k in 0..lanes { leavers[way][k] |= moved[way][k] & sides[k] }
+  }
 }
 
 inline fn let_in(edit moving: Movers, sides: Row, incoming: [Row; 3], collided: Rows) {
@@ -170,7 +284,9 @@ inline fn let_in(edit moving: Movers, sides: Row, incoming: [Row; 3], collided: 
 }
 
 // Gives each lane its word of the inflow, with each slot in turn rotated to the sides' own bits.
-inline fn unpack(inflow: [u64], picks: Row, slot_bits: Int) -> [Row; 3] {
+inline fn unpack(inflow: [u64], picks: Row, slot_bits: SlotBits) -> [Row; 3] {
+  claim is_unpacked(result, inflow, 0, picks, slot_bits)
+
   first = picked(row_at(inflow, 0), picks)
   var second = empty_row, third = empty_row
   for k in 0..lanes {
@@ -182,12 +298,20 @@ inline fn unpack(inflow: [u64], picks: Row, slot_bits: Int) -> [Row; 3] {
 }
 
 inline fn count_at(particles: Movers, sites: Movers) -> Int {
+  claim result == counted(particles, sites)
+
   var counts = [0; lanes]
   for way in 0..moving_count {
     (row, mask) = (particles[way], sites[way])
     for k in 0..lanes { counts[k] += (row[k] & mask[k]).count_ones() }
   }
 
+  prove every k in 0..lanes { counts[k] == counted_in_lane(particles, sites, k) } by {
+    cases k
+    unfold counted_in_lane(particles, sites, k)
+  }
+
+  proof unfold counted(particles, sites)
   counts.sum()
 }
 
@@ -201,6 +325,8 @@ inline fn blend(mask: Row, if_set: Row, if_clear: Row) -> Row {
 
 // The particles that would end a move in a block, if there were no walls.
 inline fn arrivals<extra>(blocks: [Block], at: Int, reach: Int, turn: Turn) -> Movers {
+  claim are_arrivals(result, blocks, at, reach, extra, turn)
+
   (before, here, after) =
     (blocks[at - 1].moving[turn], blocks[at].moving[turn], blocks[at + 1].moving[turn])
 
@@ -219,6 +345,8 @@ inline fn arrivals<extra>(blocks: [Block], at: Int, reach: Int, turn: Turn) -> M
 
 // Splices two rows, and gives each site the bit before its own.
 inline fn from_left(low: Row, high: Row, start: Int) -> Row {
+  claim is_pulled(result, low, high, start, -1)
+
   (own, before) = (spliced(low, high, start), spliced(low, high, start - 1))
   var row = empty_row
   for k in 0..lanes { row[k] = (own[k] <<% 1) | (before[k] >> 63) }
@@ -227,6 +355,8 @@ inline fn from_left(low: Row, high: Row, start: Int) -> Row {
 
 // Splices two rows, and gives each site the bit after its own.
 inline fn from_right(low: Row, high: Row, start: Int) -> Row {
+  claim is_pulled(result, low, high, start, 1)
+
   (own, after) = (spliced(low, high, start), spliced(low, high, start + 1))
   var row = empty_row
   for k in 0..lanes { row[k] = (own[k] >> 1) | (after[k] <<% 63) }

@@ -73,6 +73,8 @@ pub type Terrain {
   claim runs_are_apart(@layout, @places)
   claim every vent in @vents.items { is_inner(vent.sites, @layout, vent.block) }
 
+pub spec fn Terrain.reach(self) -> Int { @row_words / lanes + 1 }
+
 // Whether a block's row has none of a plane's sites.
 pub spec fn misses(row: Row, plane: [u64], block: Int) -> Bool {
   every k in 0..lanes { row[k] & word_of(plane, block * lanes + k) == 0 }
