@@ -6,14 +6,22 @@ import parallel
 import cpu/simd512
 import ./dice { Dice }
 import ./draw { Dealer, Deck, Draw, Source }
+import ./ledger { Stretch, is_step, step_of_part, vent_is_counted }
 import ./row { lanes }
 import ./sides { is_inflow }
-import ./sweep { Block, Luck, Turn, keeps_out, refill_keeps_out, sweep }
+import ./sweep { Block, Luck, Turn, keeps_out, refill_keeps_out, sweep, window }
 import ./terrain { Terrain, inner_misses_walls }
 import ./tiling { Tiling }
 
 // The net numbers of particles that have come and gone.
 pub data Traffic { blown_in: Int = 0, let_out: Int = 0 }
+
+pub spec fn Traffic.net(self) -> Int { @blown_in - @let_out }
+
+inline fn Traffic.add(edit self, other: Traffic) {
+  @blown_in += other.blown_in
+  @let_out += other.let_out
+}
 
 // `changes` has the particles that each step added to the cavity. `at_last_edges` is the dice as
 // they were before the last step's edges were drawn.
@@ -176,8 +184,7 @@ fn Crew.work(edit self, edit blocks: [Block], parity: Int, setting: Setting, dic
 
 fn Crew.collect(edit self, edit outcome: Outcome) {
   for edit job in @jobs {
-    outcome.traffic.blown_in += job.traffic.blown_in
-    outcome.traffic.let_out += job.traffic.let_out
+    outcome.traffic.add(job.traffic)
     for (step, change) in job.heard { outcome.changes[step] += change }
     job.traffic = Traffic {}
     job.heard.clear()
@@ -204,7 +211,7 @@ simd fn Round.step_through(
   (tiling, terrain, origin) = (@tiling, @terrain, (tile - 1) * @tiling.half)
   batch = if is_shrinking { @shrinking } else { @growing }
   draws = batch.draws[batch.first_draw..]
-  var blown_in = 0, let_out = 0
+  var traffic = Traffic {}
   for step in 0..batch.steps {
     invariant keeps_out(blocks, terrain.walls, origin)
 
@@ -224,22 +231,83 @@ simd fn Round.step_through(
     }
 
     if change != 0 { job.heard.push((batch.first_step + step, change)) }
-    luck = Luck { coins: draw.coins[tile], inflow: draw.inflow, next_inflow: next.inflow }
-    edit reached = blocks[start - origin - tiling.reach..end - origin + tiling.reach]
-    let_out += sweep(edit reached, start, turn, terrain, luck)
-    for vent in terrain.vents.within(start, end) {
-      invariant keeps_out(blocks, terrain.walls, origin)
-
-      next.prefetch_fresh(vent.fresh)
-      edit block = blocks[vent.block - origin]
-      spec unvented = block
-      gained = block.vent(1 - turn, vent, draw.fresh[vent.fresh]).sum()
-      proof inner_misses_walls(terrain, vent.sites, vent.block)
-      proof refill_keeps_out(unvented, block, 1 - turn, vent.sites, terrain.walls, vent.block)
-      if vent.is_jet { blown_in += gained } else { let_out -= gained }
-    }
+    step_stretch(edit blocks, origin, start, end, turn, terrain, tile, draw, next, edit traffic)
   }
 
-  job.traffic.blown_in += blown_in
-  job.traffic.let_out += let_out
+  job.traffic.add(traffic)
+}
+
+// Sweeps a stretch of a tile's blocks, of which the first is number `origin`, and refills its
+// vents.
+inline fn step_stretch(
+  edit blocks: [Block],
+  origin: Int,
+  start: Size,
+  end: Size,
+  turn: Turn,
+  terrain: Terrain,
+  tile: Int,
+  draw: Draw,
+  next: Draw,
+  edit traffic: Traffic,
+) {
+  require start <= end
+  spec before = window(terrain, old blocks, origin)
+  spec stretch = Stretch { start, end, turn, inflow: draw.inflow }
+  proved require keeps_out(blocks, terrain.walls, origin)
+  proved require is_inflow(terrain.layout, terrain.slot_bits, draw.inflow)
+  claim keeps_out(blocks, terrain.walls, origin)
+  claim is_step(
+    before,
+    window(terrain, blocks, origin),
+    stretch,
+    traffic.net() - (old traffic).net(),
+  )
+
+  reach = terrain.row_words / lanes + 1
+  luck = Luck { coins: draw.coins[tile], inflow: draw.inflow, next_inflow: next.inflow }
+  edit reached = blocks[start - origin - reach..end - origin + reach]
+  spec unswept = window(terrain, reached, start - reach)
+  left = sweep(edit reached, start, turn, terrain, luck)
+  spec swept = window(terrain, reached, start - reach)
+  traffic.let_out += left
+  proof step_of_part(before, window(terrain, blocks, origin), unswept, swept, stretch, -left)
+
+  for vent in terrain.vents_within(start, end) {
+    invariant keeps_out(blocks, terrain.walls, origin)
+    invariant is_step(
+      before,
+      window(terrain, blocks, origin),
+      stretch,
+      traffic.net() - (old traffic).net(),
+    )
+
+    next.prefetch_fresh(vent.fresh)
+    spec unvented = window(terrain, blocks, origin)
+    gained = blocks[vent.block - origin].vent(1 - turn, vent, draw.fresh[vent.fresh]).sum()
+    proof {
+      vented = window(terrain, blocks, origin)
+      inner_misses_walls(terrain, vent.sites, vent.block)
+      refill_keeps_out(
+        unvented.block(vent.block),
+        vented.block(vent.block),
+        1 - turn,
+        vent.sites,
+        terrain.walls,
+        vent.block,
+      )
+      vent_is_counted(
+        before,
+        unvented,
+        vented,
+        stretch,
+        traffic.net() - (old traffic).net(),
+        vent.block,
+        vent.sites,
+        gained,
+      )
+    }
+
+    if vent.is_jet { traffic.blown_in += gained } else { traffic.let_out -= gained }
+  }
 }

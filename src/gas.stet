@@ -5,8 +5,9 @@ import ./crew { Crew, Outcome, Setting }
 import ./dice { Dice }
 import ./draw { Dealer, Deck }
 import ./grid { Grid, Patch, Side, bit_is_in_a_block, bits_below, has_bit, word_of }
+import ./ledger { Window, refill_is_counted, words_of_block }
 import ./row { empty_row, lanes }
-import ./sweep { Block, Turn, in_lane, keeps_out, refill_keeps_out }
+import ./sweep { Block, Turn, in_lane, keeps_out, refill_keeps_out, window }
 import ./terrain { Terrain }
 import ./tiling { Tiling }
 
@@ -46,7 +47,10 @@ proof fn not_in_both(a: u64, b: u64, bit: Int) {
   claim not (has_bit(a, bit) and has_bit(b, bit))
 }
 
-spec fn total(blocks: [Block], turn: Turn) -> Int { blocks.sum(block => block.particles(turn)) }
+spec fn Gas.window(self) -> Window { window(@terrain, @blocks, -@margin) }
+
+// The number of particles at the sites of air.
+pub spec fn Gas.particles(self) -> Int { @window().in_air(@turn, @terrain.air.size) }
 
 // Makes a vacuum.
 pub fn Gas.new(take terrain: Terrain, tiling: Tiling) -> Gas {
@@ -66,11 +70,25 @@ inline fn Gas.word(self, way: Int, at: Int) -> u64 {
 }
 
 pub simd fn Gas.particle_count(self) -> Int {
+  claim result == @particles()
+
   var count = 0
   for at, air in @terrain.air {
-    for way in 0..direction_count { count += (@word(way, at) & air).count_ones() }
+    invariant count == @window().in_air(@turn, at)
+
+    count += @count_within(at, air)
   }
 
+  count
+}
+
+inline fn Gas.count_within(self, at: Size, sites: u64) -> Int {
+  claim result == @window().within(@turn, at, sites)
+
+  proof words_of_block(@window(), @turn, at / lanes, at % lanes)
+  proof unfold @window().within(@turn, at, sites)
+  var count = 0
+  for way in 0..direction_count { count += (@word(way, at) & sites).count_ones() }
   count
 }
 
@@ -130,19 +148,31 @@ pub simd fn Gas.census_across(
 // Replaces the particles at a patch's sites, apart from any that are wall. `fresh` has a word for
 // each of the patch's. Returns how many particles the gas gained, which may be negative.
 pub simd fn Gas.refill(edit self, patch: Patch, fresh: Planes) -> Int {
-  claim total(@blocks, @turn) == total(old @blocks, @turn) + result
+  claim @particles() == (old self).particles() + result
 
   var gained = 0
   for k, word in patch {
     invariant keeps_out(@blocks, @terrain.walls, -@margin)
+    invariant window(@terrain, @blocks, -@margin).in_air(@turn, @terrain.air.size)
+      == (old self).particles() + gained
 
     var sites = [u64(0); direction_count]
     for way in 0..direction_count { sites[way] = fresh[way][k] }
+    spec unfilled = window(@terrain, @blocks, -@margin)
     edit block = @blocks[@margin + word.at / lanes]
     spec before = block
     open = word.sites & @terrain.air[word.at]
     prove open & word_of(@terrain.walls, word.at) == 0
-    gained += block.refill(@turn, word.at % lanes, open, sites)
+    more = block.refill(@turn, word.at % lanes, open, sites)
+    gained += more
+    proof refill_is_counted(
+      unfilled,
+      window(@terrain, @blocks, -@margin),
+      @turn,
+      word.at,
+      open,
+      more,
+    )
     proof refill_keeps_out(
       before,
       block,

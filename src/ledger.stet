@@ -2,15 +2,16 @@
 //
 // Particles are counted at the inner sites, and at the sides if they're about to move in. The rest
 // of a block's bits may be junk.
-part proofs/moving, proofs/stretches, proofs/windows
+part proofs/moving, proofs/refills, proofs/stretches, proofs/windows
 
 import ./collision { back, moving_count }
 import ./grid { ahead, bits_along, pulled, word_of, words_along }
 import ./layout { Layout, passages_are_air }
 import ./ones { bit, ones_add_up, ones_shifted_down, ones_shifted_up }
-import ./row { lanes }
+import ./row { Row, lanes }
 import ./sides { entered }
-import ./sweep { Block, Turn }
+import ./sweep { Block, Turn, differs_within, in_lane, particles_by_lanes, row_differs_within }
+import ./terrain { is_inner }
 
 // Some of a gas's blocks, of which the first is number `origin`.
 pub spec data Window { layout: Layout, blocks: List<Block>, origin: Int }
@@ -180,4 +181,20 @@ pub spec fn is_step(before: Window, after: Window, stretch: Stretch, gained: Int
         + before.crossing(turn, inflow, start)
         - before.crossing(turn, inflow, end)
         + gained
+}
+
+// A word's particles at some of its sites, whichever way they're going.
+pub spec fn Window.within(self, turn: Turn, at: Int, sites: u64) -> Int {
+  opaque
+  (@resting(at) & sites).count_ones()
+    + over_ways(way => (@moving(turn, way, at) & sites).count_ones())
+}
+
+// The particles at every site of air in the words before `end`, including the sides.
+pub spec fn Window.in_air(self, turn: Turn, end: Int) -> Int {
+  if end <= 0 {
+    0
+  } else {
+    @in_air(turn, end - 1) + @within(turn, end - 1, word_of(@layout.air, end - 1))
+  }
 }

@@ -403,6 +403,18 @@ pub spec fn Block.particles(self, turn: Turn) -> Int {
   @moving[turn].sum(row => particles_in(row)) + particles_in(@rest)
 }
 
+pub spec fn Block.lane_particles(self, turn: Turn, k: Int) -> Int {
+  if 0 <= k < lanes {
+    @rest[k].count_ones() + over_ways(way => @moving[turn][way.clamp(0, 5)][k].count_ones())
+  } else {
+    0
+  }
+}
+
+pub proof fn particles_by_lanes(block: Block, turn: Turn) {
+  claim block.particles(turn) == over_lanes(k => block.lane_particles(turn, k))
+}
+
 spec fn particles_in(row: Row) -> Int { row.sum(word => word.count_ones()) }
 
 // One of the block's words, as a step of this turn would read it.

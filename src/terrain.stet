@@ -26,6 +26,11 @@ pub data Opening { sites: Row, picks: Row }
 pub type ByBlock<T> { pub readonly items: List<T>, starts: List<u32> }
 
 fn by_block<T: Plain>(grid: Grid, take items: List<T>, block_of: fn(T) -> Size) -> ByBlock<T> {
+  claim every item in result.items { (old items).has(item) }
+  claim every block, start in result.starts {
+    every at, item in result.items { (at < start) == (block_of(item) < block) }
+  }
+
   items.sort_by(item => block_of(item))
   starts = List.filled_by(
     grid.block_count() + 1,
@@ -71,7 +76,24 @@ pub type Terrain {
   claim every block, place in @places { has_opening(@layout, block, place, @openings[block]) }
   claim every block, place in @places { has_exits(@layout, block, place.exits, @exits) }
   claim runs_are_apart(@layout, @places)
+  claim are_by_block(@vents)
   claim every vent in @vents.items { is_inner(vent.sites, @layout, vent.block) }
+
+spec fn are_by_block(vents: ByBlock<Vent>) -> Bool {
+  opaque
+  every block, start in vents.starts {
+    every at, vent in vents.items { (at < start) == (vent.block < block) }
+  }
+}
+
+pub inline fn Terrain.vents_within(self, start: Size, end: Size) -> [Vent] {
+  claim every vent in result {
+    start <= vent.block < end and is_inner(vent.sites, @layout, vent.block)
+  }
+
+  proof unfold are_by_block(@vents)
+  @vents.within(start, end)
+}
 
 pub spec fn Terrain.reach(self) -> Int { @row_words / lanes + 1 }
 

@@ -45,6 +45,15 @@ pub proof fn count_splits(gas: Window, turn: Turn, start: Int, middle: Int, end:
   held_splits(gas, turn, start * lanes, middle * lanes, end * lanes)
 }
 
+pub proof fn count_splits_twice(gas: Window, turn: Turn, start: Int, a: Int, b: Int, end: Int) {
+  require start <= a <= b <= end
+  claim gas.count(turn, start, end)
+    == gas.count(turn, start, a) + gas.count(turn, a, b) + gas.count(turn, b, end)
+
+  count_splits(gas, turn, start, a, b)
+  count_splits(gas, turn, start, b, end)
+}
+
 pub proof fn empty_step(gas: Window, start: Int, turn: Turn, inflow: [u64]) {
   claim is_step(gas, gas, Stretch { start, end: start, turn, inflow }, 0)
 
@@ -80,4 +89,52 @@ pub proof fn step_grows(
   count_splits(before, turn, start, end, end + 1)
   count_splits(after, 1 - turn, start, end, end + 1)
   unfold is_step(before, after, Stretch { ..stretch, end: end + 1 }, gained - left)
+}
+
+// The blocks within reach of a stretch.
+pub spec fn is_reach_of(part: Window, whole: Window, stretch: Stretch) -> Bool {
+  reach = whole.layout.row_words / lanes + 1
+  (first, end) = (stretch.start - whole.origin - reach, stretch.end - whole.origin + reach)
+  part.layout == whole.layout
+    and part.origin == stretch.start - reach
+    and stretch.start <= stretch.end
+    and 0 <= first
+    and end <= whole.blocks.size
+    and part.blocks == whole.blocks[first..end]
+}
+
+pub proof fn step_of_part(
+  before: Window,
+  after: Window,
+  part_before: Window,
+  part_after: Window,
+  stretch: Stretch,
+  gained: Int,
+) {
+  spec reach = before.layout.row_words / lanes + 1
+
+  require is_reach_of(part_before, before, stretch), is_reach_of(part_after, after, stretch)
+  require same_outside(before, after, stretch.start - reach, stretch.end + reach)
+  require is_step(part_before, part_after, stretch, gained)
+
+  claim is_step(before, after, stretch, gained)
+
+  (start, end, turn) = (stretch.start, stretch.end, stretch.turn)
+  unfold is_step(part_before, part_after, stretch, gained)
+  prove every at in 0..before.blocks.size {
+    number = before.origin + at
+    after.blocks[at].moving[turn] == before.blocks[at].moving[turn]
+      and (start <= number < end or after.blocks[at] == before.blocks[at])
+  } by {
+    if start - reach <= before.origin + at < end + reach {
+      prove before.blocks[at] == part_before.blocks[at + before.origin - part_before.origin]
+      prove after.blocks[at] == part_after.blocks[at + before.origin - part_before.origin]
+    }
+  }
+
+  same_flux(before, part_before, turn, start)
+  same_flux(before, part_before, turn, end)
+  same_count(before, part_before, turn, start, end)
+  same_count(after, part_after, 1 - turn, start, end)
+  unfold is_step(before, after, stretch, gained)
 }

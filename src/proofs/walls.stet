@@ -107,7 +107,7 @@ proof fn inflow_misses(
   }
 }
 
-spec fn row_differs_within(before: Row, after: Row, sites: Row) -> Bool {
+pub spec fn row_differs_within(before: Row, after: Row, sites: Row) -> Bool {
   opaque
   every k in 0..lanes { (before[k] ^ after[k]) & ~sites[k] == 0 }
 }
