@@ -2,11 +2,16 @@
 //
 // A batch of steps takes three rounds: it's drawn in the first, half of the tiles shrink through it
 // in the second, and the others grow through it in the third. So three are under way at once.
+part proofs/tiles
+
 import parallel
 import cpu/simd512
 import ./dice { Dice }
 import ./draw { Dealer, Deck, Draw, Source }
-import ./ledger { Stretch, is_step, step_of_part, vent_is_counted }
+import ./ledger {
+  Stretch, Window, clamped_step, count_splits_twice, empty_step, is_step, same_count, same_flux,
+  same_moving, same_resting, step_of_part, vent_is_counted,
+}
 import ./row { lanes }
 import ./sides { is_inflow }
 import ./sweep { Block, Luck, Turn, keeps_out, refill_keeps_out, sweep, window }
@@ -36,6 +41,12 @@ data Batch {
   first_step: Size = 0,
   turn: Turn = 0,
 }
+
+spec fn Batch.turn_at(self, step: Int) -> Turn { (@turn + step).floor_mod(2) }
+
+spec fn Batch.last_turn(self) -> Turn { @turn_at(@steps) }
+
+spec fn Batch.inflow(self, step: Int) -> [u64] { inflow_of(@draws, @first_draw + step) }
 
 spec fn inflow_of(draws: [Draw], at: Int) -> [u64] {
   if 0 <= at < draws.size { draws[at].inflow } else { [] }
@@ -97,7 +108,7 @@ pub fn Crew.run(
 ) -> Outcome {
   require steps > 0
   proved require setting.dealer.suits(setting.terrain)
-  proved require @tiling.reach == setting.terrain.reach()
+  proved require @tiling.suits(setting.terrain)
   proved require keeps_out(blocks, setting.terrain.walls, -@tiling.half)
   claim keeps_out(blocks, setting.terrain.walls, -@tiling.half)
   claim @tiling == old @tiling
@@ -142,7 +153,7 @@ fn Crew.work(edit self, edit blocks: [Block], parity: Int, setting: Setting, dic
     @drawing.steps <= @tiling.steps
   proved require @growing.is_ready(setting.terrain, @tiling),
     @shrinking.is_ready(setting.terrain, @tiling)
-  proved require @tiling.reach == setting.terrain.reach()
+  proved require @tiling.suits(setting.terrain)
   proved require keeps_out(blocks, setting.terrain.walls, (parity - 1) * @tiling.half)
   claim keeps_out(blocks, setting.terrain.walls, (parity - 1) * @tiling.half)
   claim @drawing.is_ready(setting.terrain, @tiling)
@@ -202,10 +213,14 @@ simd fn Round.step_through(
   is_shrinking: Bool,
   edit job: Job,
 ) {
-  proved require @tiling.reach == @terrain.reach()
+  spec own = (if is_shrinking { @shrinking } else { @growing }).tile(@tiling, tile, is_shrinking)
+  spec at_first = own.count(window(@terrain, old blocks, (tile - 1) * @tiling.half), 0)
+  proved require @tiling.suits(@terrain)
   proved require @growing.is_ready(@terrain, @tiling), @shrinking.is_ready(@terrain, @tiling)
   proved require keeps_out(blocks, @terrain.walls, (tile - 1) * @tiling.half)
   claim keeps_out(blocks, @terrain.walls, (tile - 1) * @tiling.half)
+  claim own.count(window(@terrain, blocks, (tile - 1) * @tiling.half), own.batch.steps)
+    == at_first + job.traffic.net() - (old job).traffic.net()
 
   simd512.enable()
   (tiling, terrain, origin) = (@tiling, @terrain, (tile - 1) * @tiling.half)
@@ -214,9 +229,18 @@ simd fn Round.step_through(
   var traffic = Traffic {}
   for step in 0..batch.steps {
     invariant keeps_out(blocks, terrain.walls, origin)
+    invariant own.count(window(terrain, blocks, origin), step) == at_first + traffic.net()
 
     (start, end) = tiling.stretch(tile, step, is_shrinking)
-    if start == end { continue }
+    spec before = window(terrain, blocks, origin)
+    spec so_far = traffic.net()
+    proof stretch_is_the_tiles(batch, tiling, tile, is_shrinking, step, start, end)
+    proof batch_fits(tiling, batch.steps)
+    if start == end {
+      proof empty_step(before, start, batch.turn_at(step), batch.inflow(step))
+      proof tile_steps(own, before, before, step, 0)
+      continue
+    }
 
     // After its last draw, a tile goes on to the shrinking batch, if it hasn't done that already.
     draw = draws[step]
@@ -232,6 +256,7 @@ simd fn Round.step_through(
 
     if change != 0 { job.heard.push((batch.first_step + step, change)) }
     step_stretch(edit blocks, origin, start, end, turn, terrain, tile, draw, next, edit traffic)
+    proof tile_steps(own, before, window(terrain, blocks, origin), step, traffic.net() - so_far)
   }
 
   job.traffic.add(traffic)

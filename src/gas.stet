@@ -195,7 +195,7 @@ pub fn Gas.run(
   edit dice: Dice,
   steps: Size,
 ) -> Outcome {
-  proved require crew.tiling.half == @margin, crew.tiling.reach == @terrain.reach()
+  proved require crew.tiling.half == @margin, crew.tiling.suits(@terrain)
   proved require dealer.suits(@terrain)
   claim crew.tiling == old crew.tiling
 

@@ -36,7 +36,7 @@ pub type Instrument {
   crew: Crew,
   dice: Dice,
 }
-  claim @crew.tiling.half == @gas.margin and @crew.tiling.reach == @gas.terrain.reach()
+  claim @crew.tiling.half == @gas.margin and @crew.tiling.suits(@gas.terrain)
   claim @dealer.suits(@gas.terrain)
 
 pub type TooLarge {}

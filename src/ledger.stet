@@ -9,7 +9,7 @@ import ./grid { ahead, bits_along, pulled, word_of, words_along }
 import ./layout { Layout, passages_are_air }
 import ./ones { bit, ones_add_up, ones_shifted_down, ones_shifted_up }
 import ./row { Row, lanes }
-import ./sides { entered }
+import ./sides { entered, entered_outside }
 import ./sweep { Block, Turn, differs_within, in_lane, particles_by_lanes, row_differs_within }
 import ./terrain { is_inner }
 

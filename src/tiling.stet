@@ -12,6 +12,7 @@
 //
 // No block is stepped twice, and a tile stays in its core's fastest cache.
 import ./grid { Grid }
+import ./terrain { Terrain }
 
 // A tile of about this many blocks fits that cache.
 const usual_half = 38
@@ -47,6 +48,10 @@ pub fn Tiling.with_draws_of(self, rows: Size) -> Tiling {
 
   room = max(12_000, 2 * @blocks)
   Tiling { ..self, steps: min(@steps, max(room / rows, 2)) }
+}
+
+pub spec fn Tiling.suits(self, terrain: Terrain) -> Bool {
+  @reach == terrain.reach() and @blocks == terrain.layout.blocks
 }
 
 // How many tiles have a share of each step.

@@ -138,3 +138,69 @@ pub proof fn step_of_part(
   same_count(after, part_after, 1 - turn, start, end)
   unfold is_step(before, after, stretch, gained)
 }
+
+// Beyond the ends of the lattice there are no particles, and none cross.
+pub proof fn no_count_outside(gas: Window, turn: Turn, start: Int, end: Int) {
+  require end <= 0 or start >= gas.layout.blocks or end <= start
+  claim gas.count(turn, start, end) == 0
+
+  none_held(gas, turn, start * lanes, end * lanes)
+}
+
+proof fn none_held(gas: Window, turn: Turn, first: Int, end: Int) {
+  require end <= 0 or first >= gas.layout.blocks * lanes or end <= first
+  decreases end - first
+  claim gas.held(turn, first, end) == 0
+
+  if first < end {
+    none_held(gas, turn, first, end - 1)
+    nothing_outside(gas, turn, end - 1)
+  }
+}
+
+pub proof fn crossing_outside(gas: Window, turn: Turn, inflow: [u64], cut: Int) {
+  claim if cut <= 0 { gas.crossing(turn, inflow, cut) == 0 }
+  claim if cut >= gas.layout.blocks {
+    gas.crossing(turn, inflow, cut) == -entered(gas.layout, inflow, gas.layout.blocks * lanes)
+  }
+
+  entered_outside(gas.layout, inflow, cut * lanes)
+  if cut <= 0 or cut >= gas.layout.blocks { no_flux_outside(gas, turn, cut * lanes) }
+}
+
+pub spec fn Stretch.clamped(self, blocks: Size) -> Stretch {
+  Stretch { ..self, start: min(max(@start, 0), blocks), end: min(max(@end, 0), blocks) }
+}
+
+proof fn clamped_count(gas: Window, turn: Turn, stretch: Stretch) {
+  require stretch.start <= stretch.end
+
+  spec inside = stretch.clamped(gas.layout.blocks)
+  claim gas.count(turn, stretch.start, stretch.end) == gas.count(turn, inside.start, inside.end)
+
+  if stretch.end <= 0 or stretch.start >= gas.layout.blocks {
+    no_count_outside(gas, turn, stretch.start, stretch.end)
+  } else {
+    count_splits_twice(gas, turn, stretch.start, inside.start, inside.end, stretch.end)
+    no_count_outside(gas, turn, stretch.start, inside.start)
+    no_count_outside(gas, turn, inside.end, stretch.end)
+  }
+}
+
+// So stepping the part of a stretch that's in the lattice is as good as stepping all of it.
+pub proof fn clamped_step(before: Window, after: Window, stretch: Stretch, gained: Int) {
+  spec inside = stretch.clamped(before.layout.blocks)
+
+  require stretch.start <= stretch.end, is_step(before, after, inside, gained)
+
+  claim is_step(before, after, stretch, gained)
+
+  unfold is_step(before, after, inside, gained)
+  clamped_count(before, stretch.turn, stretch)
+  clamped_count(after, 1 - stretch.turn, stretch)
+  crossing_outside(before, stretch.turn, stretch.inflow, stretch.start)
+  crossing_outside(before, stretch.turn, stretch.inflow, stretch.end)
+  crossing_outside(before, stretch.turn, stretch.inflow, inside.start)
+  crossing_outside(before, stretch.turn, stretch.inflow, inside.end)
+  unfold is_step(before, after, stretch, gained)
+}
