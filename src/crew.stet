@@ -2,18 +2,20 @@
 //
 // A batch of steps takes three rounds: it's drawn in the first, half of the tiles shrink through it
 // in the second, and the others grow through it in the third. So three are under way at once.
-part proofs/tiles
+part proofs/rounds, proofs/tiles
 
 import parallel
 import cpu/simd512
 import ./dice { Dice }
 import ./draw { Dealer, Deck, Draw, Source }
+import ./layout { Layout }
 import ./ledger {
-  Stretch, Window, clamped_step, count_splits_twice, empty_step, is_step, same_count, same_flux,
-  same_moving, same_resting, step_of_part, vent_is_counted,
+  Stretch, Window, clamped_step, count_splits, count_splits_twice, crossing_outside,
+  no_count_outside, same_outside, empty_step, is_step, same_count, same_flux, same_moving,
+  same_resting, step_of_part, vent_is_counted,
 }
 import ./row { lanes }
-import ./sides { is_inflow }
+import ./sides { entered, is_inflow }
 import ./sweep { Block, Luck, Turn, keeps_out, refill_keeps_out, sweep, window }
 import ./terrain { Terrain, inner_misses_walls }
 import ./tiling { Tiling }
@@ -84,6 +86,8 @@ pub type Crew {
   claim @shrinking.first_draw == @growing.first_draw and @drawing.first_draw == @growing.first_draw
 
 pub fn Crew.new(tiling: Tiling, dealer: Dealer) -> Crew {
+  claim result.tiling == tiling and result.is_collected()
+
   // Every job that draws has to jump ahead in the dice first, so there's only one for each tile.
   (tile_jobs, share) = (tiling.count + 1, tiling.steps.ceil_div(tiling.count))
   var draws = List.filled(tile_jobs * share, Draw { coins: [], inflow: [], fresh: [] })
@@ -93,6 +97,8 @@ pub fn Crew.new(tiling: Tiling, dealer: Dealer) -> Crew {
   batch = Batch { draws, first_draw: tile_jobs * share }
   Crew { tiling, tile_jobs, share, jobs, growing: batch, shrinking: batch, drawing: batch }
 }
+
+pub spec fn Crew.is_collected(self) -> Bool { uncollected(@jobs) == 0 }
 
 // What stays the same through a run.
 pub data Setting { terrain: read Terrain, dealer: read Dealer, deck: read Deck }
@@ -107,22 +113,39 @@ pub fn Crew.run(
   steps: Size,
 ) -> Outcome {
   require steps > 0
+  spec terrain = setting.terrain
+  spec origin = -(old @tiling).half
+  spec at_first = window(terrain, old blocks, origin).count(turn, 0, terrain.layout.blocks)
+  proved require @is_collected()
   proved require setting.dealer.suits(setting.terrain)
   proved require @tiling.suits(setting.terrain)
   proved require keeps_out(blocks, setting.terrain.walls, -@tiling.half)
   claim keeps_out(blocks, setting.terrain.walls, -@tiling.half)
-  claim @tiling == old @tiling
+  claim @tiling == old @tiling and @is_collected()
+  claim window(terrain, blocks, origin).count((turn + steps) % 2, 0, terrain.layout.blocks)
+    == at_first + result.traffic.net()
 
   var outcome = Outcome { traffic: Traffic {}, changes: List.filled(steps, 0), at_last_edges: dice }
   rounds = steps.ceil_div(@tiling.steps) + 2
   (@shrinking.steps, @shrinking.turn) = (0, turn)
   (@drawing.steps, @drawing.turn) = (0, turn)
+  proof level_ridge(@ridge_before(0), window(terrain, blocks, origin))
   for round in 0..rounds {
     invariant @shrinking.is_ready(setting.terrain, @tiling)
       and @drawing.is_ready(setting.terrain, @tiling)
     invariant @tiling == old @tiling
     invariant keeps_out(blocks, setting.terrain.walls, -@tiling.half)
+    invariant @drawing.turn == @shrinking.last_turn()
+    invariant @drawing.last_turn() == (turn + min(round * @tiling.steps, steps)) % 2
+    invariant (round < rounds - 1 or @drawing.steps == 0)
+      and (round < rounds or @shrinking.steps == 0)
+    invariant round < rounds or @is_collected()
+    invariant @ridge_before(round).count(window(terrain, blocks, origin))
+        + @drawing.dealt(terrain.layout)
+      == at_first + outcome.traffic.net() + uncollected(@jobs)
 
+    spec last = @ridge_before(round)
+    spec before = window(terrain, blocks, origin)
     swap(edit @growing, edit @shrinking)
     swap(edit @shrinking, edit @drawing)
     first_step = min(round * @tiling.steps, steps)
@@ -131,6 +154,12 @@ pub fn Crew.run(
     @drawing.turn = (turn + first_step) % 2
 
     @work(edit blocks[round % 2 * @tiling.half..], round % 2, setting, dice)
+    proof margin_is_ignored(last, before, round % 2 * @tiling.half)
+    proof margin_is_ignored(
+      @ridge_before(round + 1),
+      window(terrain, blocks, origin),
+      round % 2 * @tiling.half,
+    )
     if @drawing.steps > 0 {
       source = @jobs[@tile_jobs + (@drawing.steps - 1) / @share].source
       dice = source.dice
@@ -140,6 +169,7 @@ pub fn Crew.run(
     if (rounds - 1 - round) % rounds_between_collections == 0 { @collect(edit outcome) }
   }
 
+  proof level_ridge(@ridge_before(rounds), window(terrain, blocks, origin))
   outcome
 }
 
@@ -148,6 +178,12 @@ pub fn Crew.run(
 // Tiles differ, since walls and jets take time, and so do cores, if they're shared with other work.
 // So the small jobs come last, where they're left for whichever cores finish their tiles first.
 fn Crew.work(edit self, edit blocks: [Block], parity: Int, setting: Setting, dice: Dice) {
+  spec terrain = setting.terrain
+  spec origin = (parity - 1) * (old @tiling).half
+  spec before = window(terrain, old blocks, origin)
+  spec last = Ridge { batch: old @growing, tiling: old @tiling, parity: 1 - parity }
+  spec next = Ridge { batch: old @shrinking, tiling: old @tiling, parity }
+  proved require @shrinking.turn == @growing.last_turn()
   proved require setting.dealer.suits(setting.terrain),
     0 <= parity <= 1,
     @drawing.steps <= @tiling.steps
@@ -157,44 +193,132 @@ fn Crew.work(edit self, edit blocks: [Block], parity: Int, setting: Setting, dic
   proved require keeps_out(blocks, setting.terrain.walls, (parity - 1) * @tiling.half)
   claim keeps_out(blocks, setting.terrain.walls, (parity - 1) * @tiling.half)
   claim @drawing.is_ready(setting.terrain, @tiling)
+  claim next.count(window(terrain, blocks, origin))
+      + @drawing.dealt(terrain.layout)
+      - uncollected(@jobs)
+    == last.count(before) + @shrinking.dealt(terrain.layout) - uncollected(old @jobs)
 
   (tiling, tile_jobs, share, steps) = (@tiling, @tile_jobs, @share, @drawing.steps)
   round = Round { tiling, growing: @growing, shrinking: @shrinking, terrain: setting.terrain }
 
   edit draws = @drawing.draws[..tile_jobs * share + steps]
   edit jobs = @jobs[..]
+  proof round_starts(last, next, before)
+  spec at_first = uncollected(jobs)
   parallel.each_index(tile_jobs + steps.ceil_div(share), number => {
+    spec gained = uncollected(jobs)
+      - at_first
+      - dealt(draws, terrain.layout, tile_jobs * share, min(number * share, draws.size))
+
     invariant keeps_out(blocks, setting.terrain.walls, (parity - 1) * tiling.half)
     invariant are_dealt(draws, setting.terrain, tile_jobs * share, min(number * share, draws.size))
+    invariant is_round(
+      last,
+      next,
+      before,
+      window(terrain, blocks, origin),
+      min(number, tile_jobs - parity),
+      gained,
+    )
 
     edit job = jobs[number]
     tile = 2 * number + parity
     if tile < tiling.tiles() {
+      spec now = window(terrain, blocks, origin)
+      spec so_far = job.traffic.net()
       edit own = blocks.chunk(number, 2 * tiling.half)
-      round.step_through(edit own, tile, false, edit job)
-      round.step_through(edit own, tile, true, edit job)
+      spec own_before = window(terrain, own, (tile - 1) * tiling.half)
+      round.turn_over(edit own, tile, edit job)
+      spec own_after = window(terrain, own, (tile - 1) * tiling.half)
+      proof round_goes_on(
+        last,
+        next,
+        before,
+        now,
+        window(terrain, blocks, origin),
+        own_before,
+        own_after,
+        number,
+        gained,
+        job.traffic.net() - so_far,
+      )
     } else if number >= tile_jobs {
       first = (number - tile_jobs) * share
       job.source.dice = setting.deck.after_steps(dice, first)
+      spec undealt = draws
+      spec so_far = job.traffic.net()
       edit own = draws.chunk_up_to(number, share)
-      for at, edit draw in own {
-        invariant are_dealt(own, setting.terrain, 0, at)
-
-        job.traffic.let_out -= setting.dealer.deal(
-          edit job.source,
-          setting.deck,
-          tiling,
-          first + at,
-          1 - parity,
-          edit draw,
-        )
-      }
+      job.deal(edit own, setting, tiling, first, 1 - parity)
+      spec own_dealt = own
+      proof share_is_dealt(
+        undealt,
+        draws,
+        own_dealt,
+        terrain.layout,
+        tile_jobs * share,
+        number * share,
+      )
+      prove min(number * share, draws.size) == number * share
+      prove min((number + 1) * share, draws.size) == number * share + own_dealt.size
+      prove dealt(draws, terrain.layout, tile_jobs * share, min((number + 1) * share, draws.size))
+        == dealt(undealt, terrain.layout, tile_jobs * share, number * share)
+          + job.traffic.net()
+          - so_far
     }
   })
+
+  prove (tile_jobs + steps.ceil_div(share)) * share >= draws.size
+  spec all_dealt = draws
+  proof same_dealt(all_dealt, @drawing.draws, terrain.layout, tile_jobs * share, all_dealt.size, 0)
+  proof round_ends(
+    last,
+    next,
+    before,
+    window(terrain, blocks, origin),
+    uncollected(@jobs) - uncollected(old @jobs) - @drawing.dealt(terrain.layout),
+  )
+}
+
+// Draws a share of a batch's steps, from number `first` on, and tallies their inflow.
+inline fn Job.deal(
+  edit self,
+  edit draws: [Draw],
+  setting: Setting,
+  tiling: Tiling,
+  first: Size,
+  shrinking: Int,
+) {
+  spec layout = setting.terrain.layout
+  proved require setting.dealer.suits(setting.terrain)
+  claim are_dealt(draws, setting.terrain, 0, draws.size)
+  claim @traffic.net() == (old @traffic).net() + dealt(draws, layout, 0, draws.size)
+
+  for at in 0..draws.size {
+    invariant are_dealt(draws, setting.terrain, 0, at)
+    invariant @traffic.net() == (old @traffic).net() + dealt(draws, layout, 0, at)
+
+    spec before = draws
+    @traffic.let_out -= setting.dealer.deal(
+      edit @source,
+      setting.deck,
+      tiling,
+      first + at,
+      shrinking,
+      edit draws[at],
+    )
+    proof same_dealt(before, draws, layout, 0, at, 0)
+  }
 }
 
 fn Crew.collect(edit self, edit outcome: Outcome) {
-  for edit job in @jobs {
+  claim uncollected(@jobs) == 0
+  claim outcome.traffic.net() == (old outcome).traffic.net() + uncollected(old @jobs)
+
+  for at, edit job in @jobs {
+    invariant uncollected(@jobs[..at]) == 0
+    invariant outcome.traffic.net() + uncollected(@jobs)
+      == (old outcome).traffic.net() + uncollected(old @jobs)
+
     outcome.traffic.add(job.traffic)
     for (step, change) in job.heard { outcome.changes[step] += change }
     job.traffic = Traffic {}
@@ -204,6 +328,31 @@ fn Crew.collect(edit self, edit outcome: Outcome) {
 
 // What the jobs read in a round.
 data Round { tiling: Tiling, growing: read Batch, shrinking: read Batch, terrain: read Terrain }
+
+// Grows a tile through one batch, and shrinks it through the next.
+inline fn Round.turn_over(self, edit blocks: [Block], tile: Int, edit job: Job) {
+  spec origin = (tile - 1) * @tiling.half
+  spec before = window(@terrain, old blocks, origin)
+  spec last = Ridge { batch: @growing, tiling: @tiling, parity: 1 - tile.floor_mod(2) }
+  spec next = Ridge { batch: @shrinking, tiling: @tiling, parity: tile.floor_mod(2) }
+  proved require @tiling.suits(@terrain), @shrinking.turn == @growing.last_turn()
+  proved require @growing.is_ready(@terrain, @tiling), @shrinking.is_ready(@terrain, @tiling)
+  proved require keeps_out(blocks, @terrain.walls, origin)
+  claim keeps_out(blocks, @terrain.walls, origin)
+  claim is_turn(
+    last,
+    next,
+    tile,
+    before,
+    window(@terrain, blocks, origin),
+    job.traffic.net() - (old job).traffic.net(),
+  )
+
+  @step_through(edit blocks, tile, false, edit job)
+  spec level = window(@terrain, blocks, origin)
+  @step_through(edit blocks, tile, true, edit job)
+  proof tile_turns_over(last, next, tile, before, level, window(@terrain, blocks, origin))
+}
 
 // Takes a tile's share of each step of a batch.
 simd fn Round.step_through(

@@ -196,8 +196,8 @@ pub fn Gas.run(
   steps: Size,
 ) -> Outcome {
   proved require crew.tiling.half == @margin, crew.tiling.suits(@terrain)
-  proved require dealer.suits(@terrain)
-  claim crew.tiling == old crew.tiling
+  proved require dealer.suits(@terrain), crew.is_collected()
+  claim crew.tiling == old crew.tiling and crew.is_collected()
 
   setting = Setting { terrain: @terrain, dealer, deck }
   outcome = crew.run(edit @blocks, @turn, setting, edit dice, steps)

@@ -37,7 +37,7 @@ pub type Instrument {
   dice: Dice,
 }
   claim @crew.tiling.half == @gas.margin and @crew.tiling.suits(@gas.terrain)
-  claim @dealer.suits(@gas.terrain)
+  claim @dealer.suits(@gas.terrain) and @crew.is_collected()
 
 pub type TooLarge {}
 
