@@ -1,12 +1,16 @@
 // The packed gas: a bit plane for each direction, cut into blocks.
 import cpu/simd512
-import ./collision { direction_count }
+import ./collision { direction_count, moving_count }
 import ./crew { Crew, Outcome, Setting }
 import ./dice { Dice }
 import ./draw { Dealer, Deck }
 import ./grid { Grid, Patch, Side, bit_is_in_a_block, bits_below, has_bit, word_of }
-import ./ledger { Window, refill_is_counted, words_of_block }
+import ./ledger {
+  Window, air_is_held_or_idle, idle_in_lane, idle_of_block, refill_is_counted, vacuum_is_empty,
+  words_of_block,
+}
 import ./row { empty_row, lanes }
+import ./sides { Sides }
 import ./sweep { Block, Turn, in_lane, keeps_out, refill_keeps_out, window }
 import ./terrain { Terrain }
 import ./tiling { Tiling }
@@ -55,8 +59,10 @@ pub spec fn Gas.particles(self) -> Int { @window().in_air(@turn, @terrain.air.si
 // Makes a vacuum.
 pub fn Gas.new(take terrain: Terrain, tiling: Tiling) -> Gas {
   require tiling.blocks == terrain.grid.block_count()
+  claim result.particles() == 0
 
   blocks = List.filled((tiling.tiles() + 1) * tiling.half, Block {})
+  proof vacuum_is_empty(window(terrain, blocks, -tiling.half), 0, terrain.air.size)
   Gas { grid: terrain.grid, terrain, margin: tiling.half, blocks }
 }
 
@@ -92,14 +98,40 @@ inline fn Gas.count_within(self, at: Size, sites: u64) -> Int {
   count
 }
 
-// The particles in each of a patch's words.
-pub fn Gas.words(self, patch: Patch) -> Planes {
-  var planes = empty_planes(patch.size)
-  for way, edit words in planes {
-    for k, word in patch { words[k] = @word(way, word.at) }
+// Counts the particles that a step loses track of, since they're at the sides and aren't about to
+// move in.
+simd fn Gas.idle_count(self, sides: Sides) -> Int {
+  proved require sides.layout == @terrain.layout
+  claim @particles() == @window().count(@turn, 0, @terrain.layout.blocks) + result
+
+  [east, northeast, northwest, west, southwest, southeast] =
+    sides.inward else panic("there are six ways to move")
+  var count = 0
+  for k, word in sides.edges {
+    invariant count == @window().idle(@turn, sides.edges, k)
+
+    inward = [east[k], northeast[k], northwest[k], west[k], southwest[k], southeast[k]]
+    count += @idle_in_word(word.at, sides.sites[k], inward)
   }
 
-  planes
+  proof air_is_held_or_idle(@window(), @turn, sides.edges, @terrain.air.size)
+  count
+}
+
+inline fn Gas.idle_in_word(self, at: Size, sites: u64, inward: [u64; moving_count]) -> Int {
+  proved require sites == @terrain.layout.sides_at(at)
+  proved require every way in 0..moving_count { inward[way] == @terrain.layout.entries_at(way, at) }
+  claim result == @window().idle_at(@turn, at)
+
+  (block, lane) = (@blocks[@margin + at / lanes], at % lanes)
+  var count = (block.rest[lane] & sites).count_ones()
+  for way in 0..moving_count {
+    count += (block.moving[@turn][way][lane] & sites & ~inward[way]).count_ones()
+  }
+
+  prove count == idle_in_lane(block, @turn, lane, sites, inward)
+  proof idle_of_block(@window(), @turn, at / lanes, lane, inward)
+  count
 }
 
 // Counts a patch's particles in each Direction.
@@ -186,7 +218,8 @@ pub simd fn Gas.refill(edit self, patch: Patch, fresh: Planes) -> Int {
   gained
 }
 
-// At the sides, this only keeps track of the particles that are about to move in.
+// At the sides, this only keeps track of the particles that are about to move in. It leaves junk in
+// the sides' other places, which is tallied as air that has come in.
 pub fn Gas.run(
   edit self,
   edit crew: Crew,
@@ -198,9 +231,12 @@ pub fn Gas.run(
   proved require crew.tiling.half == @margin, crew.tiling.suits(@terrain)
   proved require dealer.suits(@terrain), crew.is_collected()
   claim crew.tiling == old crew.tiling and crew.is_collected()
+  claim @particles() == (old self).particles() + result.traffic.blown_in - result.traffic.let_out
 
   setting = Setting { terrain: @terrain, dealer, deck }
-  outcome = crew.run(edit @blocks, @turn, setting, edit dice, steps)
+  idle = @idle_count(dealer.sides)
+  var outcome = crew.run(edit @blocks, @turn, setting, edit dice, steps)
   @turn = (@turn + steps) % 2
+  outcome.traffic.let_out += idle - @idle_count(dealer.sides)
   outcome
 }

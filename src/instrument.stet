@@ -29,13 +29,15 @@ pub type Instrument {
   pub readonly tally: Tally,
   pub readonly cavity_sites: Int,
   pub readonly cavity_count: Int,
-  idle_at_sides: Int,
   dealer: Dealer,
   decks: Map<Breath, Deck> = Map(),
   tiling: Tiling,
   crew: Crew,
   dice: Dice,
 }
+  // The number of particles changes only by what's tallied.
+  claim @gas.particles() == @tally.at_start + @tally.blown_in - @tally.let_out
+  // The parts were made for one another.
   claim @crew.tiling.half == @gas.margin and @crew.tiling.suits(@gas.terrain)
   claim @dealer.suits(@gas.terrain) and @crew.is_collected()
 
@@ -72,7 +74,6 @@ pub fn Instrument.new(
     tally: Tally { at_start },
     cavity_sites: cavity.sum(word => word.count_ones()),
     cavity_count: gas.census(patch_of(cavity)).sum(),
-    idle_at_sides: dealer.sides.idle(gas.words(dealer.sides.edges)),
     crew: Crew(tiling, dealer),
     dealer,
     tiling,
@@ -83,6 +84,8 @@ pub fn Instrument.new(
 
 // Returns how many particles the gas gained.
 fn fill_with_still_air(edit gas: Gas, edit dice: Dice) -> Int {
+  claim gas.particles() == (old gas).particles() + result
+
   everywhere = patch_of(gas.grid.full_plane())
 
   // Each direction's words come after all of the last one's. To need little memory, each gets its
@@ -91,6 +94,8 @@ fn fill_with_still_air(edit gas: Gas, edit dice: Dice) -> Int {
   var each_way: List<Dice> = [dice], gained = 0
   for way in 1..direction_count { each_way.push(each_way[way - 1].after(jump)) }
   for piece in everywhere.chunks(64 * lanes) {
+    invariant gas.particles() == (old gas).particles() + gained
+
     var fresh = empty_planes(piece.size)
     for way, edit words in fresh { each_way[way].fill(edit words, still_chance) }
     gained += gas.refill(piece, fresh)
@@ -118,13 +123,9 @@ pub fn Instrument.blow(edit self, breath: Breath, steps: Size) -> List<Int> {
   var outcome = @gas.run(edit @crew, @dealer, deck, edit @dice, steps)
 
   // The last step's edges are drawn again, to put all of their air in place of the sides' junk.
-  // Those that lead in have been tallied already.
-  sides = @dealer.sides
-  fresh = still_air(sides.edges, edit outcome.at_last_edges)
-  _ = @gas.refill(sides.edges, fresh)
-  idle = sides.idle(fresh)
-  @tally.let_out += outcome.traffic.let_out + @idle_at_sides - idle
-  @idle_at_sides = idle
+  edges = @dealer.sides.edges
+  gained = @gas.refill(edges, still_air(edges, edit outcome.at_last_edges))
+  @tally.let_out += outcome.traffic.let_out - gained
   @tally.blown_in += outcome.traffic.blown_in
   @cavity_count += outcome.changes.sum()
   outcome.changes

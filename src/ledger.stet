@@ -2,10 +2,10 @@
 //
 // Particles are counted at the inner sites, and at the sides if they're about to move in. The rest
 // of a block's bits may be junk.
-part proofs/moving, proofs/refills, proofs/stretches, proofs/windows
+part proofs/idle, proofs/moving, proofs/refills, proofs/stretches, proofs/windows
 
 import ./collision { back, moving_count }
-import ./grid { ahead, bits_along, pulled, word_of, words_along }
+import ./grid { PatchWord, lists, rank, ahead, bits_along, pulled, word_of, words_along }
 import ./layout { Layout, passages_are_air }
 import ./ones { bit, ones_add_up, ones_shifted_down, ones_shifted_up }
 import ./row { Row, lanes }
@@ -196,5 +196,21 @@ pub spec fn Window.in_air(self, turn: Turn, end: Int) -> Int {
     0
   } else {
     @in_air(turn, end - 1) + @within(turn, end - 1, word_of(@layout.air, end - 1))
+  }
+}
+
+// The particles that a step loses track of, since they're at the sides and aren't about to move in.
+pub spec fn Window.idle_at(self, turn: Turn, at: Int) -> Int {
+  opaque
+  @within(turn, at, @layout.sides_at(at))
+    - over_ways(way => (@moving(turn, way, at) & @layout.entries_at(way, at)).count_ones())
+}
+
+// The same for a patch's first words.
+pub spec fn Window.idle(self, turn: Turn, patch: [PatchWord], words: Int) -> Int {
+  if 0 < words <= patch.size {
+    @idle(turn, patch, words - 1) + @idle_at(turn, patch[words - 1].at)
+  } else {
+    0
   }
 }

@@ -30,6 +30,7 @@ pub type Sides {
 }
   claim @inward.size == moving_count and lists(@edges, @layout.edges, @layout.edges.size)
   claim every way in 0..moving_count { are_entries(@inward[way], @layout, @edges, way) }
+  claim every k, word in @edges { word_of(@sites, k) == @layout.sides_at(word.at) }
   claim every k in 0..@edges.size { slots_are_apart(@inward, @slot_bits, k) }
 
 pub type SlotBits = Int where 1 <= it < 32
@@ -60,31 +61,13 @@ fn entries_of(layout: Layout, edges: Patch, way: Int) -> List<u64> {
   })
 }
 
-spec fn are_entries(words: [u64], layout: Layout, edges: [PatchWord], way: Int) -> Bool {
+pub spec fn are_entries(words: [u64], layout: Layout, edges: [PatchWord], way: Int) -> Bool {
   edges.size <= words.size and every k in 0..words.size {
     words[k] == if k < edges.size { layout.entries_at(way, edges[k].at) } else { 0 }
   }
 }
 
 pub fn Sides.rows(self) -> Size { @sites.size / lanes }
-
-// Counts the particles that a step loses track of, since they're at the sides and aren't about to
-// move in. `particles` has each Direction's words of `edges`.
-pub simd fn Sides.idle(self, particles: [List<u64>]) -> Int {
-  var count = 0
-  for way, words in particles {
-    count += count_within(words, @sites)
-    if way < moving_count { count -= count_within(words, @inward[way]) }
-  }
-
-  count
-}
-
-inline fn count_within(words: [u64], masks: [u64]) -> Int {
-  var count = 0
-  for k, mask in masks[..words.size] { count += (words[k] & mask).count_ones() }
-  count
-}
 
 // Finds a spacing at which no two of a word's particles would share a bit.
 fn slot_bits(inward: [List<u64>], words: Size) -> SlotBits {

@@ -250,3 +250,17 @@ pub proof fn vent_is_counted(
   unfold is_step(before, now, stretch, so_far)
   unfold is_step(before, after, stretch, so_far + gained)
 }
+
+pub proof fn vacuum_is_empty(gas: Window, turn: Turn, end: Int) {
+  require every block in gas.blocks { block == Block {} }
+  decreases end
+  claim gas.in_air(turn, end) == 0
+
+  if end > 0 {
+    at = end - 1
+    vacuum_is_empty(gas, turn, at)
+    prove gas.block(at / lanes) == Block {}
+    words_of_block(gas, turn, at / lanes, at % lanes)
+    unfold gas.within(turn, at, word_of(gas.layout.air, at))
+  }
+}
