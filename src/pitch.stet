@@ -6,13 +6,17 @@
 import math { pi, tau }
 import parallel
 import cpu/simd512
-import ./record { Record, shortest_period }
+import ./record { Hold, Record, shortest_period }
 
 const tones_per_octave = 48
 
 // A ring dies within a few cycles. Listening for longer would only add noise, whose ripples in the
 // spectrum could pass for sharp peaks.
 const cycles_heard = 6.0
+
+// A spell that ends before the ring does makes its note sharp: by up to 10% with two cycles, and up
+// to 4% with this many.
+const fewest_cycles = 3.5
 
 // How often noise alone may pass for a signal, at any one frequency.
 const false_alarm_rate = 0.00001
@@ -32,7 +36,13 @@ pub data Tone { frequency: F64, power: F64, noise: F64, threshold: F64 }
 // noise.
 pub data Note { frequency: F64, quality: F64, decibels: F64 }
 
-pub type Verdict = note(Note) | only_noise | blurred(frequency: F64) | too_broad | too_low
+pub type Verdict =
+  | note(Note)
+  | only_noise
+  | blurred(frequency: F64)
+  | too_broad
+  | too_low
+  | cut_short(frequency: F64)
 
 // Goes up from one cycle in a spell, in equal musical steps.
 pub fn spectrum(record: Record) -> List<Tone> {
@@ -143,7 +153,7 @@ fn mean_and_scatter(values: [F64]) -> (F64, F64) {
 }
 
 // Takes the strongest tone that stands above the noise, if it's the top of a clear peak.
-pub fn judge(tones: [Tone]) -> Verdict {
+pub fn judge(tones: [Tone], hold: Hold) -> Verdict {
   // It has to do so even at half its power, which is where a peak's width is measured.
   audible =
     List.filled_by(tones.size, at => at).filter(at => tones[at].power / 2.0 > tones[at].threshold)
@@ -165,8 +175,14 @@ pub fn judge(tones: [Tone]) -> Verdict {
   widest = find_peak(tones, top, tones[top].shifted(-doubt) / 2.0, tone => tone.shifted(doubt))
     else return :blurred(frequency)
   if frequency / widest.width < lowest_quality { return :blurred(frequency) }
+  if frequency * F64(hold) < fewest_cycles { return :cut_short(frequency) }
 
   :note(Note { frequency, quality, decibels: 10.0 * (tones[top].power / tones[top].noise).log10() })
+}
+
+// A hold in which all of a ring is heard.
+pub fn ample_hold(frequency: F64) -> Int {
+  ((cycles_heard / frequency).ceil().to_int() else panic("a ring has a frequency")).round_up(100)
 }
 
 // The power, if the amplitude were off by some standard deviations of the noise.

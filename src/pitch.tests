@@ -36,7 +36,7 @@ fn Spring.error(self, note: Note) -> F64 {
 }
 
 fn Spring.verdict(self, hold: Hold = 600, puffs: Int = 8, seed: u64 = 1) -> Verdict {
-  judge(spectrum(record_of(@counts(hold, puffs, seed), hold)))
+  judge(spectrum(record_of(@counts(hold, puffs, seed), hold)), hold)
 }
 
 test "a ring's frequency and quality are found" {
@@ -73,6 +73,27 @@ test "a ring that's slower than the puffs is too low to judge" {
   expect Spring { period: 700.0, quality: 3.0, shaking: 0.1 }.verdict() == :too_low
 }
 
+test "a ring that the puffs cut short isn't a note" {
+  spring = Spring { period: 100.0, quality: 3.0, shaking: 0.1 }
+  expect spring.verdict(hold: 200) == :too_low
+  expect spring.verdict(hold: each(250, 320)) is :cut_short(_)
+}
+
+test "whatever the hold, a note is the spring's own" (hold: u16, seed: u64) {
+  spring = Spring { period: 60.0, quality: 3.0, shaking: 0.1 }
+  steps = 32 + Int(hold) % 400
+  verdict = spring.verdict(steps, seed: seed)
+  if verdict is :note(note) { expect spring.error(note) < 0.04 } else { expect steps < 240 }
+}
+
+test "the hold that's advised finds the note" {
+  spring = Spring { period: 100.0, quality: 3.0, shaking: 0.1 }
+  :cut_short(frequency) = spring.verdict(hold: 250) else panic("it wasn't cut short")
+  expect spring.verdict(ample_hold(frequency)) is :note(note) and spring.error(note) < 0.03
+}
+
+const long_hold = 6000
+
 fn tones_with(powers: [F64], thresholds: [F64]) -> List<Tone> {
   List.filled_by(powers.size, at => Tone {
     frequency: 0.001 * (F64(at) / 2.0).exp2(),
@@ -84,20 +105,20 @@ fn tones_with(powers: [F64], thresholds: [F64]) -> List<Tone> {
 
 test "the stronger of two peaks wins, unless it's only noise" {
   powers = [0.0, 4.0, 0.0, 0.0, 0.0, 9.0, 0.0]
-  expect judge(tones_with(powers, [1.0; 7])) is :note(note) and note.frequency > 0.005
-  expect judge(tones_with(powers, [1.0, 1.0, 1.0, 1.0, 1.0, 10.0, 1.0])) is :note(note)
+  expect judge(tones_with(powers, [1.0; 7]), long_hold) is :note(note) and note.frequency > 0.005
+  expect judge(tones_with(powers, [1.0, 1.0, 1.0, 1.0, 1.0, 10.0, 1.0]), long_hold) is :note(note)
     and note.frequency < 0.002
 }
 
 test "a broad hump isn't a note" {
-  expect judge(tones_with([0.0, 3.0, 4.0, 4.0, 3.0, 0.0], [1.0; 6])) == :too_broad
-  expect judge(tones_with([0.0, 0.0, 4.0], [1.0; 3])) == :too_broad
+  expect judge(tones_with([0.0, 3.0, 4.0, 4.0, 3.0, 0.0], [1.0; 6]), long_hold) == :too_broad
+  expect judge(tones_with([0.0, 0.0, 4.0], [1.0; 3]), long_hold) == :too_broad
 }
 
 test "a spike of noise on a broad hump isn't a note" {
   powers = [0.5, 4.0, 4.5, 4.0, 10.0, 4.0, 4.5, 4.0, 0.5]
-  expect judge(tones_with(powers, [4.9; 9])) is :blurred(_)
-  expect judge(tones_with(powers, [0.01; 9])) is :note(_)
+  expect judge(tones_with(powers, [4.9; 9]), long_hold) is :blurred(_)
+  expect judge(tones_with(powers, [0.01; 9]), long_hold) is :note(_)
 }
 
 // The same amplitudes, with a cosine worked out for every step.

@@ -4,7 +4,7 @@ import ./flow { fast_speed }
 import ./grid { Side }
 import ./instrument { Tally }
 import ./performance { Performance }
-import ./pitch { Note, Tone, Verdict, judge, spectrum }
+import ./pitch { Note, Tone, Verdict, ample_hold, judge, spectrum }
 import ./record { Record }
 
 const character_mm = 5.0
@@ -18,7 +18,7 @@ pub fn report(run: Performance) -> Text {
     ring_chart(run.record),
     spectrum_chart(tones),
     summary(run),
-    verdict_text(judge(tones), run.scale),
+    verdict_text(judge(tones, run.record.hold), run.scale),
   ].join("\n")
 }
 
@@ -70,7 +70,7 @@ fn signed(count: Int) -> Text {
 }
 
 fn verdict_text(verdict: Verdict, scale: Side) -> Text {
-  (reason, advice) = match verdict {
+  (reason, advice): (Text, Text) = match verdict {
     :note(note) => return note_text(note, scale)
     :only_noise => ("nothing rises above the noise", "A wider jet or more --puffs")
     :blurred(frequency) =>
@@ -78,6 +78,8 @@ fn verdict_text(verdict: Verdict, scale: Side) -> Text {
     :too_broad =>
       ("the cavity feels each puff, but doesn't ring", "A deeper cavity or a longer neck")
     :too_low => ("the cavity responds too slowly to ring", "A wider mouth or a longer --hold")
+    :cut_short(frequency) =>
+      ("the puffs are too short to time the cavity's ring", "A --hold of {ample_hold(frequency)}")
   }
 
   "No clear note: {reason}.\n{advice} may help.\n"

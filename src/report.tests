@@ -16,8 +16,21 @@ test "a note is given in lattice units, and as it would sound in air" {
 }
 
 test "every other verdict says that there's no clear note" {
-  verdict = each(Verdict.only_noise, Verdict.blurred(0.01), Verdict.too_broad, Verdict.too_low)
+  verdict = each(
+    Verdict.only_noise,
+    Verdict.blurred(0.01),
+    Verdict.too_broad,
+    Verdict.too_low,
+    Verdict.cut_short(0.01),
+  )
   expect verdict_text(verdict, 6).starts_with("No clear note: ")
+}
+
+test "a ring that's cut short comes with a hold to try" {
+  expect verdict_text(:cut_short(0.0007), 6).lines() == [
+    "No clear note: the puffs are too short to time the cavity's ring.",
+    "A --hold of 8600 may help.",
+  ]
 }
 
 test "the tally reads as a sum" {
