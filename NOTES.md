@@ -5,6 +5,10 @@
   the gas is too viscous for a steady jet to whistle: in trials, the cavity was no louder with one
   than its own thermal noise. So the jet is tongued, on and off, and the note is the ring that each
   change leaves in the cavity.
+- **How near is "the cavity's own"?** The spec gives no tolerance. A short hold makes a note sharp: by
+  up to 10% at two periods, and up to 4% at three and a half, on the built-in shapes. The line is
+  drawn there, and the tests allow 5%. The ocarina's default hold is under five periods, so a much
+  stricter line would need longer runs.
 
 ## Rules that must always hold
 1. A collision in open air never makes or loses a particle, or any momentum.
@@ -28,5 +32,7 @@
 - A run is `--puffs` puffs and as many pauses, each of `--hold` steps. By default that's ten times the
   sum of the lattice's width and height, rounded up to a hundred.
 - Only periods between 16 steps and `--hold` steps are searched.
+- A ring with under three and a half cycles in a hold gives no note, even at the default hold. The
+  report then advises a `--hold` of six periods.
 - The tally's numbers are net, so a jet that takes out more air than it puts in counts as negative.
 - A side of over 16,777,216 sites is refused. Below that, only memory limits the lattice.

@@ -1,4 +1,5 @@
 // The gas a site at a time, which the packed one is tested against. It calls none of that code.
+// Only the tests and the scripts use it.
 
 // A site's particles, with a bit for each direction.
 pub type Site = u8 where it < 128

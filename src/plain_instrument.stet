@@ -1,5 +1,6 @@
 // An instrument a site at a time, with its random words drawn one by one. It fixes which random bit
 // goes to which site, and so what a seed means. Of the packed gas, it only uses `Grid.bit`.
+// Only the tests and the scripts use it.
 import random
 import ./drawing { Drawing, Heading }
 import ./grid { Grid }
