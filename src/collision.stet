@@ -165,7 +165,6 @@ pub proof fn collision_keeps_count(before: Sites, after: Sites, sites: u64) {
   require is_collision(before, after)
   claim count_within(after, sites) == count_within(before, sites)
 
-  unfold is_collision(before, after)
   same_mass_below(before, after, sites, 64)
   prove every way in 0..direction_count {
     (before[way] & sites).count_ones() == ones_below(before[way] & sites, 64)
@@ -196,11 +195,7 @@ proof fn one_more_site(s: Sites, sites: u64, i: Int) {
   prove every way in 0..direction_count {
     ones_below(s[way] & sites, i + 1)
       == ones_below(s[way] & sites, i) + if bit(sites, i) == 1 { bit(s[way], i) } else { 0 }
-  } by {
-    bit_of_both(s[way], sites, i)
   }
-
-  cases bit(sites, i) == 1
 }
 
 pub spec fn count_within(s: Sites, sites: u64) -> Int {

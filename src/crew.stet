@@ -129,11 +129,7 @@ pub fn Crew.run(
   rounds = steps.ceil_div(@tiling.steps) + 2
   (@shrinking.steps, @shrinking.turn) = (0, turn)
   (@drawing.steps, @drawing.turn) = (0, turn)
-  proof level_ridge(@ridge_before(0), window(terrain, blocks, origin))
   for round in 0..rounds {
-    invariant @shrinking.is_ready(setting.terrain, @tiling)
-      and @drawing.is_ready(setting.terrain, @tiling)
-    invariant @tiling == old @tiling
     invariant keeps_out(blocks, setting.terrain.walls, -@tiling.half)
     invariant @drawing.turn == @shrinking.last_turn()
     invariant @drawing.last_turn() == (turn + min(round * @tiling.steps, steps)) % 2
@@ -294,10 +290,8 @@ inline fn Job.deal(
   claim @traffic.net() == (old @traffic).net() + dealt(draws, layout, 0, draws.size)
 
   for at in 0..draws.size {
-    invariant are_dealt(draws, setting.terrain, 0, at)
     invariant @traffic.net() == (old @traffic).net() + dealt(draws, layout, 0, at)
 
-    spec before = draws
     @traffic.let_out -= setting.dealer.deal(
       edit @source,
       setting.deck,
@@ -306,7 +300,6 @@ inline fn Job.deal(
       shrinking,
       edit draws[at],
     )
-    proof same_dealt(before, draws, layout, 0, at, 0)
   }
 }
 
@@ -314,11 +307,7 @@ fn Crew.collect(edit self, edit outcome: Outcome) {
   claim uncollected(@jobs) == 0
   claim outcome.traffic.net() == (old outcome).traffic.net() + uncollected(old @jobs)
 
-  for at, edit job in @jobs {
-    invariant uncollected(@jobs[..at]) == 0
-    invariant outcome.traffic.net() + uncollected(@jobs)
-      == (old outcome).traffic.net() + uncollected(old @jobs)
-
+  for edit job in @jobs {
     outcome.traffic.add(job.traffic)
     for (step, change) in job.heard { outcome.changes[step] += change }
     job.traffic = Traffic {}
@@ -449,12 +438,6 @@ inline fn step_stretch(
 
   for vent in terrain.vents_within(start, end) {
     invariant keeps_out(blocks, terrain.walls, origin)
-    invariant is_step(
-      before,
-      window(terrain, blocks, origin),
-      stretch,
-      traffic.net() - (old traffic).net(),
-    )
 
     next.prefetch_fresh(vent.fresh)
     spec unvented = window(terrain, blocks, origin)

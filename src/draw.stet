@@ -186,13 +186,9 @@ inline fn Dealer.deal_edges(self, edit dice: Dice, edit draw: Draw) {
   (top, bottom, rows) = (@top_rows, @bottom_row, @sides.rows())
   edit inflow = draw.inflow[..rows * lanes]
   for way, inward in @sides.inward {
-    invariant @sides.fits(inflow, 0)
-
     rotation = slots[way] * @sides.slot_bits
     proof every_way_has_room(@sides, way)
     for at in 0..top {
-      invariant @sides.fits(inflow, 0)
-
       draw.fresh[at][way] =
         deal_row(edit dice, edit inflow, inward, at, rotation, proof_only((@sides, 0)))
     }
@@ -200,8 +196,6 @@ inline fn Dealer.deal_edges(self, edit dice: Dice, edit draw: Draw) {
     middle = inward[top * lanes..bottom * lanes]
     edit middle_inflow = inflow[top * lanes..][..middle.size]
     for at in 0..middle.size / lanes {
-      invariant @sides.fits(middle_inflow, top * lanes)
-
       _ = deal_row(
         edit dice,
         edit middle_inflow,
@@ -213,8 +207,6 @@ inline fn Dealer.deal_edges(self, edit dice: Dice, edit draw: Draw) {
     }
 
     for at in bottom..rows {
-      invariant @sides.fits(inflow, 0)
-
       draw.fresh[top + at - bottom][way] =
         deal_row(edit dice, edit inflow, inward, at, rotation, proof_only((@sides, 0)))
     }
@@ -241,8 +233,6 @@ inline fn deal_row(
 
   (air, sites) = (dice.roll_with(still_chance), row_at(inward, at))
   for k in 0..lanes {
-    invariant part.0.fits(inflow, part.1)
-
     spec before = inflow
     inflow[at * lanes + k] |= (air[k] & sites[k]).rotate_left(rotation)
     proof still_fits(

@@ -37,18 +37,9 @@ pub proof fn walls_are_empty(gas: Gas, x: Int, y: Int, way: Int) {
   spec at = bit / 64
   claim if has_bit(gas.word(way, at), bit) { has_bit(word_of(gas.terrain.air, at), bit) }
 
-  bit_is_in_a_block(gas.grid, x, y)
   walls = word_of(gas.terrain.walls, at)
-  prove has_bit(word_of(gas.terrain.air, at), bit) or has_bit(walls, bit)
   prove gas.blocks[gas.margin + at / lanes].keeps_out(gas.terrain.walls, at / lanes)
-  unfold gas.blocks[gas.margin + at / lanes].keeps_out(gas.terrain.walls, at / lanes)
-  prove gas.word(way, at) & walls == 0 by { cases gas.turn, way < 6 }
-  not_in_both(gas.word(way, at), walls, bit)
-}
-
-proof fn not_in_both(a: u64, b: u64, bit: Int) {
-  require a & b == 0
-  claim not (has_bit(a, bit) and has_bit(b, bit))
+  prove gas.word(way, at) & walls == 0
 }
 
 spec fn Gas.window(self) -> Window { window(@terrain, @blocks, -@margin) }
@@ -79,11 +70,7 @@ pub simd fn Gas.particle_count(self) -> Int {
   claim result == @particles()
 
   var count = 0
-  for at, air in @terrain.air {
-    invariant count == @window().in_air(@turn, at)
-
-    count += @count_within(at, air)
-  }
+  for at, air in @terrain.air { count += @count_within(at, air) }
 
   count
 }
@@ -91,8 +78,6 @@ pub simd fn Gas.particle_count(self) -> Int {
 inline fn Gas.count_within(self, at: Size, sites: u64) -> Int {
   claim result == @window().within(@turn, at, sites)
 
-  proof words_of_block(@window(), @turn, at / lanes, at % lanes)
-  proof unfold @window().within(@turn, at, sites)
   var count = 0
   for way in 0..direction_count { count += (@word(way, at) & sites).count_ones() }
   count
@@ -129,7 +114,6 @@ inline fn Gas.idle_in_word(self, at: Size, sites: u64, inward: [u64; moving_coun
     count += (block.moving[@turn][way][lane] & sites & ~inward[way]).count_ones()
   }
 
-  prove count == idle_in_lane(block, @turn, lane, sites, inward)
   proof idle_of_block(@window(), @turn, at / lanes, lane, inward)
   count
 }

@@ -67,9 +67,6 @@ pub fn Grid.bit(self, x: Int, y: Int) -> Size {
 pub proof fn bit_is_in_a_block(grid: Grid, x: Int, y: Int) {
   require 0 <= x < grid.width, 0 <= y < grid.height
   claim grid.bit(x, y) / 64 / lanes < grid.block_count()
-
-  prove y * grid.row_words() <= (grid.height - 1) * grid.row_words()
-  prove grid.bit(x, y) <= grid.bit(grid.width - 1, grid.height - 1)
 }
 
 pub fn Grid.empty_plane(self) -> Plane { List.filled(@word_count(), u64(0)) }
@@ -104,8 +101,6 @@ pub fn Grid.full_plane(self) -> Plane {
 
   var plane = @empty_plane()
   for y in 0..@height {
-    invariant every done in 0..y { covers(plane, @row_start(done), @row_start(done) + @width) }
-
     paint_bits(edit plane, @bit(0, y), @bit(0, y) + @width, true)
   }
 
@@ -158,7 +153,7 @@ pub spec fn ahead(plane: [u64], row_words: Int, way: Int, at: Int) -> u64 {
 
 // Returns the bits of a word whose neighbor in that direction is one of `plane`'s.
 pub inline fn Grid.facing(self, plane: Plane, way: Direction, at: Size) -> u64 {
-  claim if way is not :rest { result == ahead(plane, @row_words(), Int(way), at) } by { cases way }
+  claim if way is not :rest { result == ahead(plane, @row_words(), Int(way), at) }
 
   bit = 64 * (at - @row_words() * way.up) + (way.right - way.up) / 2
   (first, shift) = (bit.floor_div(64), bit.floor_mod(64))
@@ -187,8 +182,6 @@ pub fn patch_of(plane: Plane) -> Patch {
 
   var patch = List<PatchWord>()
   for at, sites in plane {
-    invariant lists(patch, plane, at)
-
     if sites != 0 { patch.push(PatchWord { at, sites }) }
   }
 

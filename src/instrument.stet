@@ -94,8 +94,6 @@ fn fill_with_still_air(edit gas: Gas, edit dice: Dice) -> Int {
   var each_way: List<Dice> = [dice], gained = 0
   for way in 1..direction_count { each_way.push(each_way[way - 1].after(jump)) }
   for piece in everywhere.chunks(64 * lanes) {
-    invariant gas.particles() == (old gas).particles() + gained
-
     var fresh = empty_planes(piece.size)
     for way, edit words in fresh { each_way[way].fill(edit words, still_chance) }
     gained += gas.refill(piece, fresh)

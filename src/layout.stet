@@ -69,7 +69,6 @@ pub inline fn Layout.passages(self, way: Int, at: Size) -> u64 {
 
   direction = Direction.all[way]
   prove Int(direction) == way
-  proof unfold @passages_at(way, at)
   (@inner[at] & @grid.facing(@air, direction, at))
     | (@air[at] & @grid.facing(@inner, direction, at))
 }
@@ -85,8 +84,4 @@ pub proof fn passages_are_air(layout: Layout, way: Int, at: Int) {
   claim layout.passages_at(way, at) & ~word_of(layout.air, at) == 0
   claim layout.entries_at(way, at) & ~layout.sides_at(at) == 0
   claim layout.is_edge(at) or layout.sides_at(at) == 0
-
-  prove layout.inner_at(at) & ~word_of(layout.air, at) == 0
-
-  unfold layout.passages_at(way, at)
 }

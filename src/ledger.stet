@@ -120,11 +120,6 @@ pub proof fn moving_keeps_count(gas: Window, turn: Turn, at: Int) {
   } by {
     one_way_keeps_count(gas, turn, way, at)
   }
-
-  unfold gas.due_at(turn, at)
-  unfold gas.held_at(turn, at)
-  unfold gas.flux(turn, at)
-  unfold gas.flux(turn, at + 1)
 }
 
 // Whether two windows have the same moving particles in some blocks.

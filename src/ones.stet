@@ -12,32 +12,7 @@ pub spec fn ones_below(word: u64, end: Int) -> Int {
   if end <= 0 { 0 } else { ones_below(word, end - 1) + bit(word, end - 1) }
 }
 
-pub proof fn ones_are_bits(word: u64) {
-  claim word.count_ones() == ones_below(word, 64)
-
-  low_ones_are_bits(word, 64)
-}
-
-spec fn low_bits(word: u64, end: Int) -> u64 {
-  if end <= 0 { 0 } else if end >= 64 { word } else { word & ~(~u64(0) <<% end) }
-}
-
-proof fn low_ones_are_bits(word: u64, end: Int) {
-  require 0 <= end <= 64
-  decreases end
-  claim low_bits(word, end).count_ones() == ones_below(word, end)
-
-  if end > 0 {
-    low_ones_are_bits(word, end - 1)
-    one_more_bit(word)
-  }
-}
-
-proof fn one_more_bit(word: u64) {
-  claim every i in 0..64 {
-    low_bits(word, i + 1).count_ones() == low_bits(word, i).count_ones() + bit(word, i)
-  } by bits
-}
+pub proof fn ones_are_bits(word: u64) { claim word.count_ones() == ones_below(word, 64) }
 
 pub proof fn ones_add_up(whole: u64, a: u64, b: u64) {
   require a & b == 0, whole == a | b

@@ -16,10 +16,6 @@ fn runs_of(layout: Layout) -> (List<u32>, List<Movers>) {
       if own == exits.size { run.has(layout, done) } else { has_exits(layout, done, own, exits) }
     }
 
-    invariant every b in 0..block {
-      every a in 0..b { runs[a] != runs[b] or sides_are_apart(layout, a, b) }
-    }
-
     own = Run.of(layout, block)
     if overlap(run.sides, own.sides) {
       exits.push(run.exits)
@@ -34,7 +30,6 @@ fn runs_of(layout: Layout) -> (List<u32>, List<Movers>) {
         run.has(layout, done) and sides_are_apart(layout, done, block)
       }
     } by {
-      joined_run_has(shorter, own, run, layout, done)
       covered_sides_are_apart(shorter.sides, own.sides, layout, done, block)
     }
 

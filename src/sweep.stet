@@ -111,11 +111,7 @@ simd fn sweep_with<extra>(
   (inflow, next_inflow) = (luck.inflow, luck.next_inflow)
   var dice = luck.coins.copied(), leavers = no_movers, exits = places[0].exits, left = 0
   spec before = window(terrain, blocks, start - reach)
-  proof empty_step(before, start, turn, inflow)
-  proof none_counted(terrain.exits[exits])
-  proof no_leavers_clash(terrain, start, exits)
   for index, place in places {
-    invariant keeps_out(blocks, terrain.walls, start - reach)
     invariant exits < terrain.exits.size and has_room_ahead(leavers, terrain, start + index, exits)
     invariant is_step(
       before,
@@ -129,7 +125,6 @@ simd fn sweep_with<extra>(
       left += count_at(leavers, terrain.exits[exits])
       (leavers, exits) = (no_movers, place.exits)
       proof none_counted(terrain.exits[exits])
-      proof no_leavers_clash(terrain, start + index, exits)
     }
 
     arrived = arrivals<extra>(blocks, at, reach, turn)
@@ -203,7 +198,6 @@ inline fn Block.step(
   )
 
   Spot { place, opening, inflow, next_inflow, .. } = spot
-  proof unfold @keeps_out(terrain.walls, spot.number)
   proof place_misses_walls(terrain, spot.number)
   var moved = arrived
   if place.links is some(links) {
@@ -264,7 +258,6 @@ inline fn Block.step(
     Served { moved, collided, after: @moving[1 - turn], fewer: old leavers, leavers },
     self,
   )
-  proof unfold @keeps_out(terrain.walls, spot.number)
 }
 
 inline fn gather(edit leavers: Movers, moved: Movers, sides: Row) {
@@ -306,12 +299,8 @@ inline fn count_at(particles: Movers, sites: Movers) -> Int {
     for k in 0..lanes { counts[k] += (row[k] & mask[k]).count_ones() }
   }
 
-  prove every k in 0..lanes { counts[k] == counted_in_lane(particles, sites, k) } by {
-    cases k
-    unfold counted_in_lane(particles, sites, k)
-  }
+  prove every k in 0..lanes { counts[k] == counted_in_lane(particles, sites, k) }
 
-  proof unfold counted(particles, sites)
   counts.sum()
 }
 
@@ -442,9 +431,6 @@ inline fn refill_word(edit row: Row, lane: Int, sites: u64, fresh: u64) -> Int {
   before = row[lane]
   row[lane] = choose(sites, fresh, before)
   prove (before ^ row[lane]) & ~sites == 0 by bits
-  prove every k in 0..lanes { ((old row)[k] ^ row[k]) & ~in_lane(lane, sites)[k] == 0 } by {
-    cases k == lane
-  }
 
   row[lane].count_ones() - before.count_ones()
 }

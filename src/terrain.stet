@@ -91,7 +91,6 @@ pub inline fn Terrain.vents_within(self, start: Size, end: Size) -> [Vent] {
     start <= vent.block < end and is_inner(vent.sites, @layout, vent.block)
   }
 
-  proof unfold are_by_block(@vents)
   @vents.within(start, end)
 }
 
@@ -302,14 +301,6 @@ fn links_of(layout: Layout, walls: Plane, block: Size) -> Movers? {
 
   var links = no_movers, has_walls = row_at(walls, block) != empty_row
   for way in 0..moving_count {
-    invariant has_walls or every k in 0..lanes { word_of(walls, block * lanes + k) == 0 }
-    invariant every done in 0..way {
-      every k in 0..lanes {
-        links[done][k] == layout.passages_at(back(done), block * lanes + k)
-          and (has_walls or layout.inner_at(block * lanes + k) & ~links[done][k] == 0)
-      }
-    }
-
     (row, is_blocked) = passages_of(layout, backward(way), block)
     links[way] = row
     if is_blocked { has_walls = true }
@@ -325,7 +316,6 @@ fn passages_of(layout: Layout, way: Int, block: Size) -> (Row, Bool) {
 
   var row = empty_row, is_blocked = false
   for k in 0..lanes {
-    invariant every done in 0..k { row[done] == layout.passages_at(way, block * lanes + done) }
     invariant is_blocked
       or every done in 0..k { layout.inner_at(block * lanes + done) & ~row[done] == 0 }
 

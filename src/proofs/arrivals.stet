@@ -72,7 +72,6 @@ proof fn arrivals_are_due(gas: Window, at: Int, extra: Int, turn: Turn, arrived:
   splice_is_due(gas, at, turn, arrived, 3, at, 0)
   splice_is_due(gas, at, turn, arrived, 4, at - reach, lanes - extra)
   splice_is_due(gas, at, turn, arrived, 5, at - reach, lanes - extra)
-  unfold are_due(gas, turn, gas.origin + at, arrived)
 }
 
 proof fn splice_is_due(
@@ -88,24 +87,4 @@ proof fn splice_is_due(
   require 0 <= start <= lanes, 0 <= start - bits_along(way) <= lanes
   require low * lanes + start == at * lanes - words_along(way, gas.layout.row_words)
   claim is_due(gas, turn, gas.origin + at, way, arrived[way])
-
-  unfold comes_from(arrived, way, gas.blocks, turn, low, start)
-  prove every k in 0..lanes {
-    arrived[way][k] == gas.arriving(turn, way, (gas.origin + at) * lanes + k)
-  } by {
-    spliced_word(gas, turn, way, low, start + k)
-    spliced_word(gas, turn, way, low, start + k - bits_along(way))
-    unfold gas.arriving(turn, way, (gas.origin + at) * lanes + k)
-  }
-
-  unfold is_due(gas, turn, gas.origin + at, way, arrived[way])
-}
-
-proof fn spliced_word(gas: Window, turn: Turn, way: Int, low: Int, k: Int) {
-  require 0 <= way < moving_count, 0 <= low < gas.blocks.size - 1, 0 <= k < 2 * lanes
-  claim lane_of(gas.blocks[low].moving[turn][way], gas.blocks[low + 1].moving[turn][way], k)
-    == gas.moving(turn, way, (gas.origin + low) * lanes + k)
-
-  unfold gas.moving(turn, way, (gas.origin + low) * lanes + k)
-  cases k < lanes
 }

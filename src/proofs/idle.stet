@@ -42,13 +42,9 @@ proof fn word_is_held_or_idle(gas: Window, turn: Turn, at: Int) {
         + (word & sides).count_ones()
         - (word & gas.layout.entries_at(way, at)).count_ones()
   } by {
-    passages_are_air(gas.layout, way, at)
     inner_or_side(gas.moving(turn, way, at), air, inner, gas.layout.passages_at(way, at))
-    unfold gas.held_going(turn, way, at)
   }
 
-  unfold gas.idle_at(turn, at)
-  unfold gas.held_at(turn, at)
   unfold gas.within(turn, at, air)
   unfold gas.within(turn, at, sides)
 }
@@ -60,9 +56,6 @@ proof fn inner_or_side(word: u64, air: u64, inner: u64, passages: u64) {
   spec entering = word & (passages & ~inner)
   claim (word & air).count_ones()
     == (word & (inner | passages)).count_ones() + at_sides.count_ones() - entering.count_ones()
-
-  ones_add_up(word & air, word & inner, at_sides)
-  ones_add_up(word & (inner | passages), word & inner, entering)
 }
 
 pub spec fn idle_in_lane(
@@ -107,15 +100,10 @@ pub proof fn idle_of_block(
     passages_are_air(gas.layout, way, at)
     idle_or_entering(gas.moving(turn, way, at), sites, inward[way])
   }
-
-  unfold gas.idle_at(turn, at)
-  unfold gas.within(turn, at, sites)
 }
 
 proof fn idle_or_entering(word: u64, sites: u64, inward: u64) {
   require inward & ~sites == 0
   claim (word & sites).count_ones()
     == (word & sites & ~inward).count_ones() + (word & inward).count_ones()
-
-  ones_add_up(word & sites, word & sites & ~inward, word & inward)
 }

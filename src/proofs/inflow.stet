@@ -13,16 +13,12 @@ pub proof fn inflow_is_exact(sides: Sides, inflow: [u64]) {
     word_is_exact(sides, inflow, at)
   }
 
-  unfold is_inflow(sides.layout, sides.slot_bits, inflow)
-
   prove every k in sides.edges.size..inflow.size { inflow[k] == 0 } by {
     no_room_in_padding(sides, k, moving_count)
-    unfold sides.room(k)
   }
 
   ones_before_is_a_sum(inflow, inflow.size)
   no_more_ones(inflow, min(sides.edges.size, inflow.size), max(sides.edges.size, inflow.size))
-  unfold entered(sides.layout, inflow, sides.layout.blocks * lanes)
 }
 
 proof fn no_room_in_padding(sides: Sides, k: Int, way: Int) {
@@ -30,11 +26,7 @@ proof fn no_room_in_padding(sides: Sides, k: Int, way: Int) {
   decreases way
   claim slots_before(sides.inward, sides.slot_bits, k, way) == 0
 
-  if way > 0 {
-    no_room_in_padding(sides, k, way - 1)
-    prove word_of(sides.inward[way - 1], k) == 0
-    unfold slot(sides.inward, sides.slot_bits, k, way - 1)
-  }
+  if way > 0 { no_room_in_padding(sides, k, way - 1) }
 }
 
 proof fn ones_before_is_a_sum(words: [u64], end: Int) {
@@ -59,7 +51,6 @@ proof fn word_is_exact(sides: Sides, inflow: [u64], at: Int) {
 
   (layout, bits, k) = (sides.layout, sides.slot_bits, sides.layout.edges_before(at))
   word = word_of(inflow, k)
-  unfold is_inflow_at(layout, bits, inflow, at)
   unfold entered(layout, inflow, at)
   unfold entered(layout, inflow, at + 1)
   if layout.is_edge(at) {
@@ -81,7 +72,6 @@ proof fn word_is_exact(sides: Sides, inflow: [u64], at: Int) {
     prove every way in 0..moving_count { entering(layout, bits, inflow, way, at) == 0 } by {
       passages_are_air(layout, way, at)
       prove layout.entries_at(way, at) == 0
-      unfold entering(layout, bits, inflow, way, at)
     }
   }
 }
@@ -118,13 +108,7 @@ proof fn one_more_slot(inward: [List<u64>], bits: SlotBits, k: Int, word: u64, w
   spec both = word & slots_before(inward, bits, k, way + 1)
   claim both.count_ones() == before.count_ones() + own.count_ones()
 
-  prove slots_before(inward, bits, k, way) & slot(inward, bits, k, way) == 0 by {
-    unfold slots_are_apart(inward, bits, k)
-  }
-
-  prove slots_before(inward, bits, k, way + 1)
-    == slots_before(inward, bits, k, way) | slot(inward, bits, k, way)
-  ones_add_up(both, before, own)
+  prove slots_before(inward, bits, k, way) & slot(inward, bits, k, way) == 0
 }
 
 // Whether some words of `inward`, from `first` on, are rotated into an inflow's room.
@@ -141,8 +125,6 @@ pub proof fn every_way_has_room(sides: Sides, way: Int) {
     sides.inward[way][k].rotate_left(rotation_for(way, sides.slot_bits)) & ~sides.room(k) == 0
   } by {
     slot_is_taken(sides.inward, sides.slot_bits, k, way, moving_count)
-    unfold slot(sides.inward, sides.slot_bits, k, way)
-    unfold sides.room(k)
   }
 }
 
@@ -167,11 +149,4 @@ pub proof fn entered_outside(layout: Layout, inflow: [u64], at: Int) {
   claim if at >= layout.blocks * lanes {
     entered(layout, inflow, at) == entered(layout, inflow, layout.blocks * lanes)
   }
-
-  prove every end in layout.edges.size..at + 1 {
-    rank(layout.edges, end) == rank(layout.edges, layout.edges.size)
-  }
-
-  unfold entered(layout, inflow, at)
-  unfold entered(layout, inflow, layout.blocks * lanes)
 }

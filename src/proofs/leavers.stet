@@ -17,15 +17,7 @@ spec fn counted(particles: Movers, sites: Movers) -> Int {
   over_lanes(k => counted_in_lane(particles, sites, k))
 }
 
-proof fn none_counted(sites: Movers) {
-  claim counted(no_movers, sites) == 0
-
-  prove every k in 0..lanes { counted_in_lane(no_movers, sites, k) == 0 } by {
-    unfold counted_in_lane(no_movers, sites, k)
-  }
-
-  unfold counted(no_movers, sites)
-}
+proof fn none_counted(sites: Movers) { claim counted(no_movers, sites) == 0 }
 
 spec fn is_gathered(fewer: Movers, leavers: Movers, moved: Movers, sides: Row) -> Bool {
   every way in 0..moving_count {
@@ -57,18 +49,6 @@ spec fn has_room_ahead(leavers: Movers, terrain: Terrain, first: Int, run: Int) 
   }
 }
 
-proof fn no_leavers_clash(terrain: Terrain, first: Int, run: Int) {
-  claim has_room_ahead(no_movers, terrain, first, run)
-
-  prove every number in 0..terrain.places.size {
-    has_room_for(no_movers, terrain.layout, number)
-  } by {
-    unfold has_room_for(no_movers, terrain.layout, number)
-  }
-
-  unfold has_room_ahead(no_movers, terrain, first, run)
-}
-
 proof fn leavers_leave_room(fewer: Movers, leavers: Movers, terrain: Terrain, number: Int) {
   require 0 <= number < terrain.places.size
   require has_room_ahead(fewer, terrain, number, terrain.places[number].exits)
@@ -76,15 +56,11 @@ proof fn leavers_leave_room(fewer: Movers, leavers: Movers, terrain: Terrain, nu
   claim has_room_ahead(leavers, terrain, number + 1, terrain.places[number].exits)
 
   run = terrain.places[number].exits
-  unfold has_room_ahead(fewer, terrain, number, run)
-  unfold runs_are_apart(terrain.layout, terrain.places)
   prove every later in number + 1..terrain.places.size {
     if terrain.places[later].exits == run { has_room_for(leavers, terrain.layout, later) }
   } by {
     room_is_left(fewer, leavers, terrain.layout, number, later)
   }
-
-  unfold has_room_ahead(leavers, terrain, number + 1, run)
 }
 
 proof fn room_is_left(fewer: Movers, leavers: Movers, layout: Layout, number: Int, later: Int) {
@@ -92,9 +68,6 @@ proof fn room_is_left(fewer: Movers, leavers: Movers, layout: Layout, number: In
   require only_gains_sides(fewer, leavers, layout, number)
   claim has_room_for(leavers, layout, later)
 
-  unfold has_room_for(fewer, layout, later)
-  unfold sides_are_apart(layout, number, later)
-  unfold only_gains_sides(fewer, leavers, layout, number)
   prove every way in 0..moving_count {
     every k in 0..lanes { leavers[way][k] & layout.sides_at(later * lanes + k) == 0 }
   } by {
@@ -105,8 +78,6 @@ proof fn room_is_left(fewer: Movers, leavers: Movers, layout: Layout, number: In
       layout.sides_at(later * lanes + k),
     )
   }
-
-  unfold has_room_for(leavers, layout, later)
 }
 
 proof fn union_misses(part: u64, a: u64, b: u64, other: u64) {

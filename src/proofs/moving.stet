@@ -17,14 +17,6 @@ proof fn one_way_keeps_count(gas: Window, turn: Turn, way: Int, at: Int) {
   gained = arrived.count_ones() - gas.passing(turn, way, at).count_ones()
   prove gas.due_going(turn, way, at) == gas.held_going(turn, way, at) + gained by {
     arrivals_have_passed(gas, turn, way, at)
-    pass_or_bounce(
-      gas.moving(turn, way, at),
-      gas.layout.inner_at(at),
-      gas.layout.passages_at(way, at),
-    )
-    unfold gas.passing(turn, way, at)
-    unfold gas.due_going(turn, way, at)
-    unfold gas.held_going(turn, way, at)
   }
 
   prove gas.flux_going(turn, way, at) - gas.flux_going(turn, way, at + 1) == gained by {
@@ -34,7 +26,6 @@ proof fn one_way_keeps_count(gas: Window, turn: Turn, way: Int, at: Int) {
     passing_slides(gas, turn, way, at, from)
     unfold gas.flux_going(turn, way, at)
     unfold gas.flux_going(turn, way, at + 1)
-    cases way
   }
 }
 
@@ -48,13 +39,6 @@ proof fn passing_slides(gas: Window, turn: Turn, way: Int, first: Int, end: Int)
   }
 
   if first < end { passing_slides(gas, turn, way, first, end - 1) }
-}
-
-proof fn pass_or_bounce(particles: u64, inner: u64, passages: u64) {
-  claim (particles & (inner | passages)).count_ones()
-    == (particles & passages).count_ones() + (particles & inner & ~passages).count_ones()
-
-  ones_add_up(particles & (inner | passages), particles & passages, particles & inner & ~passages)
 }
 
 proof fn arrivals_have_passed(gas: Window, turn: Turn, way: Int, at: Int) {
@@ -73,9 +57,6 @@ proof fn arrivals_have_passed(gas: Window, turn: Turn, way: Int, at: Int) {
     gas.layout.passages_at(way, next),
     -bits_along(way),
   )
-  unfold gas.arriving(turn, way, at)
-  unfold gas.passing(turn, way, from)
-  unfold gas.passing(turn, way, next)
 }
 
 proof fn both_pulled(a: u64, next_a: u64, b: u64, next_b: u64, bits: Int) {
@@ -90,12 +71,7 @@ proof fn passages_go_both_ways(layout: Layout, way: Int, at: Int) {
   claim layout.passages_at(back(way), at)
     == pulled(layout.passages_at(way, from), layout.passages_at(way, next), -bits_along(way))
 
-  unfold layout.passages_at(back(way), at)
-  unfold layout.passages_at(way, from)
-  unfold layout.passages_at(way, next)
   bits = bits_along(way)
-  prove bits_along(back(way)) == -bits
-  prove at + words_along(back(way), layout.row_words) == from
   there_and_back(
     around(layout.inner, at, bits),
     around(layout.air, at, bits),
@@ -126,8 +102,6 @@ proof fn there_and_back(
       (from_inner.0 & pulled(air.0, air.1, bits)) | (from_air.0 & pulled(inner.0, inner.1, bits)),
       -bits,
     )
-
-  cases bits > 0, bits < 0
 }
 
 // No particle crosses either end of the lattice.
@@ -145,18 +119,11 @@ pub proof fn no_flux_outside(gas: Window, turn: Turn, at: Int) {
   if at + row < 0 or at - row > gas.layout.blocks * lanes {
     prove every near in at - row - 1..at + row + 1 {
       every way in 0..moving_count { gas.passing(turn, way, near) == 0 }
-    } by {
-      passages_are_air(gas.layout, way, near)
-      unfold gas.passing(turn, way, near)
     }
 
     prove every way in 0..moving_count { gas.flux_going(turn, way, at) == 0 } by {
       none_passing(gas, turn, way, at - words_along(way, row), at)
-      none_passing(gas, turn, way, at, at - words_along(way, row))
-      unfold gas.flux_going(turn, way, at)
     }
-
-    unfold gas.flux(turn, at)
   } else if at <= 0 {
     no_flux_outside(gas, turn, at - 1)
     nothing_outside(gas, turn, at - 1)
@@ -164,7 +131,6 @@ pub proof fn no_flux_outside(gas: Window, turn: Turn, at: Int) {
   } else {
     no_flux_outside(gas, turn, at + 1)
     nothing_outside(gas, turn, at)
-    moving_keeps_count(gas, turn, at)
   }
 }
 
@@ -181,17 +147,11 @@ pub proof fn nothing_outside(gas: Window, turn: Turn, at: Int) {
   claim gas.held_at(turn, at) == 0 and gas.due_at(turn, at) == 0
 
   prove gas.layout.inner_at(at) == 0
-  prove every way in 0..moving_count { gas.layout.passages_at(way, at) == 0 } by {
-    passages_are_air(gas.layout, way, at)
-  }
+  prove every way in 0..moving_count { gas.layout.passages_at(way, at) == 0 }
 
   prove every way in 0..moving_count {
     gas.held_going(turn, way, at) == 0 and gas.due_going(turn, way, at) == 0
-  } by {
-    unfold gas.held_going(turn, way, at)
-    unfold gas.due_going(turn, way, at)
   }
 
-  unfold gas.due_at(turn, at)
   unfold gas.held_at(turn, at)
 }

@@ -24,9 +24,6 @@ spec fn lane_gain(before: Window, after: Window, turn: Turn, number: Int, k: Int
 proof fn gains_add_up(before: Window, after: Window, turn: Turn, number: Int) {
   claim over_lanes(k => lane_gain(before, after, turn, number, k))
     == after.block(number).particles(turn) - before.block(number).particles(turn)
-
-  particles_by_lanes(before.block(number), turn)
-  particles_by_lanes(after.block(number), turn)
 }
 
 proof fn change_is_within(before: u64, after: u64, sites: u64, mask: u64) {
@@ -35,9 +32,6 @@ proof fn change_is_within(before: u64, after: u64, sites: u64, mask: u64) {
     == after.count_ones() - before.count_ones()
 
   prove after & ~mask == before & ~mask by bits
-
-  ones_add_up(before, before & mask, before & ~mask)
-  ones_add_up(after, after & mask, after & ~mask)
 }
 
 proof fn words_differ_within(
@@ -65,18 +59,6 @@ proof fn words_differ_within(
 
   words_of_block(before, turn, number, k)
   words_of_block(after, turn, number, k)
-  unfold row_differs_within(before.block(number).rest, after.block(number).rest, sites)
-  prove every way in 0..moving_count {
-    (before.moving(turn, way, at) ^ after.moving(turn, way, at)) & ~sites[k] == 0
-  } by {
-    unfold row_differs_within(
-      before.block(number).moving[turn][way],
-      after.block(number).moving[turn][way],
-      sites,
-    )
-  }
-
-  unfold lane_gain(before, after, turn, number, k)
 }
 
 pub proof fn words_of_block(gas: Window, turn: Turn, number: Int, k: Int) {
@@ -111,9 +93,6 @@ proof fn air_gains(
   } by {
     change_is_within(before.moving(turn, way, at), after.moving(turn, way, at), sites[k], air)
   }
-
-  unfold before.within(turn, at, air)
-  unfold after.within(turn, at, air)
 }
 
 spec fn gain_before(before: Window, after: Window, turn: Turn, number: Int, end: Int) -> Int {
@@ -153,8 +132,6 @@ proof fn air_gains_before(
       prove after.block(at / lanes) == before.block(at / lanes)
       words_of_block(before, turn, at / lanes, at % lanes)
       words_of_block(after, turn, at / lanes, at % lanes)
-      unfold before.within(turn, at, air)
-      unfold after.within(turn, at, air)
     }
   }
 }
@@ -193,7 +170,6 @@ proof fn held_gains(before: Window, after: Window, turn: Turn, number: Int, site
     == before.held_at(turn, at) + lane_gain(before, after, turn, number, k)
 
   inner = before.layout.inner_at(at)
-  prove sites[k] & ~inner == 0 by { unfold is_inner(sites, before.layout, number) }
   words_differ_within(before, after, turn, number, sites, k)
   change_is_within(before.resting(at), after.resting(at), sites[k], inner)
   prove every way in 0..moving_count {
@@ -206,12 +182,7 @@ proof fn held_gains(before: Window, after: Window, turn: Turn, number: Int, site
       sites[k],
       inner | before.layout.passages_at(way, at),
     )
-    unfold before.held_going(turn, way, at)
-    unfold after.held_going(turn, way, at)
   }
-
-  unfold before.held_at(turn, at)
-  unfold after.held_at(turn, at)
 }
 
 pub proof fn vent_is_counted(
@@ -247,8 +218,6 @@ pub proof fn vent_is_counted(
   same_count(now, after, turn, number + 1, end)
   count_splits_twice(now, turn, start, number, number + 1, end)
   count_splits_twice(after, turn, start, number, number + 1, end)
-  unfold is_step(before, now, stretch, so_far)
-  unfold is_step(before, after, stretch, so_far + gained)
 }
 
 pub proof fn vacuum_is_empty(gas: Window, turn: Turn, end: Int) {
@@ -259,8 +228,6 @@ pub proof fn vacuum_is_empty(gas: Window, turn: Turn, end: Int) {
   if end > 0 {
     at = end - 1
     vacuum_is_empty(gas, turn, at)
-    prove gas.block(at / lanes) == Block {}
     words_of_block(gas, turn, at / lanes, at % lanes)
-    unfold gas.within(turn, at, word_of(gas.layout.air, at))
   }
 }

@@ -65,15 +65,6 @@ proof fn same_dealt(a: [Draw], b: [Draw], layout: Layout, first: Int, end: Int, 
   if first < end { same_dealt(a, b, layout, first, end - 1, offset) }
 }
 
-proof fn dealt_splits(draws: [Draw], layout: Layout, first: Int, middle: Int, end: Int) {
-  require first <= middle <= end
-  decreases end - middle
-  claim dealt(draws, layout, first, end)
-    == dealt(draws, layout, first, middle) + dealt(draws, layout, middle, end)
-
-  if middle < end { dealt_splits(draws, layout, first, middle, end - 1) }
-}
-
 proof fn share_is_dealt(
   before: [Draw],
   after: [Draw],
@@ -88,8 +79,6 @@ proof fn share_is_dealt(
     == dealt(before, layout, first, start) + dealt(own, layout, 0, own.size)
 
   same_dealt(before, after, layout, first, start, 0)
-  same_dealt(own, after, layout, 0, own.size, start)
-  dealt_splits(after, layout, first, start, start + own.size)
 }
 
 proof fn same_between(ridge: Ridge, a: Window, b: Window, first: Int, last: Int) {
@@ -98,13 +87,8 @@ proof fn same_between(ridge: Ridge, a: Window, b: Window, first: Int, last: Int)
   claim ridge.between(a, first, last) == ridge.between(b, first, last)
 
   if first < last {
-    prove first * ridge.tiling.half <= (last - 1) * ridge.tiling.half
     same_between(ridge, a, b, first, last - 1)
-    batch_fits(ridge.tiling, ridge.batch.steps)
-    spread_grows(ridge.tiling.reach, 0, 0)
     same_above(ridge.slope(last - 1), a, b, 0)
-    unfold ridge.on_slope(a, last - 1)
-    unfold ridge.on_slope(b, last - 1)
   }
 }
 
@@ -147,11 +131,8 @@ proof fn tile_turns_over(
   batch_fits(last.tiling, last.batch.steps)
   batch_fits(next.tiling, next.batch.steps)
   spread_grows(growing.reach, 0, last.batch.steps)
-  spread_grows(growing.reach, 0, next.batch.steps)
   prove growing.count(before, 0) == last.between(before, tile - 1, tile + 1) by {
     prove last.slope(tile - 1) == growing.slope(false) and last.slope(tile) == growing.slope(true)
-    two_slopes(last, before, tile)
-    unfold growing.count(before, 0)
   }
 
   prove shrinking.count(level, 0) == growing.count(level, last.batch.steps) by {
@@ -164,31 +145,18 @@ proof fn tile_turns_over(
       center + radius,
       center + half,
     )
-    unfold shrinking.count(level, 0)
-    unfold growing.count(level, last.batch.steps)
-    unfold growing.slope(true).above(level, last.batch.steps)
-    unfold growing.slope(false).above(level, last.batch.steps)
   }
 
   prove next.between(after, tile - 1, tile + 1) == shrinking.count(after, next.batch.steps) by {
     radius = shrinking.radius(next.batch.steps)
-    prove next.slope(tile - 1) == shrinking.slope(true)
-      and next.slope(tile) == shrinking.slope(false)
     two_slopes(next, after, tile)
     count_splits(after, next.batch.last_turn(), center - radius, center, center + radius)
-    unfold shrinking.count(after, next.batch.steps)
-    unfold shrinking.slope(true).above(after, 0)
-    unfold shrinking.slope(false).above(after, 0)
   }
 }
 
 proof fn two_slopes(ridge: Ridge, gas: Window, tile: Int) {
   claim ridge.between(gas, tile - 1, tile + 1)
     == ridge.slope(tile - 1).above(gas, 0) + ridge.slope(tile).above(gas, 0)
-
-  unfold ridge.between(gas, tile - 1, tile + 1) 3
-  unfold ridge.on_slope(gas, tile - 1)
-  unfold ridge.on_slope(gas, tile)
 }
 
 // Whether a round's first `done` tiles have turned over, and gained this many particles.
@@ -208,8 +176,6 @@ spec fn is_round(
 
 proof fn round_starts(last: Ridge, next: Ridge, gas: Window) {
   claim is_round(last, next, gas, gas, 0, 0)
-
-  unfold is_round(last, next, gas, gas, 0, 0)
 }
 
 // Whether a tile has turned over, in windows on just its own blocks.
@@ -257,13 +223,10 @@ proof fn round_goes_on(
 
   claim is_round(last, next, before, after, done + 1, so_far + gained)
 
-  unfold is_round(last, next, before, now, done, so_far)
   same_between(next, now, after, next.parity - 1, tile - 1)
   same_between(next, after, own_after, tile - 1, tile + 1)
   same_between(last, before, own, tile - 1, tile + 1)
   between_splits(next, after, next.parity - 1, tile - 1, tile + 1)
-  between_splits(last, before, next.parity - 1, tile - 1, tile + 1)
-  unfold is_round(last, next, before, after, done + 1, so_far + gained)
 }
 
 // Beyond the ends of the lattice, a slope only has what it owes of the inflow.
@@ -285,11 +248,8 @@ proof fn stairs_outside(slope: Slope, gas: Window, steps: Int) {
     far = spread(slope.reach, step) + slope.reach
     cut = if slope.is_rising { slope.foot + far } else { slope.foot - far }
     stairs_outside(slope, gas, step)
-    spread_grows(slope.reach, step, slope.batch.steps)
     crossing_outside(gas, turn, slope.batch.inflow(step), cut)
     no_count_outside(gas, turn, cut - slope.reach, cut)
-    no_count_outside(gas, turn, cut, cut + slope.reach)
-    unfold slope.stair(gas, step)
   }
 }
 
@@ -301,18 +261,10 @@ proof fn slope_outside(ridge: Ridge, gas: Window, tile: Int) {
     == if tile < 0 { 0 } else if ridge.parity == 1 { inflow } else { -inflow }
 
   (slope, top) = (ridge.slope(tile), spread(ridge.tiling.reach, ridge.batch.steps))
-  batch_fits(ridge.tiling, ridge.batch.steps)
-  spread_grows(slope.reach, 0, ridge.batch.steps)
   stairs_outside(slope, gas, ridge.batch.steps)
-  if slope.is_rising {
-    no_count_outside(gas, ridge.batch.last_turn(), slope.foot + top, slope.foot + slope.half)
-  } else {
+  if slope.is_rising {} else {
     no_count_outside(gas, ridge.batch.last_turn(), slope.foot - slope.half, slope.foot - top)
   }
-
-  unfold slope.above(gas, 0)
-  unfold ridge.on_slope(gas, tile)
-  unfold ridge.between(gas, tile, tile + 1) 2
 }
 
 proof fn round_ends(last: Ridge, next: Ridge, before: Window, after: Window, gained: Int) {
@@ -323,14 +275,9 @@ proof fn round_ends(last: Ridge, next: Ridge, before: Window, after: Window, gai
   claim next.count(after) == last.count(before) + gained + next.batch.dealt(before.layout)
 
   end = 2 * next.tiling.count
-  unfold is_round(last, next, before, after, done, gained)
-  unfold next.count(after)
-  unfold last.count(before)
   if next.parity == 0 {
     between_splits(last, before, -1, 0, end + 1)
-    between_splits(last, before, 0, end, end + 1)
     between_splits(next, after, -1, 0, end + 1)
-    between_splits(next, after, 0, end, end + 1)
     slope_outside(last, before, -1)
     slope_outside(last, before, end)
     slope_outside(next, after, -1)
@@ -346,8 +293,6 @@ proof fn margin_is_ignored(ridge: Ridge, whole: Window, skipped: Int) {
   claim ridge.count(part) == ridge.count(whole)
 
   same_between(ridge, whole, part, 0, 2 * ridge.tiling.count)
-  unfold ridge.count(part)
-  unfold ridge.count(whole)
 }
 
 // After a batch of no steps, all the blocks are level.
@@ -359,7 +304,6 @@ proof fn level_ridge(ridge: Ridge, gas: Window) {
   level_slopes(ridge, gas, 2 * ridge.tiling.count)
   count_splits(gas, ridge.batch.turn, 0, gas.layout.blocks, end)
   no_count_outside(gas, ridge.batch.turn, gas.layout.blocks, end)
-  unfold ridge.count(gas)
 }
 
 proof fn level_slopes(ridge: Ridge, gas: Window, last: Int) {
@@ -372,6 +316,5 @@ proof fn level_slopes(ridge: Ridge, gas: Window, last: Int) {
     spread_grows(ridge.tiling.reach, 0, 0)
     count_splits(gas, ridge.batch.turn, 0, (last - 1) * ridge.tiling.half, last * ridge.tiling.half)
     unfold ridge.on_slope(gas, last - 1)
-    unfold ridge.slope(last - 1).above(gas, 0)
   }
 }

@@ -42,16 +42,6 @@ proof fn bounce_is_a_move(
   }
 
   claim is_move(terrain.layout, number, arrived, moved, before)
-
-  unfold has_links(
-    terrain.layout,
-    terrain.walls,
-    number,
-    terrain.places[number].links,
-    terrain.links,
-  )
-  prove every way in 0..moving_count { back(way) == (way + 3) % moving_count }
-  unfold is_move(terrain.layout, number, arrived, moved, before)
 }
 
 // A block's particles at each stage of a step, and the leavers before and after it.
@@ -118,8 +108,6 @@ proof fn sides_are_served(
         == unpacked(terrain.layout, terrain.slot_bits, inflow, way, number * lanes + k)
     }
   } by {
-    prove terrain.places[number].inflow + Int(opening.picks[k] & 7)
-      == terrain.layout.edges_before(number * lanes + k)
     cases way
   }
 
@@ -131,12 +119,6 @@ proof fn no_sides_to_serve(terrain: Terrain, number: Int, inflow: [u64], served:
   require served.leavers == served.fewer,
     every way in 0..moving_count { served.after[way] == served.collided[way] }
   claim served.is_right(terrain.layout, terrain.slot_bits, number, inflow)
-
-  prove every k in 0..lanes { terrain.layout.sides_at(number * lanes + k) == 0 } by {
-    unfold has_opening(terrain.layout, number, terrain.places[number], terrain.openings[number])
-  }
-
-  unfold served.is_right(terrain.layout, terrain.slot_bits, number, inflow)
 }
 
 proof fn block_keeps_count(
@@ -168,19 +150,11 @@ proof fn block_keeps_count(
   )
 
   exits = terrain.exits[run]
-  prove only_gains_sides(served.fewer, served.leavers, gas.layout, number) by {
-    unfold served.is_right(gas.layout, terrain.slot_bits, number, inflow)
-    unfold only_gains_sides(served.fewer, served.leavers, gas.layout, number)
-  }
-
-  prove has_room_for(served.fewer, gas.layout, number) by {
-    unfold has_room_ahead(served.fewer, terrain, number, run)
-  }
+  prove only_gains_sides(served.fewer, served.leavers, gas.layout, number)
 
   prove every k in 0..lanes {
     is_word_step(gas, number, turn, inflow, served, after, exits, k)
   } by {
-    unfold is_inflow(gas.layout, terrain.slot_bits, inflow)
     word_keeps_count(gas, terrain.slot_bits, number, turn, inflow, arrived, served, after, exits, k)
   }
 
@@ -246,16 +220,6 @@ proof fn words_add_up(
 
   block_count_is_lanes(gas, turn, number)
   block_count_is_lanes(gas.only(after, number), 1 - turn, number)
-  unfold counted(served.leavers, exits)
-  unfold counted(served.fewer, exits)
-  unfold is_block_step(
-    gas,
-    after,
-    number,
-    turn,
-    inflow,
-    counted(served.leavers, exits) - counted(served.fewer, exits),
-  )
 }
 
 proof fn word_keeps_count(
@@ -288,8 +252,7 @@ proof fn word_keeps_count(
     gas.layout.inner_at(at),
   )
   moving_keeps_count(gas, turn, at)
-  prove gas.resting(at) == gas.block(number).rest[k] by { unfold gas.resting(at) }
-  prove stepped.resting(at) == after.rest[k] by { unfold stepped.resting(at) }
+  prove gas.resting(at) == gas.block(number).rest[k]
   unfold is_inflow_at(gas.layout, bits, inflow, at)
   unfold counted_in_lane(served.leavers, exits, k)
   unfold counted_in_lane(served.fewer, exits, k)
@@ -352,7 +315,6 @@ proof fn way_keeps_count(
       unpacked(layout, bits, inflow, way, at),
       served.after[way][k],
     )
-    unfold stepped.held_going(1 - turn, way, at)
     unfold entering(layout, bits, inflow, way, at)
   }
 
@@ -364,20 +326,12 @@ proof fn way_keeps_count(
     more_leavers(served.fewer[way][k], served.moved[way][k], sides, exits[way][k])
   }
 
-  prove is_moved_word(inner, links, arrived[way][k], served.moved[way][k], oncoming) by {
-    unfold is_move(layout, number, arrived, served.moved, gas.block(number).moving[turn])
-  }
-
   stay_or_leave(inner, links, arrived[way][k], served.moved[way][k], oncoming)
   prove arrived[way][k] == gas.arriving(turn, way, at) by {
     unfold are_due(gas, turn, number, arrived)
-    unfold is_due(gas, turn, number, way, arrived[way])
   }
 
-  prove oncoming == gas.moving(turn, back(way), at) by { unfold gas.moving(turn, back(way), at) }
-  unfold gas.due_going(turn, way, at)
-  unfold bouncing(gas, turn, way, at)
-  unfold bouncing(gas, turn, back(way), at)
+  prove oncoming == gas.moving(turn, back(way), at)
 }
 
 proof fn stay_or_enter(
@@ -391,16 +345,12 @@ proof fn stay_or_enter(
   require passages & ~air == 0, after == choose(air & ~inner, incoming, collided)
   claim (after & (inner | passages)).count_ones()
     == (collided & inner).count_ones() + (incoming & (passages & ~inner)).count_ones()
-
-  ones_add_up(after & (inner | passages), collided & inner, incoming & (passages & ~inner))
 }
 
 proof fn more_leavers(fewer: u64, moved: u64, sides: u64, exits: u64) {
   require fewer & sides == 0
   claim ((fewer | (moved & sides)) & exits).count_ones()
     == (fewer & exits).count_ones() + (moved & (exits & sides)).count_ones()
-
-  ones_add_up((fewer | (moved & sides)) & exits, fewer & exits, moved & (exits & sides))
 }
 
 proof fn stay_or_leave(inner: u64, links: u64, arrived: u64, moved: u64, oncoming: u64) {
@@ -408,6 +358,5 @@ proof fn stay_or_leave(inner: u64, links: u64, arrived: u64, moved: u64, oncomin
   claim (moved & inner).count_ones() + (moved & (links & ~inner)).count_ones()
     == (arrived & links).count_ones() + (oncoming & inner & ~links).count_ones()
 
-  ones_add_up(moved & (inner | links), moved & inner, moved & (links & ~inner))
   ones_add_up(moved & (inner | links), arrived & links, oncoming & inner & ~links)
 }

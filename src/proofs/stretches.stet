@@ -27,8 +27,6 @@ pub spec fn is_block_step(
 pub proof fn block_count_is_lanes(gas: Window, turn: Turn, number: Int) {
   claim gas.count(turn, number, number + 1)
     == over_lanes(k => gas.held_at(turn, number * lanes + k))
-
-  unfold gas.held(turn, number * lanes, (number + 1) * lanes) 9
 }
 
 pub proof fn same_count(a: Window, b: Window, turn: Turn, start: Int, end: Int) {
@@ -41,23 +39,16 @@ pub proof fn same_count(a: Window, b: Window, turn: Turn, start: Int, end: Int) 
 pub proof fn count_splits(gas: Window, turn: Turn, start: Int, middle: Int, end: Int) {
   require start <= middle <= end
   claim gas.count(turn, start, end) == gas.count(turn, start, middle) + gas.count(turn, middle, end)
-
-  held_splits(gas, turn, start * lanes, middle * lanes, end * lanes)
 }
 
 pub proof fn count_splits_twice(gas: Window, turn: Turn, start: Int, a: Int, b: Int, end: Int) {
   require start <= a <= b <= end
   claim gas.count(turn, start, end)
     == gas.count(turn, start, a) + gas.count(turn, a, b) + gas.count(turn, b, end)
-
-  count_splits(gas, turn, start, a, b)
-  count_splits(gas, turn, start, b, end)
 }
 
 pub proof fn empty_step(gas: Window, start: Int, turn: Turn, inflow: [u64]) {
   claim is_step(gas, gas, Stretch { start, end: start, turn, inflow }, 0)
-
-  unfold is_step(gas, gas, Stretch { start, end: start, turn, inflow }, 0)
 }
 
 pub proof fn step_grows(
@@ -79,16 +70,12 @@ pub proof fn step_grows(
   claim is_step(before, after, Stretch { ..stretch, end: end + 1 }, gained - left)
 
   (start, turn) = (stretch.start, stretch.turn)
-  unfold is_step(before, now, stretch, gained)
-  unfold is_block_step(now, after.block(end), end, turn, stretch.inflow, left)
   same_flux(before, now, turn, end)
   same_flux(before, now, turn, end + 1)
   same_count(before, now, turn, end, end + 1)
   same_count(now, after, 1 - turn, start, end)
   same_count(now.only(after.block(end), end), after, 1 - turn, end, end + 1)
   count_splits(before, turn, start, end, end + 1)
-  count_splits(after, 1 - turn, start, end, end + 1)
-  unfold is_step(before, after, Stretch { ..stretch, end: end + 1 }, gained - left)
 }
 
 // The blocks within reach of a stretch.
@@ -120,23 +107,11 @@ pub proof fn step_of_part(
   claim is_step(before, after, stretch, gained)
 
   (start, end, turn) = (stretch.start, stretch.end, stretch.turn)
-  unfold is_step(part_before, part_after, stretch, gained)
-  prove every at in 0..before.blocks.size {
-    number = before.origin + at
-    after.blocks[at].moving[turn] == before.blocks[at].moving[turn]
-      and (start <= number < end or after.blocks[at] == before.blocks[at])
-  } by {
-    if start - reach <= before.origin + at < end + reach {
-      prove before.blocks[at] == part_before.blocks[at + before.origin - part_before.origin]
-      prove after.blocks[at] == part_after.blocks[at + before.origin - part_before.origin]
-    }
-  }
 
   same_flux(before, part_before, turn, start)
   same_flux(before, part_before, turn, end)
   same_count(before, part_before, turn, start, end)
   same_count(after, part_after, 1 - turn, start, end)
-  unfold is_step(before, after, stretch, gained)
 }
 
 // Beyond the ends of the lattice there are no particles, and none cross.
@@ -182,8 +157,6 @@ proof fn clamped_count(gas: Window, turn: Turn, stretch: Stretch) {
     no_count_outside(gas, turn, stretch.start, stretch.end)
   } else {
     count_splits_twice(gas, turn, stretch.start, inside.start, inside.end, stretch.end)
-    no_count_outside(gas, turn, stretch.start, inside.start)
-    no_count_outside(gas, turn, inside.end, stretch.end)
   }
 }
 
@@ -195,12 +168,8 @@ pub proof fn clamped_step(before: Window, after: Window, stretch: Stretch, gaine
 
   claim is_step(before, after, stretch, gained)
 
-  unfold is_step(before, after, inside, gained)
   clamped_count(before, stretch.turn, stretch)
-  clamped_count(after, 1 - stretch.turn, stretch)
   crossing_outside(before, stretch.turn, stretch.inflow, stretch.start)
   crossing_outside(before, stretch.turn, stretch.inflow, stretch.end)
   crossing_outside(before, stretch.turn, stretch.inflow, inside.start)
-  crossing_outside(before, stretch.turn, stretch.inflow, inside.end)
-  unfold is_step(before, after, stretch, gained)
 }

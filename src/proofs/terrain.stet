@@ -27,8 +27,6 @@ proof fn joined_run_has(a: Run, b: Run, both: Run, layout: Layout, block: Int) {
       layout.sides_at(block * lanes + k),
     )
   }
-
-  unfold are_exits(layout, block, both.exits)
 }
 
 proof fn joined_words(a_sides: u64, a_exits: u64, b_sides: u64, b_exits: u64, own: u64) {
@@ -45,10 +43,6 @@ proof fn covered_sides_are_apart(a_sides: Row, b_sides: Row, layout: Layout, a: 
     covers_sides(a_sides, layout, a),
     covers_sides(b_sides, layout, b)
   claim sides_are_apart(layout, a, b)
-
-  unfold covers_sides(a_sides, layout, a)
-  unfold covers_sides(b_sides, layout, b)
-  unfold sides_are_apart(layout, a, b)
 }
 
 // No link or opening of a block leads into a wall.
@@ -63,7 +57,6 @@ pub proof fn place_misses_walls(terrain: Terrain, block: Int) {
 
   layout = terrain.layout
   unfold has_links(layout, terrain.walls, block, terrain.places[block].links, terrain.links)
-  unfold has_opening(layout, block, terrain.places[block], terrain.openings[block])
   prove every k in 0..lanes {
     layout.sides_at(block * lanes + k) & word_of(terrain.walls, block * lanes + k) == 0
   } by {
@@ -85,7 +78,6 @@ pub proof fn inner_misses_walls(terrain: Terrain, sites: Row, block: Int) {
   require is_inner(sites, terrain.layout, block)
   claim misses(sites, terrain.walls, block)
 
-  unfold is_inner(sites, terrain.layout, block)
   prove every k in 0..lanes { sites[k] & word_of(terrain.walls, block * lanes + k) == 0 } by {
     passages_are_air(terrain.layout, 0, block * lanes + k)
     air_misses_walls(terrain, sites[k], block * lanes + k)

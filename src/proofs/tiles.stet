@@ -83,8 +83,6 @@ proof fn same_stair(slope: Slope, a: Window, b: Window, step: Int) {
 
   same_flux(a, b, slope.batch.turn_at(step), cut)
   same_count(a, b, slope.batch.turn_at(step), start, start + slope.reach)
-  unfold slope.stair(a, step)
-  unfold slope.stair(b, step)
 }
 
 proof fn same_stairs(slope: Slope, a: Window, b: Window, first: Int, end: Int) {
@@ -94,8 +92,6 @@ proof fn same_stairs(slope: Slope, a: Window, b: Window, first: Int, end: Int) {
   claim slope.stairs(a, first, end) == slope.stairs(b, first, end)
 
   if first < end {
-    spread_grows(slope.reach, first, end - 1)
-    spread_grows(slope.reach, end - 1, end)
     same_stairs(slope, a, b, first, end - 1)
     same_stair(slope, a, b, end - 1)
   }
@@ -107,16 +103,12 @@ proof fn same_above(slope: Slope, a: Window, b: Window, step: Int) {
   claim slope.above(a, step) == slope.above(b, step)
 
   (turn, top) = (slope.batch.last_turn(), spread(slope.reach, slope.batch.steps))
-  spread_grows(slope.reach, step, slope.batch.steps)
   same_stairs(slope, a, b, step, slope.batch.steps)
   if slope.is_rising {
     same_count(a, b, turn, slope.foot + top, slope.foot + slope.half)
   } else {
     same_count(a, b, turn, slope.foot - slope.half, slope.foot - top)
   }
-
-  unfold slope.above(a, step)
-  unfold slope.above(b, step)
 }
 
 proof fn lowest_stair(slope: Slope, gas: Window, first: Int, end: Int) {
@@ -189,16 +181,12 @@ proof fn flank_steps(
   claim tile.flank(after, is_rising, step + 1) - tile.flank(before, is_rising, step)
     == if tile.is_shrinking { slope.stair(before, step) } else { -slope.stair(before, step) }
 
-  spread_grows(tile.reach, step, tile.batch.steps)
-  unfold is_step(before, after, tile.stretch(step), gained)
   if tile.is_shrinking {
     same_stairs(slope, before, after, 0, step)
     same_stair(slope, before, after, step)
   } else {
     same_above(slope, before, after, step + 1)
     lowest_stair(slope, before, step, tile.batch.steps)
-    unfold slope.above(before, step)
-    unfold slope.above(before, step + 1)
   }
 }
 
@@ -207,7 +195,6 @@ proof fn tile_steps(tile: Tile, before: Window, after: Window, step: Int, gained
   require is_step(before, after, tile.stretch(step).clamped(before.layout.blocks), gained)
   claim tile.count(after, step + 1) == tile.count(before, step) + gained
 
-  spread_grows(tile.reach, step, tile.batch.steps)
   clamped_step(before, after, tile.stretch(step), gained)
   flank_steps(tile, before, after, step, gained, true)
   flank_steps(tile, before, after, step, gained, false)
@@ -221,12 +208,6 @@ proof fn tile_steps(tile: Tile, before: Window, after: Window, step: Int, gained
     tile.center + near,
     tile.center + far,
   )
-  unfold is_step(before, after, tile.stretch(step), gained)
-  unfold tile.slope(true).stair(before, step)
-  unfold tile.slope(false).stair(before, step)
-  unfold tile.count(before, step)
-  unfold tile.count(after, step + 1)
-  cases tile.is_shrinking
 }
 
 spec fn Batch.tile(self, tiling: Tiling, tile: Int, is_shrinking: Bool) -> Tile {
@@ -272,6 +253,4 @@ proof fn stretch_is_the_tiles(
   )
 
   claim inside.start == start and inside.end == end
-
-  unfold spread(tiling.reach, step + 1)
 }

@@ -40,22 +40,6 @@ proof fn bounce_misses(
   require is_bounce(arrived, moved, links, before)
   require all_miss(links, walls, number), all_miss(before, walls, number)
   claim all_miss(moved, walls, number)
-
-  prove every way in 0..moving_count {
-    every k in 0..lanes { moved[way][k] & word_of(walls, number * lanes + k) == 0 }
-  } by {
-    choice_misses(
-      links[way][k],
-      arrived[way][k],
-      before[(way + 3) % moving_count][k],
-      word_of(walls, number * lanes + k),
-    )
-  }
-}
-
-proof fn choice_misses(mask: u64, if_set: u64, if_clear: u64, walls: u64) {
-  require mask & walls == 0, if_clear & walls == 0
-  claim choose(mask, if_set, if_clear) & walls == 0 by bits
 }
 
 proof fn collision_misses(moved: Movers, rest: Row, collided: Rows, walls: [u64], number: Int) {
@@ -65,22 +49,7 @@ proof fn collision_misses(moved: Movers, rest: Row, collided: Rows, walls: [u64]
 
   prove every way in 0..direction_count {
     every k in 0..lanes { collided[way][k] & word_of(walls, number * lanes + k) == 0 }
-  } by {
-    stays_empty(
-      sites_of(moved, rest, k),
-      sites_of(collided, collided[moving_count], k),
-      word_of(walls, number * lanes + k),
-    )
-    cases way
   }
-}
-
-proof fn stays_empty(before: Sites, after: Sites, walls: u64) {
-  require is_collision(before, after), every way in 0..7 { before[way] & walls == 0 }
-  claim every way in 0..7 { after[way] & walls == 0 }
-
-  prove occupied(after) == occupied(before) by { unfold is_collision(before, after) }
-  prove occupied(before) & walls == 0
 }
 
 proof fn inflow_misses(
@@ -94,17 +63,6 @@ proof fn inflow_misses(
   require is_let_in(moving, sides, incoming, collided), misses(sides, walls, number)
   require every way in 0..direction_count { misses(collided[way], walls, number) }
   claim all_miss(moving, walls, number)
-
-  prove every way in 0..moving_count {
-    every k in 0..lanes { moving[way][k] & word_of(walls, number * lanes + k) == 0 }
-  } by {
-    choice_misses(
-      sides[k],
-      incoming[slots[way]][k],
-      collided[way][k],
-      word_of(walls, number * lanes + k),
-    )
-  }
 }
 
 pub spec fn row_differs_within(before: Row, after: Row, sites: Row) -> Bool {
@@ -138,13 +96,6 @@ proof fn row_still_misses(before: Row, after: Row, sites: Row, walls: [u64], num
   require row_differs_within(before, after, sites)
   require misses(before, walls, number), misses(sites, walls, number)
   claim misses(after, walls, number)
-
-  unfold row_differs_within(before, after, sites)
-  prove every k in 0..lanes { after[k] & word_of(walls, number * lanes + k) == 0 } by {
-    prove (before[k] ^ after[k]) & ~sites[k] == 0
-    prove after[k] == choose(sites[k], after[k], before[k])
-    choice_misses(sites[k], after[k], before[k], word_of(walls, number * lanes + k))
-  }
 }
 
 pub proof fn refill_keeps_out(
@@ -159,10 +110,7 @@ pub proof fn refill_keeps_out(
   require before.keeps_out(walls, number), misses(sites, walls, number)
   claim after.keeps_out(walls, number)
 
-  unfold before.keeps_out(walls, number)
   unfold after.keeps_out(walls, number)
   row_still_misses(before.rest, after.rest, sites, walls, number)
-  prove every way in 0..moving_count { misses(after.moving[turn][way], walls, number) } by {
-    row_still_misses(before.moving[turn][way], after.moving[turn][way], sites, walls, number)
-  }
+  prove every way in 0..moving_count { misses(after.moving[turn][way], walls, number) }
 }

@@ -4,11 +4,6 @@ part of ledger
 proof fn same_words(a: Window, b: Window, turn: Turn, start: Int, end: Int, way: Int, at: Int) {
   require same_moving(a, b, turn, start, end), start * lanes <= at < end * lanes
   claim a.moving(turn, way, at) == b.moving(turn, way, at)
-
-  prove a.block(at.floor_div(lanes)).moving[turn] == b.block(at.floor_div(lanes)).moving[turn]
-
-  unfold a.moving(turn, way, at)
-  unfold b.moving(turn, way, at)
 }
 
 // The flux between two blocks only depends on those that are within reach.
@@ -22,10 +17,6 @@ pub proof fn same_flux(a: Window, b: Window, turn: Turn, cut: Int) {
   (at, row) = (cut * lanes, a.layout.row_words)
   prove every near in at - row - 1..at + row + 1 {
     every way in 0..moving_count { a.passing(turn, way, near) == b.passing(turn, way, near) }
-  } by {
-    same_words(a, b, turn, cut - reach, cut + reach, way, near)
-    unfold a.passing(turn, way, near)
-    unfold b.passing(turn, way, near)
   }
 
   prove every way in 0..moving_count {
@@ -33,12 +24,7 @@ pub proof fn same_flux(a: Window, b: Window, turn: Turn, cut: Int) {
   } by {
     same_passing(a, b, turn, way, at - words_along(way, row), at)
     same_passing(a, b, turn, way, at, at - words_along(way, row))
-    unfold a.flux_going(turn, way, at)
-    unfold b.flux_going(turn, way, at)
   }
-
-  unfold a.flux(turn, at)
-  unfold b.flux(turn, at)
 }
 
 proof fn same_passing(a: Window, b: Window, turn: Turn, way: Int, first: Int, end: Int) {
@@ -58,16 +44,7 @@ pub proof fn same_held_at(a: Window, b: Window, turn: Turn, start: Int, end: Int
     a.held_going(turn, way, at) == b.held_going(turn, way, at)
   } by {
     same_words(a, b, turn, start, end, way, at)
-    unfold a.held_going(turn, way, at)
-    unfold b.held_going(turn, way, at)
   }
-
-  prove a.block(at.floor_div(lanes)).rest == b.block(at.floor_div(lanes)).rest
-
-  unfold a.resting(at)
-  unfold b.resting(at)
-  unfold a.held_at(turn, at)
-  unfold b.held_at(turn, at)
 }
 
 pub proof fn same_held(a: Window, b: Window, turn: Turn, start: Int, end: Int, last: Int) {
