@@ -66,4 +66,57 @@ own=$heard
 play_pipe '< 100 0 2 8'
 expect_within 10
 
+# The rest are drawn at random. Another FIRST_SEED draws others.
+state=${FIRST_SEED:-1}
+
+# Sets a variable to a number in a range.
+pick() {
+  state=$(((state * 1103515245 + 12345) % 2147483648))
+  eval "$1=$(($2 + state / 65536 % ($3 - $2 + 1)))"
+}
+
+# Open air has no note, wherever it's blown from and heard. Nor has it between two distant posts.
+for _ in 1 2 3 4 5 6 7 8 9 10 11 12; do
+  pick left 20 50; pick width 2 12; pick height 5 9
+  set -- ". $left 0 $width $height"
+  for jet in '>' '>' '<'; do
+    pick left 1 70; pick top 1 6; pick height 2 9
+    set -- "$@" "$jet $left $top 2 $height"
+  done
+
+  for post in _ '#'; do
+    draw "$@" "$post 0 2 1 3" "$post 75 2 1 3"
+    play --scale 4 --puffs 32 --hold 2000
+    expect_no_note
+  done
+done
+
+# Plays the jar that was last picked, with its periods and any other rectangles.
+play_jar() {
+  draw '# 40 0 7 4' '_ 41 1 6 2' '> 41 1 2 2' "# 45 3 $((mouth + 4)) $neck" \
+    "# $((46 - bulge)) $((2 + neck)) $((mouth + 2 * bulge + 2)) $((depth + 2))" \
+    "_ 47 3 $mouth $neck" "_ $body" "$@"
+  play --scale 4 --puffs 48 --hold 4000
+}
+
+# A jar has one note, wherever it's heard and whatever else blows. NOTES.md explains the 15%.
+for _ in 1 2 3 4; do
+  pick mouth 7 9; pick neck 3 4; pick bulge 1 4; pick depth 3 5
+  body="$((47 - bulge)) $((3 + neck)) $((mouth + 2 * bulge)) $depth"
+  play_jar ". $body"
+  expect_note
+  own=$heard
+
+  pick left $((47 - bulge)) $((43 + mouth + bulge))
+  play_jar ". $left $((2 + neck + depth)) 4 1"
+  expect_note
+  expect_within 5
+
+  pick left 0 25; pick right 70 100
+  for jet in "> $left" "< $right"; do
+    play_jar ". $body" "$jet 0 2 8"
+    expect_within 15
+  done
+done
+
 exit $status
