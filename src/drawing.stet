@@ -123,3 +123,47 @@ pub fn Drawing.plane(self, grid: Grid, scale: Side, is_wanted: fn(Cell) -> Bool)
 fn Drawing.is_wall(self, column: Int, row: Int) -> Bool {
   column < @columns and row < @rows and @cell(column, row) is :wall
 }
+
+// The same drawing, with only those of its periods that are between two walls. Returns none if
+// they're all in open air.
+pub fn Drawing.enclosed(self) -> Drawing? {
+  var cells = copy @cells
+  for at, is_enclosed in @between_walls() {
+    if cells[at] is :cavity and not is_enclosed { cells[at] = :air }
+  }
+
+  if cells.has(:cavity) { Drawing { ..self, cells } } else { none }
+}
+
+// The same drawing, with its periods spread through the air for as far as that's between two walls.
+pub fn Drawing.flooded(self) -> Drawing {
+  is_enclosed = @between_walls()
+  var cells = copy @cells
+  var frontier = List.filled_by(cells.size, at => at).filter(at => cells[at] is :cavity)
+  while frontier.pop() is some(at) {
+    // No period is in the margin, so each has four neighbors.
+    for next in [at - 1, at + 1, at - @columns, at + @columns] {
+      if cells[next] is :air and is_enclosed[next] {
+        cells[next] = :cavity
+        frontier.push(next)
+      }
+    }
+  }
+
+  Drawing { ..self, cells }
+}
+
+// Whether each cell has a wall on both sides of it, in its row or in its column.
+fn Drawing.between_walls(self) -> List<Bool> {
+  rows = List.filled_by(@rows, row => List.filled_by(@columns, column => row * @columns + column))
+  columns = List.filled_by(@columns, column => rows.map(row => row[column]))
+  var is_between = List.filled(@cells.size, false)
+  for line in rows + columns {
+    first = line.find_where(at => @cells[at] is :wall) else continue
+    beyond = line[first + 1..]
+    last = beyond.find_last_where(at => @cells[at] is :wall) else continue
+    for at in beyond[..last] { is_between[at] = true }
+  }
+
+  is_between
+}

@@ -38,3 +38,14 @@ test "a plane has the sites of the cells that are wanted" {
   expect drawing.plane(grid, scale, cell => cell == wanted)
     == plane_where(grid, (x, y) => drawing.at_site(x, y, scale) == wanted)
 }
+
+test "only periods that are between two walls are enclosed" {
+  expect Drawing.parse(each(">..", ">#..", ">..\n###", "#>\n .\n  #")).enclosed() is none
+  expect Drawing.parse("#. #.>").enclosed() == Drawing.parse("#. # >")
+  expect Drawing.parse("#\n..>\n#").enclosed() == Drawing.parse("#\n. >\n#")
+}
+
+test "a flood fills the periods' own cavity, up to its brim" {
+  expect Drawing.parse(">\n#   # #\n#.^ # #\n#######").flooded()
+    == Drawing.parse(">\n#...# #\n#.^.# #\n#######")
+}

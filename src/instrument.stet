@@ -29,6 +29,7 @@ pub type Instrument {
   pub readonly tally: Tally,
   pub readonly cavity_sites: Int,
   pub readonly cavity_count: Int,
+  cavity: Patch,
   dealer: Dealer,
   decks: Map<Breath, Deck> = Map(),
   tiling: Tiling,
@@ -74,6 +75,7 @@ pub fn Instrument.new(
     tally: Tally { at_start },
     cavity_sites: cavity.sum(word => word.count_ones()),
     cavity_count: gas.census(patch_of(cavity)).sum(),
+    cavity: patch_of(cavity),
     crew: Crew(tiling, dealer),
     dealer,
     tiling,
@@ -103,10 +105,18 @@ fn fill_with_still_air(edit gas: Gas, edit dice: Dice) -> Int {
   gained
 }
 
-fn still_air(patch: Patch, edit dice: Dice) -> Planes {
+fn still_air(patch: Patch, edit dice: Dice, chance: Chance = still_chance) -> Planes {
   var fresh = empty_planes(patch.size)
-  for edit words in fresh { dice.fill(edit words, still_chance) }
+  for edit words in fresh { dice.fill(edit words, chance) }
   fresh
+}
+
+// Replaces the cavity's air all at once, with a particle in each place by this chance. What that
+// adds is tallied as blown in.
+pub fn Instrument.fill_cavity(edit self, chance: Chance) {
+  gained = @gas.refill(@cavity, still_air(@cavity, edit @dice, chance))
+  @tally.blown_in += gained
+  @cavity_count += gained
 }
 
 // Blows for some steps, and returns how many particles each added to the cavity.

@@ -86,6 +86,17 @@ test "air starts still, at 1.75 particles a site" {
   expect (instrument.cavity_density() - 1.75).abs() < 0.05
 }
 
+test "filling the cavity sets its density, and is tallied" {
+  var instrument = Instrument(Drawing.parse(">" + ".".repeat(20)), 12, 1)
+  chance = u8(each(0, 40, 88))
+  instrument.fill_cavity(chance)
+  expect (instrument.cavity_density() - 7.0 * F64(chance) / 256.0).abs() < 0.05
+
+  _ = instrument.blow(0, 3)
+  expect instrument.gas.census(instrument.cavity).sum() == instrument.cavity_count
+  expect instrument.gas.particle_count() == instrument.tally.balance()
+}
+
 test "a jet blows the way that it points" {
   heading = each(Heading.all)
   row = "{heading.symbol}".repeat(4)
