@@ -9,6 +9,11 @@
   up to 10% at two periods, and up to 4% at three and a half, on the built-in shapes. The line is
   drawn there, and the tests allow 5%. The ocarina's default hold is under five periods, so a much
   stricter line would need longer runs.
+- **Should the note be the blown one or the tapped one?** The spec asks for the strongest frequency
+  as the cavity is blown, so that's what's printed, and a tap only has to agree. It may be off by a
+  fifth of the tapped peak's width, or about 10%, since a stricter line loses true notes to noise. So
+  a second jet can still move a note by up to about 15%. Printing the tapped frequency would end
+  that, but would change every note a little.
 
 ## Rules that must always hold
 1. A collision in open air never makes or loses a particle, or any momentum.
@@ -34,5 +39,9 @@
 - Only periods between 16 steps and `--hold` steps are searched.
 - A ring with under three and a half cycles in a hold gives no note, even at the default hold. The
   report then advises a `--hold` of six periods.
+- Periods give no note unless some lie between two walls, in their row or their column.
+- A peak that a tap doesn't confirm is named, but isn't a note. That can also befall a true ring that's
+  damped hard, as at `--scale 2` or with a jet inside the cavity.
+- The taps aren't in the report's steps, tally or charts.
 - The tally's numbers are net, so a jet that takes out more air than it puts in counts as negative.
 - A side of over 16,777,216 sites is refused. Below that, only memory limits the lattice.

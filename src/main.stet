@@ -5,6 +5,7 @@ import cli
 import io
 import ./drawing { Drawing }
 import ./grid { Side }
+import ./hearing { hear }
 import ./instrument { Breath }
 import ./performance { Plan, Puffs, perform }
 import ./record { Hold }
@@ -34,7 +35,9 @@ fn play(options: Options) -> Text {
   }
 
   Options { scale, breath, puffs, hold, seed, .. } = options
-  report(perform(drawing, Plan { scale, breath, puffs, hold, seed }))
+  plan = Plan { scale, breath, puffs, hold, seed }
+  run = perform(drawing, plan)
+  report(run, hear(run.record, drawing, plan))
 }
 
 fn main() -> u8 {

@@ -24,6 +24,13 @@ const false_alarm_rate = 0.00001
 // A peak that's wider than its own frequency is a thud, and not a note.
 const lowest_quality = 1.0
 
+// Air that just drains away has about the power of its jolt. A ring needs this many times more.
+const least_gain = 2.0
+
+// How far a note may be from the middle of the cavity's own peak, as a share of that peak's width.
+// On the built-in shapes, it comes to about 10% of the note.
+const leeway = 0.2
+
 // How far noise is supposed to have bent a peak's shape, in standard deviations.
 const doubt = 1.5
 
@@ -43,6 +50,7 @@ pub type Verdict =
   | too_broad
   | too_low
   | cut_short(frequency: F64)
+  | not_its_own(frequency: F64)
 
 // Goes up from one cycle in a spell, in equal musical steps.
 pub fn spectrum(record: Record) -> List<Tone> {
@@ -161,12 +169,7 @@ pub fn judge(tones: [Tone], hold: Hold) -> Verdict {
   half = tones[top].power / 2.0
   if tones[..top].all(tone => tone.power >= half) { return :too_low }
   peak = find_peak(tones, top, half, tone => tone.power) else return :too_broad
-
-  // The very top of a broad peak wanders with the noise, but its center of mass is steady. A tone
-  // stands for a band whose width is in proportion to its frequency.
-  inside = tones[peak.start..peak.end]
-  mass = math.sum_of(inside, tone => (tone.power - half) * tone.frequency)
-  frequency = math.sum_of(inside, tone => (tone.power - half) * tone.frequency.powi(2)) / mass
+  frequency = center(tones[peak.start..peak.end], half)
   quality = frequency / peak.width
   if quality < lowest_quality { return :too_broad }
 
@@ -178,6 +181,30 @@ pub fn judge(tones: [Tone], hold: Hold) -> Verdict {
   if frequency * F64(hold) < fewest_cycles { return :cut_short(frequency) }
 
   :note(Note { frequency, quality, decibels: 10.0 * (tones[top].power / tones[top].noise).log10() })
+}
+
+// The very top of a broad peak wanders with the noise, but the center of its mass above `level` is
+// steady. A tone stands for a band whose width is in proportion to its frequency.
+fn center(peak: [Tone], level: F64) -> F64 {
+  mass = math.sum_of(peak, tone => (tone.power - level) * tone.frequency)
+  math.sum_of(peak, tone => (tone.power - level) * tone.frequency.powi(2)) / mass
+}
+
+// Whether a cavity rings at a frequency, given its tones after its density is changed by `jolt`.
+pub fn rings_at(frequency: F64, tones: [Tone], jolt: F64) -> Bool {
+  nearby = List
+    .filled_by(tones.size, at => at)
+    .filter(at => (tones[at].frequency / frequency).log2().abs() <= 0.5)
+  if nearby.all(at => tones[at].power < least_gain * jolt.powi(2)) { return false }
+
+  // The jolt drains away at every frequency below the ring's, which drags the peak down. Weighing
+  // by the frequency makes its two sides alike.
+  weighed = tones.map(tone => Tone { ..tone, power: tone.power * tone.frequency.powi(2) })
+  top = nearby.max_by(at => weighed[at].power) else panic("one of them had enough gain")
+  half = weighed[top].power / 2.0
+  peak = find_peak(weighed, top, half, tone => tone.power) else return false
+  ring = center(weighed[peak.start..peak.end], half)
+  ring / peak.width >= lowest_quality and (frequency - ring).abs() <= leeway * peak.width
 }
 
 // A hold in which all of a ring is heard.

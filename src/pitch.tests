@@ -121,6 +121,24 @@ test "a spike of noise on a broad hump isn't a note" {
   expect judge(tones_with(powers, [0.01; 9]), long_hold) is :note(_)
 }
 
+// What a spring with a period of 100 gives for a jolt of 1.
+fn jolted_tones(quality: F64) -> List<Tone> {
+  List.filled_by(6 * tones_per_octave, at => {
+    ratio = (F64(at) / F64(tones_per_octave) - 3.0).exp2()
+    power = 1.0 / ((1.0 - ratio.powi(2)).powi(2) + (ratio / quality).powi(2))
+    Tone { frequency: ratio / 100.0, power, noise: 0.0, threshold: 0.0 }
+  })
+}
+
+test "a jolted spring rings near its own period, and nowhere else" {
+  period = each(25, 50, 80, 88, 93, 100, 108, 115, 140, 200, 400)
+  expect rings_at(1.0 / F64(period), jolted_tones(2.0), 1.0) == (90 < period < 110)
+}
+
+test "a spring that's damped too hard doesn't ring" {
+  expect not rings_at(0.01, jolted_tones(each(0.3, 0.7, 1.2)), 1.0)
+}
+
 // The same amplitudes, with a cosine worked out for every step.
 fn plain_amplitudes(counts: [Int], hold: Hold, frequency: F64, phase: F64) -> List<F64> {
   length = min(F64(hold), 6.0 / frequency)

@@ -2,23 +2,23 @@
 import ./chart { Chart }
 import ./flow { fast_speed }
 import ./grid { Side }
+import ./hearing { Hearing }
 import ./instrument { Tally }
 import ./performance { Performance }
-import ./pitch { Note, Tone, Verdict, ample_hold, judge, spectrum }
+import ./pitch { Note, Tone, Verdict, ample_hold }
 import ./record { Record }
 
 const character_mm = 5.0
 const sound_mm_per_second = 343_000.0
 const note_names = ["C", "C#", "D", "D#", "E", "F", "F#", "G", "G#", "A", "A#", "B"]
 
-pub fn report(run: Performance) -> Text {
-  tones = spectrum(run.record)
+pub fn report(run: Performance, hearing: Hearing) -> Text {
   [
     "The flow during a puff (⇒ is at least {fast_speed} sites per step)\n{run.flow.picture()}",
     ring_chart(run.record),
-    spectrum_chart(tones),
+    spectrum_chart(hearing.tones),
     summary(run),
-    verdict_text(judge(tones, run.record.hold), run.scale),
+    verdict_text(hearing.verdict, run.scale),
   ].join("\n")
 }
 
@@ -80,6 +80,10 @@ fn verdict_text(verdict: Verdict, scale: Side) -> Text {
     :too_low => ("the cavity responds too slowly to ring", "A wider mouth or a longer --hold")
     :cut_short(frequency) =>
       ("the puffs are too short to time the cavity's ring", "A --hold of {ample_hold(frequency)}")
+    :not_its_own(frequency) => (
+      "a period of {period_text(frequency)} is strongest, but the cavity itself doesn't ring there",
+      "Walls around the periods, just one jet at the mouth or a larger --scale",
+    )
   }
 
   "No clear note: {reason}.\n{advice} may help.\n"

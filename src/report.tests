@@ -22,6 +22,7 @@ test "every other verdict says that there's no clear note" {
     Verdict.too_broad,
     Verdict.too_low,
     Verdict.cut_short(0.01),
+    Verdict.not_its_own(0.01),
   )
   expect verdict_text(verdict, 6).starts_with("No clear note: ")
 }
@@ -30,6 +31,13 @@ test "a ring that's cut short comes with a hold to try" {
   expect verdict_text(:cut_short(0.0007), 6).lines() == [
     "No clear note: the puffs are too short to time the cavity's ring.",
     "A --hold of 8600 may help.",
+  ]
+}
+
+test "a peak that isn't the cavity's own is still named" {
+  expect verdict_text(:not_its_own(0.004), 6).lines() == [
+    "No clear note: a period of 250 steps is strongest, but the cavity itself doesn't ring there.",
+    "Walls around the periods, just one jet at the mouth or a larger --scale may help.",
   ]
 }
 

@@ -8,8 +8,9 @@ import io
 import /src/drawing { Drawing }
 import /src/flow { Flow }
 import /src/grid { PatchWord, Side }
+import /src/hearing { hear }
 import /src/instrument { Breath, Instrument, Tally }
-import /src/performance { Performance }
+import /src/performance { Performance, Plan }
 import /src/plain
 import /src/plain_instrument
 import /src/record { Hold, Record, Spell }
@@ -61,13 +62,16 @@ fn plain_report(case: Case) -> Text {
     spells.push(Spell(start_count, changes))
   }
 
-  report(Performance {
+  run = Performance {
     grid: model.grid,
     scale: case.scale,
     record: Record { hold: case.hold, sites: model.cavity.size, spells },
     tally: Tally { at_start: model.at_start, blown_in: model.blown_in, let_out: model.let_out },
     flow: Flow(drawing, case.scale),
-  })
+  }
+
+  plan = Plan { scale: case.scale, breath: case.breath, puffs, hold: case.hold, seed: case.seed }
+  report(run, hear(run.record, drawing, plan))
 }
 
 fn compare_sites(packed: Instrument, model: plain_instrument.Instrument) {
