@@ -62,6 +62,14 @@ test "a number out of range is refused" with scenarios {
   })
 }
 
+test "a hold that no memory could record is refused" with scenarios {
+  with_tool(() => {
+    run = run_command("cup.txt --scale 1 --hold 9223372036854775807")
+    expect (run.exit_code, run.stdout) == (2, "")
+    expect run.stderr.contains("--hold")
+  })
+}
+
 test "a built-in shape stands in for a file" with scenarios {
   with_tool(() => {
     write_file("pipe.txt", Shape.pipe.drawn())
