@@ -13,6 +13,11 @@ pub type Puffs = Int where it >= 2
 // With no `hold`, one is chosen to suit the lattice.
 pub data Plan { scale: Side, breath: Breath, puffs: Puffs, hold: Hold?, seed: u64 }
 
+// Any plan that the options allow can size its lists of steps and of sites without a panic.
+claim every plan: Plan {
+  Size.of(plan.hold else 0) is not none and Size.of(plan.scale) is not none
+}
+
 pub data Performance { grid: Grid, scale: Side, record: Record, tally: Tally, flow: Flow }
 
 pub fn perform(drawing: Drawing, plan: Plan) -> Performance {
