@@ -44,4 +44,5 @@
   damped hard, as at `--scale 2` or with a jet inside the cavity.
 - The taps aren't in the report's steps, tally or charts.
 - The tally's numbers are net, so a jet that takes out more air than it puts in counts as negative.
-- A side of over 16,777,216 sites is refused. Below that, only memory limits the lattice.
+- A side of over 16,777,216 sites is refused, and so is a `--hold` of over a trillion steps. Below
+  those, only memory limits a run, and one that's denied it exits with 102.

@@ -6,8 +6,9 @@ import cpu/simd512
 // The shortest period that's listened for, in steps.
 pub const shortest_period = 16
 
-// The steps in a puff, and in the pause after it. A shorter one would leave no octave to search.
-pub type Hold = Int where it >= 2 * shortest_period
+// The steps in a puff, and in the pause after it. A shorter one would leave no octave to search,
+// and a longer one wouldn't fit in any machine's memory.
+pub type Hold = Int where 2 * shortest_period <= it <= 1_000_000_000_000
 
 // A puff or a pause. A change that doesn't fit in `small` is 0 there, and is listed in `large`.
 pub type Spell { start_count: Int, small: List<i8>, large: List<LargeChange> }
