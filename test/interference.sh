@@ -97,6 +97,7 @@ play_jar() {
     "# $((46 - bulge)) $((2 + neck)) $((mouth + 2 * bulge + 2)) $((depth + 2))" \
     "_ 47 3 $mouth $neck" "_ $body" "$@"
   play --scale 4 --puffs 48 --hold 4000
+  if grep -q '^More --puffs' out; then play --scale 4 --puffs 256 --hold 4000; fi
 }
 
 # A jar has one note, wherever it's heard and whatever else blows. NOTES.md explains the 15%.
