@@ -2,9 +2,9 @@
 
 ## Open questions
 - **Must the breath be steady?** The spec leaves the jet to the builder. At a hundred thousand sites
-  the gas is too viscous for a steady jet to whistle: in trials, the cavity was no louder with one
-  than its own thermal noise. So the jet is tongued, on and off, and the note is the ring that each
-  change leaves in the cavity.
+  the gas is too viscous for a steady jet to whistle: with one, the ocarina is only about 1.5 dB
+  louder than its own thermal noise, or 5 dB at `--scale 12`. So the jet is tongued, on and off, and
+  the note is the ring that each change leaves in the cavity.
 - **How near is "the cavity's own"?** The spec gives no tolerance. A short hold makes a note sharp: by
   up to 10% at two periods, and up to 4% at three and a half, on the built-in shapes. The line is
   drawn there, and the tests allow 5%. The ocarina's default hold is under five periods, so a much
