@@ -66,8 +66,9 @@ own=$heard
 play_pipe '< 100 0 2 8'
 expect_within 10
 
-# The rest are drawn at random. Another FIRST_SEED draws others.
+# The rest are drawn at random. Another FIRST_SEED draws others, and slow/more_drawings.sh more.
 state=${FIRST_SEED:-1}
+jars=${JARS:-2}
 
 # Sets a variable to a number in a range.
 pick() {
@@ -76,7 +77,7 @@ pick() {
 }
 
 # Open air has no note, wherever it's blown from and heard. Nor has it between two distant posts.
-for _ in 1 2 3 4 5 6 7 8 9 10 11 12; do
+for _ in $(seq $((3 * jars))); do
   pick left 20 50; pick width 2 12; pick height 5 9
   set -- ". $left 0 $width $height"
   for jet in '>' '>' '<'; do
@@ -101,7 +102,7 @@ play_jar() {
 }
 
 # A jar has one note, wherever it's heard and whatever else blows. NOTES.md explains the 15%.
-for _ in 1 2 3 4; do
+for _ in $(seq "$jars"); do
   pick mouth 7 9; pick neck 3 4; pick bulge 1 4; pick depth 3 5
   body="$((47 - bulge)) $((3 + neck)) $((mouth + 2 * bulge)) $depth"
   play_jar ". $body"
