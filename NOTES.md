@@ -1,19 +1,7 @@
 # Notes
 
 ## Open questions
-- **Must the breath be steady?** The spec leaves the jet to the builder. At a hundred thousand sites
-  the gas is too viscous for a steady jet to whistle: with one, the ocarina is only about 1.5 dB
-  louder than its own thermal noise, or 5 dB at `--scale 12`. So the jet is tongued, on and off, and
-  the note is the ring that each change leaves in the cavity.
-- **How near is "the cavity's own"?** The spec gives no tolerance. A short hold makes a note sharp: by
-  up to 10% at two periods, and up to 4% at three and a half, on the built-in shapes. The line is
-  drawn there, and the tests allow 5%. The ocarina's default hold is under five periods, so a much
-  stricter line would need longer runs.
-- **Should the note be the blown one or the tapped one?** The spec asks for the strongest frequency
-  as the cavity is blown, so that's what's printed, and a tap only has to agree. It may be off by a
-  fifth of the tapped peak's width, or about 10%, since a stricter line loses true notes to noise. So
-  a second jet can still move a note by up to about 15%. Printing the tapped frequency would end
-  that, but would change every note a little.
+None.
 
 ## Rules that must always hold
 1. A collision in open air never makes or loses a particle, or any momentum.
@@ -21,14 +9,18 @@
 3. The number of particles changes only by what is tallied where air is blown in or let out.
 4. Given the same random choices, the packed gas matches a site-by-site one bit for bit, across word
    boundaries and on odd and even rows.
-5. Noise is never reported as a note, and a note that is reported is the cavity's own.
+5. Noise is never reported as a note, and a note that is reported is the cavity's own. That allows
+   5% across holds and breaths, and about 15% when jets are added or moved.
 6. A hundred thousand sites run for tens of thousands of steps in seconds.
+7. A fingering prints exactly the report that you'd get by redrawing its holes as `#` and spaces.
+8. A row's note, or lack of one, is what that fingering gives without `--chart` at the row's puffs
+   and hold, whichever rows came before.
 
 ## Other rules
 - The same drawing, options and seed always print the same report, on any number of cores.
 - A run keeps all the cores busy, unless its lattice is small. `STET_CORES=1` limits it to one.
 - "No clear note" is an answer, and exits with 0. A bad drawing or option exits with 2.
-- A drawing needs at least one jet and one period. Any other symbol, even a tab, is refused.
+- A drawing needs at least one jet and one period. An unknown symbol, even a tab or `0`, is refused.
 - Blank space around a drawing is ignored. The margin is 16 characters at each side, and 8 above and
   below.
 - A character is `--scale` sites wide, and twice as many rows tall.
@@ -40,9 +32,33 @@
 - A ring with under three and a half cycles in a hold gives no note, even at the default hold. The
   report then advises a `--hold` of six periods.
 - Periods give no note unless some lie between two walls, in their row or their column.
+- The note is the blown one. A tap only has to agree with it, to a fifth of the tapped peak's width,
+  or about 10%.
 - A peak that a tap doesn't confirm is named, but isn't a note. That can also befall a true ring that's
   damped hard, as at `--scale 2` or with a jet inside the cavity.
 - The taps aren't in the report's steps, tally or charts.
 - The tally's numbers are net, so a jet that takes out more air than it puts in counts as negative.
 - A side of over 16,777,216 sites is refused, and so is a `--hold` of over a trillion steps. Below
   those, only memory limits a run, and one that's denied it exits with 102.
+
+### Holes and charts
+- All the characters with the same digit, 1 to 9, are one hole: wall if it's covered, and air if it's
+  open. Digits in comments mean nothing.
+- `--open` names the open holes, in any order. `--open none`, or no `--open`, covers all.
+- An open hole at the drawing's rim is blank space, so it can shrink the lattice and the default hold.
+- A hole that the drawing lacks, a digit twice in a fingering, an empty or malformed fingering, and
+  several fingerings without `--chart` exit with 2 before anything is printed. So does a chart in
+  which any row's lattice is too large.
+- If `--open` is given twice, the last one counts, as with any other option.
+- `--chart` prints only a table, and each row as soon as it's finished. Its rows are the fingerings of
+  `--open`, repeats included, or else all covered and then one more hole open each time, lowest first.
+- A chart uses 64 puffs by default. Unless `--puffs` was given, a blurred peak is played again with
+  256. Unless `--hold` was given, a hold that the report names is played. Each happens at most once
+  for a row, in either order, and keeps the other. The row shows the last play.
+- Each entry but a row's last is padded to nine characters, and followed by a space. Numbers have no
+  commas. Holes is `-` for a drawing that has none.
+- Semitones is 12 × log2(P ÷ the row's period), where P is the period of the first row with a note,
+  and both are as printed. It has one decimal and a sign, and is never `-0.0`.
+- A row with no note ends with the report's "No clear note" line, and the chart goes on.
+- At seeds 1 to 3, the default chart of `--shape fourhole` has five notes, each at least a semitone
+  above the last.
