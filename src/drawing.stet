@@ -26,7 +26,7 @@ pub Mistake is Shown {
   fn text(self) -> LogLine {
     match self {
       :unknown_symbol(line, column) =>
-        "line {line}, column {column}: draw only with spaces and # . > < ^ v"
+        "line {line}, column {column}: draw only with spaces and # . > < ^ v, or 1 to 9 for holes"
       :no_cavity => "there's nowhere to listen, so fill the cavity with periods"
       :no_jet => "there's nothing to blow, so draw a jet with > < ^ or v"
     }
@@ -35,7 +35,8 @@ pub Mistake is Shown {
 
 data Mark { column: Int, row: Int, cell: Cell }
 
-// Blank space around the drawing is dropped, so that it can't change the note.
+// Blank space around the drawing is dropped, so that it can't change the note. Any finger holes
+// have to be redrawn first, by `Sketch.fingered`.
 pub fn Drawing.parse(text: Str) -> Drawing {
   marks = read_marks(text)
   if not marks.any(mark => mark.cell is :cavity) { fail Mistake.no_cavity }
@@ -58,11 +59,15 @@ pub fn Drawing.parse(text: Str) -> Drawing {
   Drawing { columns, rows, cells }
 }
 
-// Lists what isn't air, from the top down. A line that starts with a semicolon is a comment.
+pub fn lines_of(text: Str) -> List<Str> { text.trim_prefix("\u{feff}").lines() }
+
+pub fn is_comment(line: Str) -> Bool { line.starts_with(";") }
+
+// Lists what isn't air, from the top down.
 fn read_marks(text: Str) -> List<Mark> {
   var marks = List<Mark>(), row = 0
-  for index, line in text.trim_prefix("\u{feff}").lines() {
-    if line.starts_with(";") { continue }
+  for index, line in lines_of(text) {
+    if is_comment(line) { continue }
     for column, symbol in line.char_list() {
       cell = cell_for(symbol) else fail Mistake.unknown_symbol(index + 1, column + 1)
       if cell is not :air { marks.push(Mark { column, row, cell }) }

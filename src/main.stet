@@ -3,7 +3,7 @@
 // Blows across the mouth of a drawn instrument, and prints its note.
 import cli
 import io
-import ./drawing { Drawing }
+import ./fingering { Fingering }
 import ./grid { Side }
 import ./hearing { hear }
 import ./instrument { Breath }
@@ -11,13 +11,16 @@ import ./performance { Plan, Puffs, perform }
 import ./record { Hold }
 import ./report { report }
 import ./shapes { Shape }
+import ./sketch { Sketch }
 
 // Blows across an ocarina made of lattice gas, and measures its note.
 //
 // Draw one in FILE, with # for wall, periods in the cavity, and > < ^ or v for a jet.
+// All the characters with the same digit, 1 to 9, are a finger hole: wall if covered, air if open.
 data Options {
   file: cli.File?,
   shape: Shape?,  // a built-in drawing; with no FILE either, it's the ocarina
+  open: Text?,  // the holes to open, such as 13 or none; the rest are covered
   scale: Side = 6,  // how many sites wide each character is
   breath: Breath = 100,  // how hard to blow, in percent
   puffs: Puffs = 16,  // how many times to blow; more lifts a faint note out of the noise
@@ -25,15 +28,18 @@ data Options {
   seed: u64 = 1,  // picks the gas's random choices
 } where file is none or shape is none, "give either a FILE or a --shape"
 
-Options is cli.Cli { file as "FILE", shape as "--shape", hold as "--hold STEPS" }
+Options is cli.Cli {
+  file as "FILE", shape as "--shape", open as "--open HOLES", hold as "--hold STEPS"
+}
 
 fn play(options: Options) -> Text {
-  drawing = if options.file is some(file) {
-    Drawing.parse(io.read_text(file.path()))
+  sketch = if options.file is some(file) {
+    Sketch(io.read_text(file.path()))
   } else {
-    Drawing.parse((options.shape else Shape.ocarina).drawn())
+    Sketch((options.shape else Shape.ocarina).drawn())
   }
 
+  drawing = sketch.fingered(Fingering.parse(options.open else "none"))
   Options { scale, breath, puffs, hold, seed, .. } = options
   plan = Plan { scale, breath, puffs, hold, seed }
   run = perform(drawing, plan)

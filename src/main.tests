@@ -11,10 +11,20 @@ const cup = """
      ####### ^
   """
 
+// Hole 2 is at the rim, so opening it shrinks the lattice.
+const whistle = """
+  ; Holes 2 and 5, and no hole 7
+  ####
+  #>>
+  ####  #5#
+     #....22
+     #####22
+  """
+
 const quick = "--scale 1 --puffs 2 --hold 40"
 
 fn with_tool(scene: fn()) {
-  scenarios.run(main, autostart: false, files: [("cup.txt", cup)], scene)
+  scenarios.run(main, autostart: false, files: [("cup.txt", cup), ("whistle.txt", whistle)], scene)
 }
 
 fn refusal(message: Str) -> CommandResult {
@@ -43,7 +53,8 @@ test "a bad drawing is refused" with scenarios {
   with_tool(() => {
     expect run_command("missing") == refusal("\"missing\": no such file or folder")
     write_file("bad", ">.\n##o")
-    expect run_command("bad") == refusal("line 2, column 3: draw only with spaces and # . > < ^ v")
+    expect run_command("bad")
+      == refusal("line 2, column 3: draw only with spaces and # . > < ^ v, or 1 to 9 for holes")
     write_file("bad", "#.#")
     expect run_command("bad") == refusal("there's nothing to blow, so draw a jet with > < ^ or v")
     expect run_command("cup.txt --scale 16777216")
@@ -77,5 +88,29 @@ test "a built-in shape stands in for a file" with scenarios {
     expect run_command(quick) == run_command("--shape ocarina {quick}")
     expect run_command("--shape tuba").exit_code == 2
     expect run_command("cup.txt --shape pipe").stderr.contains("give either a FILE or a --shape")
+  })
+}
+
+test "a fingering prints the report of its holes redrawn" with scenarios {
+  (open, two, five) =
+    each(("", "#", "#"), ("--open none", "#", "#"), ("--open 2", " ", "#"), ("--open 52", " ", " "))
+  with_tool(() => {
+    write_file("redrawn.txt", whistle.replace("2", two).replace("5", five))
+    run = run_command("whistle.txt {open} {quick}")
+    expect run.exit_code == 0
+    expect run == run_command("redrawn.txt {quick}")
+  })
+}
+
+test "a bad fingering is refused" with scenarios {
+  with_tool(() => {
+    expect run_command("whistle.txt --open 27") == refusal("the drawing has no hole 7 to open")
+    expect run_command("cup.txt --open 1") == refusal("the drawing has no hole 1 to open")
+    expect run_command("whistle.txt --open 252")
+      == refusal("--open has hole 2 twice in one fingering")
+    expect run_command("whistle.txt --open ''")
+      == refusal("--open has an empty fingering; to cover every hole, write none")
+    expect run_command("whistle.txt --open 20")
+      == refusal("--open has 20, but a fingering is digits from 1 to 9, or none")
   })
 }

@@ -1,0 +1,13 @@
+test "a fingering's digits come in any order" {
+  expect Fingering.parse(each("139", "913", "391")).open == [1, 3, 9]
+  expect Fingering.parse("987654321").open == all_holes
+  expect Fingering.parse("none").open == []
+}
+
+test "a bad fingering is named" {
+  expect Fingering.parse("") fails :empty
+  expect Fingering.parse("131") fails :twice(1)
+
+  text = each("0", "10", "1 3", " 1", "-1", "+1", "1none", "None", "all", "١")
+  expect Fingering.parse(text) fails :malformed(named) and named == text
+}
