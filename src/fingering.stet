@@ -9,7 +9,13 @@ pub const all_holes: List<Hole> = [1, 2, 3, 4, 5, 6, 7, 8, 9]
 pub data Fingering { open: List<Hole> = [] }
   where every at in 1..open.size { open[at - 1] < open[at] }
 
-pub type BadFingering = empty | malformed(Text) | twice(Hole) | missing(Hole)
+pub Fingering is Shown {
+  fn text(self) -> Text {
+    if @open.is_empty() { "none" } else { @open.map(hole => "{hole}").join("") }
+  }
+}
+
+pub type BadFingering = empty | malformed(Text) | twice(Hole) | missing(Hole) | several
 
 pub BadFingering is Shown {
   fn text(self) -> LogLine {
@@ -18,6 +24,7 @@ pub BadFingering is Shown {
       :malformed(text) => "--open has {text}, but a fingering is digits from 1 to 9, or none"
       :twice(hole) => "--open has hole {hole} twice in one fingering"
       :missing(hole) => "the drawing has no hole {hole} to open"
+      :several => "--open has several fingerings, which needs --chart"
     }
   }
 }
@@ -32,4 +39,9 @@ pub fn Fingering.parse(text: Str) -> Fingering {
   }
 
   Fingering { open: all_holes.filter(hole => text.contains("{hole}")) }
+}
+
+// Starts with all the holes covered, and opens one more each time, from the lowest up.
+pub fn opening_in_turn(holes: [Hole]) -> List<Fingering> {
+  List.filled_by(holes.size + 1, count => Fingering { open: copy holes[..count] })
 }

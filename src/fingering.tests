@@ -11,3 +11,8 @@ test "a bad fingering is named" {
   text = each("0", "10", "1 3", " 1", "-1", "+1", "1none", "None", "all", "١")
   expect Fingering.parse(text) fails :malformed(named) and named == text
 }
+
+test "holes are opened in turn, from the lowest" {
+  expect opening_in_turn([2, 5, 9]).map(fingering => "{fingering}") == ["none", "2", "25", "259"]
+  expect opening_in_turn([]) == [Fingering {}]
+}

@@ -48,6 +48,13 @@ pub TooLarge is Shown {
   fn text(self) -> LogLine { "at this scale, the lattice is too large to hold" }
 }
 
+pub fn grid_for(drawing: Drawing, scale: Side) -> Grid {
+  Grid {
+    width: Side.of(drawing.columns * scale) else fail TooLarge {},
+    height: Side.of(drawing.rows * 2 * scale) else fail TooLarge {},
+  }
+}
+
 // Starts with still air everywhere. Each character of the drawing is `scale` sites wide.
 pub fn Instrument.new(
   drawing: Drawing,
@@ -55,11 +62,7 @@ pub fn Instrument.new(
   seed: u64,
   tile_count: Size? = none,
 ) -> Instrument {
-  grid = Grid {
-    width: Side.of(drawing.columns * scale) else fail TooLarge {},
-    height: Side.of(drawing.rows * 2 * scale) else fail TooLarge {},
-  }
-
+  grid = grid_for(drawing, scale)
   layout = Layout.open(grid, drawing.plane(grid, scale, cell => cell is not :wall))
   cavity = drawing.plane(grid, scale, cell => cell is :cavity)
   jets =

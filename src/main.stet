@@ -1,30 +1,43 @@
 // ocarina [FILE]
 //
-// Blows across the mouth of a drawn instrument, and prints its note.
+// Blows across the mouth of a drawn instrument, and prints its note, or a chart of its fingerings.
 import cli
 import io
-import ./fingering { Fingering }
+import ./drawing { Drawing }
+import ./fingering { BadFingering, Fingering, opening_in_turn }
+import ./fingering_chart { FingeringChart, Play, heading }
 import ./grid { Side }
 import ./hearing { hear }
-import ./instrument { Breath }
+import ./instrument { Breath, grid_for }
 import ./performance { Plan, Puffs, perform }
 import ./record { Hold }
 import ./report { report }
 import ./shapes { Shape }
 import ./sketch { Sketch }
 
+const report_puffs = 16
+
+// With 16, the seed can move a fingering by nearly two semitones.
+const chart_puffs = 64
+
 // Blows across an ocarina made of lattice gas, and measures its note.
 //
 // Draw one in FILE, with # for wall, periods in the cavity, and > < ^ or v for a jet.
 // All the characters with the same digit, 1 to 9, are a finger hole: wall if covered, air if open.
+//
+// A --chart starts with all the holes covered, and opens one more in each row, from the lowest up.
+// With a list such as --open none,3,13, it plays just those.
 data Options {
   file: cli.File?,
-  shape: Shape?,  // a built-in drawing; with no FILE either, it's the ocarina
-  open: Text?,  // the holes to open, such as 13 or none; the rest are covered
-  scale: Side = 6,  // how many sites wide each character is
+  shape: Shape?,         // a built-in drawing; with no FILE either, it's the ocarina
+  open: Text?,           // the holes to open, such as 13 or none; the rest are covered
+  chart: Bool,           // print only a table, with a row for each fingering
+  scale: Side = 6,       // how many sites wide each character is
   breath: Breath = 100,  // how hard to blow, in percent
-  puffs: Puffs = 16,  // how many times to blow; more lifts a faint note out of the noise
-  hold: Hold?,  // the steps in each puff and each pause; by default, it suits the lattice's size
+  // how many times to blow, by default 16, or 64 in a chart; more lifts a faint note out of the
+  // noise
+  puffs: Puffs?,
+  hold: Hold?,    // the steps in each puff and each pause; by default, it suits the lattice's size
   seed: u64 = 1,  // picks the gas's random choices
 } where file is none or shape is none, "give either a FILE or a --shape"
 
@@ -32,23 +45,64 @@ Options is cli.Cli {
   file as "FILE", shape as "--shape", open as "--open HOLES", hold as "--hold STEPS"
 }
 
-fn play(options: Options) -> Text {
+fn Options.fingerings(self, sketch: Sketch) -> List<Fingering> {
+  if @open is some(list) { return list.split(',').map(text => Fingering.parse(text)) }
+  if @chart { opening_in_turn(sketch.holes) } else { [Fingering {}] }
+}
+
+fn Options.plan(self) -> Plan {
+  puffs = @puffs else if @chart { chart_puffs } else { report_puffs }
+  Plan { scale: @scale, breath: @breath, puffs, hold: @hold, seed: @seed }
+}
+
+fn play(options: Options) {
   sketch = if options.file is some(file) {
     Sketch(io.read_text(file.path()))
   } else {
     Sketch((options.shape else Shape.ocarina).drawn())
   }
 
-  drawing = sketch.fingered(Fingering.parse(options.open else "none"))
-  Options { scale, breath, puffs, hold, seed, .. } = options
-  plan = Plan { scale, breath, puffs, hold, seed }
+  fingerings = options.fingerings(sketch)
+  if options.chart { return print_chart(sketch, fingerings, options.plan()) }
+  [fingering] = fingerings else fail BadFingering.several
+  print_report(sketch.fingered(fingering), options.plan())
+}
+
+fn print_report(drawing: Drawing, plan: Plan) {
   run = perform(drawing, plan)
-  report(run, hear(run.record, drawing, plan))
+  print(report(run, hear(run.record, drawing, plan)))
+}
+
+fn print_chart(sketch: Sketch, fingerings: [Fingering], plan: Plan) {
+  // A row that can't be played is refused before anything is printed.
+  for fingering in fingerings { _ = grid_for(sketch.fingered(fingering), plan.scale) }
+
+  print(heading)
+  var chart = FingeringChart(sketch.holes, plan.scale)
+  for fingering in fingerings {
+    drawing = sketch.fingered(fingering)
+    record = perform(drawing, plan).record
+    verdict = hear(record, drawing, plan).verdict
+    print(chart.next_row(fingering, Play { puffs: plan.puffs, hold: record.hold, verdict }))
+  }
+}
+
+type LostOutput { cause: io.Error }
+
+LostOutput is Shown {
+  fn text(self) -> LogLine { "output was lost: {@cause}" }
+}
+
+// The text is flushed, so that a chart's rows appear as they're finished.
+fn print(text: Str) {
+  io.with_stdout(add => add(text)) catch cause { fail LostOutput { cause } }
 }
 
 fn main() -> u8 {
   options = cli.read<Options>("ocarina") catch e { return cli.report(e) }
-  text = play(options) catch e { return io.report(2, "ocarina: {e}") }
-  io.with_stdout(add => add(text)) catch e { return io.report(1, "ocarina: output was lost: {e}") }
+  play(options) catch e {
+    return io.report(if e is LostOutput(_) { 1 } else { 2 }, "ocarina: {e}")
+  }
+
   0
 }

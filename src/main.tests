@@ -102,15 +102,73 @@ test "a fingering prints the report of its holes redrawn" with scenarios {
   })
 }
 
-test "a bad fingering is refused" with scenarios {
+test "a bad fingering is refused, even after a good one" with scenarios {
+  open = each("--open ", "--chart --open ", "--chart --open none,")
   with_tool(() => {
-    expect run_command("whistle.txt --open 27") == refusal("the drawing has no hole 7 to open")
-    expect run_command("cup.txt --open 1") == refusal("the drawing has no hole 1 to open")
-    expect run_command("whistle.txt --open 252")
+    expect run_command("whistle.txt {open}27") == refusal("the drawing has no hole 7 to open")
+    expect run_command("cup.txt {open}1") == refusal("the drawing has no hole 1 to open")
+    expect run_command("whistle.txt {open}252")
       == refusal("--open has hole 2 twice in one fingering")
-    expect run_command("whistle.txt --open ''")
+    expect run_command("whistle.txt {open}''")
       == refusal("--open has an empty fingering; to cover every hole, write none")
-    expect run_command("whistle.txt --open 20")
+    expect run_command("whistle.txt {open}20")
       == refusal("--open has 20, but a fingering is digits from 1 to 9, or none")
+  })
+}
+
+test "several fingerings need a chart" with scenarios {
+  with_tool(() => {
+    expect run_command("whistle.txt --open {each("2,5", "none,none")}")
+      == refusal("--open has several fingerings, which needs --chart")
+  })
+}
+
+test "a chart prints nothing if the drawing or a later row's lattice is refused" with scenarios {
+  with_tool(() => {
+    write_file("bad", "#.1")
+    expect run_command("bad --chart")
+      == refusal("there's nothing to blow, so draw a jet with > < ^ or v")
+
+    // With its hole open, this is 34 characters wide, and with it covered it's 52.
+    write_file("wide", ">.                 1")
+    expect run_command("wide --chart --open 1,none --scale 400000")
+      == refusal("at this scale, the lattice is too large to hold")
+  })
+}
+
+// The first four entries of each row of a chart.
+fn settings_of(arguments: Str) -> List<Text> {
+  run = run_command("--chart {arguments}")
+  expect (run.exit_code, run.stderr) == (0, "")
+  expect run.stdout.starts_with(heading)
+  run.stdout.lines()[1..].map(row => row.words().list()[..4].join(" "))
+}
+
+test "a chart opens the holes in turn, and goes on past a row with no note" with scenarios {
+  with_tool(() => {
+    expect settings_of("whistle.txt {quick}") == ["●● none 2 40", "○● 2 2 40", "○○ 25 2 40"]
+    expect settings_of("cup.txt {quick}") == ["- none 2 40"]
+  })
+}
+
+test "a chart plays just the fingerings that are listed" with scenarios {
+  with_tool(() => {
+    expect settings_of("whistle.txt --open 5,none,52,5 {quick}")
+      == ["●○ 5 2 40", "●● none 2 40", "○○ 25 2 40", "●○ 5 2 40"]
+  })
+}
+
+test "a chart has more puffs than a report, unless they're given" with scenarios {
+  with_tool(() => {
+    expect run_command("cup.txt --scale 1 --hold 32").stdout.contains("Breath     16 puffs ")
+    expect settings_of("cup.txt --scale 1 --hold 32") == ["- none 64 32"]
+    expect settings_of("cup.txt --scale 1 --hold 32 --puffs 16") == ["- none 16 32"]
+  })
+}
+
+test "each row has the default hold of its own lattice" with scenarios {
+  with_tool(() => {
+    write_file("wide", ">.                 1")
+    expect settings_of("wide --scale 1 --puffs 2") == ["● none 2 900", "○ 1 2 700"]
   })
 }

@@ -40,9 +40,9 @@ fn spectrum_chart(tones: [Tone]) -> Text {
 
   var labels = List<(F64, Text)>()
   for octave in reverse 0..63 {
-    period = 1 << octave
-    at = tones.find_where(tone => tone.frequency * F64(period) >= 1.0) else continue
-    if at > 0 { labels.push((F64(at) / F64(tones.size), "{period}")) }
+    steps = 1 << octave
+    at = tones.find_where(tone => tone.frequency * F64(steps) >= 1.0) else continue
+    if at > 0 { labels.push((F64(at) / F64(tones.size), "{steps}")) }
   }
 
   "Strength by period in steps, with the noise shaded\n" + chart.picture(labels)
@@ -69,7 +69,7 @@ fn signed(count: Int) -> Text {
   (if count < 0 { "- " } else { "+ " }) + count.abs().with_commas()
 }
 
-fn verdict_text(verdict: Verdict, scale: Side) -> Text {
+pub fn verdict_text(verdict: Verdict, scale: Side) -> Text {
   (reason, advice): (Text, Text) = match verdict {
     :note(note) => return note_text(note, scale)
     :only_noise => ("nothing rises above the noise", "A wider jet or more --puffs")
@@ -91,26 +91,31 @@ fn verdict_text(verdict: Verdict, scale: Side) -> Text {
 
 fn note_text(note: Note, scale: Side) -> Text {
   real = hertz(note.frequency, scale)
-  (frequency, period) = (note.frequency.to_fixed(6), period_text(note.frequency))
+  (frequency, steps) = (note.frequency.to_fixed(6), period_text(note.frequency))
   (decibels, quality) = (note.decibels.to_fixed(0), note.quality.to_fixed(1))
   """
-    Note       {frequency} cycles per step, a period of {period}
+    Note       {frequency} cycles per step, a period of {steps}
     Clarity    {decibels} dB above the noise, with a Q of about {quality}
     In air     {real.to_fixed(0)} Hz, near {note_name(real)}, if a character were {character_mm} mm wide
 
     """
 }
 
-fn period_text(frequency: F64) -> Text { "{(1.0 / frequency).to_fixed(0)} steps" }
+// In whole steps, as it's printed.
+pub fn period(frequency: F64) -> Int {
+  (1.0 / frequency).round().to_int() else panic("a peak has a frequency")
+}
+
+fn period_text(frequency: F64) -> Text { "{period(frequency)} steps" }
 
 // The frequency of a real note whose wavelength spans as many characters.
-fn hertz(frequency: F64, scale: Side) -> F64 {
+pub fn hertz(frequency: F64, scale: Side) -> F64 {
   sites_per_step = F64(3.0 / 7.0).sqrt()
   wavelength_mm = sites_per_step / frequency / F64(scale) * character_mm
   sound_mm_per_second / wavelength_mm
 }
 
-fn note_name(frequency: F64) -> Text {
+pub fn note_name(frequency: F64) -> Text {
   // A4 is 440 Hz, and 57 semitones above C0.
   semitones =
     (57.0 + 12.0 * (frequency / 440.0).log2()).round().to_int() else panic("a note has a frequency")
