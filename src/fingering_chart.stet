@@ -1,17 +1,12 @@
 // What --chart prints: a table with a row for each fingering.
 import ./fingering { Fingering, Hole }
 import ./grid { Side }
-import ./performance { Puffs }
-import ./pitch { Verdict }
-import ./record { Hold }
+import ./replay { Play }
 import ./report { hertz, note_name, period, verdict_text }
 
 const entry_width = 9
 
 pub const heading = line_of(["Holes", "Open", "Puffs", "Hold", "Period", "Hz", "Near", "Semitones"])
-
-// How a fingering was played, and what was heard.
-pub data Play { puffs: Puffs, hold: Hold, verdict: Verdict }
 
 // Intervals are measured from `first_period`, which is that of the first row to have a note.
 pub type FingeringChart { holes: List<Hole>, scale: Side, first_period: Int? }

@@ -5,20 +5,18 @@ import cli
 import io
 import ./drawing { Drawing }
 import ./fingering { BadFingering, Fingering, opening_in_turn }
-import ./fingering_chart { FingeringChart, Play, heading }
+import ./fingering_chart { FingeringChart, heading }
 import ./grid { Side }
 import ./hearing { hear }
 import ./instrument { Breath, grid_for }
-import ./performance { Plan, Puffs, perform }
+import ./performance { Puffs, perform }
 import ./record { Hold }
+import ./replay { Request, last_play }
 import ./report { report }
 import ./shapes { Shape }
 import ./sketch { Sketch }
 
 const report_puffs = 16
-
-// With 16, the seed can move a fingering by nearly two semitones.
-const chart_puffs = 64
 
 // Blows across an ocarina made of lattice gas, and measures its note.
 //
@@ -26,7 +24,8 @@ const chart_puffs = 64
 // All the characters with the same digit, 1 to 9, are a finger hole: wall if covered, air if open.
 //
 // A --chart starts with all the holes covered, and opens one more in each row, from the lowest up.
-// With a list such as --open none,3,13, it plays just those.
+// With a list such as --open none,3,13, it plays just those. A row is played again with 256 puffs
+// if noise blurs its peak, and with a longer hold if it's cut short, unless you gave that option.
 data Options {
   file: cli.File?,
   shape: Shape?,         // a built-in drawing; with no FILE either, it's the ocarina
@@ -50,11 +49,6 @@ fn Options.fingerings(self, sketch: Sketch) -> List<Fingering> {
   if @chart { opening_in_turn(sketch.holes) } else { [Fingering {}] }
 }
 
-fn Options.plan(self) -> Plan {
-  puffs = @puffs else if @chart { chart_puffs } else { report_puffs }
-  Plan { scale: @scale, breath: @breath, puffs, hold: @hold, seed: @seed }
-}
-
 fn play(options: Options) {
   sketch = if options.file is some(file) {
     Sketch(io.read_text(file.path()))
@@ -62,28 +56,28 @@ fn play(options: Options) {
     Sketch((options.shape else Shape.ocarina).drawn())
   }
 
+  Options { scale, breath, puffs, hold, seed, .. } = options
+  request = Request { scale, breath, puffs, hold, seed }
   fingerings = options.fingerings(sketch)
-  if options.chart { return print_chart(sketch, fingerings, options.plan()) }
+  if options.chart { return print_chart(sketch, fingerings, request) }
   [fingering] = fingerings else fail BadFingering.several
-  print_report(sketch.fingered(fingering), options.plan())
+  print_report(sketch.fingered(fingering), request)
 }
 
-fn print_report(drawing: Drawing, plan: Plan) {
+fn print_report(drawing: Drawing, request: Request) {
+  plan = request.plan(request.puffs else report_puffs, request.hold)
   run = perform(drawing, plan)
   print(report(run, hear(run.record, drawing, plan)))
 }
 
-fn print_chart(sketch: Sketch, fingerings: [Fingering], plan: Plan) {
+fn print_chart(sketch: Sketch, fingerings: [Fingering], request: Request) {
   // A row that can't be played is refused before anything is printed.
-  for fingering in fingerings { _ = grid_for(sketch.fingered(fingering), plan.scale) }
+  for fingering in fingerings { _ = grid_for(sketch.fingered(fingering), request.scale) }
 
   print(heading)
-  var chart = FingeringChart(sketch.holes, plan.scale)
+  var chart = FingeringChart(sketch.holes, request.scale)
   for fingering in fingerings {
-    drawing = sketch.fingered(fingering)
-    record = perform(drawing, plan).record
-    verdict = hear(record, drawing, plan).verdict
-    print(chart.next_row(fingering, Play { puffs: plan.puffs, hold: record.hold, verdict }))
+    print(chart.next_row(fingering, last_play(sketch.fingered(fingering), request)))
   }
 }
 

@@ -60,4 +60,4 @@ pub fn perform(drawing: Drawing, plan: Plan) -> Performance {
 }
 
 // Long enough for a few cycles of the lowest note that a cavity of this size is likely to have.
-fn usual_hold(grid: Grid) -> Hold { (10 * (grid.width + grid.height)).round_up(100) }
+pub fn usual_hold(grid: Grid) -> Hold { (10 * (grid.width + grid.height)).round_up(100) }

@@ -100,6 +100,44 @@ Holes     Open      Puffs     Hold      Period    Hz        Near      Semitones
 ●○        5         24        2000      483       868       A5        +0.0
 END
 
+# Noise blurs this one at 64 puffs.
+expect_output two.txt --chart --open none --scale 2 <<'END'
+Holes     Open      Puffs     Hold      Period    Hz        Near      Semitones
+●●        none      256       2300      366       573       D5        +0.0
+END
+
+cat > flask.txt <<'END'
+######
+#>>
+#>>
+########       #
+       #       #
+       #       #
+       #       #
+       #       #
+       #       #
+       #       #
+########       #########
+#......................#
+#......................#
+#......................#
+#......................#
+#......................#
+#......................#
+#......................#
+#......................#
+#......................#
+#......................#
+#......................#
+########################
+END
+
+# The default hold cuts this one short.
+expect_output flask.txt --chart --scale 5 --puffs 8 <<'END'
+Holes     Open      Puffs     Hold      Period    Hz        Near      Semitones
+-         none      8         12300     2223      236       A#3       +0.0
+END
+
 # A row appears as soon as it's finished, so the second is still to come when the first is read.
 mkfifo rows
 "$PROGRAM" two.txt --chart --scale 4 --puffs 128 > rows &
