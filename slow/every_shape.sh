@@ -4,4 +4,4 @@ set -eu
 
 top=$PWD
 cd tmp
-PROGRAM=$top/tmp/main SHAPES="ocarina fingered soprano bottle pipe" sh "$top/test/own_note.sh"
+PROGRAM=$top/tmp/main SHAPES="ocarina fingered soprano bottle pipe fourhole" sh "$top/test/own_note.sh"

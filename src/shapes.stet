@@ -1,6 +1,6 @@
 // The built-in drawings.
 
-pub type Shape = ocarina | fingered | soprano | bottle | pipe
+pub type Shape = ocarina | fingered | soprano | bottle | pipe | fourhole
 
 const files = embed "../shapes/"
 
