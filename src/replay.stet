@@ -23,13 +23,39 @@ pub fn Request.plan(self, puffs: Puffs, hold: Hold?) -> Plan {
 }
 
 pub fn last_play(drawing: Drawing, request: Request) -> Play {
+  // The verdict is that of the puffs and hold that are shown, with the request's other settings.
+  claim if succeeds {
+    Request { scale, breath, seed, .. } = request
+    plan = Plan { scale, breath, puffs: result.puffs, hold: result.hold, seed }
+    identical(result.verdict, verdict_of(drawing, plan))
+  }
+
+  // What was given is never overruled.
+  claim if succeeds and request.puffs is some(given) { result.puffs == given }
+  claim if succeeds and request.hold is some(given) { result.hold == given }
+
+  // Otherwise it has 64 puffs or 256, and never ends blurred without having tried 256.
+  claim if succeeds and request.puffs is none {
+    result.puffs == 256 or (result.puffs == 64 and result.verdict is not :blurred(_))
+  }
+
+  // It's played again at most once for each setting that wasn't given.
+  claim verdict_of.calls.size <= 1 + request.free_settings()
+
   var fixed = request
   loop {
+    invariant fixed.puffs == request.puffs or (request.puffs is none and fixed.puffs == 256)
+    invariant verdict_of.calls.size + fixed.free_settings() <= request.free_settings()
+
     puffs = fixed.puffs else usual_puffs
     hold = fixed.hold else usual_hold(grid_for(drawing, request.scale))
     verdict = verdict_of(drawing, request.plan(puffs, hold))
     fixed = fixed.advised(verdict) else return Play { puffs, hold, verdict }
   }
+}
+
+spec fn Request.free_settings(self) -> Int {
+  (if @puffs is none { 1 } else { 0 }) + (if @hold is none { 1 } else { 0 })
 }
 
 fn verdict_of(drawing: Drawing, plan: Plan) -> Verdict {
