@@ -42,23 +42,14 @@ None.
   those, only memory limits a run, and one that's denied it exits with 102.
 
 ### Holes and charts
-- All the characters with the same digit, 1 to 9, are one hole: wall if it's covered, and air if it's
-  open. Digits in comments mean nothing.
-- `--open` names the open holes, in any order. `--open none`, or no `--open`, covers all.
 - An open hole at the drawing's rim is blank space, so it can shrink the lattice and the default hold.
 - A hole that the drawing lacks, a digit twice in a fingering, an empty or malformed fingering, and
   several fingerings without `--chart` exit with 2 before anything is printed. So does a chart in
   which any row's lattice is too large.
 - If `--open` is given twice, the last one counts, as with any other option.
-- `--chart` prints only a table, and each row as soon as it's finished. Its rows are the fingerings of
-  `--open`, repeats included, or else all covered and then one more hole open each time, lowest first.
-- A chart uses 64 puffs by default. Unless `--puffs` was given, a blurred peak is played again with
-  256. Unless `--hold` was given, a hold that the report names is played. Each happens at most once
-  for a row, in either order, and keeps the other. The row shows the last play.
+- A fingering that's listed twice gets two rows.
 - Each entry but a row's last is padded to nine characters, and followed by a space. Numbers have no
   commas. Holes is `-` for a drawing that has none.
 - Semitones is 12 × log2(P ÷ the row's period), where P is the period of the first row with a note,
   and both are as printed. It has one decimal and a sign, and is never `-0.0`.
-- A row with no note ends with the report's "No clear note" line, and the chart goes on.
-- At seeds 1 to 3, the default chart of `--shape fourhole` has five notes, each at least a semitone
-  above the last.
+- Advice that names no number, such as "a longer --hold", isn't followed, apart from a blurred peak's.
