@@ -44,6 +44,7 @@ pub fn last_play(drawing: Drawing, request: Request) -> Play {
 
   var fixed = request
   loop {
+    // Each replay uses up a free setting, and the puffs can only change to 256.
     invariant fixed.puffs == request.puffs or (request.puffs is none and fixed.puffs == 256)
     invariant verdict_of.calls.size + fixed.free_settings() <= request.free_settings()
 
