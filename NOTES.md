@@ -13,16 +13,15 @@ None.
    5% across holds and breaths, and about 15% when jets are added or moved.
 6. A hundred thousand sites run for tens of thousands of steps in seconds.
 7. A fingering prints exactly the report that you'd get by redrawing its holes as `#` and spaces.
-8. A row's note, or lack of one, is what that fingering gives without `--chart` at the row's puffs
-   and hold, whichever rows came before.
+8. A row's note, or lack of one, is what that fingering gives without `--chart` at the same margin
+   and the row's puffs and hold, whichever rows came before.
+9. Without `--margin`, a run is the same as with `--margin 16`.
 
 ## Other rules
 - The same drawing, options and seed always print the same report, on any number of cores.
 - A run keeps all the cores busy, unless its lattice is small. `STET_CORES=1` limits it to one.
 - "No clear note" is an answer, and exits with 0. A bad drawing or option exits with 2.
 - A drawing needs at least one jet and one period. An unknown symbol, even a tab or `0`, is refused.
-- Blank space around a drawing is ignored. The margin is 16 characters at each side, and 8 above and
-  below.
 - A character is `--scale` sites wide, and twice as many rows tall.
 - Walls that only meet at their corners are airtight.
 - All the periods are heard as one cavity, and all the jets blow together.
@@ -40,6 +39,16 @@ None.
 - The tally's numbers are net, so a jet that takes out more air than it puts in counts as negative.
 - A side of over 16,777,216 sites is refused, and so is a `--hold` of over a trillion steps. Below
   those, only memory limits a run, and one that's denied it exits with 102.
+
+### The margin
+- Blank space around a drawing is dropped. Then `--margin` characters of air go at each side, and half
+  as many lines, rounded up, above and below. The lattice ends there.
+- A `--margin` that isn't a whole number from 0 to 64 exits with 2 before anything is printed.
+- Every row, replay and tap has the same margin.
+- The lattice's outermost sites are its open edge, unless they're wall. So at `--margin 0`, a jet
+  doesn't blow from those sites, and a period isn't heard at them.
+- At `--margin 0 --scale 1`, that can be all of a jet or all of the periods. The run goes ahead. With
+  no site to listen at, it shows still air's density, and has no note.
 
 ### Holes and charts
 - An open hole at the drawing's rim is blank space, so it can shrink the lattice and the default hold.
