@@ -12,10 +12,12 @@ pub table Heading | symbol: Char | right: F64 | up: F64 {
 // What one character stands for. `cavity` is air whose density is recorded.
 pub type Cell = air | wall | cavity | jet(Heading)
 
-// The open air that's put around whatever was drawn. The edges soak up sound, and with half this
-// margin they were near enough to damp the note.
-const margin_columns = 16
-const margin_rows = 8
+// The characters of open air that are put at each side of whatever was drawn. A line is twice as
+// tall, so half as many go above and below.
+pub type Margin = Int where 0 <= it <= 64
+
+// The edges soak up sound, and with half this margin they're near enough to damp the note.
+pub const usual_margin = 16
 
 // The cells are listed row by row, and include the margin.
 pub type Drawing { pub readonly columns: Size, pub readonly rows: Size, cells: List<Cell> }
@@ -37,7 +39,7 @@ data Mark { column: Int, row: Int, cell: Cell }
 
 // Blank space around the drawing is dropped, so that it can't change the note. Any finger holes
 // have to be redrawn first, by `Sketch.fingered`.
-pub fn Drawing.parse(text: Str) -> Drawing {
+pub fn Drawing.parse(text: Str, margin: Margin = usual_margin) -> Drawing {
   marks = read_marks(text)
   if not marks.any(mark => mark.cell is :cavity) { fail Mistake.no_cavity }
   if not marks.any(mark => mark.cell is :jet(_)) { fail Mistake.no_jet }
@@ -48,12 +50,12 @@ pub fn Drawing.parse(text: Str) -> Drawing {
   }
 
   (top, bottom) = (marks[0].row, marks[marks.size - 1].row)
-  columns = right - left + 1 + 2 * margin_columns
+  margin_rows = margin.ceil_div(2)
+  columns = right - left + 1 + 2 * margin
   rows = bottom - top + 1 + 2 * margin_rows
   var cells = List.filled(columns * rows, Cell.air)
   for mark in marks {
-    cells[(mark.row - top + margin_rows) * columns + mark.column - left + margin_columns] =
-      mark.cell
+    cells[(mark.row - top + margin_rows) * columns + mark.column - left + margin] = mark.cell
   }
 
   Drawing { columns, rows, cells }
@@ -146,8 +148,10 @@ pub fn Drawing.flooded(self) -> Drawing {
   var cells = copy @cells
   var frontier = List.filled_by(cells.size, at => at).filter(at => cells[at] is :cavity)
   while frontier.pop() is some(at) {
-    // No period is in the margin, so each has four neighbors.
-    for next in [at - 1, at + 1, at - @columns, at + @columns] {
+    (column, row) = (at % @columns, at / @columns)
+    for (x, y) in [(column - 1, row), (column + 1, row), (column, row - 1), (column, row + 1)] {
+      if not (0 <= x < @columns and 0 <= y < @rows) { continue }
+      next = y * @columns + x
       if cells[next] is :air and is_enclosed[next] {
         cells[next] = :cavity
         frontier.push(next)

@@ -9,6 +9,15 @@ test "each symbol is read, and a margin of air is added" {
   expect drawing.cells.count(cell => cell is not :air) == 6
 }
 
+test "a margin has half as many lines as characters, rounded up" {
+  (margin, lines) = each((0, 0), (1, 1), (2, 1), (3, 2), (13, 7), (63, 32), (64, 32))
+  drawing = Drawing.parse("\n\n    >   \n   #.#\n\n", margin)
+  expect (drawing.columns, drawing.rows) == (3 + 2 * margin, 2 + 2 * lines)
+  expect drawing.cell(margin + 1, lines) == :jet(:rightward)
+  expect List.filled_by(3, i => drawing.cell(margin + i, lines + 1)) == [:wall, :cavity, :wall]
+  expect drawing.cells.count(cell => cell is not :air) == 4
+}
+
 test "blank space, comments and an editor's line endings change nothing" {
   text = each("\n\n    >   \n   #.#\n\n", "; a flûte\n >\n; more\n#.#", "\u{feff} >\r\n#.#\r\n")
   expect Drawing.parse(text) == Drawing.parse(" >\n#.#")
@@ -48,4 +57,13 @@ test "only periods that are between two walls are enclosed" {
 test "a flood fills the periods' own cavity, up to its brim" {
   expect Drawing.parse(">\n#   # #\n#.^ # #\n#######").flooded()
     == Drawing.parse(">\n#...# #\n#.^.# #\n#######")
+}
+
+test "with no margin, a flood stops at the rim, and doesn't wrap around to another row" {
+  (before, after) = each(
+    ("#. #\n#> #\n# .#", "#..#\n#>.#\n#..#"),
+    ("#>#\n #.\n # \n###", "#>#\n #.\n #.\n###"),
+    ("#>#\n # \n.# \n###", "#>#\n.# \n.# \n###"),
+  )
+  expect Drawing.parse(before, 0).flooded() == Drawing.parse(after, 0)
 }
