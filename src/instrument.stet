@@ -9,7 +9,7 @@ import ./doorway { doorways }
 import ./draw { Chances, Dealer, Deck, still_chance }
 import ./drawing { Drawing, Heading }
 import ./gas { Gas, Planes, empty_planes }
-import ./grid { Grid, Patch, Side, patch_of }
+import ./grid { Grid, Patch, Side, patch_of, without }
 import ./layout { Layout }
 import ./row { lanes }
 import ./sides { Sides }
@@ -64,9 +64,13 @@ pub fn Instrument.new(
 ) -> Instrument {
   grid = grid_for(drawing, scale)
   layout = Layout.open(grid, drawing.plane(grid, scale, cell => cell is not :wall))
-  cavity = drawing.plane(grid, scale, cell => cell is :cavity)
-  jets =
-    Heading.all.map(heading => patch_of(drawing.plane(grid, scale, cell => cell == :jet(heading))))
+
+  // With no margin, the drawing reaches the edges. Their air is still, whatever is drawn there.
+  cavity = without(drawing.plane(grid, scale, cell => cell is :cavity), layout.edges)
+  jets = Heading.all.map(heading => {
+    patch_of(without(drawing.plane(grid, scale, cell => cell == :jet(heading)), layout.edges))
+  })
+
   dealer = Dealer(grid, Sides(layout), jets)
   tiling = Tiling(grid, tile_count).with_draws_of(dealer.draw_rows())
 

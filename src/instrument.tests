@@ -1,13 +1,21 @@
 import sim
 import ./plain_instrument
+import ./drawing { Margin, usual_margin }
 import ./gas { site_of }
 import ./grid { patch_where }
 
 fn Instrument.cavity_density(self) -> F64 { F64(@cavity_count) / F64(@cavity_sites) }
 
 // Plays both instruments, for each spell's steps at its breath.
-fn compare(text: Str, scale: Side, seed: u64, spells: [(Size, Breath)], tile_count: Size? = none) {
-  drawing = Drawing.parse(text)
+fn compare(
+  text: Str,
+  scale: Side,
+  seed: u64,
+  spells: [(Size, Breath)],
+  tile_count: Size? = none,
+  margin: Margin = usual_margin,
+) {
+  drawing = Drawing.parse(text, margin)
   var instrument = Instrument(drawing, scale, seed, tile_count)
   var model = plain_instrument.Instrument(drawing, scale, seed)
   for (steps, breath) in spells {
@@ -51,6 +59,35 @@ test "it matches the plain instrument on any drawing" (
   compare(text, 1, seed, [(1 + steps % 12, breath), (2, 0)], 1 + Sim.below(4))
 }
 
+test "it matches the plain instrument on any drawing with little or no margin" (
+  width: u8,
+  steps: u8,
+  breath: Breath,
+  seed: u64,
+) {
+  text = any_drawing(width % 70, Sim.below(6))
+  trace(text)
+  (scale, margin) = (1 + Sim.below(2), sim.one_of([0, 0, 0, 1, 2, 3]))
+  compare(text, scale, seed, [(1 + steps % 12, breath), (2, 0)], 1 + Sim.below(4), margin)
+}
+
+// The usual margin keeps a lattice over 32 sites wide. These are tall enough for the skew to put
+// their sides at every bit of a word.
+test "it matches the plain instrument on a narrow lattice" {
+  width = each(1..=33)
+  compare(">\n" + (".".repeat(width) + "\n").repeat(65), 1, 1, [(3, 100)], margin: 0)
+}
+
+test "it matches the plain instrument when the edges are partly or wholly wall" {
+  (wall, cavity) = ("#".repeat(70), ".".repeat(67))
+  text = each(
+    "{wall}\n" + "#>{cavity}#\n".repeat(12) + wall,
+    "{wall}\n" + "#>{cavity}.\n".repeat(12) + wall,
+    "#>{cavity}#\n".repeat(12),
+  )
+  compare(text, each(1, 2), 5, [(41, 100), (2, 0)], margin: 0)
+}
+
 // The margins are 32 sites, so these rows end at or beside a word boundary.
 test "it matches the plain instrument where the two sides share a word" {
   width = each(62, 63, 64, 65, 127, 128)
@@ -71,7 +108,7 @@ test "the count changes only by what's tallied, and walls stay empty" (
   breaths: List<Breath>,
   seed: u64,
 ) {
-  drawing = Drawing.parse(">>  <\n#...#\n#####\n ^ v")
+  drawing = Drawing.parse(">>  <\n#...#\n#####\n ^ v", each(0, usual_margin))
   var instrument = Instrument(drawing, 3, seed)
   walls = patch_where(instrument.gas.grid, (x, y) => drawing.at_site(x, y, 3) is :wall)
   for breath in breaths + [100] {
@@ -95,6 +132,22 @@ test "filling the cavity sets its density, and is tallied" {
   _ = instrument.blow(0, 3)
   expect instrument.gas.census(instrument.cavity).sum() == instrument.cavity_count
   expect instrument.gas.particle_count() == instrument.tally.balance()
+}
+
+test "with no margin, a jet still blows, and the cavity's count doesn't drift" {
+  var instrument = Instrument(Drawing.parse("#####\n>....\n>....\n###..", 0), 3, 1)
+  expect instrument.cavity_sites == 11 * 12 + 5 * 5
+  var particles = 0, right = 0
+  for _ in 0..40 {
+    _ = instrument.blow(100, 50)
+    counts = instrument.gas.census(instrument.cavity)
+    expect counts.sum() == instrument.cavity_count
+    particles += counts.sum()
+    right += Direction.all.sum(way => way.right * counts[Int(way)])
+  }
+
+  // Momentum is in half sites per step.
+  expect F64(right) / 2.0 / F64(particles) > 0.08
 }
 
 test "a jet blows the way that it points" {
@@ -125,7 +178,7 @@ test "air that's blown in through a windway leaves at the edges" {
 
 test "a sealed cavity keeps its air, even if its walls only meet at their corners" {
   text = "   ##\n  #..#\n>#....#\n  #..#\n   ##"
-  (drawing, scale) = (Drawing.parse(text), each(1, 2, 3))
+  (drawing, scale) = (Drawing.parse(text, each(0, usual_margin)), each(1, 2, 3))
   var instrument = Instrument(drawing, scale, 1)
   cavity = patch_where(instrument.gas.grid, (x, y) => drawing.at_site(x, y, scale) is :cavity)
   before = instrument.cavity_density()

@@ -3,8 +3,8 @@ import ./collision { Direction, moving_count }
 import ./grid { Grid, Plane, Rectangle, ahead, rank, without, word_of }
 import ./row { lanes }
 
-// `inner` is the air that isn't on the left or right side. `edges` has the sides, and the top and
-// bottom rows.
+// `inner` is the air that isn't on the left or right side. `edges` has the air of the sides,
+// and of the top and bottom rows.
 pub type Layout {
   pub readonly grid: Grid,
   pub readonly row_words: Size,
@@ -18,10 +18,7 @@ pub type Layout {
   claim every at in 0..@air.size { @inner[at] & ~@air[at] == 0 }
   claim every at in 0..@air.size { @edges[at] != 0 or @inner[at] == @air[at] }
 
-// No wall may touch the edges.
 pub fn Layout.open(grid: Grid, take air: Plane) -> Layout {
-  require grid.width > 2
-
   (left, top) = (Rectangle { ..grid.all(), width: 1 }, Rectangle { ..grid.all(), height: 1 })
   (right, bottom) =
     (Rectangle { ..left, left: grid.width - 1 }, Rectangle { ..top, top: grid.height - 1 })
@@ -36,7 +33,7 @@ pub fn Layout.new(grid: Grid, take air: Plane, sides: Plane, ends: Plane) -> Lay
     row_words: grid.row_words(),
     blocks: grid.block_count(),
     inner: without(air, sides),
-    edges: List.filled_by(air.size, at => sides[at] | ends[at]),
+    edges: List.filled_by(air.size, at => (sides[at] | ends[at]) & air[at]),
     air,
   }
 }

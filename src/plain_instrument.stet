@@ -62,13 +62,16 @@ pub fn Instrument.new(drawing: Drawing, scale: Int, seed: u64) -> Instrument {
   all = List.filled_by(width * height, at => at)
   cells = all.map(at => drawing.at_site(at % width, at / width, scale))
   sites: List<Site?> = cells.map(cell => if cell is :wall { none } else { Site(0) })
+  outermost = all.map(at => not (0 < at % width < width - 1 and 0 < at / width < height - 1))
   var instrument = Instrument {
     grid,
     gas: plain.Gas { width, height, sites },
     bits: all.map(at => grid.bit(at % width, at / width)),
-    edges: all.filter(at => not (0 < at % width < width - 1 and 0 < at / width < height - 1)),
-    cavity: all.filter(at => cells[at] is :cavity),
-    jets: Heading.all.map(heading => all.filter(at => cells[at] == :jet(heading))),
+    edges: all.filter(at => outermost[at] and cells[at] is not :wall),
+    cavity: all.filter(at => not outermost[at] and cells[at] is :cavity),
+    jets: Heading.all.map(
+      heading => all.filter(at => not outermost[at] and cells[at] == :jet(heading))
+    ),
     dice: Dice.new(seed),
   }
 
