@@ -76,6 +76,8 @@ fn amplitudes(record: Record, frequency: F64) -> [List<F64>; 2] {
   var tone = Rotor(tau * frequency), fade = Rotor(pi / 2.0 / length)
   var cosines = [0.0; piece_steps], sines = [0.0; piece_steps]
   var along = List.filled(record.spells.size, 0.0), across = List.filled(record.spells.size, 0.0)
+  if record.sites == 0 { return [along, across] }
+
   for first in 0..count by piece_steps {
     steps = min(piece_steps, count - first)
     fill_waves(

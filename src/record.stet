@@ -2,6 +2,8 @@
 // byte.
 import math
 import cpu/simd512
+import ./collision { direction_count }
+import ./draw { still_chance }
 
 // The shortest period that's listened for, in steps.
 pub const shortest_period = 16
@@ -71,7 +73,7 @@ pub simd fn Spell.weighed(self, first: Size, cosines: [F64], sines: [F64]) -> (F
 }
 
 // Puffs and pauses in turn, in a cavity of this many sites. It takes two puffs to measure any
-// scatter.
+// scatter. A cavity that's wholly on the lattice's edges has no sites, and its air is always still.
 pub data Record { hold: Hold, sites: Size, spells: List<Spell> }
   where spells.size % 2 == 0, spells.size >= 4, spells.all(spell => spell.small.size == hold)
 
@@ -81,6 +83,10 @@ pub fn Record.steps(self) -> Int { @spells.size * @hold }
 
 // The density before each step of a puff and its pause, averaged over all the puffs.
 pub fn Record.mean_cycle(self) -> List<F64> {
+  if @sites == 0 {
+    return List.filled(2 * @hold, F64(direction_count * still_chance) / 256.0)
+  }
+
   var means = List<F64>(), densities = List.filled(@puffs(), 0.0)
   for half in 0..2 {
     var counts = List.filled_by(@puffs(), puff => @spells[2 * puff + half].start_count)
