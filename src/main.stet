@@ -3,7 +3,7 @@
 // Blows across the mouth of a drawn instrument, and prints its note, or a chart of its fingerings.
 import cli
 import io
-import ./drawing { Drawing }
+import ./drawing { Drawing, Margin, usual_margin }
 import ./fingering { BadFingering, Fingering, opening_in_turn }
 import ./fingering_chart { FingeringChart, heading }
 import ./grid { Side }
@@ -26,12 +26,18 @@ const report_puffs = 16
 // A --chart starts with all the holes covered, and opens one more in each row, from the lowest up.
 // With a list such as --open none,3,13, it plays just those. A row is played again with 256 puffs
 // if noise blurs its peak, and with a longer hold if it's cut short, unless you gave that option.
+//
+// The lattice ends where the --margin does. A small one is quicker, but damps the note, and a large
+// one shows where the air goes. Compare notes at the same margin.
 data Options {
   file: cli.File?,
-  shape: Shape?,         // a built-in drawing; with no FILE either, it's the ocarina
-  open: Text?,           // the holes to open, such as 13 or none; the rest are covered
-  chart: Bool,           // print only a table, with a row for each fingering
-  scale: Side = 6,       // how many sites wide each character is
+  shape: Shape?,    // a built-in drawing; with no FILE either, it's the ocarina
+  open: Text?,      // the holes to open, such as 13 or none; the rest are covered
+  chart: Bool,      // print only a table, with a row for each fingering
+  scale: Side = 6,  // how many sites wide each character is
+  // the characters of open air at the drawing's left and right; half as many lines, rounded up, go
+  // above and below
+  margin: Margin = usual_margin,
   breath: Breath = 100,  // how hard to blow, in percent
   // how many times to blow, by default 16, or 64 in a chart; more lifts a faint note out of the
   // noise
@@ -51,9 +57,9 @@ fn Options.fingerings(self, sketch: Sketch) -> List<Fingering> {
 
 fn play(options: Options) {
   sketch = if options.file is some(file) {
-    Sketch(io.read_text(file.path()))
+    Sketch(io.read_text(file.path()), options.margin)
   } else {
-    Sketch((options.shape else Shape.ocarina).drawn())
+    Sketch((options.shape else Shape.ocarina).drawn(), options.margin)
   }
 
   Options { scale, breath, puffs, hold, seed, .. } = options

@@ -172,3 +172,52 @@ test "each row has the default hold of its own lattice" with scenarios {
     expect settings_of("wide --scale 1 --puffs 2") == ["● none 2 900", "○ 1 2 700"]
   })
 }
+
+test "the margin sets the lattice and the default hold" with scenarios {
+  (margin, lattice, hold) = each(
+    (0, "12 by 10", "300"),
+    (1, "14 by 14", "300"),
+    (13, "38 by 38", "800"),
+    (64, "140 by 138", "2,800"),
+  )
+  with_tool(() => {
+    run = run_command("cup.txt --scale 1 --puffs 2 --margin {margin}")
+    expect (run.exit_code, run.stderr) == (0, "")
+    expect run.stdout.contains("Lattice    {lattice}, ")
+    expect run.stdout.contains(" pauses of {hold} steps")
+  })
+}
+
+test "the margin is 16 unless it's given" with scenarios {
+  arguments = each("cup.txt", "--shape pipe", "whistle.txt --chart")
+  with_tool(() => {
+    expect run_command("{arguments} {quick} --margin 16") == run_command("{arguments} {quick}")
+  })
+}
+
+test "a bad margin is refused by name" with scenarios {
+  (chart, margin) = (each("", "--chart"), each("65", "-1", "12.5", "wide", "''", ""))
+  with_tool(() => {
+    run = run_command("whistle.txt {chart} --margin {margin}")
+    expect (run.exit_code, run.stdout) == (2, "")
+    expect run.stderr.contains("--margin")
+  })
+}
+
+test "every row of a chart has the margin" with scenarios {
+  with_tool(() => {
+    write_file("wide", ">.                 1")
+    expect settings_of("wide --scale 1 --puffs 2 --margin 0") == ["● none 2 300", "○ 1 2 100"]
+    expect settings_of("wide --scale 1 --puffs 2 --margin 5") == ["● none 2 500", "○ 1 2 300"]
+  })
+}
+
+test "the smallest drawings play with no margin" with scenarios {
+  (text, scale) = (each(">.", "v\n.", ".#<", "####\n#>.#\n####"), each(1, 2))
+  with_tool(() => {
+    write_file("tiny", text)
+    run = run_command("tiny --scale {scale} --margin 0")
+    expect (run.exit_code, run.stderr) == (0, "")
+    expect run.stdout.contains("No clear note: ") and not run.stdout.contains("NaN")
+  })
+}

@@ -1,15 +1,16 @@
 // A drawing's text, whose finger holes are still digits.
 //
 // A fingering is played by redrawing the text, so nothing after this module knows about holes.
-import ./drawing { Drawing, is_comment, lines_of }
+import ./drawing { Drawing, Margin, is_comment, lines_of, usual_margin }
 import ./fingering { BadFingering, Fingering, Hole, all_holes }
 
-// The holes are in rising order.
-pub type Sketch { text: Text, pub readonly holes: List<Hole> }
+// Every fingering gets the same margin. The holes are in rising order.
+pub type Sketch { text: Text, margin: Margin, pub readonly holes: List<Hole> }
 
-pub fn Sketch.new(text: Str) -> Sketch {
+pub fn Sketch.new(text: Str, margin: Margin = usual_margin) -> Sketch {
   lines = lines_of(text).filter(line => not is_comment(line))
-  Sketch { text, holes: all_holes.filter(hole => lines.any(line => line.contains("{hole}"))) }
+  holes = all_holes.filter(hole => lines.any(line => line.contains("{hole}")))
+  Sketch { text, margin, holes }
 }
 
 pub fn Sketch.fingered(self, fingering: Fingering) -> Drawing {
@@ -27,5 +28,5 @@ pub fn Sketch.fingered(self, fingering: Fingering) -> Drawing {
     text = text.replace("{hole}", if fingering.open.has(hole) { " " } else { "#" })
   }
 
-  Drawing.parse(text)
+  Drawing.parse(text, @margin)
 }

@@ -22,7 +22,11 @@ test "a zero isn't a hole" {
 }
 
 // The jet and the period are in the middle, so that holes are often at the rim.
-test "a fingering is the drawing with its holes redrawn" (is_open: [Bool; 9], height: u8) {
+test "a fingering is the drawing with its holes redrawn" (
+  is_open: [Bool; 9],
+  height: u8,
+  margin: Margin,
+) {
   var text = "", redrawn = "", open = Set<Hole>()
   for row in 0..=height % 5 {
     for column in 0..5 {
@@ -42,5 +46,6 @@ test "a fingering is the drawing with its holes redrawn" (is_open: [Bool; 9], he
     redrawn.add("\n")
   }
 
-  expect Sketch(text).fingered(Fingering { open: open.keys().sorted() }) == Drawing.parse(redrawn)
+  expect Sketch(text, margin).fingered(Fingering { open: open.keys().sorted() })
+    == Drawing.parse(redrawn, margin)
 }
