@@ -76,4 +76,5 @@ if [ -n "${BOTH:-}" ]; then
   check "hold puffs." none --scale 3 --seed 7
   check "puffs hold." none --scale 3 --seed 1 --breath 65
   check "hold puffs." none --scale 3 --seed 4 --breath 65
+  check "puffs hold. puffs." none,1 --scale 4 --margin 7
 fi

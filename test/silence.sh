@@ -44,6 +44,13 @@ expect_no_note open-air
 expect_no_note sealed
 expect_no_note --shape soprano --breath 0
 
+# Nor do the lattice's edges make a cavity, however near or far they are.
+for margin in 0 1 2 5 64; do
+  for quiet in open-air sealed floor bare-jet "--shape soprano --breath 0"; do
+    play_once $quiet --scale 3 --margin "$margin" --seed "$margin"
+  done
+done
+
 # Few puffs measure the noise badly, and many bring up faint humps. Each run has a seed of its own.
 seed=${FIRST_SEED:-100}
 for puffs in 2 3 8 64; do

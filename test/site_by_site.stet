@@ -5,7 +5,7 @@
 // change freely. One wrong particle soon changes the whole gas, and so the tally and the charts.
 import exec { any_argument }
 import io
-import /src/drawing { Drawing }
+import /src/drawing { Drawing, Margin }
 import /src/flow { Flow }
 import /src/grid { PatchWord, Side }
 import /src/hearing { hear }
@@ -19,7 +19,14 @@ import /src/shapes { Shape }
 
 const puffs = 2
 
-data Case { text: Text, scale: Side = 1, breath: Breath = 100, hold: Hold, seed: u64 }
+data Case {
+  text: Text,
+  scale: Side = 1,
+  margin: Margin = 16,
+  breath: Breath = 100,
+  hold: Hold,
+  seed: u64,
+}
 
 fn cases() -> List<Case> {
   var all: List<Case> = [
@@ -30,6 +37,8 @@ fn cases() -> List<Case> {
     Case { text: Shape.pipe.drawn(), scale: 10, hold: 75, seed: 3 },
     // Some of this one's blocks are all wall.
     Case { text: ">.\n" + ("#".repeat(1100) + "\n").repeat(3), hold: 100, seed: 4 },
+    // Walls, jets and periods are all on this one's edges.
+    Case { text: "##..v.#\n>.. ...\n#..#^##", scale: 30, margin: 0, hold: 300, seed: 5 },
   ]
 
   // The sweep has a version for each number of words that a row has beyond its whole blocks.
@@ -44,7 +53,7 @@ fn cases() -> List<Case> {
 
 // Plays the plain instrument. A packed one plays beside it, so that every site can be compared.
 fn plain_report(case: Case) -> Text {
-  drawing = Drawing.parse(case.text)
+  drawing = Drawing.parse(case.text, case.margin)
   var model = plain_instrument.Instrument(drawing, case.scale, case.seed)
   var packed = Instrument(drawing, case.scale, case.seed), spells = List<Spell>()
   for spell in 0..2 * puffs {
@@ -86,7 +95,7 @@ fn built_report(case: Case, cores: Int) -> Text {
   io.save("drawing", case.text)
   Case { scale, breath, hold, seed, .. } = case
   options = "--scale {scale} --breath {breath} --puffs {puffs} --hold {hold} --seed {seed}"
-  line = "STET_CORES={cores} \"$PROGRAM\" drawing {options}"
+  line = "STET_CORES={cores} \"$PROGRAM\" drawing --margin {case.margin} {options}"
   exec.output("sh -c {any_argument(line)}", timeout: 120s)
 }
 
