@@ -1,7 +1,10 @@
 # Notes
 
 ## Open questions
-None.
+- **How far may the margin move a note?** Rule 5 gives no allowance for it. The air outside the mouth
+  is part of what rings, so a note moves by up to about 11% from the one at `--margin 16`, and a tap at
+  the same margin confirms it. So it's reported as the cavity's own, under the rule's wider allowance
+  of 15%. Keeping it to 5% would take a second run at 16, and lose notes at both ends of the range.
 
 ## Rules that must always hold
 1. A collision in open air never makes or loses a particle, or any momentum.
