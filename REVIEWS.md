@@ -118,3 +118,66 @@ cavity that was filled.
   UTF-8, and a report as a drawing. A full disk for the output.
 - Bad values of `--margin` and `--open`, the largest `--scale` and `--hold`, and a sealed jet.
 - `--margin 16` against the default, `--open 31` against its redrawing, and README.md's chart.
+
+## 2027-01-07, second review, at fb81e62
+No new bug. The code is as it was, so the two above are still open.
+
+### For the owner to decide
+- **Should filling a cavity with periods, or giving more puffs, lose its note?** This is the flute's
+  gap, but these rings aren't damped hard: their Q is about 1.7, and the ocarina's is 1.8. With
+  periods in only its upper chamber, this drawing gives 702. Filled, as README.md advises, it gives
+  "a period of 689 steps is strongest, but the cavity itself doesn't ring there". It's also turned
+  down at `--scale` 10 and 16, and the rest of the advice is already met. Twelve of thirteen filled
+  drawings with two chambers were turned down that way in at least one run, and only one had a note.
+
+      ######
+      #>>
+      #>>
+      ######        #######
+           #..............#
+           #..............#
+           #..............#
+           #..............#
+           #..###################
+           #..###################
+           #..###################
+           #....................#
+           #....................#
+           #....................#
+           #....................#
+           #....................#
+           ######################
+
+  This flat jar gives 2869 with `--hold 24000`. With `--puffs 64` as well, or in a chart, it
+  "doesn't ring there".
+
+              ######
+              #>>
+              #>>
+              ######              #
+      ##############              ######################################################
+      #................................................................................#
+      #................................................................................#
+      #................................................................................#
+      ##################################################################################
+
+- **Should two instruments in one file get a warning?** NOTES.md says that all the periods are heard
+  as one cavity. With soprano (828) and pipe (963) side by side, four characters apart, the report
+  gives a clear 890, which is neither's note.
+- **Should the flow picture show noise at a very short hold?** `--breath 0 --scale 12 --hold 32
+  --puffs 256` draws 37 arrows in air that nothing blows. At default holds, I saw none.
+
+### What I tried, and found nothing in
+- All six shapes mirrored, upside down, at scales from 1 to 10, with 2 to 4 puffs, and with holds
+  from 60 to 2000. Three drawings at holds just around three and a half periods kept within 3%.
+- About 600 drawings with a jet moved or added, in all four headings, also in the neck or the cavity.
+  The worst is at the edge of rule 5: a `v` jet over the bottle's mouth makes its period 15% longer.
+- Recorders with a lip and wide jets, open pipes and a jet that sucks, at `--breath 40` with 64 or 96
+  puffs: within about 5% of full breath. Filled jars and pipes never jumped to an overtone.
+- Margins from 0 to 64 on sideways mouths, wide pipes and seven of fourhole's fingerings: within 10%.
+- 260 drawings of periods in open air, among posts and stray walls. The one note was between two
+  parallel walls, which make an open pipe.
+- A diamond of walls that only meet at corners is airtight at scales 1 to 6.
+- 100,000 sites for 40,000 steps, as a long strip, a tall one, nearly all jets, or a checkerboard of
+  periods: about 2 seconds at most. A hold of a million, 20,000 puffs and 15 million sites all ran.
+- README.md's periods at margins 8 and 64 and at `--scale 24`, and the ticket's lattice.
