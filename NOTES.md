@@ -19,6 +19,10 @@
 8. A row's note, or lack of one, is what that fingering gives without `--chart` at the same margin
    and the row's puffs and hold, whichever rows came before.
 9. Without `--margin`, a run is the same as with `--margin 16`.
+10. An overtone is never the note, at any seed, breath, hold or margin. That's a strongest peak at
+    which only the part with periods rings, and the cavity as a whole doesn't.
+11. A cavity that's filled with periods doesn't lose its note as an overtone, and nor does a built-in
+    shape.
 
 ## Other rules
 - The same drawing, options and seed always print the same report, on any number of cores.
@@ -38,6 +42,9 @@
   or about 10%.
 - A peak that a tap doesn't confirm is named, but isn't a note. That can also befall a true ring that's
   damped hard, as at `--scale 2` or with a jet inside the cavity.
+- A peak is only called an overtone if it would otherwise be the note, so any other reason comes first.
+- The whole cavity counts as ringing if a tap on it has at least half the power of one on the periods,
+  at the peak and added up over their sites.
 - The taps aren't in the report's steps, tally or charts.
 - The tally's numbers are net, so a jet that takes out more air than it puts in counts as negative.
 - A side of over 16,777,216 sites is refused, and so is a `--hold` of over a trillion steps. Below

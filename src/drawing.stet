@@ -9,6 +9,16 @@ pub table Heading | symbol: Char | right: F64 | up: F64 {
   downward        | 'v'          | 0.0        | -1.0
 }
 
+// The column and row that are some characters away along a heading. Rows are counted downward.
+fn Heading.moved(self, column: Int, row: Int, distance: Int) -> (Int, Int) {
+  match self {
+    :rightward => (column + distance, row)
+    :leftward => (column - distance, row)
+    :upward => (column, row - distance)
+    :downward => (column, row + distance)
+  }
+}
+
 // What one character stands for. `cavity` is air whose density is recorded.
 pub type Cell = air | wall | cavity | jet(Heading)
 
@@ -128,7 +138,11 @@ pub fn Drawing.plane(self, grid: Grid, scale: Side, is_wanted: fn(Cell) -> Bool)
 }
 
 fn Drawing.is_wall(self, column: Int, row: Int) -> Bool {
-  column < @columns and row < @rows and @cell(column, row) is :wall
+  @has_cell(column, row) and @cell(column, row) is :wall
+}
+
+fn Drawing.has_cell(self, column: Int, row: Int) -> Bool {
+  0 <= column < @columns and 0 <= row < @rows
 }
 
 // The same drawing, with only those of its periods that are between two walls. Returns none if
@@ -143,16 +157,63 @@ pub fn Drawing.enclosed(self) -> Drawing? {
 }
 
 // The same drawing, with its periods spread through the air for as far as that's between two walls.
-pub fn Drawing.flooded(self) -> Drawing {
-  is_enclosed = @between_walls()
-  var cells = copy @cells
-  var frontier = List.filled_by(cells.size, at => at).filter(at => cells[at] is :cavity)
+pub fn Drawing.flooded(self) -> Drawing { @flooded_within(@between_walls()) }
+
+// The same, but the periods stay inside the instrument, even if there are more walls outside it.
+// They only spread between its own walls, and not across a jet's path.
+pub fn Drawing.whole_cavity(self) -> Drawing {
+  var is_inside = @without_other_walls().between_walls()
+  for at, cell in @cells {
+    :jet(heading) = cell else continue
+    var (column, row) = heading.moved(at % @columns, at / @columns, 1)
+    while @has_cell(column, row) and @cell(column, row) is :air {
+      is_inside[row * @columns + column] = false
+      (column, row) = heading.moved(column, row, 1)
+    }
+  }
+
+  @flooded_within(is_inside)
+}
+
+// Keeps the wall that's nearest to each period, and those that are joined to it, even at a corner.
+fn Drawing.without_other_walls(self) -> Drawing {
+  var cells = @cells.map(cell => if cell is :wall { Cell.air } else { cell })
+  var frontier = @periods().filter_map(at => @nearest_wall(at % @columns, at / @columns))
+  while frontier.pop() is some((column, row)) {
+    if not @is_wall(column, row) or cells[row * @columns + column] is :wall { continue }
+    cells[row * @columns + column] = :wall
+    for y in row - 1..=row + 1 {
+      for x in column - 1..=column + 1 { frontier.push((x, y)) }
+    }
+  }
+
+  Drawing { ..self, cells }
+}
+
+// This only looks along the row and the column.
+fn Drawing.nearest_wall(self, column: Int, row: Int) -> (Int, Int)? {
+  for distance in 1..max(@columns, @rows) {
+    for heading in Heading.all {
+      (x, y) = heading.moved(column, row, distance)
+      if @is_wall(x, y) { return (x, y) }
+    }
+  }
+
+  none
+}
+
+fn Drawing.periods(self) -> List<Int> {
+  List.filled_by(@cells.size, at => at).filter(at => @cells[at] is :cavity)
+}
+
+fn Drawing.flooded_within(self, is_inside: [Bool]) -> Drawing {
+  var cells = copy @cells, frontier = @periods()
   while frontier.pop() is some(at) {
     (column, row) = (at % @columns, at / @columns)
     for (x, y) in [(column - 1, row), (column + 1, row), (column, row - 1), (column, row + 1)] {
-      if not (0 <= x < @columns and 0 <= y < @rows) { continue }
+      if not @has_cell(x, y) { continue }
       next = y * @columns + x
-      if cells[next] is :air and is_enclosed[next] {
+      if cells[next] is :air and is_inside[next] {
         cells[next] = :cavity
         frontier.push(next)
       }

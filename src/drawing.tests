@@ -67,3 +67,39 @@ test "with no margin, a flood stops at the rim, and doesn't wrap around to anoth
   )
   expect Drawing.parse(before, 0).flooded() == Drawing.parse(after, 0)
 }
+
+// Each has a hood that's joined to the cavity, and a flood would spill into it.
+test "the whole cavity ends at the path of a jet that blows across its mouth" {
+  (before, after) = each(
+    ("####\n#\n#>\n#  #\n#. #\n####", "####\n#\n#>\n#..#\n#..#\n####"),
+    ("####\n   #\n  <#\n#  #\n#. #\n####", "####\n   #\n  <#\n#..#\n#..#\n####"),
+    ("######\n# v###\n#    #\n#   .#\n#  ###", "######\n# v###\n#  ..#\n#  ..#\n#  ###"),
+    ("#  ###\n#    #\n#   .#\n# ^###\n######", "#  ###\n#  ..#\n#  ..#\n# ^###\n######"),
+  )
+  margin = each(0, 3)
+  expect Drawing.parse(before, margin).whole_cavity() == Drawing.parse(after, margin)
+  expect Drawing.parse(before, margin).flooded() != Drawing.parse(after, margin)
+}
+
+// The first has a post beside it, and the second a floor below its open end.
+test "the whole cavity is only between the instrument's own walls" {
+  (before, after) = each(
+    ("^\n#      #\n#  #   #\n#. #   #\n ##    #", "^\n#      #\n#..#   #\n#..#   #\n ##    #"),
+    ("^\n####\n#..#\n#  #\n\n\n####", "^\n####\n#..#\n#..#\n\n\n####"),
+  )
+  expect Drawing.parse(before).whole_cavity() == Drawing.parse(after)
+  expect Drawing.parse(before).flooded() != Drawing.parse(after)
+}
+
+test "periods needn't touch the walls of their cavity" {
+  expect Drawing.parse("^\n#    #\n# .. #\n#    #").whole_cavity()
+    == Drawing.parse("^\n#....#\n#....#\n#....#")
+}
+
+test "a jet's path ends at a wall or a period, so it cuts off nothing behind them" {
+  (before, after) = each(
+    (" v\n# #\n#.#\n# #\n###", " v\n# #\n#.#\n#.#\n###"),
+    (" #.#\n># #\n # #\n ###", " #.#\n>#.#\n #.#\n ###"),
+  )
+  expect Drawing.parse(before).whole_cavity() == Drawing.parse(after)
+}

@@ -2,13 +2,14 @@
 //
 // What's heard in the cavity is its response times the sound that reaches it, and that sound has
 // peaks of its own wherever it comes by paths of different lengths. So a peak only counts if the
-// cavity also rings there when it's tapped, with the jets still.
+// cavity also rings there when it's tapped, with the jets still. And it has to be the whole
+// cavity that rings, and not just the part with periods.
 import ./collision { direction_count }
 import ./draw { still_chance }
 import ./drawing { Drawing }
 import ./instrument { Instrument }
 import ./performance { Plan }
-import ./pitch { Tone, Verdict, ample_hold, judge, rings_at, spectrum }
+import ./pitch { Note, Tone, Verdict, ample_hold, judge, power_at, rings_at, spectrum }
 import ./record { Hold, Record, Spell }
 
 // How much a tap changes the chance of a particle, in 256ths.
@@ -17,30 +18,47 @@ const tap_strength = 24
 // A tap is so much louder than a puff that it takes far fewer to rise as far above the noise.
 const puffs_per_tap = 4
 
+// In the cavity's own note, the rest of its air swings with the periods', so the whole has about
+// their power or more. In an overtone it swings against them, and leaves under a third of that.
+const least_whole_power = 0.5
+
 pub data Hearing { tones: List<Tone>, verdict: Verdict }
 
 // `record` is of the drawing, as it was played to this plan.
 pub fn hear(record: Record, drawing: Drawing, plan: Plan) -> Hearing {
   tones = spectrum(record)
   verdict = judge(tones, record.hold)
-  if verdict is :note(note) and not is_own(note.frequency, drawing, plan) {
-    return Hearing { tones, verdict: :not_its_own(note.frequency) }
+  :note(note) = verdict else return Hearing { tones, verdict }
+  Hearing { tones, verdict: checked_by_taps(note, drawing, plan) }
+}
+
+fn checked_by_taps(note: Note, drawing: Drawing, plan: Plan) -> Verdict {
+  frequency = note.frequency
+  periods = drawing.enclosed() else return :not_its_own(frequency)
+
+  // This goes first because it settles nearly every true note, in one tap. It also finds the note
+  // if the periods only fill a corner of the cavity, where a tap on them hardly stirs the rest.
+  if response(frequency, periods.flooded(), plan).rings { return :note(note) }
+
+  part = response(frequency, periods, plan)
+  if not part.rings { return :not_its_own(frequency) }
+
+  // That flood may have spilled out of the mouth, or the ring may be too weak to pass twice. So the
+  // whole cavity isn't asked to pass the same test, but just to keep up with its part.
+  whole = response(frequency, periods.whole_cavity(), plan)
+  if whole.power < least_whole_power * part.power { :overtone(frequency) } else { :note(note) }
+}
+
+// What a tap on a drawing's periods gives at one frequency. `power` is added up over their sites.
+data Response { rings: Bool, power: F64 }
+
+fn response(frequency: F64, drawing: Drawing, plan: Plan) -> Response {
+  record = tap(drawing, plan, ample_hold(frequency))
+  tones = spectrum(record)
+  Response {
+    rings: rings_at(frequency, tones, F64(direction_count * tap_strength) / 256.0),
+    power: power_at(frequency, tones) * F64(record.sites),
   }
-
-  Hearing { tones, verdict }
-}
-
-fn is_own(frequency: F64, drawing: Drawing, plan: Plan) -> Bool {
-  enclosed = drawing.enclosed() else return false
-
-  // If the periods only fill a corner of the cavity, a tap on them hardly stirs the rest.
-  rings_when_tapped(frequency, enclosed, plan)
-    or rings_when_tapped(frequency, enclosed.flooded(), plan)
-}
-
-fn rings_when_tapped(frequency: F64, drawing: Drawing, plan: Plan) -> Bool {
-  tones = spectrum(tap(drawing, plan, ample_hold(frequency)))
-  rings_at(frequency, tones, F64(direction_count * tap_strength) / 256.0)
 }
 
 // Fills the cavity with dense air and with thin air in turn, and records it settling after each.

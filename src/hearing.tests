@@ -14,5 +14,6 @@ test "a cavity that's wholly on the edges is still air, and has no note" {
 
 // The periods in the middle are heard, but only the one on the left edge is between two walls.
 test "a tap that has no sites to fill confirms nothing" {
-  expect not is_own(0.02, Drawing.parse("#   >\n. .. \n#", 0), plan)
+  note = Note { frequency: 0.02, quality: 2.0, decibels: 25.0 }
+  expect checked_by_taps(note, Drawing.parse("#   >\n. .. \n#", 0), plan) == :not_its_own(0.02)
 }

@@ -51,6 +51,7 @@ pub type Verdict =
   | too_low
   | cut_short(frequency: F64)
   | not_its_own(frequency: F64)
+  | overtone(frequency: F64)
 
 // Goes up from one cycle in a spell, in equal musical steps.
 pub fn spectrum(record: Record) -> List<Tone> {
@@ -207,6 +208,13 @@ pub fn rings_at(frequency: F64, tones: [Tone], jolt: F64) -> Bool {
   peak = find_peak(weighed, top, half, tone => tone.power) else return false
   ring = center(weighed[peak.start..peak.end], half)
   ring / peak.width >= lowest_quality and (frequency - ring).abs() <= leeway * peak.width
+}
+
+// The power of the tone that's nearest to a frequency.
+pub fn power_at(frequency: F64, tones: [Tone]) -> F64 {
+  nearest = tones.min_by(tone => (tone.frequency - frequency).abs())
+    else panic("a spectrum spans an octave")
+  nearest.power
 }
 
 // A hold in which all of a ring is heard.

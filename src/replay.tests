@@ -27,6 +27,7 @@ test "the two kinds of advice are followed in either order, and only once" {
 // Some of these mention --puffs or --hold too.
 test "no other verdict is played again" {
   note = Note { frequency: 0.01, quality: 2.0, decibels: 25.0 }
-  verdict = each(Verdict.note(note), :only_noise, :too_broad, :too_low, :not_its_own(0.01))
+  verdict =
+    each(Verdict.note(note), :only_noise, :too_broad, :too_low, :not_its_own(0.01), :overtone(0.01))
   expect free.advised(verdict) is none
 }

@@ -84,6 +84,10 @@ pub fn verdict_text(verdict: Verdict, scale: Side) -> Text {
       "a period of {period_text(frequency)} is strongest, but the cavity itself doesn't ring there",
       "Walls around the periods, just one jet at the mouth or a larger --scale",
     )
+    :overtone(frequency) => (
+      "a period of {period_text(frequency)} is strongest, but it's an overtone",
+      "Filling the whole cavity with periods",
+    )
   }
 
   "No clear note: {reason}.\n{advice} may help.\n"

@@ -23,6 +23,7 @@ test "every other verdict says that there's no clear note" {
     Verdict.too_low,
     Verdict.cut_short(0.01),
     Verdict.not_its_own(0.01),
+    Verdict.overtone(0.01),
   )
   expect verdict_text(verdict, 6).starts_with("No clear note: ")
 }
@@ -38,6 +39,13 @@ test "a peak that isn't the cavity's own is still named" {
   expect verdict_text(:not_its_own(0.004), 6).lines() == [
     "No clear note: a period of 250 steps is strongest, but the cavity itself doesn't ring there.",
     "Walls around the periods, just one jet at the mouth or a larger --scale may help.",
+  ]
+}
+
+test "an overtone is named too" {
+  expect verdict_text(:overtone(0.004), 6).lines() == [
+    "No clear note: a period of 250 steps is strongest, but it's an overtone.",
+    "Filling the whole cavity with periods may help.",
   ]
 }
 

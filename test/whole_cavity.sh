@@ -89,9 +89,12 @@ expect_note_among '# 30 0 40 1'
 expect_note_among '# 15 0 1 30' '# 70 0 1 30'
 expect_note_among '# 0 0 90 1' '# 0 0 1 34' '# 89 0 1 34' '# 0 33 90 1'
 
+# Its air can also get out through a hole in its floor, or under a jet that's above its lip.
 for _ in $(seq "$pipes"); do
-  pick left 0 28; pick right 50 90; pick top 0 12; pick bottom 27 40; pick roof 1 90
-  play_jar "# $left $top 1 $((bottom - top))" "# $right $top 1 $((bottom - top))" "# $left $top $roof 1"
+  pick left 5 28; pick right 50 80; pick top 0 12; pick bottom 29 38; pick roof 1 75
+  pick hole 0 4; pick lip 0 1
+  play_jar "# $left $top 1 $((bottom - top))" "# $right $top 1 $((bottom - top))" \
+    "# $left $top $roof 1" "# $left $bottom $((right - left + 1)) 1" "_ 42 25 $hole 1" "_ 43 18 1 $lip"
   if grep -q overtone out; then complain "A filled cavity has an overtone"; fi
 done
 
