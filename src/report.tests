@@ -55,3 +55,12 @@ test "the tally reads as a sum" {
   expect tally_text(Tally { at_start: 1000, blown_in: -30, let_out: -20 })
     == "1,000 - 30 at jets + 20 at edges = 990"
 }
+
+test "a note is faint just if its clarity is printed as under 25 dB" {
+  decibels = 24.5 + each(-20.0, -1.0, -0.01, -1e-14, 0.0, 1e-14, 0.01, 0.49, 0.5, 1.0, 80.0)
+  lines = verdict_text(:note(Note { frequency: 0.0007, quality: 2.0, decibels }), 6).lines()
+  printed = lines[1].words().list()[1].to_int() else panic("the clarity is a whole number")
+  faint = "Faint      the seed can move this note by a semitone or more, so give more --puffs"
+  expect lines[2].starts_with("In air ")
+  expect lines[3..].join("\n") == if printed < 25 { faint } else { "" }
+}
