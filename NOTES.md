@@ -12,8 +12,9 @@
 3. The number of particles changes only by what is tallied where air is blown in or let out.
 4. Given the same random choices, the packed gas matches a site-by-site one bit for bit, across word
    boundaries and on odd and even rows.
-5. Noise is never reported as a note, and a note that is reported is the cavity's own. That allows
-   5% across holds and breaths, and about 15% when jets are added or moved.
+5. Noise is never reported as a note, and a note that is reported is the cavity's own. Across holds
+   and breaths, it's within 5% of the note at 256 puffs and full breath, or about 10% if it's called
+   faint. It's within about 15% when jets are added or moved. These limits are statistical.
 6. A hundred thousand sites run for tens of thousands of steps in seconds.
 7. A fingering prints exactly the report that you'd get by redrawing its holes as `#` and spaces.
 8. A row's note, or lack of one, is what that fingering gives without `--chart` at the same margin

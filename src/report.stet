@@ -12,6 +12,12 @@ const character_mm = 5.0
 const sound_mm_per_second = 343_000.0
 const note_names = ["C", "C#", "D", "D#", "E", "F", "F#", "G", "G#", "A", "A#", "B"]
 
+// A note that's printed with less clarity than this is faint.
+const least_sure_decibels = 25.0
+
+const faint_warning =
+  "Faint      the seed can move this note by a semitone or more, so give more --puffs\n"
+
 pub fn report(run: Performance, hearing: Hearing) -> Text {
   [
     "The flow during a puff (⇒ is at least {fast_speed} sites per step)\n{run.flow.picture()}",
@@ -96,13 +102,14 @@ pub fn verdict_text(verdict: Verdict, scale: Side) -> Text {
 fn note_text(note: Note, scale: Side) -> Text {
   real = hertz(note.frequency, scale)
   (frequency, steps) = (note.frequency.to_fixed(6), period_text(note.frequency))
-  (decibels, quality) = (note.decibels.to_fixed(0), note.quality.to_fixed(1))
-  """
+  (decibels, quality) = (note.decibels.round(), note.quality.to_fixed(1))
+  text = """
     Note       {frequency} cycles per step, a period of {steps}
-    Clarity    {decibels} dB above the noise, with a Q of about {quality}
+    Clarity    {decibels.to_fixed(0)} dB above the noise, with a Q of about {quality}
     In air     {real.to_fixed(0)} Hz, near {note_name(real)}, if a character were {character_mm} mm wide
 
     """
+  if decibels < least_sure_decibels { text + faint_warning } else { text }
 }
 
 // In whole steps, as it's printed.

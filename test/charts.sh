@@ -77,6 +77,7 @@ Particles  82,706 + 583,986 at jets - 583,999 at edges = 82,693
 Note       0.001980 cycles per step, a period of 505 steps
 Clarity    20 dB above the noise, with a Q of about 2.3
 In air     830 Hz, near G#5, if a character were 5 mm wide
+Faint      the seed can move this note by a semitone or more, so give more --puffs
 END
 
 expect_output two.txt --chart --scale 4 --puffs 16 <<'END'

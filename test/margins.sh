@@ -81,6 +81,7 @@ Particles  65,410 + 1,143,460 at jets - 1,143,621 at edges = 65,249
 Note       0.000970 cycles per step, a period of 1031 steps
 Clarity    24 dB above the noise, with a Q of about 1.6
 In air     406 Hz, near G#4, if a character were 5 mm wide
+Faint      the seed can move this note by a semitone or more, so give more --puffs
 END
 
 expect_output two.txt --chart --open none,5 --scale 4 --puffs 48 --margin 13 <<'END'

@@ -1,5 +1,6 @@
 #!/bin/sh
-# A seed has to keep its report. These checksums are of what the first, untuned program printed.
+# A seed has to keep its report. These checksums are of what the first, untuned program printed,
+# which never called a note faint. test/faint.sh checks that line.
 # Unlike the tests in src/, this runs the vector instructions, on as many cores as there are.
 set -eu
 
@@ -7,7 +8,8 @@ expect_report() {
   expected=$1
   shift
   "$PROGRAM" "$@" > out
-  [ "$(cksum < out | cut -d ' ' -f 1)" = "$expected" ] || { echo "$* has changed:"; cat out; exit 1; }
+  [ "$(grep -v '^Faint ' out | cksum | cut -d ' ' -f 1)" = "$expected" ] ||
+    { echo "$* has changed:"; cat out; exit 1; }
 }
 
 expect_report 313298374 --puffs 2
