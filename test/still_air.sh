@@ -50,3 +50,37 @@ Particles  883,204 + 433 at jets - 1,551 at edges = 882,086
 No clear note: nothing rises above the noise.
 A wider jet or more --puffs may help.
 END
+
+status=0
+
+expect_no_arrows() {
+  "$PROGRAM" "$@" --breath 0 > out
+  arrows=$(sed 1d out | grep -oE '→|↗|↑|↖|←|↙|↓|↘|⇒|⇗|⇑|⇖|⇐|⇙|⇓|⇘' | wc -l)
+  [ "$arrows" = 0 ] || { echo "$* has $arrows arrows"; status=1; }
+}
+
+# Noise lasts longest where the air can't mix. This has sealed cells, slots and a sealed box.
+cat > pockets <<'END'
+>.  # # # # #
+#   # # # # # ##########
+ #  # # # # # #        #
+# # # # # # # #        #
+ # ########## #        #
+# #           ##########
+ #
+END
+
+# Noise adds up over the puffs, so each run has as many as it can afford.
+seed=${FIRST_SEED:-1}
+for scale in 1 2 3 4 5 8 13 24 48; do
+  for hold in 32 75 450 2501 30000; do
+    puffs=$((2000000 / (hold * scale * (scale + 20))))
+    [ "$puffs" -ge 2 ] || continue
+    for drawing in pockets "--shape soprano"; do
+      seed=$((seed + 1))
+      expect_no_arrows $drawing --margin 3 --scale "$scale" --hold "$hold" --puffs "$puffs" --seed "$seed"
+    done
+  done
+done
+
+exit $status
