@@ -24,6 +24,7 @@
     which only the part with periods rings, and the cavity as a whole doesn't.
 11. A cavity that's filled with periods doesn't lose its note as an overtone, and nor does a built-in
     shape.
+12. The gas's noise gets no arrows, at any hold or scale. Pictures at the default hold stay as they are.
 
 ## Other rules
 - The same drawing, options and seed always print the same report, on any number of cores.
@@ -46,6 +47,7 @@
 - A peak is only called an overtone if it would otherwise be the note, so any other reason comes first.
 - The whole cavity counts as ringing if a tap on it has at least half the power of one on the periods,
   at the peak and added up over their sites.
+- At a hold that's short for its scale, a flow has to be faster to get an arrow.
 - The taps aren't in the report's steps, tally or charts.
 - The tally's numbers are net, so a jet that takes out more air than it puts in counts as negative.
 - A side of over 16,777,216 sites is refused, and so is a `--hold` of over a trillion steps. Below

@@ -1,9 +1,10 @@
 // The air's mean velocity under each character of a drawing, and a picture of it.
 import math { tau }
 import ./collision { Direction }
-import ./drawing { Cell, Drawing }
+import ./drawing { Drawing }
 import ./gas { Gas }
 import ./grid { Side }
+import ./record { Hold }
 import ./row { lanes }
 
 // These go counterclockwise from the right.
@@ -22,11 +23,26 @@ data Probe { particles: Int = 0, right: Int = 0, up: Int = 0 }
 
 // The probes are listed row by row. `interval` is the steps to leave between samples, which is
 // enough for most of an eddy that's the size of a character to fade.
-pub type Flow { drawing: Drawing, scale: Side, probes: List<Probe>, pub readonly interval: Int }
+// If they have to be closer than that, `overlap` is how many of them count as one.
+pub type Flow {
+  drawing: Drawing,
+  scale: Side,
+  probes: List<Probe>,
+  pub readonly interval: Int,
+  overlap: F64 = 1.0,
+}
 
 pub fn Flow.new(drawing: Drawing, scale: Side) -> Flow {
   probes = List.filled(drawing.columns * drawing.rows, Probe {})
   Flow { drawing, scale, probes, interval: 8 * scale * scale }
+}
+
+// Allows for noise that lasts from one sample to the next, in a run of these puffs.
+pub fn Flow.allow_for(edit self, puffs: Int, hold: Hold) {
+  // Each puff has a sample, however soon it comes after the last. `least_deviations` can spare a
+  // quarter of their overlap, which leaves over six of them even if every sample is the same.
+  crowded = min(F64(@interval) / F64(2 * hold), F64(puffs))
+  @overlap = max(0.75 * crowded, 1.0)
 }
 
 pub fn Flow.sample(edit self, gas: Gas) {
@@ -52,9 +68,7 @@ pub fn Flow.picture(self) -> Text {
   var picture = ""
   for row in 0..@drawing.rows {
     var line = ""
-    for column in 0..@drawing.columns {
-      line.add(symbol(@drawing.cell(column, row), @probes[row * @drawing.columns + column]))
-    }
+    for column in 0..@drawing.columns { line.add(@symbol(column, row)) }
 
     picture.add("{line.trim_end()}\n")
   }
@@ -62,22 +76,23 @@ pub fn Flow.picture(self) -> Text {
   "{picture.trim_chars("\n")}\n"
 }
 
-fn symbol(cell: Cell, probe: Probe) -> Text {
-  match cell {
+fn Flow.symbol(self, column: Int, row: Int) -> Text {
+  arrow = @probes[row * @drawing.columns + column].arrow(@overlap)
+  match @drawing.cell(column, row) {
     :wall => "█"
     :jet(heading) => "{heading.symbol}"
-    :cavity => probe.arrow() else "·"
-    :air => probe.arrow() else " "
+    :cavity => arrow else "·"
+    :air => arrow else " "
   }
 }
 
-fn Probe.arrow(self) -> Text? {
+fn Probe.arrow(self, overlap: F64) -> Text? {
   (right, up) = (F64(@right) / 2.0, F64(@up) * F64(3).sqrt() / 2.0)
   momentum = right.hypot(up)
 
   // In still air, each particle adds 3/7 to the variance of each component, and a quarter less
   // because no two can share a place.
-  deviation = (F64(@particles) * 3.0 / 7.0 * 0.75).sqrt()
+  deviation = (F64(@particles) * 3.0 / 7.0 * 0.75 * overlap).sqrt()
   if momentum <= least_deviations * deviation { return none }
 
   eighths = (8.0 * up.atan2(right) / tau).round().to_int(-4, 4) else panic("an angle is finite")

@@ -1,6 +1,6 @@
 import ./instrument { Breath, Instrument }
 
-fn arrow(right: Int, up: Int) -> Text? { Probe { particles: 10_000, right, up }.arrow() }
+fn arrow(right: Int, up: Int) -> Text? { Probe { particles: 10_000, right, up }.arrow(1.0) }
 
 test arrow {
   0, 0        => none
@@ -11,6 +11,18 @@ test arrow {
   900, -520   => "↘"
   2000, 0     => "⇒"
   -2000, 1150 => "⇖"
+}
+
+test "samples that see the same eddy count as one" {
+  probe = Probe { particles: 10_000, right: 1700, up: 0 }
+  expect (probe.arrow(4.0), probe.arrow(5.0)) == ("⇒", none)
+}
+
+test "samples overlap if the puffs come too quickly, but no more than there are" {
+  (puffs, hold, overlap) = each((256, 32, 13.5), (4, 32, 3.0), (256, 288, 1.5), (256, 9000, 1.0))
+  var flow = Flow(Drawing.parse(">."), 12)
+  flow.allow_for(puffs, hold)
+  expect flow.overlap == overlap
 }
 
 fn picture_of(text: Str, breath: Breath) -> Text {

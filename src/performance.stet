@@ -26,6 +26,10 @@ pub fn perform(drawing: Drawing, plan: Plan) -> Performance {
   hold = plan.hold else usual_hold(grid)
   var spells = List<Spell>(), changes = List<Int>()
   var flow = Flow(drawing, plan.scale)
+
+  // Pictures at the usual hold have to stay as they are.
+  if hold != usual_hold(grid) { flow.allow_for(plan.puffs, hold) }
+
   for _ in 0..plan.puffs {
     for is_puff in [true, false] {
       start_count = instrument.cavity_count
