@@ -1,6 +1,11 @@
 # Notes
 
 ## Open questions
+- **May a picture at the default hold lose its arrows of noise?** Rule 12's two halves clash at
+  `--scale 1`, and in small sealed pockets at scales 2 and 3. There, still air can get arrows at the
+  default hold, as with `--shape soprano --scale 1 --margin 4 --seed 2 --breath 0`. Those pictures are
+  kept as they are, and any other hold has no such arrows. To drop them, `perform` in
+  src/performance.stet would just call `allow_for` at every hold.
 - **How far may the margin move a note?** Rule 5 gives no allowance for it. The air outside the mouth
   is part of what rings, so a note moves by up to about 11% from the one at `--margin 16`, and a tap at
   the same margin confirms it. So it's reported as the cavity's own, under the rule's wider allowance

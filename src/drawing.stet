@@ -206,6 +206,17 @@ fn Drawing.periods(self) -> List<Int> {
   List.filled_by(@cells.size, at => at).filter(at => @cells[at] is :cavity)
 }
 
+// Whether walls cut any air off from the lattice's edges.
+pub fn Drawing.has_sealed_air(self) -> Bool {
+  // Periods are put around the rim, to flood all that they can reach.
+  cells = List.filled_by(@cells.size, at => {
+    is_inner = 0 < at % @columns < @columns - 1 and 0 < at / @columns < @rows - 1
+    if @cells[at] is :wall { Cell.wall } else if is_inner { Cell.air } else { Cell.cavity }
+  })
+
+  Drawing { ..self, cells }.flooded_within(List.filled(cells.size, true)).cells.has(:air)
+}
+
 fn Drawing.flooded_within(self, is_inside: [Bool]) -> Drawing {
   var cells = copy @cells, frontier = @periods()
   while frontier.pop() is some(at) {

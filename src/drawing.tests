@@ -103,3 +103,9 @@ test "a jet's path ends at a wall or a period, so it cuts off nothing behind the
   )
   expect Drawing.parse(before).whole_cavity() == Drawing.parse(after)
 }
+
+test "air is sealed if walls cut it off from the edges, even by their corners" {
+  margin = each(0, 16)
+  expect Drawing.parse(each(">#\n#.#\n #", ".###\n #>#\n ###"), margin).has_sealed_air()
+  expect not Drawing.parse(each(">.", "#>#\n#.#\n###", "###\n#.>\n###"), margin).has_sealed_air()
+}

@@ -30,6 +30,8 @@ pub type Flow {
   probes: List<Probe>,
   pub readonly interval: Int,
   overlap: F64 = 1.0,
+  alternates: Bool = false,
+  samples: Int = 0,
 }
 
 pub fn Flow.new(drawing: Drawing, scale: Side) -> Flow {
@@ -43,9 +45,20 @@ pub fn Flow.allow_for(edit self, puffs: Int, hold: Hold) {
   // quarter of their overlap, which leaves over six of them even if every sample is the same.
   crowded = min(F64(@interval) / F64(2 * hold), F64(puffs))
   @overlap = max(0.75 * crowded, 1.0)
+
+  // Some of the gas's momentum flips with each step, so it adds up in samples that are an even
+  // number of steps apart. It also flips from site to site, so a larger character cancels nearly
+  // all of it. The rest only matters in sealed air, where it never fades.
+  @alternates = @scale <= 2 or @drawing.has_sealed_air()
+}
+
+// How many steps ahead of its time the next sample has to be taken.
+pub fn Flow.steps_early(self) -> Int {
+  if @alternates { @samples % 2 } else { 0 }
 }
 
 pub fn Flow.sample(edit self, gas: Gas) {
+  @samples += 1
   (columns, scale) = (@drawing.columns, @scale)
   @probes.parallel_chunks(columns, (start, edit row) => {
     for first in 0..columns by lanes {

@@ -38,11 +38,14 @@ pub fn perform(drawing: Drawing, plan: Plan) -> Performance {
         var steps_left = hold
 
         // By the second half of a puff, the flow has settled.
-        for next_sample in reverse 0..hold / 2 by flow.interval {
+        for due in reverse 0..hold / 2 by flow.interval {
+          next_sample = due + flow.steps_early()
           changes.extend(instrument.blow(plan.breath, steps_left - next_sample))
           flow.sample(instrument.gas)
           steps_left = next_sample
         }
+
+        if steps_left > 0 { changes.extend(instrument.blow(plan.breath, steps_left)) }
       } else {
         changes.extend(instrument.blow(0, hold))
       }

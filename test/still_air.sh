@@ -83,4 +83,8 @@ for scale in 1 2 3 4 5 8 13 24 48; do
   done
 done
 
+# A sealed cell's noise takes longer to add up at a larger scale.
+printf '>.\n # # # # # #\n# # # # # # #\n # # # # # #\n# # # # # # #\n # # # # # #\n' > cells
+expect_no_arrows cells --margin 0 --scale 3 --hold 100000 --puffs 8
+
 exit $status
