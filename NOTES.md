@@ -48,7 +48,8 @@
 - The note is the blown one. A tap only has to agree with it, to a fifth of the tapped peak's width,
   or about 10%.
 - A peak that a tap doesn't confirm is named, but isn't a note. That can also befall a true ring that's
-  damped hard, as at `--scale 2` or with a jet inside the cavity.
+  damped hard, as at `--scale 2` or with a jet inside the cavity, or a weak one at some puffs and not
+  at others. No note is better than a doubtful one.
 - A peak is only called an overtone if it would otherwise be the note, so any other reason comes first.
 - The whole cavity counts as ringing if a tap on it has at least half the power of one on the periods,
   at the peak and added up over their sites.
