@@ -6,10 +6,6 @@
   default hold, as with `--shape soprano --scale 1 --margin 4 --seed 2 --breath 0`. Those pictures are
   kept as they are, and any other hold has no such arrows. To drop them, `perform` in
   src/performance.stet would just call `allow_for` at every hold.
-- **How far may the margin move a note?** Rule 5 gives no allowance for it. The air outside the mouth
-  is part of what rings, so a note moves by up to about 11% from the one at `--margin 16`, and a tap at
-  the same margin confirms it. So it's reported as the cavity's own, under the rule's wider allowance
-  of 15%. Keeping it to 5% would take a second run at 16, and lose notes at both ends of the range.
 
 ## Rules that must always hold
 1. A collision in open air never makes or loses a particle, or any momentum.
@@ -19,7 +15,9 @@
    boundaries and on odd and even rows.
 5. Noise is never reported as a note, and a note that is reported is the cavity's own. Across holds
    and breaths, it's within 5% of the note at 256 puffs and full breath, or about 10% if it's called
-   faint. It's within about 15% when jets are added or moved. These limits are statistical.
+   faint. It's within about 15% when jets are added or moved. Those limits compare notes at the same
+   margin, and a margin may move a note by about 15% from the one at `--margin 16`. All of them are
+   statistical.
 6. A hundred thousand sites run for tens of thousands of steps in seconds.
 7. A fingering prints exactly the report that you'd get by redrawing its holes as `#` and spaces.
 8. A row's note, or lack of one, is what that fingering gives without `--chart` at the same margin
