@@ -50,7 +50,8 @@
   at others. No note is better than a doubtful one.
 - A peak is only called an overtone if it would otherwise be the note, so any other reason comes first.
 - The whole cavity counts as ringing if a tap on it has at least half the power of one on the periods,
-  at the peak and added up over their sites.
+  at the peak and added up over their sites. Rules 10 and 11 rest on finding the whole cavity, and
+  README.md lists the drawings in which that goes wrong.
 - At a hold that's short for its scale, a flow has to be faster to get an arrow.
 - The taps aren't in the report's steps, tally or charts.
 - The tally's numbers are net, so a jet that takes out more air than it puts in counts as negative.

@@ -22,8 +22,9 @@ const least_deviations = 7.0
 data Probe { particles: Int = 0, right: Int = 0, up: Int = 0 }
 
 // The probes are listed row by row. `interval` is the steps to leave between samples, which is
-// enough for most of an eddy that's the size of a character to fade.
-// If they have to be closer than that, `overlap` is how many of them count as one.
+// enough for most of an eddy that's the size of a character to fade. If they have to be closer than
+// that, `overlap` is how many of them count as one. With `alternates`, they fall on odd and even
+// steps in turn.
 pub type Flow {
   drawing: Drawing,
   scale: Side,
