@@ -1,30 +1,9 @@
 #!/bin/sh
 # Plays fingerings and charts on the built program, and checks all that it prints.
 set -eu
+. "$(dirname "$0")/helpers.sh"
 
-# Compares the program's output with standard input.
-expect_output() {
-  "$PROGRAM" "$@" > out < /dev/null
-  diff - out || { echo "$* has changed"; exit 1; }
-}
-
-cat > two.txt <<'END'
-; Holes 2 and 5, and no hole 7
-######
-#>>
-#>>
-########      ###2222###
-     ###      ###2222###
-     ###      ###2222###
-     #.................#
-     #.................#
-     #.................#
-     #.................#
-     ############5555###
-     ############5555###
-END
-
-expect_output two.txt --open 5 --scale 4 --puffs 24 --hold 2800 <<'END'
+expect_output "$drawings/two.txt" --open 5 --scale 4 --puffs 24 --hold 2800 <<'END'
 The flow during a puff (⇒ is at least 0.08 sites per step)
                       ←←←←←←←←←↖↖↖
                     ↙↙←←←←←←←↖↖↖↖↖↑↑↑ ↗   →→
@@ -80,14 +59,14 @@ In air     830 Hz, near G#5, if a character were 5 mm wide
 Faint      the seed can move this note by a semitone or more, so give more --puffs
 END
 
-expect_output two.txt --chart --scale 4 --puffs 16 <<'END'
+expect_output "$drawings/two.txt" --chart --scale 4 --puffs 16 <<'END'
 Holes     Open      Puffs     Hold      Period    Hz        Near      Semitones
 ●●        none      16        4500      758       553       C#5       +0.0
 ○●        2         16        4500      No clear note: noise blurs a peak at a period near 556 steps.
 ○○        25        16        4500      426       983       B5        +10.0
 END
 
-expect_output two.txt --chart --open 5,none,52,5 --scale 4 --puffs 24 --hold 2800 <<'END'
+expect_output "$drawings/two.txt" --chart --open 5,none,52,5 --scale 4 --puffs 24 --hold 2800 <<'END'
 Holes     Open      Puffs     Hold      Period    Hz        Near      Semitones
 ●○        5         24        2800      505       830       G#5       +0.0
 ●●        none      24        2800      716       585       D5        -6.0
@@ -95,14 +74,14 @@ Holes     Open      Puffs     Hold      Period    Hz        Near      Semitones
 ●○        5         24        2800      505       830       G#5       +0.0
 END
 
-expect_output two.txt --chart --open none,5 --scale 4 --puffs 24 --hold 2000 <<'END'
+expect_output "$drawings/two.txt" --chart --open none,5 --scale 4 --puffs 24 --hold 2000 <<'END'
 Holes     Open      Puffs     Hold      Period    Hz        Near      Semitones
 ●●        none      24        2000      No clear note: the puffs are too short to time the cavity's ring.
 ●○        5         24        2000      483       868       A5        +0.0
 END
 
 # Noise blurs this one at 64 puffs.
-expect_output two.txt --chart --open none --scale 2 <<'END'
+expect_output "$drawings/two.txt" --chart --open none --scale 2 <<'END'
 Holes     Open      Puffs     Hold      Period    Hz        Near      Semitones
 ●●        none      256       2300      366       573       D5        +0.0
 END
@@ -141,7 +120,7 @@ END
 
 # A row appears as soon as it's finished, so the second is still to come when the first is read.
 mkfifo rows
-"$PROGRAM" two.txt --chart --scale 4 --puffs 128 > rows &
+"$PROGRAM" "$drawings/two.txt" --chart --scale 4 --puffs 128 > rows &
 exec 3< rows
 read -r heading <&3
 read -r first <&3

@@ -1,12 +1,7 @@
 #!/bin/sh
 # Plays notes on either side of 25 dB, and checks that the built program says which are faint.
 set -eu
-
-# Compares the program's output with standard input.
-expect_output() {
-  "$PROGRAM" "$@" > out < /dev/null
-  diff - out || { echo "$* has changed"; exit 1; }
-}
+. "$(dirname "$0")/helpers.sh"
 
 # At full breath, this is 1157.
 expect_output --shape fingered --seed 7 --breath 70 <<'END'
@@ -123,34 +118,7 @@ Clarity    25 dB above the noise, with a Q of about 1.8
 In air     754 Hz, near F#5, if a character were 5 mm wide
 END
 
-cat > tall.txt <<'END'
-######
-#>>
-#>>
-######........#
-     #........#
-     #........#
-     #........#
-     #........#
-     #........#
-     #........#
-     #........#
-     #........#
-     #........#
-     #........#
-     #........#
-     #........#
-     #........#
-     #        #
-     #        #
-     #        #
-     #        #
-     #        #
-     #        #
-     ##########
-END
-
-expect_output tall.txt --breath 70 <<'END'
+expect_output "$drawings/tall.txt" --breath 70 <<'END'
 The flow during a puff (⇒ is at least 0.08 sites per step)
                           ←← ←
                     ←←←←←←←←←←←←←←↖↖↖↖
@@ -219,6 +187,6 @@ END
 
 # These give 862 and 920, which are 7% apart.
 for hold in 9000 11000; do
-  "$PROGRAM" --shape fourhole --open 123 --hold "$hold" > out
-  tail -n 1 out | grep -q '^Faint ' || { echo "--hold $hold isn't faint:"; cat out; exit 1; }
+  run --shape fourhole --open 123 --hold "$hold"
+  tail -n 1 out | grep -q '^Faint ' || fail "The note isn't faint"
 done

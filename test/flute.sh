@@ -2,13 +2,14 @@
 # A weak ring can fall on either side of the tap's check. This holds README.md's example of that, and
 # its advice, to the built program.
 set -eu
+. "$(dirname "$0")/helpers.sh"
 
 # Takes a line that the report should have, and then the arguments.
 expect_line() {
   line=$1
   shift
-  "$PROGRAM" "$@" > out
-  grep -qxF "$line" out || { echo "$* has changed:"; tail -n 4 out; exit 1; }
+  run "$@"
+  grep -qxF "$line" out || fail "The verdict has changed"
 }
 
 cat > thin <<'END'

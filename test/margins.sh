@@ -1,28 +1,7 @@
 #!/bin/sh
 # Plays the built program with other margins, and checks all that it prints.
 set -eu
-
-# Compares the program's output with standard input.
-expect_output() {
-  "$PROGRAM" "$@" > out < /dev/null
-  diff - out || { echo "$* has changed"; exit 1; }
-}
-
-cat > two.txt <<'END'
-; Holes 2 and 5, and no hole 7
-######
-#>>
-#>>
-########      ###2222###
-     ###      ###2222###
-     ###      ###2222###
-     #.................#
-     #.................#
-     #.................#
-     #.................#
-     ############5555###
-     ############5555###
-END
+. "$(dirname "$0")/helpers.sh"
 
 expect_output --shape bottle --scale 4 --puffs 32 --margin 12 <<'END'
 The flow during a puff (⇒ is at least 0.08 sites per step)
@@ -84,13 +63,13 @@ In air     406 Hz, near G#4, if a character were 5 mm wide
 Faint      the seed can move this note by a semitone or more, so give more --puffs
 END
 
-expect_output two.txt --chart --open none,5 --scale 4 --puffs 48 --margin 13 <<'END'
+expect_output "$drawings/two.txt" --chart --open none,5 --scale 4 --puffs 48 --margin 13 <<'END'
 Holes     Open      Puffs     Hold      Period    Hz        Near      Semitones
 ●●        none      48        4100      716       585       D5        +0.0
 ●○        5         48        4100      496       844       G#5       +6.4
 END
 
-expect_output two.txt --chart --open none,5 --scale 4 --puffs 24 --hold 2000 --margin 16 <<'END'
+expect_output "$drawings/two.txt" --chart --open none,5 --scale 4 --puffs 24 --hold 2000 --margin 16 <<'END'
 Holes     Open      Puffs     Hold      Period    Hz        Near      Semitones
 ●●        none      24        2000      No clear note: the puffs are too short to time the cavity's ring.
 ●○        5         24        2000      483       868       A5        +0.0
@@ -101,7 +80,7 @@ Holes     Open      Puffs     Hold      Period    Hz        Near      Semitones
 -         none      32        5600      1046      401       G4        +0.0
 END
 
-expect_output two.txt --chart --open none --scale 2 --margin 12 <<'END'
+expect_output "$drawings/two.txt" --chart --open none --scale 2 --margin 12 <<'END'
 Holes     Open      Puffs     Hold      Period    Hz        Near      Semitones
 ●●        none      256       2000      364       575       D5        +0.0
 END
@@ -152,5 +131,5 @@ No clear note: nothing rises above the noise.
 A wider jet or more --puffs may help.
 END
 
-"$PROGRAM" --margin 13 --puffs 2 --hold 32 > out
+run --margin 13 --puffs 2 --hold 32
 grep -qx 'Lattice    366 by 312, which is 114,192 sites' out

@@ -1,41 +1,9 @@
 #!/bin/sh
 # Plays pipes that are only partly filled with periods, and checks all that the built program prints.
 set -eu
+. "$(dirname "$0")/helpers.sh"
 
-# Compares the program's output with standard input.
-expect_output() {
-  "$PROGRAM" "$@" > out < /dev/null
-  diff - out || { echo "$* has changed"; exit 1; }
-}
-
-cat > tall.txt <<'END'
-######
-#>>
-#>>
-######........#
-     #........#
-     #........#
-     #........#
-     #........#
-     #........#
-     #........#
-     #........#
-     #........#
-     #........#
-     #........#
-     #........#
-     #........#
-     #........#
-     #        #
-     #        #
-     #        #
-     #        #
-     #        #
-     #        #
-     ##########
-END
-
-expect_output tall.txt <<'END'
+expect_output "$drawings/tall.txt" <<'END'
 The flow during a puff (⇒ is at least 0.08 sites per step)
                            ←←←←←←←←←←←←↖↖
                   ←←←←←←←←←←←←⇐⇐⇐⇐⇐⇐←←←↖↖↖↑↑↑
@@ -105,12 +73,12 @@ Filling the whole cavity with periods may help.
 END
 
 # This hold is too short for the pipe's own note.
-expect_output tall.txt --scale 4 --hold 1700 --chart <<'END'
+expect_output "$drawings/tall.txt" --scale 4 --hold 1700 --chart <<'END'
 Holes     Open      Puffs     Hold      Period    Hz        Near      Semitones
 -         none      64        1700      No clear note: a period of 323 steps is strongest, but it's an overtone.
 END
 
-sed 's/#        #/#........#/' tall.txt > tallfull.txt
+sed 's/#        #/#........#/' "$drawings/tall.txt" > tallfull.txt
 expect_output tallfull.txt --scale 4 --puffs 32 --chart <<'END'
 Holes     Open      Puffs     Hold      Period    Hz        Near      Semitones
 -         none      32        5100      1120      374       F#4       +0.0

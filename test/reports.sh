@@ -3,13 +3,14 @@
 # which never called a note faint. test/faint.sh checks that line.
 # Unlike the tests in src/, this runs the vector instructions, on as many cores as there are.
 set -eu
+. "$(dirname "$0")/helpers.sh"
 
 expect_report() {
   expected=$1
   shift
-  "$PROGRAM" "$@" > out
+  run "$@"
   [ "$(grep -v '^Faint ' out | cksum | cut -d ' ' -f 1)" = "$expected" ] ||
-    { echo "$* has changed:"; cat out; exit 1; }
+    fail "The report has changed"
 }
 
 expect_report 313298374 --puffs 2

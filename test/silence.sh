@@ -1,14 +1,11 @@
 #!/bin/sh
 # Plays things that have no note, and checks that the built program doesn't find one.
 set -eu
+. "$(dirname "$0")/helpers.sh"
 
-play_once() {
-  "$PROGRAM" "$@" > out
-  grep -q '^No clear note' out || { echo "$*:"; cat out; exit 1; }
-}
-
-expect_no_note() {
-  for seed in 1 2 3; do play_once "$@" --scale 4 --seed "$seed"; done
+expect_silence() {
+  play "$@"
+  expect_no_note
 }
 
 cat > open-air <<'END'
@@ -40,14 +37,14 @@ cat > bare-jet <<'END'
 >>   ....
 END
 
-expect_no_note open-air
-expect_no_note sealed
-expect_no_note --shape soprano --breath 0
+for quiet in open-air sealed "--shape soprano --breath 0"; do
+  for seed in 1 2 3; do expect_silence $quiet --scale 4 --seed "$seed"; done
+done
 
 # Nor do the lattice's edges make a cavity, however near or far they are.
 for margin in 0 1 2 5 64; do
   for quiet in open-air sealed floor bare-jet "--shape soprano --breath 0"; do
-    play_once $quiet --scale 3 --margin "$margin" --seed "$margin"
+    expect_silence $quiet --scale 3 --margin "$margin" --seed "$margin"
   done
 done
 
@@ -58,7 +55,7 @@ for puffs in 2 3 8 64; do
     for quiet in open-air sealed floor bare-jet "--shape soprano --breath 0"; do
       for scale in 1 2 3; do
         seed=$((seed + 1))
-        play_once $quiet --scale "$scale" --puffs "$puffs" --hold "$hold" --seed "$seed"
+        expect_silence $quiet --scale "$scale" --puffs "$puffs" --hold "$hold" --seed "$seed"
       done
     done
   done

@@ -1,12 +1,7 @@
 #!/bin/sh
 # With no breath, all that moves the air is noise, and that mustn't get arrows.
 set -eu
-
-# Compares the program's output with standard input.
-expect_output() {
-  "$PROGRAM" "$@" > out < /dev/null
-  diff - out || { echo "$* has changed"; exit 1; }
-}
+. "$(dirname "$0")/helpers.sh"
 
 expect_output --breath 0 --scale 12 --hold 32 --puffs 256 <<'END'
 The flow during a puff (⇒ is at least 0.08 sites per step)
@@ -51,12 +46,10 @@ No clear note: nothing rises above the noise.
 A wider jet or more --puffs may help.
 END
 
-status=0
-
 expect_no_arrows() {
-  "$PROGRAM" "$@" --breath 0 > out
+  run "$@" --breath 0
   arrows=$(sed 1d out | grep -oE '→|↗|↑|↖|←|↙|↓|↘|⇒|⇗|⇑|⇖|⇐|⇙|⇓|⇘' | wc -l)
-  [ "$arrows" = 0 ] || { echo "$* has $arrows arrows"; status=1; }
+  [ "$arrows" = 0 ] || fail "There are $arrows arrows"
 }
 
 # Noise lasts longest where the air can't mix. This has sealed cells, slots and a sealed box.
@@ -86,5 +79,3 @@ done
 # A sealed cell's noise takes longer to add up at a larger scale.
 printf '>.\n # # # # # #\n# # # # # # #\n # # # # # #\n# # # # # # #\n # # # # # #\n' > cells
 expect_no_arrows cells --margin 0 --scale 3 --hold 100000 --puffs 8
-
-exit $status

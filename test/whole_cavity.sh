@@ -2,47 +2,10 @@
 # A note belongs to the whole cavity, wherever its periods are. So a closed pipe's holds a quarter of
 # a wave, and a cavity that's filled with periods has no overtone, whatever stands around it.
 set -eu
-
-status=0
-
-complain() {
-  echo "$1, with $options:"
-  cat -s drawing
-  tail -n 4 out
-  status=1
-}
-
-# Draws rectangles. Each argument is a symbol, left, top, width and height, with _ for air, and
-# covers those before it.
-draw() {
-  printf '%s\n' "$@" | awk '
-    NF { for (y = $3; y < $3 + $5; y++) for (x = $2; x < $2 + $4; x++) cell[y, x] = $1 }
-    END {
-      for (y = 0; y < 50; y++) {
-        for (x = 0; x < 100; x++) printf "%s", ((y, x) in cell) ? cell[y, x] : "_"
-        print ""
-      }
-    }' | tr _ ' ' | sed 's/ *$//' > drawing
-}
-
-# Sets $heard to the period of the drawing's note, or to nothing if there's none.
-play() {
-  options=$*
-  "$PROGRAM" drawing "$@" > out
-  heard=
-  grep -q '^No clear note' out ||
-    heard=$(sed -n 's/^Note .* a period of \([0-9]*\) steps$/\1/p' out | grep .)
-}
+. "$(dirname "$0")/helpers.sh"
 
 # Another FIRST_SEED draws other cases, and slow/more_drawings.sh more.
-state=${FIRST_SEED:-1}
 pipes=${PIPES:-6}
-
-# Sets a variable to a number in a range.
-pick() {
-  state=$(((state * 1103515245 + 12345) % 2147483648))
-  eval "$1=$(($2 + state / 65536 % ($3 - $2 + 1)))"
-}
 
 # Draws a windway, and then these rectangles. It blows over a mouth at column 36 of line 18.
 draw_blown() { draw '# 30 15 6 4' '_ 31 16 5 2' '> 31 16 2 2' "$@"; }
@@ -51,9 +14,9 @@ draw_blown() { draw '# 30 15 6 4' '_ 31 16 5 2' '> 31 16 2 2' "$@"; }
 # a pipe act longer, though not twice as long. An overtone's period would be a third of the note's.
 expect_quarter_wave() {
   pick margin 2 12; pick breath 60 100; pick hold 1200 5000; pick seed 1 999
-  play --scale 4 --puffs 32 --margin "$margin" --breath "$breath" --hold "$hold" --seed "$seed"
+  play drawing --scale 4 --puffs 32 --margin "$margin" --breath "$breath" --hold "$hold" --seed "$seed"
   [ -z "$heard" ] || [ $((heard * 655 > 4000 * $1 && heard * 655 < 8000 * $1)) = 1 ] ||
-    complain "The note isn't the whole pipe's"
+    fail "The note isn't the whole pipe's"
 }
 
 for _ in $(seq "$pipes"); do
@@ -74,12 +37,12 @@ done
 # Plays a filled jar, among any other rectangles.
 play_jar() {
   draw_blown '# 34 18 10 3' '# 32 20 16 6' '_ 36 18 7 3' '. 33 21 14 4' "$@"
-  play --scale 4 --puffs 32 --margin 6 --hold 3000
+  play drawing --scale 4 --puffs 32 --margin 6 --hold 3000
 }
 
 expect_note_among() {
   play_jar "$@"
-  [ -n "$heard" ] || complain "A filled cavity has lost its note"
+  expect_note
 }
 
 # The air outside the mouth can be between two walls too, but that doesn't make it the cavity's. These
@@ -95,7 +58,5 @@ for _ in $(seq "$pipes"); do
   pick hole 0 4; pick lip 0 1
   play_jar "# $left $top 1 $((bottom - top))" "# $right $top 1 $((bottom - top))" \
     "# $left $top $roof 1" "# $left $bottom $((right - left + 1)) 1" "_ 42 25 $hole 1" "_ 43 18 1 $lip"
-  if grep -q overtone out; then complain "A filled cavity has an overtone"; fi
+  if grep -q overtone out; then fail "A filled cavity has an overtone"; fi
 done
-
-exit $status
