@@ -46,6 +46,48 @@ No clear note: nothing rises above the noise.
 A wider jet or more --puffs may help.
 END
 
+# NOTES.md's exception: at --scale 1, the default hold keeps a stray arrow, even if it's named.
+expect_output --shape soprano --scale 1 --margin 4 --seed 2 --breath 0 --hold 600 <<'END'
+The flow during a puff (⇒ is at least 0.08 sites per step)
+    █████████
+    █>>
+    █>>
+    ██████████      ██
+       ⇖██████      ████
+       ███████      █████
+       ██··············███
+       ██···············██
+       ███·············███
+         ███████████████
+
+Density in the cavity, from 1.684 to 1.819, averaged over the puffs
+│         ⢀                                         ⢀⣀          ⢠
+│         ⡇⢱     ⢀⢀     ⢀⠤⡀  ⡀         ⢠⡠⡀        ⢀⠔⠁ ⡇  ⢀     ⢀⠎
+│⢱    ⡀  ⡜ ⠸⡸⡆⡀  ⢸⠁⢇  ⢀⡀⡇ ⡇⢀⠖⠹⡀   ⣀⠔⡄  ⢸ ⢱⡀ ⢀⡰⡄   ⢸   ⢱⡸⠢⠊⢣    ⡜
+│ ⢱⢀⡠⡀⣿ ⡔⠁   ⢸⢿⢀⠔⠁ ⢸  ⡎⠈  ⢣⡸  ⢇ ⢠⠔⠁ ⢱ ⡠⣸ ⠘⢹ ⡸ ⢣ ⡰⣄⠎       ⠘⡄  ⢰⠁
+│ ⢸⠇ ⠸⠃⣇⠇     ⠈⠊   ⠸⠳⡸         ⠗⠁    ⡧⠃⠟   ⠧⠃  ⣇⠇⠁         ⠉⠦⡸⠁
+│                                              ⠋
+└┬───────────────────────────────┬───────────────────────────────
+ puff                            pause
+
+Strength by period in steps, with the noise shaded
+│                             ⡔⠉⢢
+│                            ⡰⠁  ⠱⢄⡀
+│                          ⡀⣠⡃⡀⡀⡀⡀ ⠈⢆
+│        ⢀⣀⠤⠤⠤⠤⣄⣀⡄⡄⡄⡆⡆⡆⡇⡇⡇⡇⡇⡏⡇⡇⡇⡇⡇⡆⡄⡌⣆⡄⡀⡀⡀⡀⡀⡀            ⢀⡀ ⢀⣀
+│⡀⡀⣀⣀⡤⡔⡖⡍⡇⡆⡆⡇⡇⡇⡇⡇⡗⡧⣇⣇⣇⡧⡧⣇⡇⡇⡟⡇⡇⡇⡇⡇⡇⡇⡇⡇⡟⡇⡇⡇⡇⡇⡇⡇⡇⡆⡆⡆⡆⡆⡆⡇⣇⡧⡦⡖⡇⡌⡍⡁⡀⡉⡒⠤
+│⡏⡏⡇⡇⡇⡇⡇⡇⡇⡇⡇⡇⡇⡇⡇⡇⡇⡇⡇⡇⡇⡇⡇⡇⡗⡏⡇⡇⡇⡇⡇⡇⡇⡇⡇⡇⡇⡷⡧⡗⡗⡏⡏⡏⡏⡗⡗⡏⡏⡗⡧⡗⡇⡇⡇⡇⡇⡇⡇⡇⡇⡇⡇⡇
+└──┬────────────┬───────────┬───────────┬───────────┬────────────
+   512          256         128         64          32
+
+Lattice    30 by 28, which is 840 sites
+Breath     16 puffs and pauses of 600 steps, 19,200 steps in all
+Particles  1,194 + 145 at jets - 141 at edges = 1,198
+
+No clear note: nothing rises above the noise.
+A wider jet or more --puffs may help.
+END
+
 expect_no_arrows() {
   run "$@" --breath 0
   arrows=$(sed 1d out | grep -oE '→|↗|↑|↖|←|↙|↓|↘|⇒|⇗|⇑|⇖|⇐|⇙|⇓|⇘' | wc -l)
