@@ -1,4 +1,5 @@
 // An instrument's cross-section, as it's drawn in text.
+import arrays
 import ./grid { Grid, Plane, Rectangle, Side }
 
 // The way that a jet blows, as a unit vector.
@@ -9,14 +10,24 @@ pub table Heading | symbol: Char | right: F64 | up: F64 {
   downward        | 'v'          | 0.0        | -1.0
 }
 
-// The column and row that are some characters away along a heading. Rows are counted downward.
-fn Heading.moved(self, column: Int, row: Int, distance: Int) -> (Int, Int) {
+// Where a character is. Rows are counted downward.
+pub data Place { column: Int, row: Int }
+
+// The place that's some characters away along a heading.
+pub fn Heading.moved(self, from: Place, distance: Int) -> Place {
   match self {
-    :rightward => (column + distance, row)
-    :leftward => (column - distance, row)
-    :upward => (column, row - distance)
-    :downward => (column, row + distance)
+    :rightward => Place { ..from, column: from.column + distance }
+    :leftward => Place { ..from, column: from.column - distance }
+    :upward => Place { ..from, row: from.row - distance }
+    :downward => Place { ..from, row: from.row + distance }
   }
+}
+
+// The places that only touch this one at a corner.
+pub fn Place.corners(self) -> [Place; 4] {
+  arrays.map([(-1, -1), (1, -1), (-1, 1), (1, 1)], ((right, down)) => {
+    Place { column: @column + right, row: @row + down }
+  })
 }
 
 // What one character stands for. `cavity` is air whose density is recorded.
@@ -63,12 +74,13 @@ pub fn Drawing.parse(text: Str, margin: Margin = usual_margin) -> Drawing {
   margin_rows = margin.ceil_div(2)
   columns = right - left + 1 + 2 * margin
   rows = bottom - top + 1 + 2 * margin_rows
-  var cells = List.filled(columns * rows, Cell.air)
+  var drawing = Drawing { columns, rows, cells: List.filled(columns * rows, Cell.air) }
   for mark in marks {
-    cells[(mark.row - top + margin_rows) * columns + mark.column - left + margin] = mark.cell
+    place = Place { column: mark.column - left + margin, row: mark.row - top + margin_rows }
+    drawing.cells[drawing.index(place)] = mark.cell
   }
 
-  Drawing { columns, rows, cells }
+  drawing
 }
 
 pub fn lines_of(text: Str) -> List<Str> { text.trim_prefix("\u{feff}").lines() }
@@ -100,10 +112,56 @@ fn cell_for(symbol: Char) -> Cell? {
   }
 }
 
-pub fn Drawing.cell(self, column: Int, row: Int) -> Cell {
-  require 0 <= column < @columns, 0 <= row < @rows
+// How many cells there are.
+pub fn Drawing.size(self) -> Size { @cells.size }
 
-  @cells[row * @columns + column]
+pub fn Drawing.has(self, place: Place) -> Bool {
+  0 <= place.column < @columns and 0 <= place.row < @rows
+}
+
+// Where a place comes in a list that has something for each cell, row by row.
+pub fn Drawing.index(self, place: Place) -> Int {
+  require @has(place)
+
+  place.row * @columns + place.column
+}
+
+pub fn Drawing.cell(self, place: Place) -> Cell { @cells[@index(place)] }
+
+// There are no walls beyond the drawing.
+pub fn Drawing.is_wall(self, place: Place) -> Bool { @has(place) and @cell(place) is :wall }
+
+pub fn Drawing.places_where(self, is_wanted: fn(Cell) -> Bool) -> List<Place> {
+  var places = List<Place>()
+  for row in 0..@rows {
+    for column in 0..@columns {
+      place = Place { column, row }
+      if is_wanted(@cell(place)) { places.push(place) }
+    }
+  }
+
+  places
+}
+
+// The outermost places, some of which are listed twice.
+pub fn Drawing.rim(self) -> List<Place> {
+  var rim = List<Place>()
+  for column in 0..@columns {
+    rim.extend([Place { column, row: 0 }, Place { column, row: @rows - 1 }])
+  }
+
+  for row in 0..@rows {
+    rim.extend([Place { column: 0, row }, Place { column: @columns - 1, row }])
+  }
+
+  rim
+}
+
+// The same drawing, with this cell at each of these places.
+pub fn Drawing.redrawn(self, places: [Place], cell: Cell) -> Drawing {
+  var cells = copy @cells
+  for place in places { cells[@index(place)] = cell }
+  Drawing { ..self, cells }
 }
 
 // What's at a site, if each character is `scale` sites wide. It's twice as many rows tall, which
@@ -111,140 +169,31 @@ pub fn Drawing.cell(self, column: Int, row: Int) -> Cell {
 pub fn Drawing.at_site(self, x: Int, y: Int, scale: Int) -> Cell {
   require scale > 0
 
-  (column, row) = (x / scale, y / (2 * scale))
+  place = Place { column: x / scale, row: y / (2 * scale) }
 
   // A cell's last site touches the first site of the cell below and to its right. Without this, a
   // wall that's drawn like a slash would leak at each corner.
   is_last = (x + 1) % scale == 0 and (y + 1) % (2 * scale) == 0
-  if is_last and @is_wall(column + 1, row) and @is_wall(column, row + 1) { return :wall }
-  @cell(column, row)
+  (right, below) = (Heading.rightward.moved(place, 1), Heading.downward.moved(place, 1))
+  if is_last and @is_wall(right) and @is_wall(below) { return :wall }
+  @cell(place)
 }
 
 // The sites for which `at_site` gives a wanted cell. They're painted a character at a time.
 pub fn Drawing.plane(self, grid: Grid, scale: Side, is_wanted: fn(Cell) -> Bool) -> Plane {
   var plane = grid.empty_plane()
-  for at, cell in @cells {
-    (left, top) = (at % @columns * scale, at / @columns * 2 * scale)
-    if is_wanted(cell) {
-      grid.paint(edit plane, Rectangle { left, top, width: scale, height: 2 * scale })
-    }
+  for row in 0..@rows {
+    for column in 0..@columns {
+      (cell, left, top) = (@cell(Place { column, row }), column * scale, row * 2 * scale)
+      if is_wanted(cell) {
+        grid.paint(edit plane, Rectangle { left, top, width: scale, height: 2 * scale })
+      }
 
-    last = Rectangle { left: left + scale - 1, top: top + 2 * scale - 1, width: 1, height: 1 }
-    at_last = @at_site(last.left, last.top, scale)
-    if at_last != cell { grid.paint(edit plane, last, is_wanted(at_last)) }
+      last = Rectangle { left: left + scale - 1, top: top + 2 * scale - 1, width: 1, height: 1 }
+      at_last = @at_site(last.left, last.top, scale)
+      if at_last != cell { grid.paint(edit plane, last, is_wanted(at_last)) }
+    }
   }
 
   plane
-}
-
-fn Drawing.is_wall(self, column: Int, row: Int) -> Bool {
-  @has_cell(column, row) and @cell(column, row) is :wall
-}
-
-fn Drawing.has_cell(self, column: Int, row: Int) -> Bool {
-  0 <= column < @columns and 0 <= row < @rows
-}
-
-// The same drawing, with only those of its periods that are between two walls. Returns none if
-// they're all in open air.
-pub fn Drawing.enclosed(self) -> Drawing? {
-  var cells = copy @cells
-  for at, is_enclosed in @between_walls() {
-    if cells[at] is :cavity and not is_enclosed { cells[at] = :air }
-  }
-
-  if cells.has(:cavity) { Drawing { ..self, cells } } else { none }
-}
-
-// The same drawing, with its periods spread through the air for as far as that's between two walls.
-pub fn Drawing.flooded(self) -> Drawing { @flooded_within(@between_walls()) }
-
-// The same, but the periods stay inside the instrument, even if there are more walls outside it.
-// They only spread between its own walls, and not across a jet's path.
-pub fn Drawing.whole_cavity(self) -> Drawing {
-  var is_inside = @without_other_walls().between_walls()
-  for at, cell in @cells {
-    :jet(heading) = cell else continue
-    var (column, row) = heading.moved(at % @columns, at / @columns, 1)
-    while @has_cell(column, row) and @cell(column, row) is :air {
-      is_inside[row * @columns + column] = false
-      (column, row) = heading.moved(column, row, 1)
-    }
-  }
-
-  @flooded_within(is_inside)
-}
-
-// Keeps the wall that's nearest to each period, and those that are joined to it, even at a corner.
-fn Drawing.without_other_walls(self) -> Drawing {
-  var cells = @cells.map(cell => if cell is :wall { Cell.air } else { cell })
-  var frontier = @periods().filter_map(at => @nearest_wall(at % @columns, at / @columns))
-  while frontier.pop() is some((column, row)) {
-    if not @is_wall(column, row) or cells[row * @columns + column] is :wall { continue }
-    cells[row * @columns + column] = :wall
-    for y in row - 1..=row + 1 {
-      for x in column - 1..=column + 1 { frontier.push((x, y)) }
-    }
-  }
-
-  Drawing { ..self, cells }
-}
-
-// This only looks along the row and the column.
-fn Drawing.nearest_wall(self, column: Int, row: Int) -> (Int, Int)? {
-  for distance in 1..max(@columns, @rows) {
-    for heading in Heading.all {
-      (x, y) = heading.moved(column, row, distance)
-      if @is_wall(x, y) { return (x, y) }
-    }
-  }
-
-  none
-}
-
-fn Drawing.periods(self) -> List<Int> {
-  List.filled_by(@cells.size, at => at).filter(at => @cells[at] is :cavity)
-}
-
-// Whether walls cut any air off from the lattice's edges.
-pub fn Drawing.has_sealed_air(self) -> Bool {
-  // Periods are put around the rim, to flood all that they can reach.
-  cells = List.filled_by(@cells.size, at => {
-    is_inner = 0 < at % @columns < @columns - 1 and 0 < at / @columns < @rows - 1
-    if @cells[at] is :wall { Cell.wall } else if is_inner { Cell.air } else { Cell.cavity }
-  })
-
-  Drawing { ..self, cells }.flooded_within(List.filled(cells.size, true)).cells.has(:air)
-}
-
-fn Drawing.flooded_within(self, is_inside: [Bool]) -> Drawing {
-  var cells = copy @cells, frontier = @periods()
-  while frontier.pop() is some(at) {
-    (column, row) = (at % @columns, at / @columns)
-    for (x, y) in [(column - 1, row), (column + 1, row), (column, row - 1), (column, row + 1)] {
-      if not @has_cell(x, y) { continue }
-      next = y * @columns + x
-      if cells[next] is :air and is_inside[next] {
-        cells[next] = :cavity
-        frontier.push(next)
-      }
-    }
-  }
-
-  Drawing { ..self, cells }
-}
-
-// Whether each cell has a wall on both sides of it, in its row or in its column.
-fn Drawing.between_walls(self) -> List<Bool> {
-  rows = List.filled_by(@rows, row => List.filled_by(@columns, column => row * @columns + column))
-  columns = List.filled_by(@columns, column => rows.map(row => row[column]))
-  var is_between = List.filled(@cells.size, false)
-  for line in rows + columns {
-    first = line.find_where(at => @cells[at] is :wall) else continue
-    beyond = line[first + 1..]
-    last = beyond.find_last_where(at => @cells[at] is :wall) else continue
-    for at in beyond[..last] { is_between[at] = true }
-  }
-
-  is_between
 }

@@ -1,7 +1,8 @@
 // The air's mean velocity under each character of a drawing, and a picture of it.
 import math { tau }
+import ./cavity { has_sealed_air }
 import ./collision { Direction }
-import ./drawing { Drawing }
+import ./drawing { Drawing, Place }
 import ./gas { Gas }
 import ./grid { Side }
 import ./record { Hold }
@@ -36,7 +37,7 @@ pub type Flow {
 }
 
 pub fn Flow.new(drawing: Drawing, scale: Side) -> Flow {
-  probes = List.filled(drawing.columns * drawing.rows, Probe {})
+  probes = List.filled(drawing.size(), Probe {})
   Flow { drawing, scale, probes, interval: 8 * scale * scale }
 }
 
@@ -50,7 +51,7 @@ pub fn Flow.allow_for(edit self, puffs: Int, hold: Hold) {
   // Some of the gas's momentum flips with each step, so it adds up in samples that are an even
   // number of steps apart. It also flips from site to site, so a larger character cancels nearly
   // all of it. The rest only matters in sealed air, where it never fades.
-  @alternates = @scale <= 2 or @drawing.has_sealed_air()
+  @alternates = @scale <= 2 or has_sealed_air(@drawing)
 }
 
 // How many steps ahead of its time the next sample has to be taken.
@@ -82,7 +83,7 @@ pub fn Flow.picture(self) -> Text {
   var picture = ""
   for row in 0..@drawing.rows {
     var line = ""
-    for column in 0..@drawing.columns { line.add(@symbol(column, row)) }
+    for column in 0..@drawing.columns { line.add(@symbol(Place { column, row })) }
 
     picture.add("{line.trim_end()}\n")
   }
@@ -90,9 +91,9 @@ pub fn Flow.picture(self) -> Text {
   "{picture.trim_chars("\n")}\n"
 }
 
-fn Flow.symbol(self, column: Int, row: Int) -> Text {
-  arrow = @probes[row * @drawing.columns + column].arrow(@overlap)
-  match @drawing.cell(column, row) {
+fn Flow.symbol(self, place: Place) -> Text {
+  arrow = @probes[@drawing.index(place)].arrow(@overlap)
+  match @drawing.cell(place) {
     :wall => "█"
     :jet(heading) => "{heading.symbol}"
     :cavity => arrow else "·"

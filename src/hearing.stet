@@ -4,6 +4,7 @@
 // peaks of its own wherever it comes by paths of different lengths. So a peak only counts if the
 // cavity also rings there when it's tapped, with the jets still. And it has to be the whole
 // cavity that rings, and not just the part with periods.
+import ./cavity { kept_between_walls, spread_between_any_walls, spread_between_own_walls }
 import ./collision { direction_count }
 import ./draw { still_chance }
 import ./drawing { Drawing }
@@ -34,18 +35,18 @@ pub fn hear(record: Record, drawing: Drawing, plan: Plan) -> Hearing {
 
 fn checked_by_taps(note: Note, drawing: Drawing, plan: Plan) -> Verdict {
   frequency = note.frequency
-  periods = drawing.enclosed() else return :not_its_own(frequency)
+  kept = kept_between_walls(drawing) else return :not_its_own(frequency)
 
   // This goes first because it settles nearly every true note, in one tap. It also finds the note
   // if the periods only fill a corner of the cavity, where a tap on them hardly stirs the rest.
-  if response(frequency, periods.flooded(), plan).rings { return :note(note) }
+  if response(frequency, spread_between_any_walls(kept), plan).rings { return :note(note) }
 
-  part = response(frequency, periods, plan)
+  part = response(frequency, kept, plan)
   if not part.rings { return :not_its_own(frequency) }
 
-  // That flood may have spilled out of the mouth, or the ring may be too weak to pass twice. So the
-  // whole cavity isn't asked to pass the same test, but just to keep up with its part.
-  whole = response(frequency, periods.whole_cavity(), plan)
+  // That first tap may have spilled out of the mouth, or the ring may be too weak to pass twice. So
+  // the whole cavity isn't asked to pass the same test, but just to keep up with its part.
+  whole = response(frequency, spread_between_own_walls(kept), plan)
   if whole.power < least_whole_power * part.power { :overtone(frequency) } else { :note(note) }
 }
 
