@@ -1,6 +1,5 @@
 // An instrument's cross-section, as it's drawn in text.
 import arrays
-import ./grid { Grid, Plane, Rectangle, Side }
 
 // The way that a jet blows, as a unit vector.
 pub table Heading | symbol: Char | right: F64 | up: F64 {
@@ -162,38 +161,4 @@ pub fn Drawing.redrawn(self, places: [Place], cell: Cell) -> Drawing {
   var cells = copy @cells
   for place in places { cells[@index(place)] = cell }
   Drawing { ..self, cells }
-}
-
-// What's at a site, if each character is `scale` sites wide. It's twice as many rows tall, which
-// is about its shape in a terminal.
-pub fn Drawing.at_site(self, x: Int, y: Int, scale: Int) -> Cell {
-  require scale > 0
-
-  place = Place { column: x / scale, row: y / (2 * scale) }
-
-  // A cell's last site touches the first site of the cell below and to its right. Without this, a
-  // wall that's drawn like a slash would leak at each corner.
-  is_last = (x + 1) % scale == 0 and (y + 1) % (2 * scale) == 0
-  (right, below) = (Heading.rightward.moved(place, 1), Heading.downward.moved(place, 1))
-  if is_last and @is_wall(right) and @is_wall(below) { return :wall }
-  @cell(place)
-}
-
-// The sites for which `at_site` gives a wanted cell. They're painted a character at a time.
-pub fn Drawing.plane(self, grid: Grid, scale: Side, is_wanted: fn(Cell) -> Bool) -> Plane {
-  var plane = grid.empty_plane()
-  for row in 0..@rows {
-    for column in 0..@columns {
-      (cell, left, top) = (@cell(Place { column, row }), column * scale, row * 2 * scale)
-      if is_wanted(cell) {
-        grid.paint(edit plane, Rectangle { left, top, width: scale, height: 2 * scale })
-      }
-
-      last = Rectangle { left: left + scale - 1, top: top + 2 * scale - 1, width: 1, height: 1 }
-      at_last = @at_site(last.left, last.top, scale)
-      if at_last != cell { grid.paint(edit plane, last, is_wanted(at_last)) }
-    }
-  }
-
-  plane
 }

@@ -1,5 +1,3 @@
-import ./grid { plane_where }
-
 test "each symbol is read, and a margin of air is added" {
   drawing = Drawing.parse("#. ><\n^v")
   expect (drawing.columns, drawing.rows) == (37, 18)
@@ -31,21 +29,4 @@ test "a mistake is named" {
   expect Drawing.parse("") fails :no_cavity
   expect Drawing.parse("># #") fails :no_cavity
   expect Drawing.parse("#.#") fails :no_jet
-}
-
-test "a character covers a block of sites" {
-  drawing = Drawing.parse(">.")
-  for y in 0..drawing.rows * 6 {
-    for x in 0..drawing.columns * 3 {
-      expect (drawing.at_site(x, y, 3) is :cavity) == (51 <= x < 54 and 48 <= y < 54)
-    }
-  }
-}
-
-test "a plane has the sites of the cells that are wanted" {
-  (drawing, scale) = (Drawing.parse("   ##\n  #..#\n>#....#\n#^#..#\n # ##"), each(1, 3))
-  grid = Grid { width: drawing.columns * scale, height: drawing.rows * 2 * scale }
-  wanted = each(Cell.air, Cell.wall, Cell.cavity, Cell.jet(:upward))
-  expect drawing.plane(grid, scale, cell => cell == wanted)
-    == plane_where(grid, (x, y) => drawing.at_site(x, y, scale) == wanted)
 }

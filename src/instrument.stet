@@ -11,6 +11,7 @@ import ./drawing { Drawing, Heading }
 import ./gas { Gas, Planes, empty_planes }
 import ./grid { Grid, Patch, Side, patch_of, without }
 import ./layout { Layout }
+import ./painting { painted }
 import ./row { lanes }
 import ./sides { Sides }
 import ./terrain { Terrain }
@@ -63,12 +64,12 @@ pub fn Instrument.new(
   tile_count: Size? = none,
 ) -> Instrument {
   grid = grid_for(drawing, scale)
-  layout = Layout.open(grid, drawing.plane(grid, scale, cell => cell is not :wall))
+  layout = Layout.open(grid, painted(drawing, grid, scale, cell => cell is not :wall))
 
   // With no margin, the drawing reaches the edges. Their air is still, whatever is drawn there.
-  cavity = without(drawing.plane(grid, scale, cell => cell is :cavity), layout.edges)
+  cavity = without(painted(drawing, grid, scale, cell => cell is :cavity), layout.edges)
   jets = Heading.all.map(heading => {
-    patch_of(without(drawing.plane(grid, scale, cell => cell == :jet(heading)), layout.edges))
+    patch_of(without(painted(drawing, grid, scale, cell => cell == :jet(heading)), layout.edges))
   })
 
   dealer = Dealer(grid, Sides(layout), jets)

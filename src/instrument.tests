@@ -1,4 +1,5 @@
 import sim
+import ./painting { cell_at_site }
 import ./plain_instrument
 import ./drawing { Margin, usual_margin }
 import ./gas { site_of }
@@ -110,7 +111,7 @@ test "the count changes only by what's tallied, and walls stay empty" (
 ) {
   drawing = Drawing.parse(">>  <\n#...#\n#####\n ^ v", each(0, usual_margin))
   var instrument = Instrument(drawing, 3, seed)
-  walls = patch_where(instrument.gas.grid, (x, y) => drawing.at_site(x, y, 3) is :wall)
+  walls = patch_where(instrument.gas.grid, (x, y) => cell_at_site(drawing, x, y, 3) is :wall)
   for breath in breaths + [100] {
     _ = instrument.blow(breath, 1)
     expect instrument.gas.particle_count() == instrument.tally.balance()
@@ -180,7 +181,7 @@ test "a sealed cavity keeps its air, even if its walls only meet at their corner
   text = "   ##\n  #..#\n>#....#\n  #..#\n   ##"
   (drawing, scale) = (Drawing.parse(text, each(0, usual_margin)), each(1, 2, 3))
   var instrument = Instrument(drawing, scale, 1)
-  cavity = patch_where(instrument.gas.grid, (x, y) => drawing.at_site(x, y, scale) is :cavity)
+  cavity = patch_where(instrument.gas.grid, (x, y) => cell_at_site(drawing, x, y, scale) is :cavity)
   before = instrument.cavity_density()
   count = instrument.gas.census(cavity).sum()
   for _ in 0..200 {

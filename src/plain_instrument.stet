@@ -4,6 +4,7 @@
 import random
 import ./drawing { Drawing, Heading }
 import ./grid { Grid }
+import ./painting { cell_at_site }
 import ./plain { Site }
 
 // Eight xoshiro256++ generators, written as they were published, which take turns.
@@ -60,7 +61,7 @@ pub fn Instrument.new(drawing: Drawing, scale: Int, seed: u64) -> Instrument {
   (width, height) = (drawing.columns * scale, drawing.rows * 2 * scale)
   grid = Grid { width, height }
   all = List.filled_by(width * height, at => at)
-  cells = all.map(at => drawing.at_site(at % width, at / width, scale))
+  cells = all.map(at => cell_at_site(drawing, at % width, at / width, scale))
   sites: List<Site?> = cells.map(cell => if cell is :wall { none } else { Site(0) })
   outermost = all.map(at => not (0 < at % width < width - 1 and 0 < at / width < height - 1))
   var instrument = Instrument {
