@@ -9,8 +9,8 @@ import ./collision { direction_count }
 import ./draw { still_chance }
 import ./drawing { Drawing }
 import ./instrument { Instrument }
-import ./performance { Plan }
 import ./pitch { Note, Tone, Verdict, ample_hold, judge, power_at, rings_at, spectrum }
+import ./plan { Plan }
 import ./record { Hold, Record, Spell }
 
 // How much a tap changes the chance of a particle, in 256ths.

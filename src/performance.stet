@@ -5,30 +5,21 @@
 import ./drawing { Drawing }
 import ./flow { Flow }
 import ./grid { Grid, Side }
-import ./instrument { Breath, Instrument, Tally }
-import ./record { Hold, Record, Spell }
-
-pub type Puffs = Int where it >= 2
-
-// With no `hold`, one is chosen to suit the lattice.
-pub data Plan { scale: Side, breath: Breath, puffs: Puffs, hold: Hold?, seed: u64 }
-
-// Any plan that the options allow can size its lists of steps and of sites without a panic.
-claim every plan: Plan {
-  Size.of(plan.hold else 0) is not none and Size.of(plan.scale) is not none
-}
+import ./instrument { Instrument, Tally }
+import ./plan { Plan, default_hold }
+import ./record { Record, Spell }
 
 pub data Performance { grid: Grid, scale: Side, record: Record, tally: Tally, flow: Flow }
 
 pub fn perform(drawing: Drawing, plan: Plan) -> Performance {
   var instrument = Instrument(drawing, plan.scale, plan.seed)
   grid = instrument.gas.grid
-  hold = plan.hold else usual_hold(grid)
+  hold = plan.hold
   var spells = List<Spell>(), changes = List<Int>()
   var flow = Flow(drawing, plan.scale)
 
   // Pictures at the usual hold have to stay as they are.
-  if hold != usual_hold(grid) { flow.allow_for(plan.puffs, hold) }
+  if hold != default_hold(grid) { flow.allow_for(plan.puffs, hold) }
 
   for _ in 0..plan.puffs {
     for is_puff in [true, false] {
@@ -65,6 +56,3 @@ pub fn perform(drawing: Drawing, plan: Plan) -> Performance {
     flow,
   }
 }
-
-// Long enough for a few cycles of the lowest note that a cavity of this size is likely to have.
-pub fn usual_hold(grid: Grid) -> Hold { (10 * (grid.width + grid.height)).round_up(100) }

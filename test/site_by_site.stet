@@ -10,9 +10,10 @@ import /src/flow { Flow }
 import /src/grid { PatchWord, Side }
 import /src/hearing { hear }
 import /src/instrument { Breath, Instrument, Tally }
-import /src/performance { Performance, Plan }
+import /src/performance { Performance }
 import /src/plain
 import /src/plain_instrument
+import /src/plan { Plan }
 import /src/record { Hold, Record, Spell }
 import /src/report { report }
 import /src/shapes { Shape }
