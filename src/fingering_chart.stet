@@ -2,7 +2,7 @@
 import ./fingering { Fingering, Hole }
 import ./grid { Side }
 import ./replay { Play }
-import ./report { hertz, note_name, period, verdict_text }
+import ./report { finding, hertz, note_name, period }
 
 const entry_width = 9
 
@@ -17,9 +17,9 @@ pub fn FingeringChart.new(holes: [Hole], scale: Side) -> FingeringChart {
 
 pub fn FingeringChart.next_row(edit self, fingering: Fingering, play: Play) -> Text {
   start: List<Text> = [@circles(fingering), "{fingering}", "{play.puffs}", "{play.hold}"]
-  :note(note) = play.verdict else {
-    // The second line is the advice.
-    return line_of(start + [verdict_text(play.verdict, @scale).lines()[0]])
+  note = match finding(play.verdict) {
+    :note(heard) => heard
+    :no_note(reason, _) => return line_of(start + [reason])
   }
 
   (steps, real) = (period(note.frequency), hertz(note.frequency, @scale))

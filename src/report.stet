@@ -76,8 +76,18 @@ fn signed(count: Int) -> Text {
 }
 
 pub fn verdict_text(verdict: Verdict, scale: Side) -> Text {
+  match finding(verdict) {
+    :note(note) => note_text(note, scale)
+    :no_note(reason, advice) => "{reason}\n{advice}\n"
+  }
+}
+
+// What a user is told of a verdict. The reason and the advice are each a sentence.
+pub type Finding = note(Note) | no_note(reason: Text, advice: Text)
+
+pub fn finding(verdict: Verdict) -> Finding {
   (reason, advice): (Text, Text) = match verdict {
-    :note(note) => return note_text(note, scale)
+    :note(note) => return :note(note)
     :only_noise => ("nothing rises above the noise", "A wider jet or more --puffs")
     :blurred(frequency) =>
       ("noise blurs a peak at a period near {period_text(frequency)}", "More --puffs")
@@ -96,7 +106,7 @@ pub fn verdict_text(verdict: Verdict, scale: Side) -> Text {
     )
   }
 
-  "No clear note: {reason}.\n{advice} may help.\n"
+  :no_note("No clear note: {reason}.", "{advice} may help.")
 }
 
 fn note_text(note: Note, scale: Side) -> Text {
