@@ -1,11 +1,9 @@
 // The air's mean velocity under each character of a drawing, and a picture of it.
 import math { tau }
-import ./cavity { has_sealed_air }
 import ./collision { Direction }
 import ./drawing { Drawing, Place }
 import ./gas { Gas }
 import ./grid { Side }
-import ./record { Hold }
 import ./row { lanes }
 
 // These go counterclockwise from the right.
@@ -22,45 +20,14 @@ const least_deviations = 7.0
 // Totals for one character's sites, over all the samples. Momentum is in Direction's units.
 data Probe { particles: Int = 0, right: Int = 0, up: Int = 0 }
 
-// The probes are listed row by row. `interval` is the steps to leave between samples, which is
-// enough for most of an eddy that's the size of a character to fade. If they have to be closer than
-// that, `overlap` is how many of them count as one. With `alternates`, they fall on odd and even
-// steps in turn.
-pub type Flow {
-  drawing: Drawing,
-  scale: Side,
-  probes: List<Probe>,
-  pub readonly interval: Int,
-  overlap: F64 = 1.0,
-  alternates: Bool = false,
-  samples: Int = 0,
-}
+// There's a probe for each of the drawing's cells. `overlap` is how many samples count as one.
+pub type Flow { drawing: Drawing, scale: Side, probes: List<Probe>, overlap: F64 }
 
-pub fn Flow.new(drawing: Drawing, scale: Side) -> Flow {
-  probes = List.filled(drawing.size(), Probe {})
-  Flow { drawing, scale, probes, interval: 8 * scale * scale }
-}
-
-// Allows for noise that lasts from one sample to the next, in a run of these puffs.
-pub fn Flow.allow_for(edit self, puffs: Int, hold: Hold) {
-  // Each puff has a sample, however soon it comes after the last. `least_deviations` can spare a
-  // quarter of their overlap, which leaves over six of them even if every sample is the same.
-  crowded = min(F64(@interval) / F64(2 * hold), F64(puffs))
-  @overlap = max(0.75 * crowded, 1.0)
-
-  // Some of the gas's momentum flips with each step, so it adds up in samples that are an even
-  // number of steps apart. It also flips from site to site, so a larger character cancels nearly
-  // all of it. The rest only matters in sealed air, where it never fades.
-  @alternates = @scale <= 2 or has_sealed_air(@drawing)
-}
-
-// How many steps ahead of its time the next sample has to be taken.
-pub fn Flow.steps_early(self) -> Int {
-  if @alternates { @samples % 2 } else { 0 }
+pub fn Flow.new(drawing: Drawing, scale: Side, overlap: F64 = 1.0) -> Flow {
+  Flow { drawing, scale, probes: List.filled(drawing.size(), Probe {}), overlap }
 }
 
 pub fn Flow.sample(edit self, gas: Gas) {
-  @samples += 1
   (columns, scale) = (@drawing.columns, @scale)
   @probes.parallel_chunks(columns, (start, edit row) => {
     for first in 0..columns by lanes {

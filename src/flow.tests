@@ -1,4 +1,5 @@
 import ./instrument { Breath, Instrument }
+import ./sampling { fading_steps }
 
 fn arrow(right: Int, up: Int) -> Text? { Probe { particles: 10_000, right, up }.arrow(1.0) }
 
@@ -18,18 +19,11 @@ test "samples that see the same eddy count as one" {
   expect (probe.arrow(4.0), probe.arrow(5.0)) == ("⇒", none)
 }
 
-test "samples overlap if the puffs come too quickly, but no more than there are" {
-  (puffs, hold, overlap) = each((256, 32, 13.5), (4, 32, 3.0), (256, 288, 1.5), (256, 9000, 1.0))
-  var flow = Flow(Drawing.parse(">."), 12)
-  flow.allow_for(puffs, hold)
-  expect flow.overlap == overlap
-}
-
 fn picture_of(text: Str, breath: Breath) -> Text {
   drawing = Drawing.parse(text)
   var instrument = Instrument(drawing, 2, 1), flow = Flow(drawing, 2)
-  for _ in 0..2000 / flow.interval {
-    _ = instrument.blow(breath, flow.interval)
+  for _ in 0..2000 / fading_steps(2) {
+    _ = instrument.blow(breath, fading_steps(2))
     flow.sample(instrument.gas)
   }
 
