@@ -1,5 +1,5 @@
 // What a run prints.
-import ./chart { Chart }
+import ./plot { Plot }
 import ./flow { fast_speed }
 import ./grid { Side }
 import ./hearing { Hearing }
@@ -21,28 +21,28 @@ const faint_warning =
 pub fn report(run: Performance, hearing: Hearing) -> Text {
   [
     "The flow during a puff (⇒ is at least {fast_speed} sites per step)\n{run.flow.picture()}",
-    ring_chart(run.record),
-    spectrum_chart(hearing.tones),
+    ring_plot(run.record),
+    spectrum_plot(hearing.tones),
     summary(run),
     verdict_text(hearing.verdict, run.scale),
   ].join("\n")
 }
 
-fn ring_chart(record: Record) -> Text {
+fn ring_plot(record: Record) -> Text {
   densities = record.mean_cycle()
-  var chart = Chart.spanning(densities)
-  chart.draw_line(densities)
-  (low, high) = (chart.low.to_fixed(3), chart.high.to_fixed(3))
+  var plot = Plot.spanning(densities)
+  plot.add_line(densities)
+  (low, high) = (plot.low.to_fixed(3), plot.high.to_fixed(3))
   "Density in the cavity, from {low} to {high}, averaged over the puffs\n"
-    + chart.picture([(0.0, "puff"), (0.5, "pause")])
+    + plot.picture([(0.0, "puff"), (0.5, "pause")])
 }
 
-fn spectrum_chart(tones: [Tone]) -> Text {
+fn spectrum_plot(tones: [Tone]) -> Text {
   signal = tones.map(tone => tone.power.sqrt())
   noise = tones.map(tone => tone.noise.sqrt())
-  var chart = Chart.spanning(signal + noise + [0.0])
-  chart.draw_area(noise)
-  chart.draw_line(signal)
+  var plot = Plot.spanning(signal + noise + [0.0])
+  plot.shade_area(noise)
+  plot.add_line(signal)
 
   var labels = List<(F64, Text)>()
   for octave in reverse 0..63 {
@@ -51,7 +51,7 @@ fn spectrum_chart(tones: [Tone]) -> Text {
     if at > 0 { labels.push((F64(at) / F64(tones.size), "{steps}")) }
   }
 
-  "Strength by period in steps, with the noise shaded\n" + chart.picture(labels)
+  "Strength by period in steps, with the noise shaded\n" + plot.picture(labels)
 }
 
 fn summary(run: Performance) -> Text {

@@ -2,7 +2,7 @@
 // numbers of cores.
 //
 // The plain instrument's record and tally go through the program's own `report`, so the wording can
-// change freely. One wrong particle soon changes the whole gas, and so the tally and the charts.
+// change freely. One wrong particle soon changes the whole gas, and so the tally and the plots.
 import exec { any_argument }
 import io
 import /src/drawing { Drawing, Margin }

@@ -1,4 +1,4 @@
-// Small charts in Braille characters, which have two columns of four dots each.
+// Small plots in Braille characters, which have two columns of four dots each.
 
 const columns = 64
 const rows = 6
@@ -9,10 +9,10 @@ const dots_high = 4 * rows
 const dot_bits: [[u8; 4]; 2] = [[0x01, 0x02, 0x04, 0x40], [0x08, 0x10, 0x20, 0x80]]
 
 // `low` and `high` are the values at the bottom and the top.
-pub type Chart { pub readonly low: F64, pub readonly high: F64, cells: [[u8; columns]; rows] }
+pub type Plot { pub readonly low: F64, pub readonly high: F64, cells: [[u8; columns]; rows] }
 
-// Makes an empty chart that has room for these values.
-pub fn Chart.spanning(values: [F64]) -> Chart {
+// Makes an empty plot that has room for these values.
+pub fn Plot.spanning(values: [F64]) -> Plot {
   require values.size > 0
 
   var low = values[0], high = values[0]
@@ -20,23 +20,23 @@ pub fn Chart.spanning(values: [F64]) -> Chart {
     (low, high) = (low.min_ignoring_nan(value), high.max_ignoring_nan(value))
   }
 
-  Chart { low, high, cells: [[0; columns]; rows] }
+  Plot { low, high, cells: [[0; columns]; rows] }
 }
 
-pub fn Chart.draw_line(edit self, values: [F64]) {
+pub fn Plot.add_line(edit self, values: [F64]) {
   for x in 0..dots_wide {
     (here, before) = (@level(values, x), @level(values, max(x - 1, 0)))
-    @draw_column(x, min(here, before + 1), max(here, before - 1))
+    @fill_column(x, min(here, before + 1), max(here, before - 1))
   }
 }
 
 // Shades the area under the values with every other column of dots.
-pub fn Chart.draw_area(edit self, values: [F64]) {
-  for x in 0..dots_wide by 2 { @draw_column(x, 0, @level(values, x)) }
+pub fn Plot.shade_area(edit self, values: [F64]) {
+  for x in 0..dots_wide by 2 { @fill_column(x, 0, @level(values, x)) }
 }
 
 // The height in dots of the values that fall in a column of dots.
-fn Chart.level(self, values: [F64], x: Int) -> Int {
+fn Plot.level(self, values: [F64], x: Int) -> Int {
   if @high <= @low { return 0 }
   start = x * values.size / dots_wide
   part = values[start..max(start + 1, (x + 1) * values.size / dots_wide)]
@@ -44,7 +44,7 @@ fn Chart.level(self, values: [F64], x: Int) -> Int {
   (share * F64(dots_high - 1)).round().to_int_clamped(0, dots_high - 1)
 }
 
-fn Chart.draw_column(edit self, x: Int, bottom: Int, top: Int) {
+fn Plot.fill_column(edit self, x: Int, bottom: Int, top: Int) {
   for level in bottom..=top {
     y = dots_high - 1 - level
     @cells[y / 4][x / 2] |= dot_bits[x % 2][y % 4]
@@ -53,7 +53,7 @@ fn Chart.draw_column(edit self, x: Int, bottom: Int, top: Int) {
 
 // Each label marks a place along the bottom, from 0 to 1. They go from left to right, and one that
 // has no room is left out.
-pub fn Chart.picture(self, labels: [(F64, Text)]) -> Text {
+pub fn Plot.picture(self, labels: [(F64, Text)]) -> Text {
   var picture = ""
   for row in @cells {
     var line = "│"
