@@ -150,8 +150,8 @@ pub fn Crew.run(
     @drawing.turn = (turn + first_step) % 2
 
     @work(edit blocks[round % 2 * @tiling.half..], round % 2, setting, dice)
-    proof margin_is_ignored(last, before, round % 2 * @tiling.half)
-    proof margin_is_ignored(
+    proof spare_blocks_are_ignored(last, before, round % 2 * @tiling.half)
+    proof spare_blocks_are_ignored(
       @ridge_before(round + 1),
       window(terrain, blocks, origin),
       round % 2 * @tiling.half,

@@ -18,16 +18,16 @@ import ./tiling { Tiling }
 // A list of words for each Direction.
 pub type Planes = [List<u64>; direction_count]
 
-// `blocks` starts with a `margin` of empty ones.
+// `blocks` starts with `spare_blocks` empty ones.
 pub type Gas {
   pub readonly grid: Grid,
   pub readonly terrain: Terrain,
-  pub readonly margin: Size,
+  pub readonly spare_blocks: Size,
   blocks: List<Block>,
   turn: Turn = 0,
 }
-  claim @grid == @terrain.grid and @margin + @grid.block_count() <= @blocks.size
-  claim keeps_out(@blocks, @terrain.walls, -@margin)
+  claim @grid == @terrain.grid and @spare_blocks + @grid.block_count() <= @blocks.size
+  claim keeps_out(@blocks, @terrain.walls, -@spare_blocks)
 
 // No particle is ever in a wall, which is any site that isn't air.
 pub proof fn walls_are_empty(gas: Gas, x: Int, y: Int, way: Int) {
@@ -38,11 +38,11 @@ pub proof fn walls_are_empty(gas: Gas, x: Int, y: Int, way: Int) {
   claim if has_bit(gas.word(way, at), bit) { has_bit(word_of(gas.terrain.air, at), bit) }
 
   walls = word_of(gas.terrain.walls, at)
-  prove gas.blocks[gas.margin + at / lanes].keeps_out(gas.terrain.walls, at / lanes)
+  prove gas.blocks[gas.spare_blocks + at / lanes].keeps_out(gas.terrain.walls, at / lanes)
   prove gas.word(way, at) & walls == 0
 }
 
-spec fn Gas.window(self) -> Window { window(@terrain, @blocks, -@margin) }
+spec fn Gas.window(self) -> Window { window(@terrain, @blocks, -@spare_blocks) }
 
 // The number of particles at the sites of air.
 pub spec fn Gas.particles(self) -> Int { @window().in_air(@turn, @terrain.air.size) }
@@ -54,7 +54,7 @@ pub fn Gas.new(take terrain: Terrain, tiling: Tiling) -> Gas {
 
   blocks = List.filled((tiling.tiles() + 1) * tiling.half, Block {})
   proof vacuum_is_empty(window(terrain, blocks, -tiling.half), 0, terrain.air.size)
-  Gas { grid: terrain.grid, terrain, margin: tiling.half, blocks }
+  Gas { grid: terrain.grid, terrain, spare_blocks: tiling.half, blocks }
 }
 
 pub fn empty_planes(word_count: Size) -> Planes {
@@ -63,7 +63,7 @@ pub fn empty_planes(word_count: Size) -> Planes {
 }
 
 inline fn Gas.word(self, way: Int, at: Int) -> u64 {
-  @blocks[@margin + at / lanes].word(@turn, way, at % lanes)
+  @blocks[@spare_blocks + at / lanes].word(@turn, way, at % lanes)
 }
 
 pub simd fn Gas.particle_count(self) -> Int {
@@ -108,7 +108,7 @@ inline fn Gas.idle_in_word(self, at: Size, sites: u64, inward: [u64; moving_coun
   proved require every way in 0..moving_count { inward[way] == @terrain.layout.entries_at(way, at) }
   claim result == @window().idle_at(@turn, at)
 
-  (block, lane) = (@blocks[@margin + at / lanes], at % lanes)
+  (block, lane) = (@blocks[@spare_blocks + at / lanes], at % lanes)
   var count = (block.rest[lane] & sites).count_ones()
   for way in 0..moving_count {
     count += (block.moving[@turn][way][lane] & sites & ~inward[way]).count_ones()
@@ -168,14 +168,14 @@ pub simd fn Gas.refill(edit self, patch: Patch, fresh: Planes) -> Int {
 
   var gained = 0
   for k, word in patch {
-    invariant keeps_out(@blocks, @terrain.walls, -@margin)
-    invariant window(@terrain, @blocks, -@margin).in_air(@turn, @terrain.air.size)
+    invariant keeps_out(@blocks, @terrain.walls, -@spare_blocks)
+    invariant window(@terrain, @blocks, -@spare_blocks).in_air(@turn, @terrain.air.size)
       == (old self).particles() + gained
 
     var sites = [u64(0); direction_count]
     for way in 0..direction_count { sites[way] = fresh[way][k] }
-    spec unfilled = window(@terrain, @blocks, -@margin)
-    edit block = @blocks[@margin + word.at / lanes]
+    spec unfilled = window(@terrain, @blocks, -@spare_blocks)
+    edit block = @blocks[@spare_blocks + word.at / lanes]
     spec before = block
     open = word.sites & @terrain.air[word.at]
     prove open & word_of(@terrain.walls, word.at) == 0
@@ -183,7 +183,7 @@ pub simd fn Gas.refill(edit self, patch: Patch, fresh: Planes) -> Int {
     gained += more
     proof refill_is_counted(
       unfilled,
-      window(@terrain, @blocks, -@margin),
+      window(@terrain, @blocks, -@spare_blocks),
       @turn,
       word.at,
       open,
@@ -212,7 +212,7 @@ pub fn Gas.run(
   edit dice: Dice,
   steps: Size,
 ) -> Outcome {
-  proved require crew.tiling.half == @margin, crew.tiling.suits(@terrain)
+  proved require crew.tiling.half == @spare_blocks, crew.tiling.suits(@terrain)
   proved require dealer.suits(@terrain), crew.is_collected()
   claim crew.tiling == old crew.tiling and crew.is_collected()
   claim @particles() == (old self).particles() + result.traffic.blown_in - result.traffic.let_out

@@ -24,7 +24,8 @@ fn Gas.closed(grid: Grid, is_air: fn(Int, Int) -> Bool) -> Gas {
 }
 
 fn Gas.step_with(edit self, edit dice: Dice) {
-  edit reached = @blocks[@margin - @grid.reach()..@margin + @grid.block_count() + @grid.reach()]
+  edit reached =
+    @blocks[@spare_blocks - @grid.reach()..@spare_blocks + @grid.block_count() + @grid.reach()]
   inflow = [u64(0); 8]
   expect sweep(edit reached, 0, @turn, @terrain, Luck { coins: dice, inflow, next_inflow: inflow })
     == 0

@@ -40,7 +40,7 @@ pub type Instrument {
   // The number of particles changes only by what's tallied.
   claim @gas.particles() == @tally.at_start + @tally.blown_in - @tally.let_out
   // The parts were made for one another.
-  claim @crew.tiling.half == @gas.margin and @crew.tiling.suits(@gas.terrain)
+  claim @crew.tiling.half == @gas.spare_blocks and @crew.tiling.suits(@gas.terrain)
   claim @dealer.suits(@gas.terrain) and @crew.is_collected()
 
 pub type TooLarge {}

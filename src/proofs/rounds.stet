@@ -285,8 +285,8 @@ proof fn round_ends(last: Ridge, next: Ridge, before: Window, after: Window, gai
   }
 }
 
-// The blocks of the margin don't count.
-proof fn margin_is_ignored(ridge: Ridge, whole: Window, skipped: Int) {
+// The spare blocks don't count.
+proof fn spare_blocks_are_ignored(ridge: Ridge, whole: Window, skipped: Int) {
   require ridge.suits(whole), 0 <= skipped <= whole.blocks.size, whole.origin + skipped <= 0
 
   spec part = Window { ..whole, blocks: whole.blocks[skipped..], origin: whole.origin + skipped }
