@@ -1,13 +1,13 @@
 // Steps the gas on all cores, a round of tiles at a time. The result is the same on any number.
 //
-// A batch of steps takes three rounds: it's drawn in the first, half of the tiles shrink through it
+// A batch of steps takes three rounds: it's dealt in the first, half of the tiles shrink through it
 // in the second, and the others grow through it in the third. So three are under way at once.
 part proofs/rounds, proofs/tiles
 
 import parallel
 import cpu/simd512
 import ./dice { Dice }
-import ./draw { Dealer, Deck, Draw, Source }
+import ./dealer as deal { Dealer, Deck, Deal, Source }
 import ./layout { Layout }
 import ./ledger {
   Stretch, Window, clamped_step, count_splits, count_splits_twice, crossing_outside,
@@ -31,14 +31,14 @@ inline fn Traffic.add(edit self, other: Traffic) {
 }
 
 // `changes` has the particles that each step added to the cavity. `at_last_edges` is the dice as
-// they were before the last step's edges were drawn.
+// they were before the last step's edges were dealt.
 pub data Outcome { traffic: Traffic, changes: List<Int>, at_last_edges: Dice }
 
-// A job can only edit the part of a list that has its own number. So `draws` starts with a share of
-// empty ones for each job that steps a tile, and the steps' own start at `first_draw`.
+// A job can only edit the part of a list that has its own number. So `deals` starts with a share of
+// empty ones for each job that steps a tile, and the steps' own start at `first_deal`.
 data Batch {
-  draws: List<Draw>,
-  first_draw: Size,
+  deals: List<Deal>,
+  first_deal: Size,
   steps: Size = 0,
   first_step: Size = 0,
   turn: Turn = 0,
@@ -48,20 +48,20 @@ spec fn Batch.turn_at(self, step: Int) -> Turn { (@turn + step).floor_mod(2) }
 
 spec fn Batch.last_turn(self) -> Turn { @turn_at(@steps) }
 
-spec fn Batch.inflow(self, step: Int) -> [u64] { inflow_of(@draws, @first_draw + step) }
+spec fn Batch.inflow(self, step: Int) -> [u64] { inflow_of(@deals, @first_deal + step) }
 
-spec fn inflow_of(draws: [Draw], at: Int) -> [u64] {
-  if 0 <= at < draws.size { draws[at].inflow } else { [] }
+spec fn inflow_of(deals: [Deal], at: Int) -> [u64] {
+  if 0 <= at < deals.size { deals[at].inflow } else { [] }
 }
 
-spec fn are_dealt(draws: [Draw], terrain: Terrain, first: Int, end: Int) -> Bool {
+spec fn are_dealt(deals: [Deal], terrain: Terrain, first: Int, end: Int) -> Bool {
   every at in first..end {
-    is_inflow(terrain.layout, terrain.slot_bits, inflow_of(draws, at))
+    is_inflow(terrain.layout, terrain.slot_bits, inflow_of(deals, at))
   }
 }
 
 spec fn Batch.is_ready(self, terrain: Terrain, tiling: Tiling) -> Bool {
-  @steps <= tiling.steps and are_dealt(@draws, terrain, @first_draw, @first_draw + @steps)
+  @steps <= tiling.steps and are_dealt(@deals, terrain, @first_deal, @first_deal + @steps)
 }
 
 // `traffic` and `heard` are what it has counted since they were last collected. `heard` has a
@@ -71,7 +71,7 @@ data Job { source: Source, traffic: Traffic = Traffic {}, heard: List<(Size, Int
 // Collecting the counts holds up every core, but they take memory meanwhile.
 const rounds_between_collections = 16
 
-// The first `tile_jobs` step tiles, and each of the others draws a `share` of a batch's steps.
+// The first `tile_jobs` step tiles, and each of the others deals a `share` of a batch's steps.
 pub type Crew {
   pub readonly tiling: Tiling,
   tile_jobs: Size,
@@ -79,23 +79,23 @@ pub type Crew {
   jobs: List<Job>,
   growing: Batch,
   shrinking: Batch,
-  drawing: Batch,
+  dealing: Batch,
 }
   claim @tile_jobs == @tiling.count + 1 and @share > 0
-  claim @growing.first_draw == @tile_jobs * @share
-  claim @shrinking.first_draw == @growing.first_draw and @drawing.first_draw == @growing.first_draw
+  claim @growing.first_deal == @tile_jobs * @share
+  claim @shrinking.first_deal == @growing.first_deal and @dealing.first_deal == @growing.first_deal
 
 pub fn Crew.new(tiling: Tiling, dealer: Dealer) -> Crew {
   claim result.tiling == tiling and result.is_collected()
 
-  // Every job that draws has to jump ahead in the dice first, so there's only one for each tile.
+  // Every job that deals has to jump ahead in the dice first, so there's only one for each tile.
   (tile_jobs, share) = (tiling.count + 1, tiling.steps.ceil_div(tiling.count))
-  var draws = List.filled(tile_jobs * share, Draw { coins: [], inflow: [], fresh: [] })
-  draws.grow_by(tiling.steps, dealer.blank(tiling))
+  var deals = List.filled(tile_jobs * share, Deal { coins: [], inflow: [], fresh: [] })
+  deals.grow_by(tiling.steps, dealer.blank(tiling))
   job = Job { source: Source { dice: Dice.new(0), at_last_edges: Dice.new(0) } }
-  jobs = List.filled(draws.size.ceil_div(share), job)
-  batch = Batch { draws, first_draw: tile_jobs * share }
-  Crew { tiling, tile_jobs, share, jobs, growing: batch, shrinking: batch, drawing: batch }
+  jobs = List.filled(deals.size.ceil_div(share), job)
+  batch = Batch { deals, first_deal: tile_jobs * share }
+  Crew { tiling, tile_jobs, share, jobs, growing: batch, shrinking: batch, dealing: batch }
 }
 
 pub spec fn Crew.is_collected(self) -> Bool { uncollected(@jobs) == 0 }
@@ -128,26 +128,26 @@ pub fn Crew.run(
   var outcome = Outcome { traffic: Traffic {}, changes: List.filled(steps, 0), at_last_edges: dice }
   rounds = steps.ceil_div(@tiling.steps) + 2
   (@shrinking.steps, @shrinking.turn) = (0, turn)
-  (@drawing.steps, @drawing.turn) = (0, turn)
+  (@dealing.steps, @dealing.turn) = (0, turn)
   for round in 0..rounds {
     invariant keeps_out(blocks, setting.terrain.walls, -@tiling.half)
-    invariant @drawing.turn == @shrinking.last_turn()
-    invariant @drawing.last_turn() == (turn + min(round * @tiling.steps, steps)) % 2
-    invariant (round < rounds - 1 or @drawing.steps == 0)
+    invariant @dealing.turn == @shrinking.last_turn()
+    invariant @dealing.last_turn() == (turn + min(round * @tiling.steps, steps)) % 2
+    invariant (round < rounds - 1 or @dealing.steps == 0)
       and (round < rounds or @shrinking.steps == 0)
     invariant round < rounds or @is_collected()
     invariant @ridge_before(round).count(window(terrain, blocks, origin))
-        + @drawing.dealt(terrain.layout)
+        + @dealing.dealt(terrain.layout)
       == at_first + outcome.traffic.net() + uncollected(@jobs)
 
     spec last = @ridge_before(round)
     spec before = window(terrain, blocks, origin)
     swap(edit @growing, edit @shrinking)
-    swap(edit @shrinking, edit @drawing)
+    swap(edit @shrinking, edit @dealing)
     first_step = min(round * @tiling.steps, steps)
-    @drawing.first_step = first_step
-    @drawing.steps = min(@tiling.steps, steps - first_step)
-    @drawing.turn = (turn + first_step) % 2
+    @dealing.first_step = first_step
+    @dealing.steps = min(@tiling.steps, steps - first_step)
+    @dealing.turn = (turn + first_step) % 2
 
     @work(edit blocks[round % 2 * @tiling.half..], round % 2, setting, dice)
     proof spare_blocks_are_ignored(last, before, round % 2 * @tiling.half)
@@ -156,10 +156,10 @@ pub fn Crew.run(
       window(terrain, blocks, origin),
       round % 2 * @tiling.half,
     )
-    if @drawing.steps > 0 {
-      source = @jobs[@tile_jobs + (@drawing.steps - 1) / @share].source
+    if @dealing.steps > 0 {
+      source = @jobs[@tile_jobs + (@dealing.steps - 1) / @share].source
       dice = source.dice
-      if first_step + @drawing.steps == steps { outcome.at_last_edges = source.at_last_edges }
+      if first_step + @dealing.steps == steps { outcome.at_last_edges = source.at_last_edges }
     }
 
     if (rounds - 1 - round) % rounds_between_collections == 0 { @collect(edit outcome) }
@@ -169,7 +169,7 @@ pub fn Crew.run(
   outcome
 }
 
-// Steps the tiles of this parity, and draws the batch that the others will shrink through.
+// Steps the tiles of this parity, and deals the batch that the others will shrink through.
 //
 // Tiles differ, since walls and jets take time, and so do cores, if they're shared with other work.
 // So the small jobs come last, where they're left for whichever cores finish their tiles first.
@@ -182,32 +182,32 @@ fn Crew.work(edit self, edit blocks: [Block], parity: Int, setting: Setting, dic
   proved require @shrinking.turn == @growing.last_turn()
   proved require setting.dealer.suits(setting.terrain),
     0 <= parity <= 1,
-    @drawing.steps <= @tiling.steps
+    @dealing.steps <= @tiling.steps
   proved require @growing.is_ready(setting.terrain, @tiling),
     @shrinking.is_ready(setting.terrain, @tiling)
   proved require @tiling.suits(setting.terrain)
   proved require keeps_out(blocks, setting.terrain.walls, (parity - 1) * @tiling.half)
   claim keeps_out(blocks, setting.terrain.walls, (parity - 1) * @tiling.half)
-  claim @drawing.is_ready(setting.terrain, @tiling)
+  claim @dealing.is_ready(setting.terrain, @tiling)
   claim next.count(window(terrain, blocks, origin))
-      + @drawing.dealt(terrain.layout)
+      + @dealing.dealt(terrain.layout)
       - uncollected(@jobs)
     == last.count(before) + @shrinking.dealt(terrain.layout) - uncollected(old @jobs)
 
-  (tiling, tile_jobs, share, steps) = (@tiling, @tile_jobs, @share, @drawing.steps)
+  (tiling, tile_jobs, share, steps) = (@tiling, @tile_jobs, @share, @dealing.steps)
   round = Round { tiling, growing: @growing, shrinking: @shrinking, terrain: setting.terrain }
 
-  edit draws = @drawing.draws[..tile_jobs * share + steps]
+  edit deals = @dealing.deals[..tile_jobs * share + steps]
   edit jobs = @jobs[..]
   proof round_starts(last, next, before)
   spec at_first = uncollected(jobs)
   parallel.each_index(tile_jobs + steps.ceil_div(share), number => {
     spec gained = uncollected(jobs)
       - at_first
-      - dealt(draws, terrain.layout, tile_jobs * share, min(number * share, draws.size))
+      - dealt(deals, terrain.layout, tile_jobs * share, min(number * share, deals.size))
 
     invariant keeps_out(blocks, setting.terrain.walls, (parity - 1) * tiling.half)
-    invariant are_dealt(draws, setting.terrain, tile_jobs * share, min(number * share, draws.size))
+    invariant are_dealt(deals, setting.terrain, tile_jobs * share, min(number * share, deals.size))
     invariant is_round(
       last,
       next,
@@ -241,44 +241,44 @@ fn Crew.work(edit self, edit blocks: [Block], parity: Int, setting: Setting, dic
     } else if number >= tile_jobs {
       first = (number - tile_jobs) * share
       job.source.dice = setting.deck.after_steps(dice, first)
-      spec undealt = draws
+      spec undealt = deals
       spec so_far = job.traffic.net()
-      edit own = draws.chunk_up_to(number, share)
+      edit own = deals.chunk_up_to(number, share)
       job.deal(edit own, setting, tiling, first, 1 - parity)
       spec own_dealt = own
       proof share_is_dealt(
         undealt,
-        draws,
+        deals,
         own_dealt,
         terrain.layout,
         tile_jobs * share,
         number * share,
       )
-      prove min(number * share, draws.size) == number * share
-      prove min((number + 1) * share, draws.size) == number * share + own_dealt.size
-      prove dealt(draws, terrain.layout, tile_jobs * share, min((number + 1) * share, draws.size))
+      prove min(number * share, deals.size) == number * share
+      prove min((number + 1) * share, deals.size) == number * share + own_dealt.size
+      prove dealt(deals, terrain.layout, tile_jobs * share, min((number + 1) * share, deals.size))
         == dealt(undealt, terrain.layout, tile_jobs * share, number * share)
           + job.traffic.net()
           - so_far
     }
   })
 
-  prove (tile_jobs + steps.ceil_div(share)) * share >= draws.size
-  spec all_dealt = draws
-  proof same_dealt(all_dealt, @drawing.draws, terrain.layout, tile_jobs * share, all_dealt.size, 0)
+  prove (tile_jobs + steps.ceil_div(share)) * share >= deals.size
+  spec all_dealt = deals
+  proof same_dealt(all_dealt, @dealing.deals, terrain.layout, tile_jobs * share, all_dealt.size, 0)
   proof round_ends(
     last,
     next,
     before,
     window(terrain, blocks, origin),
-    uncollected(@jobs) - uncollected(old @jobs) - @drawing.dealt(terrain.layout),
+    uncollected(@jobs) - uncollected(old @jobs) - @dealing.dealt(terrain.layout),
   )
 }
 
-// Draws a share of a batch's steps, from number `first` on, and tallies their inflow.
+// Deals a share of a batch's steps, from number `first` on, and tallies their inflow.
 inline fn Job.deal(
   edit self,
-  edit draws: [Draw],
+  edit deals: [Deal],
   setting: Setting,
   tiling: Tiling,
   first: Size,
@@ -286,11 +286,11 @@ inline fn Job.deal(
 ) {
   spec layout = setting.terrain.layout
   proved require setting.dealer.suits(setting.terrain)
-  claim are_dealt(draws, setting.terrain, 0, draws.size)
-  claim @traffic.net() == (old @traffic).net() + dealt(draws, layout, 0, draws.size)
+  claim are_dealt(deals, setting.terrain, 0, deals.size)
+  claim @traffic.net() == (old @traffic).net() + dealt(deals, layout, 0, deals.size)
 
-  for at in 0..draws.size {
-    invariant @traffic.net() == (old @traffic).net() + dealt(draws, layout, 0, at)
+  for at in 0..deals.size {
+    invariant @traffic.net() == (old @traffic).net() + dealt(deals, layout, 0, at)
 
     @traffic.let_out -= setting.dealer.deal(
       edit @source,
@@ -298,7 +298,7 @@ inline fn Job.deal(
       tiling,
       first + at,
       shrinking,
-      edit draws[at],
+      edit deals[at],
     )
   }
 }
@@ -363,7 +363,7 @@ simd fn Round.step_through(
   simd512.enable()
   (tiling, terrain, origin) = (@tiling, @terrain, (tile - 1) * @tiling.half)
   batch = if is_shrinking { @shrinking } else { @growing }
-  draws = batch.draws[batch.first_draw..]
+  deals = batch.deals[batch.first_deal..]
   var traffic = Traffic {}
   for step in 0..batch.steps {
     invariant keeps_out(blocks, terrain.walls, origin)
@@ -380,9 +380,9 @@ simd fn Round.step_through(
       continue
     }
 
-    // After its last draw, a tile goes on to the shrinking batch, if it hasn't done that already.
-    draw = draws[step]
-    next = if step + 1 < batch.steps { draws[step + 1] } else { @shrinking.draws[batch.first_draw] }
+    // After its last deal, a tile goes on to the shrinking batch, if it hasn't done that already.
+    deal = deals[step]
+    next = if step + 1 < batch.steps { deals[step + 1] } else { @shrinking.deals[batch.first_deal] }
     next.prefetch_coins(tile)
 
     turn = (batch.turn + step) % 2
@@ -393,7 +393,7 @@ simd fn Round.step_through(
     }
 
     if change != 0 { job.heard.push((batch.first_step + step, change)) }
-    step_stretch(edit blocks, origin, start, end, turn, terrain, tile, draw, next, edit traffic)
+    step_stretch(edit blocks, origin, start, end, turn, terrain, tile, deal, next, edit traffic)
     proof tile_steps(own, before, window(terrain, blocks, origin), step, traffic.net() - so_far)
   }
 
@@ -410,15 +410,15 @@ inline fn step_stretch(
   turn: Turn,
   terrain: Terrain,
   tile: Int,
-  draw: Draw,
-  next: Draw,
+  deal: Deal,
+  next: Deal,
   edit traffic: Traffic,
 ) {
   require start <= end
   spec before = window(terrain, old blocks, origin)
-  spec stretch = Stretch { start, end, turn, inflow: draw.inflow }
+  spec stretch = Stretch { start, end, turn, inflow: deal.inflow }
   proved require keeps_out(blocks, terrain.walls, origin)
-  proved require is_inflow(terrain.layout, terrain.slot_bits, draw.inflow)
+  proved require is_inflow(terrain.layout, terrain.slot_bits, deal.inflow)
   claim keeps_out(blocks, terrain.walls, origin)
   claim is_step(
     before,
@@ -428,7 +428,7 @@ inline fn step_stretch(
   )
 
   reach = terrain.row_words / lanes + 1
-  luck = Luck { coins: draw.coins[tile], inflow: draw.inflow, next_inflow: next.inflow }
+  luck = Luck { coins: deal.coins[tile], inflow: deal.inflow, next_inflow: next.inflow }
   edit reached = blocks[start - origin - reach..end - origin + reach]
   spec unswept = window(terrain, reached, start - reach)
   left = sweep(edit reached, start, turn, terrain, luck)
@@ -441,7 +441,7 @@ inline fn step_stretch(
 
     next.prefetch_fresh(vent.fresh)
     spec unvented = window(terrain, blocks, origin)
-    gained = blocks[vent.block - origin].vent(1 - turn, vent, draw.fresh[vent.fresh]).sum()
+    gained = blocks[vent.block - origin].vent(1 - turn, vent, deal.fresh[vent.fresh]).sum()
     proof {
       vented = window(terrain, blocks, origin)
       inner_misses_walls(terrain, vent.sites, vent.block)

@@ -96,7 +96,7 @@ pub simd fn Dice.fill(edit self, edit words: [u64], chance: Chance) {
   self = dice.copied()
 }
 
-// A number of rolls to pass over all at once, so that each core can draw its own steps' words.
+// A number of rolls to pass over all at once, so that each core can roll its own steps' words.
 //
 // A roll is a linear map on the state's bits. So n rolls are a sum of the first 256 powers of that
 // map, and `terms` says which: it's x^n modulo the map's characteristic polynomial.

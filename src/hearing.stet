@@ -6,7 +6,7 @@
 // cavity that rings, and not just the part with periods.
 import ./cavity { kept_between_walls, spread_between_any_walls, spread_between_own_walls }
 import ./collision { direction_count }
-import ./draw { still_chance }
+import ./dealer { still_chance }
 import ./drawing { Drawing }
 import ./instrument { Instrument }
 import ./pitch { Note, Tone, Verdict, ample_hold, judge, power_at, rings_at, spectrum }

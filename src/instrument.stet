@@ -6,7 +6,7 @@ import ./collision { Direction, direction_count }
 import ./crew { Crew }
 import ./dice { Chance, Dice, Jump, rolls_for }
 import ./doorway { doorways }
-import ./draw { Chances, Dealer, Deck, still_chance }
+import ./dealer as draw { Chances, Dealer, Deck, still_chance }
 import ./drawing { Drawing, Heading }
 import ./gas { Gas, Planes, empty_planes }
 import ./grid { Grid, Patch, Side, patch_of, without }
@@ -73,7 +73,7 @@ pub fn Instrument.new(
   })
 
   dealer = Dealer(grid, Sides(layout), jets)
-  tiling = Tiling(grid, tile_count).with_draws_of(dealer.draw_rows())
+  tiling = Tiling(grid, tile_count).with_deals_of(dealer.rows_per_deal())
 
   cavity_doorways = doorways(grid, layout.air, cavity)
   terrain = Terrain(layout, dealer.sides.slot_bits, dealer.vents, cavity_doorways)
@@ -138,7 +138,7 @@ pub fn Instrument.blow(edit self, breath: Breath, steps: Size) -> List<Int> {
   deck = @decks.get(breath) else panic("it was just added")
   var outcome = @gas.run(edit @crew, @dealer, deck, edit @dice, steps)
 
-  // The last step's edges are drawn again, to put all of their air in place of the sides' junk.
+  // The last step's edges are rolled again, to put all of their air in place of the sides' junk.
   edges = @dealer.sides.edges
   gained = @gas.refill(edges, still_air(edges, edit outcome.at_last_edges))
   @tally.let_out += outcome.traffic.let_out - gained

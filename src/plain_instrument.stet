@@ -1,5 +1,5 @@
-// An instrument a site at a time, with its random words drawn one by one. It fixes which random bit
-// goes to which site, and so what a seed means. Of the packed gas, it only uses `Grid.bit`.
+// An instrument a site at a time, with its random words rolled one by one. It fixes which random
+// bit goes to which site, and so what a seed means. Of the packed gas, it only uses `Grid.bit`.
 // Only the tests and the scripts use it.
 import random
 import ./drawing { Drawing, Heading }
@@ -111,7 +111,7 @@ fn jet_chances(heading: Heading, breath: Int) -> List<u8> {
   })
 }
 
-// Each direction in turn draws a word for each word of a plane that has some of these sites.
+// Each direction in turn rolls a word for each word of a plane that has some of these sites.
 fn Instrument.refill(edit self, sites: [Int], chances: [u8]) -> Int {
   var words = sites.map(at => @bits[at] / 64)
   words.dedup()

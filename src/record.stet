@@ -3,7 +3,7 @@
 import math
 import cpu/simd512
 import ./collision { direction_count }
-import ./draw { still_chance }
+import ./dealer { still_chance }
 
 // The shortest period that's listened for, in steps.
 pub const shortest_period = 16

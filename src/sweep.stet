@@ -7,7 +7,7 @@ import ./collision {
   moving_count,
 }
 import ./dice { Dice }
-import ./draw { Fresh, Vent }
+import ./dealer { Fresh, Vent }
 import ./grid { bits_along, pulled, word_of, words_along }
 import ./layout { Layout, passages_are_air }
 import ./ledger {
@@ -43,8 +43,8 @@ pub spec fn keeps_out(blocks: [Block], walls: [u64], origin: Int) -> Bool {
   every at in 0..blocks.size { blocks[at].keeps_out(walls, origin + at) }
 }
 
-// A stretch's random choices. Another core probably drew them, so the sweep asks ahead for the next
-// step's inflow.
+// A stretch's random choices. Another core probably dealt them, so the sweep asks ahead for the
+// next step's inflow.
 pub data Luck { coins: read Dice, inflow: [u64], next_inflow: [u64] }
 
 // Moves each particle to the next site, or turns it around if that's a wall. Then collides them,

@@ -4,7 +4,7 @@ part runs, proofs/terrain
 
 import ./collision { Direction, back, moving_count }
 import ./doorway { Doorway }
-import ./draw { Vent }
+import ./dealer { Vent }
 import ./grid { Grid, Plane, has_bit, without, word_of }
 import ./layout { Layout, passages_are_air }
 import ./row { Row, empty_row, lanes, row_at }

@@ -18,7 +18,7 @@ import ./terrain { Terrain }
 const usual_half = 38
 
 // Cores meet after each batch, which would cost too much if it were shorter than this. A longer one
-// than the most would only need more room for its draws.
+// than the most would only need more room for its deals.
 const fewest_steps = 32
 const most_steps = 36
 
@@ -40,10 +40,10 @@ pub fn Tiling.new(grid: Grid, chosen_count: Size? = none) -> Tiling {
   Tiling { blocks, reach, count, half, steps: min(half / reach - 1, most_steps) }
 }
 
-// Shortens the batches if their draws would take too much memory, as they would for a drawing
+// Shortens the batches if their deals would take too much memory, as they would for a drawing
 // that's mostly jets. A batch may always have a small lattice's worth, and otherwise a sixth of the
 // gas's.
-pub fn Tiling.with_draws_of(self, rows: Size) -> Tiling {
+pub fn Tiling.with_deals_of(self, rows: Size) -> Tiling {
   require rows > 0
 
   room = max(12_000, 2 * @blocks)

@@ -25,7 +25,7 @@ expect Tiling(Grid { width: 402, height: 336 })
 
 expect Tiling(Grid { width: 34, height: 34 }).count == 1
 
-test "large draws make for short batches" {
+test "large deals make for short batches" {
   tiling = Tiling(Grid { width: 402, height: 336 })
-  expect [150, 1000, 1_000_000].map(rows => tiling.with_draws_of(rows).steps) == [36, 12, 2]
+  expect [150, 1000, 1_000_000].map(rows => tiling.with_deals_of(rows).steps) == [36, 12, 2]
 }

@@ -35,17 +35,17 @@ spec fn Ridge.between(self, gas: Window, first: Int, last: Int) -> Int {
   if last <= first { 0 } else { @between(gas, first, last - 1) + @on_slope(gas, last - 1) }
 }
 
-// The particles in the inflows of some draws.
-spec fn dealt(draws: [Draw], layout: Layout, first: Int, end: Int) -> Int {
+// The particles in the inflows of some deals.
+spec fn dealt(deals: [Deal], layout: Layout, first: Int, end: Int) -> Int {
   decreases end - first
 
   if end <= first { return 0 }
-  dealt(draws, layout, first, end - 1)
-    + entered(layout, inflow_of(draws, end - 1), layout.blocks * lanes)
+  dealt(deals, layout, first, end - 1)
+    + entered(layout, inflow_of(deals, end - 1), layout.blocks * lanes)
 }
 
 spec fn Batch.dealt(self, layout: Layout) -> Int {
-  dealt(@draws, layout, @first_draw, @first_draw + @steps)
+  dealt(@deals, layout, @first_deal, @first_deal + @steps)
 }
 
 // All of the lattice's particles. If its last tile has yet to grow, the batch's inflow isn't in the
@@ -57,7 +57,7 @@ spec fn Ridge.count(self, gas: Window) -> Int {
 
 spec fn uncollected(jobs: [Job]) -> Int { jobs.sum(job => job.traffic.net()) }
 
-proof fn same_dealt(a: [Draw], b: [Draw], layout: Layout, first: Int, end: Int, offset: Int) {
+proof fn same_dealt(a: [Deal], b: [Deal], layout: Layout, first: Int, end: Int, offset: Int) {
   require every at in first..end { inflow_of(a, at) == inflow_of(b, at + offset) }
   decreases end - first
   claim dealt(a, layout, first, end) == dealt(b, layout, first + offset, end + offset)
@@ -66,9 +66,9 @@ proof fn same_dealt(a: [Draw], b: [Draw], layout: Layout, first: Int, end: Int, 
 }
 
 proof fn share_is_dealt(
-  before: [Draw],
-  after: [Draw],
-  own: [Draw],
+  before: [Deal],
+  after: [Deal],
+  own: [Deal],
   layout: Layout,
   first: Int,
   start: Int,
@@ -233,7 +233,7 @@ proof fn round_goes_on(
 proof fn stairs_outside(slope: Slope, gas: Window, steps: Int) {
   spec start = if slope.is_rising { slope.foot } else { slope.foot - slope.half }
   spec inflow =
-    dealt(slope.batch.draws, gas.layout, slope.batch.first_draw, slope.batch.first_draw + steps)
+    dealt(slope.batch.deals, gas.layout, slope.batch.first_deal, slope.batch.first_deal + steps)
 
   require slope.suits(gas),
     0 <= steps <= slope.batch.steps,

@@ -1,4 +1,4 @@
-// The random choices of one step, drawn ahead of it.
+// The random choices of one step, dealt ahead of it.
 //
 // A seed's words are always dealt out in the same order. First there's a coin for each bit of a
 // plane. Then come the edges and each jet, which take a word for each of theirs in each direction.
@@ -12,7 +12,7 @@ import ./terrain { Terrain }
 import ./tiling { Tiling }
 
 // In still air, a quarter of the places for particles are full. That's near where the gas is
-// thinnest, and it only takes two random bits to draw.
+// thinnest, and it only takes two random bits to roll.
 pub const still_chance = 64
 
 // The chance of a particle in each Direction.
@@ -23,19 +23,19 @@ pub type Fresh = [Row; direction_count]
 
 // The coins would fill a plane, so each tile rolls its own as it goes, from `coins`. `inflow` is
 // for the sides, and `fresh` is for the vents.
-pub data Draw { coins: List<Dice>, inflow: List<u64>, fresh: List<Fresh> }
+pub data Deal { coins: List<Dice>, inflow: List<u64>, fresh: List<Fresh> }
 
-pub inline fn Draw.prefetch_coins(self, tile: Int) { @coins[tile].prefetch() }
+pub inline fn Deal.prefetch_coins(self, tile: Int) { @coins[tile].prefetch() }
 
-pub inline fn Draw.prefetch_fresh(self, at: Int) {
+pub inline fn Deal.prefetch_fresh(self, at: Int) {
   for way in 0..direction_count { @fresh[at].prefetch(way) }
 }
 
 // Sites of a block whose air is replaced at each step, in a jet or the top or bottom row. `fresh`
-// is one of a Draw's, and `picks` says which of its words each lane takes.
+// is one of a Deal's, and `picks` says which of its words each lane takes.
 pub data Vent { sites: Row, picks: Row, block: Size, fresh: Size, is_jet: Bool }
 
-// Adds a word's sites, which take the word of a Draw's fresh air that's at `fresh`.
+// Adds a word's sites, which take the word of a Deal's fresh air that's at `fresh`.
 fn add_vent(edit vents: List<Vent>, word: PatchWord, fresh: Size, is_jet: Bool) {
   blank = Vent {
     sites: empty_row,
@@ -54,7 +54,7 @@ fn add_vent(edit vents: List<Vent>, word: PatchWord, fresh: Size, is_jet: Bool) 
   vent.picks[word.at % lanes] = u64(fresh % lanes)
 }
 
-// Knows what a step draws. The edges' rows before `top_rows` and from `bottom_row` on have vents.
+// Knows what a step deals. The edges' rows before `top_rows` and from `bottom_row` on have vents.
 pub type Dealer {
   pub readonly vents: List<Vent>,
   coin_rows: Size,
@@ -104,11 +104,11 @@ pub spec fn Dealer.suits(self, terrain: Terrain) -> Bool {
 }
 
 // About how many rows of memory a step's choices take.
-pub fn Dealer.draw_rows(self) -> Size { @sides.rows() + direction_count * @fresh_rows }
+pub fn Dealer.rows_per_deal(self) -> Size { @sides.rows() + direction_count * @fresh_rows }
 
 // Room for one step's choices. The inflow has a spare row, since it's read from any word on.
-pub fn Dealer.blank(self, tiling: Tiling) -> Draw {
-  Draw {
+pub fn Dealer.blank(self, tiling: Tiling) -> Deal {
+  Deal {
     coins: List.filled(tiling.tiles(), Dice.new(0)),
     inflow: List.filled((@sides.rows() + 1) * lanes, u64(0)),
     fresh: List.filled(@fresh_rows, [empty_row; direction_count]),
@@ -132,10 +132,10 @@ pub fn Deck.after_steps(self, dice: Dice, steps: Size) -> Dice {
   if steps == 0 { dice } else { dice.after(@jumps[steps]) }
 }
 
-// The dice for the next step, and as they were before the last step's edges were drawn.
+// The dice for the next step, and as they were before the last step's edges were dealt.
 pub data Source { dice: Dice, at_last_edges: Dice }
 
-// Draws a step of a batch. `shrinking` is the parity of the tiles that shrink through that. Returns
+// Deals a step of a batch. `shrinking` is the parity of the tiles that shrink through that. Returns
 // the number of particles in the inflow.
 pub simd fn Dealer.deal(
   self,
@@ -144,18 +144,18 @@ pub simd fn Dealer.deal(
   tiling: Tiling,
   step: Size,
   shrinking: Int,
-  edit draw: Draw,
+  edit deal: Deal,
 ) -> Int {
-  claim is_inflow(@sides.layout, @sides.slot_bits, draw.inflow)
-  claim result == entered(@sides.layout, draw.inflow, @sides.layout.blocks * lanes)
+  claim is_inflow(@sides.layout, @sides.slot_bits, deal.inflow)
+  claim result == entered(@sides.layout, deal.inflow, @sides.layout.blocks * lanes)
 
   simd512.enable()
 
   // Other cores last had the inflow. Clearing it first gives it time to get here.
-  draw.inflow.fill(0)
+  deal.inflow.fill(0)
 
   var dice = source.dice.copied(), start: Size = 0
-  for tile, edit coins in draw.coins {
+  for tile, edit coins in deal.coins {
     coins = dice.copied()
     end = tiling.start(tile + 1, step, tile % 2 != shrinking)
     dice.skip(end - start)
@@ -163,33 +163,33 @@ pub simd fn Dealer.deal(
   }
 
   source.at_last_edges = dice.copied()
-  @deal_edges(edit dice, edit draw)
+  @deal_edges(edit dice, edit deal)
 
   var first = @top_rows + @sides.rows() - @bottom_row
   for at, rows in @jet_rows {
     for way, chance in deck.jets[at] {
-      for edit fresh in draw.fresh[first..][..rows] { fresh[way] = dice.roll_with(chance) }
+      for edit fresh in deal.fresh[first..][..rows] { fresh[way] = dice.roll_with(chance) }
     }
 
     first += rows
   }
 
   source.dice = dice.copied()
-  proof inflow_is_exact(@sides, draw.inflow)
-  draw.inflow.sum(word => word.count_ones())
+  proof inflow_is_exact(@sides, deal.inflow)
+  deal.inflow.sum(word => word.count_ones())
 }
 
-inline fn Dealer.deal_edges(self, edit dice: Dice, edit draw: Draw) {
-  proved require @sides.fits(draw.inflow, 0)
-  claim @sides.fits(draw.inflow, 0)
+inline fn Dealer.deal_edges(self, edit dice: Dice, edit deal: Deal) {
+  proved require @sides.fits(deal.inflow, 0)
+  claim @sides.fits(deal.inflow, 0)
 
   (top, bottom, rows) = (@top_rows, @bottom_row, @sides.rows())
-  edit inflow = draw.inflow[..rows * lanes]
+  edit inflow = deal.inflow[..rows * lanes]
   for way, inward in @sides.inward {
     rotation = slots[way] * @sides.slot_bits
     proof every_way_has_room(@sides, way)
     for at in 0..top {
-      draw.fresh[at][way] =
+      deal.fresh[at][way] =
         deal_row(edit dice, edit inflow, inward, at, rotation, proof_only((@sides, 0)))
     }
 
@@ -207,15 +207,15 @@ inline fn Dealer.deal_edges(self, edit dice: Dice, edit draw: Draw) {
     }
 
     for at in bottom..rows {
-      draw.fresh[top + at - bottom][way] =
+      deal.fresh[top + at - bottom][way] =
         deal_row(edit dice, edit inflow, inward, at, rotation, proof_only((@sides, 0)))
     }
   }
 
   // No particle at rest leads in, so only the vents need theirs.
-  for at in 0..top { draw.fresh[at][moving_count] = dice.roll_with(still_chance) }
+  for at in 0..top { deal.fresh[at][moving_count] = dice.roll_with(still_chance) }
   dice.skip(2 * (bottom - top))
-  for at in top..top + rows - bottom { draw.fresh[at][moving_count] = dice.roll_with(still_chance) }
+  for at in top..top + rows - bottom { deal.fresh[at][moving_count] = dice.roll_with(still_chance) }
 }
 
 // Rolls a row of still air, and adds those of its particles that lead in to the inflow. `part` says
