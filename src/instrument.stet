@@ -33,7 +33,6 @@ pub type Instrument {
   cavity: Patch,
   dealer: Dealer,
   decks: Map<Breath, Deck> = Map(),
-  tiling: Tiling,
   crew: Crew,
   dice: Dice,
 }
@@ -86,7 +85,6 @@ pub fn Instrument.new(
     cavity: patch_of(cavity),
     crew: Crew(tiling, dealer),
     dealer,
-    tiling,
     dice,
     gas,
   }
@@ -132,7 +130,8 @@ pub fn Instrument.blow(edit self, breath: Breath, steps: Size) -> List<Int> {
   require steps > 0
 
   if not @decks.has(breath) {
-    @decks[breath] = @dealer.deck(Heading.all.map(heading => jet_chances(heading, breath)), @tiling)
+    jets = Heading.all.map(heading => jet_chances(heading, breath))
+    @decks[breath] = @dealer.deck(jets, @crew.tiling)
   }
 
   deck = @decks.get(breath) else panic("it was just added")
