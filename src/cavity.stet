@@ -1,6 +1,7 @@
 // Works out from a drawing's walls how far its cavity goes, which needn't be where its periods end.
 //
-// Air is between walls if it has one on both sides of it, in its row or in its column.
+// A period here is a `.` in the drawing, and never a length of time. Air is between walls if it
+// has one on both sides of it, in its row or in its column.
 import ./drawing { Drawing, Heading, Place }
 
 // The same drawing, with only those of its periods that are between walls. Returns none if they're
