@@ -15,6 +15,12 @@ import ./tiling { Tiling }
 // thinnest, and it only takes two random bits to roll.
 pub const still_chance = 64
 
+// The mean number of particles at a site. It has a place for one in each Direction, and each place
+// is filled by this chance, which is in 256ths.
+pub fn density_of(chance: Chance) -> F64 { F64(direction_count) * F64(chance) / 256.0 }
+
+expect density_of(still_chance) == 1.75
+
 // The chance of a particle in each Direction.
 pub type Chances = [Chance; direction_count]
 

@@ -5,8 +5,7 @@
 // cavity also rings there when it's tapped, with the jets still. And it has to be the whole
 // cavity that rings, and not just the part with periods.
 import ./cavity { kept_between_walls, spread_between_any_walls, spread_between_own_walls }
-import ./collision { direction_count }
-import ./dealer { still_chance }
+import ./dealer { density_of, still_chance }
 import ./drawing { Drawing }
 import ./instrument { Instrument }
 import ./pitch { Note, Tone, Verdict, ample_hold, judge, power_at, rings_at, spectrum }
@@ -57,7 +56,7 @@ fn response(frequency: F64, drawing: Drawing, plan: Plan) -> Response {
   record = tap(drawing, plan, ample_hold(frequency))
   tones = spectrum(record)
   Response {
-    rings: rings_at(frequency, tones, F64(direction_count * tap_strength) / 256.0),
+    rings: rings_at(frequency, tones, jolt: density_of(tap_strength)),
     power: power_at(frequency, tones) * F64(record.sites),
   }
 }

@@ -2,8 +2,7 @@
 // byte.
 import math
 import cpu/simd512
-import ./collision { direction_count }
-import ./dealer { still_chance }
+import ./dealer { density_of, still_chance }
 
 // The shortest period that's listened for, in steps.
 pub const shortest_period = 16
@@ -83,9 +82,7 @@ pub fn Record.steps(self) -> Int { @spells.size * @hold }
 
 // The density before each step of a puff and its pause, averaged over all the puffs.
 pub fn Record.mean_cycle(self) -> List<F64> {
-  if @sites == 0 {
-    return List.filled(2 * @hold, F64(direction_count * still_chance) / 256.0)
-  }
+  if @sites == 0 { return List.filled(2 * @hold, density_of(still_chance)) }
 
   var means = List<F64>(), densities = List.filled(@puffs(), 0.0)
   for half in 0..2 {
