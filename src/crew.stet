@@ -7,7 +7,7 @@ part proofs/rounds, proofs/tiles
 import parallel
 import cpu/simd512
 import ./dice { Dice }
-import ./dealer as deal { Dealer, Deck, Deal, Source }
+import ./dealer { Deal, Dealer, Deck, Source }
 import ./layout { Layout }
 import ./ledger {
   Stretch, Window, clamped_step, count_splits, count_splits_twice, crossing_outside,

@@ -3,7 +3,7 @@ import cpu/simd512
 import ./collision { direction_count, moving_count }
 import ./crew { Crew, Outcome, Setting }
 import ./dice { Dice }
-import ./dealer as draw { Dealer, Deck }
+import ./dealer { Dealer, Deck }
 import ./grid { Grid, Patch, Side, bit_is_in_a_block, bits_below, has_bit, word_of }
 import ./ledger {
   Window, air_is_held_or_idle, idle_in_lane, idle_of_block, refill_is_counted, vacuum_is_empty,

@@ -6,7 +6,7 @@ import ./collision { Direction, direction_count }
 import ./crew { Crew }
 import ./dice { Chance, Dice, Jump, rolls_for }
 import ./doorway { doorways }
-import ./dealer as draw { Chances, Dealer, Deck, still_chance }
+import ./dealer { Chances, Dealer, Deck, still_chance }
 import ./drawing { Drawing, Heading }
 import ./gas { Gas, Planes, empty_planes }
 import ./grid { Grid, Patch, Side, patch_of, without }
