@@ -9,6 +9,10 @@ import ./record { Hold }
 
 const puffs_if_blurred = 256
 
+// The two settings that advice can change. It can only fill in one that's none, which then stays
+// fixed, so each kind is followed at most once.
+data Fixed { puffs: Puffs?, hold: Hold? }
+
 // How a fingering was played, and what was heard.
 pub data Play { puffs: Puffs, hold: Hold, verdict: Verdict }
 
@@ -30,37 +34,34 @@ pub fn last_play(drawing: Drawing, options: Options) -> Play {
   }
 
   // It's played again at most once for each setting that wasn't given.
-  claim verdict_of.calls.size <= 1 + free_settings(options)
+  spec free = Fixed { puffs: options.puffs, hold: options.hold }.free_settings()
+  claim verdict_of.calls.size <= 1 + free
 
-  var fixed = options
+  var fixed = Fixed { puffs: options.puffs, hold: options.hold }
   loop {
     // Each replay uses up a free setting, and the puffs can only change to 256.
     invariant fixed.puffs == options.puffs or (options.puffs is none and fixed.puffs == 256)
-    invariant verdict_of.calls.size + free_settings(fixed) <= free_settings(options)
+    invariant verdict_of.calls.size + fixed.free_settings() <= free
 
-    plan = fixed.plan(drawing, chart_puffs)
+    plan = Options { ..options, puffs: fixed.puffs, hold: fixed.hold }.plan(drawing, chart_puffs)
     verdict = verdict_of(drawing, plan)
-    fixed = advised(fixed, verdict) else return Play { puffs: plan.puffs, hold: plan.hold, verdict }
+    fixed = fixed.advised(verdict) else return Play { puffs: plan.puffs, hold: plan.hold, verdict }
   }
 }
 
-spec fn free_settings(options: Options) -> Int {
-  (if options.puffs is none { 1 } else { 0 }) + (if options.hold is none { 1 } else { 0 })
+spec fn Fixed.free_settings(self) -> Int {
+  (if @puffs is none { 1 } else { 0 }) + (if @hold is none { 1 } else { 0 })
 }
 
 fn verdict_of(drawing: Drawing, plan: Plan) -> Verdict {
   hear(perform(drawing, plan).record, drawing, plan).verdict
 }
 
-// Advice can only fill in a setting that's none, which then stays fixed, so each kind is followed
-// at most once. Returns none if there's no advice to follow.
-fn advised(options: Options, verdict: Verdict) -> Options? {
+// Returns none if there's no advice to follow.
+fn Fixed.advised(self, verdict: Verdict) -> Fixed? {
   match verdict {
-    :blurred(_) if options.puffs is none => Options { ..options, puffs: puffs_if_blurred }
-    :cut_short(frequency) if options.hold is none => Options {
-      ..options,
-      hold: ample_hold(frequency),
-    }
+    :blurred(_) if @puffs is none => Fixed { ..self, puffs: puffs_if_blurred }
+    :cut_short(frequency) if @hold is none => Fixed { ..self, hold: ample_hold(frequency) }
     else => none
   }
 }
