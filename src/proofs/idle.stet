@@ -44,9 +44,6 @@ proof fn word_is_held_or_idle(gas: Window, turn: Turn, at: Int) {
   } by {
     inner_or_side(gas.moving(turn, way, at), air, inner, gas.layout.passages_at(way, at))
   }
-
-  unfold gas.within(turn, at, air)
-  unfold gas.within(turn, at, sides)
 }
 
 proof fn inner_or_side(word: u64, air: u64, inner: u64, passages: u64) {
@@ -97,7 +94,6 @@ pub proof fn idle_of_block(
     (word & sites).count_ones()
       == (word & sites & ~inward[way]).count_ones() + (word & inward[way]).count_ones()
   } by {
-    passages_are_air(gas.layout, way, at)
     idle_or_entering(gas.moving(turn, way, at), sites, inward[way])
   }
 }

@@ -51,23 +51,19 @@ proof fn word_is_exact(sides: Sides, inflow: [u64], at: Int) {
 
   (layout, bits, k) = (sides.layout, sides.slot_bits, sides.layout.edges_before(at))
   word = word_of(inflow, k)
-  unfold entered(layout, inflow, at)
-  unfold entered(layout, inflow, at + 1)
   if layout.is_edge(at) {
     prove layout.edges_before(at + 1) == k + 1 and k < sides.edges.size and sides.edges[k].at == at
     prove every way in 0..moving_count {
       entering(layout, bits, inflow, way, at)
         == (word & slot(sides.inward, bits, k, way)).count_ones()
     } by {
-      prove word_of(sides.inward[way], k) == layout.entries_at(way, at)
       either_may_rotate(word, layout.entries_at(way, at), rotation_for(way, bits))
-      unfold entering(layout, bits, inflow, way, at)
-      unfold slot(sides.inward, bits, k, way)
     }
 
     unfold sides.room(k)
     slots_add_up(sides.inward, bits, k, word)
   } else {
+    // A word that's off the edges has no word of the inflow.
     prove layout.edges_before(at + 1) == k
     prove every way in 0..moving_count { entering(layout, bits, inflow, way, at) == 0 } by {
       passages_are_air(layout, way, at)

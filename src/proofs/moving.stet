@@ -24,7 +24,6 @@ proof fn one_way_keeps_count(gas: Window, turn: Turn, way: Int, at: Int) {
     ones_shifted_down(gas.passing(turn, way, from), gas.passing(turn, way, from + 1))
     passing_slides(gas, turn, way, from, at)
     passing_slides(gas, turn, way, at, from)
-    unfold gas.flux_going(turn, way, at)
     unfold gas.flux_going(turn, way, at + 1)
   }
 }
@@ -152,6 +151,4 @@ pub proof fn nothing_outside(gas: Window, turn: Turn, at: Int) {
   prove every way in 0..moving_count {
     gas.held_going(turn, way, at) == 0 and gas.due_going(turn, way, at) == 0
   }
-
-  unfold gas.held_at(turn, at)
 }

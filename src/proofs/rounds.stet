@@ -276,10 +276,13 @@ proof fn round_ends(last: Ridge, next: Ridge, before: Window, after: Window, gai
 
   end = 2 * next.tiling.count
   if next.parity == 0 {
+    // These tiles overhang the lattice by a slope at each end, and those slopes hold nothing.
     between_splits(last, before, -1, 0, end + 1)
-    between_splits(next, after, -1, 0, end + 1)
     slope_outside(last, before, -1)
     slope_outside(last, before, end)
+
+    // The same goes for the ridge that they leave.
+    between_splits(next, after, -1, 0, end + 1)
     slope_outside(next, after, -1)
     slope_outside(next, after, end)
   }

@@ -101,7 +101,7 @@ proof fn sides_are_served(
 
   claim served.is_right(terrain.layout, terrain.slot_bits, number, inflow)
 
-  unfold has_opening(terrain.layout, number, terrain.places[number], opening)
+  // Each direction's slot holds just what the inflow has for that direction.
   prove every way in 0..moving_count {
     every k in 0..lanes {
       incoming[slots[way]][k]
@@ -110,8 +110,6 @@ proof fn sides_are_served(
   } by {
     cases way
   }
-
-  unfold served.is_right(terrain.layout, terrain.slot_bits, number, inflow)
 }
 
 proof fn no_sides_to_serve(terrain: Terrain, number: Int, inflow: [u64], served: Served) {
@@ -157,8 +155,6 @@ proof fn block_keeps_count(
   } by {
     word_keeps_count(gas, terrain.slot_bits, number, turn, inflow, arrived, served, after, exits, k)
   }
-
-  words_add_up(gas, number, turn, inflow, served, after, exits)
 }
 
 spec fn are_stages(
@@ -194,32 +190,6 @@ spec fn is_word_step(
   came = entered(gas.layout, inflow, at + 1) - entered(gas.layout, inflow, at)
   gas.only(after, number).held_at(1 - turn, at)
     == gas.held_at(turn, at) + gas.flux(turn, at) - gas.flux(turn, at + 1) + came - left
-}
-
-proof fn words_add_up(
-  gas: Window,
-  number: Int,
-  turn: Turn,
-  inflow: [u64],
-  served: Served,
-  after: Block,
-  exits: Movers,
-) {
-  require every k in 0..lanes {
-    is_word_step(gas, number, turn, inflow, served, after, exits, k)
-  }
-
-  claim is_block_step(
-    gas,
-    after,
-    number,
-    turn,
-    inflow,
-    counted(served.leavers, exits) - counted(served.fewer, exits),
-  )
-
-  block_count_is_lanes(gas, turn, number)
-  block_count_is_lanes(gas.only(after, number), 1 - turn, number)
 }
 
 proof fn word_keeps_count(
@@ -298,14 +268,11 @@ proof fn way_keeps_count(
   (layout, stepped, sides) = (gas.layout, gas.only(after, number), gas.layout.sides_at(at))
   (links, oncoming) =
     (layout.passages_at(back(way), at), gas.block(number).moving[turn][back(way)][k])
-  unfold served.is_right(layout, bits, number, inflow)
   prove stepped.held_going(1 - turn, way, at)
       == (served.collided[way][k] & inner).count_ones()
         + entering(layout, bits, inflow, way, at) by {
     passages_are_air(layout, way, at)
-    prove stepped.moving(1 - turn, way, at) == served.after[way][k] by {
-      unfold stepped.moving(1 - turn, way, at)
-    }
+    prove stepped.moving(1 - turn, way, at) == served.after[way][k]
 
     stay_or_enter(
       word_of(layout.air, at),

@@ -7,7 +7,6 @@ proof fn joined_run_has(a: Run, b: Run, both: Run, layout: Layout, block: Int) {
   claim both.has(layout, block) and covers_all(both.sides, both.exits)
 
   unfold covers_sides(a.sides, layout, block)
-  unfold are_exits(layout, block, a.exits)
   prove covers_sides(both.sides, layout, block) by {
     unfold covers_sides(both.sides, layout, block)
   }

@@ -110,7 +110,6 @@ pub proof fn refill_keeps_out(
   require before.keeps_out(walls, number), misses(sites, walls, number)
   claim after.keeps_out(walls, number)
 
-  unfold after.keeps_out(walls, number)
   row_still_misses(before.rest, after.rest, sites, walls, number)
   prove every way in 0..moving_count { misses(after.moving[turn][way], walls, number) }
 }

@@ -1,11 +1,6 @@
 // A count only depends on some of the blocks, so it's the same in any window that has those.
 part of ledger
 
-proof fn same_words(a: Window, b: Window, turn: Turn, start: Int, end: Int, way: Int, at: Int) {
-  require same_moving(a, b, turn, start, end), start * lanes <= at < end * lanes
-  claim a.moving(turn, way, at) == b.moving(turn, way, at)
-}
-
 // The flux between two blocks only depends on those that are within reach.
 pub proof fn same_flux(a: Window, b: Window, turn: Turn, cut: Int) {
   spec reach = a.layout.row_words / lanes + 1
@@ -40,11 +35,7 @@ pub proof fn same_held_at(a: Window, b: Window, turn: Turn, start: Int, end: Int
   require start * lanes <= at < end * lanes
   claim a.held_at(turn, at) == b.held_at(turn, at)
 
-  prove every way in 0..moving_count {
-    a.held_going(turn, way, at) == b.held_going(turn, way, at)
-  } by {
-    same_words(a, b, turn, start, end, way, at)
-  }
+  prove every way in 0..moving_count { a.held_going(turn, way, at) == b.held_going(turn, way, at) }
 }
 
 pub proof fn same_held(a: Window, b: Window, turn: Turn, start: Int, end: Int, last: Int) {
