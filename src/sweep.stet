@@ -11,8 +11,8 @@ import ./dealer { Fresh, Vent }
 import ./grid { bits_along, pulled, word_of, words_along }
 import ./layout { Layout, passages_are_air }
 import ./ledger {
-  Stretch, Window, empty_step, is_block_step, is_step, moving_keeps_count, over_lanes,
-  block_count_is_lanes, over_ways, step_grows,
+  Stretch, Window, empty_step, is_block_step, is_step, moving_keeps_count, over_lanes, over_ways,
+  step_grows,
 }
 import ./ones { ones_add_up }
 import ./row { Row, empty_row, lanes, picked, row_at, spliced }
