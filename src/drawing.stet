@@ -1,5 +1,4 @@
 // An instrument's cross-section, as it's drawn in text.
-import arrays
 
 // The way that a jet blows, as a unit vector.
 pub table Heading | symbol: Char | right: F64 | up: F64 {
@@ -24,9 +23,13 @@ pub fn Heading.moved(self, from: Place, distance: Int) -> Place {
 
 // The places that only touch this one at a corner.
 pub fn Place.corners(self) -> [Place; 4] {
-  arrays.map([(-1, -1), (1, -1), (-1, 1), (1, 1)], ((right, down)) => {
-    Place { column: @column + right, row: @row + down }
-  })
+  (left, right, above, below) = (@column - 1, @column + 1, @row - 1, @row + 1)
+  [
+    Place { column: left, row: above },
+    Place { column: right, row: above },
+    Place { column: left, row: below },
+    Place { column: right, row: below },
+  ]
 }
 
 // What one character stands for. `cavity` is air whose density is recorded.
